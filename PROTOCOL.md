@@ -1,0 +1,23 @@
+# The protocol
+A client sends a request in one UDP datagram, and the server sends one reply. If no reply comes, the client asks again. Numbers are unsigned and big-endian, and `u32` is one of 32 bits.
+
+A *pass* is a u64. Its *status* is a u8, with 0 for valid and 1 for blocked. The list's *revision* is a u64 that counts its changes, from 0.
+
+## Datagrams
+A datagram is a u8 that gives its kind, and then a body. Any request may get one of these replies, which have no body.
+
+| Kind | Reply | Meaning |
+|-|-|-|
+| 0xf0 | TRY_LATER | The server can't answer just now. |
+| 0xf1 | BAD_REQUEST | The kind is unknown, or the body doesn't fit it. |
+
+## The office
+**SET (0x01)** has the revision that the office last saw, and then up to 128 changes, each a pass and a status. They're made in order, all or none, and a pass that's new is issued. A change that makes no difference isn't counted.
+
+| Kind | Reply | Body | Meaning |
+|-|-|-|-|
+| 0x81 | SAVED | the new revision | The changes are on disk. |
+| 0x82 | CONFLICT | the list's revision | The list isn't at the revision given, so nothing was changed. |
+| 0x83 | FULL | | The list would have too many passes, so nothing was changed. |
+
+After CONFLICT, send the same changes with the revision that it gave. After TRY_LATER or no reply, the changes may have been saved, and it's safe to send them again before any later ones.

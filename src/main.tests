@@ -1,0 +1,78 @@
+// These tests run the real main on a simulated network, disk and clock.
+import tasks
+import server/scenarios { checkpoint, power_loss, send_sigterm, set_disk_fault, start }
+import ./clients { bad_request, blocked, conflict, office, saved, try_later, valid }
+
+with scenarios
+
+fn with_server(scene: fn()) {
+  scenarios.run(main, settings: ["--listen", "127.0.0.1:8090"], scene)
+}
+
+// ## The office
+
+test "the revision counts the changes that made a difference" {
+  with_server(() => {
+    expect office().set(0, [(7, valid), (8, blocked)]) == saved(2)
+    expect office().set(2, [(7, valid), (8, valid)]) == saved(3)
+    expect office().set(3, []) == saved(3)
+  })
+}
+
+test "a late copy of an old request doesn't unblock a pass" {
+  with_server(() => {
+    expect office().set(0, [(7, valid)]) == saved(1)
+    expect office().set(1, [(7, blocked)]) == saved(2)
+    expect office().set(0, [(7, valid)]) == conflict(2)
+    expect office().set(2, [(7, blocked)]) == saved(2)
+  })
+}
+
+test "when two clerks write at once, one is told to try again" {
+  with_server(() => {
+    replies = simulate(only: [], () => tasks.map_index(2, i => office("clerk-{i}")
+      .set(0, [(u64(i), valid)])))
+    expect replies.has(saved(1)) and replies.has(conflict(1))
+  })
+}
+
+test "a malformed request changes nothing" {
+  with_server(() => {
+    expect office().set(0, [(7, valid), (8, 2)]) == bad_request
+    expect office().set(0, List.filled_by(129, i => (u64(i), valid))) == bad_request
+    expect office().call(0x01, [0; 12]) == bad_request
+    expect office().call(0x7f, []) == bad_request
+    expect office().call(0x81, [0; 8]) is none
+    expect office().set(0, List.filled_by(128, i => (u64(i), valid))) == saved(128)
+  })
+}
+
+test "a change that can't be saved isn't confirmed" {
+  with_server(() => {
+    set_disk_fault(:full)
+    expect office().set(0, [(7, valid)]) == try_later
+    set_disk_fault(:ok)
+    expect office().set(0, [(7, valid)]) == saved(1)
+  })
+}
+
+test "whatever fails, a request is saved whole or not at all, and a confirmed one is kept" {
+  with_server(() => {
+    reply = simulate(() => office().set(0, [(7, valid), (8, blocked)]))
+    power_loss()
+    start([])
+    found = office("auditor").set(0, [])
+    expect found == conflict(2) or (found == saved(0) and reply != saved(2))
+  })
+}
+
+// ## Stopping
+
+test "the server stops promptly when it's told to" {
+  with_server(() => {
+    expect office().set(0, [(7, valid)]) == saved(1)
+    since = checkpoint()
+    send_sigterm()
+    expect since.exit_codes() == [0] and checkpoint().at - since.at < 1000
+  })
+}

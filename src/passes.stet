@@ -1,0 +1,18 @@
+// The terms that the whole program shares.
+
+// The number on a rider's card.
+pub type Pass = u64
+
+// The codes are the protocol's.
+pub table Status | code: u8 {
+  valid          | 0
+  blocked        | 1
+}
+
+pub fn Status.of_code(code: u8) -> Status? { Status.all.first_where(status => status.code == code) }
+
+// Gives a pass a status, and issues the pass if it's new.
+pub data Change { pass: Pass, status: Status }
+
+// The number of changes that the list has had, which names the list as it was then.
+pub type Revision = u64
