@@ -4,12 +4,19 @@ A client sends a request in one UDP datagram, and the server sends one reply. If
 A *pass* is a u64. Its *status* is a u8, with 0 for valid and 1 for blocked. The list's *revision* is a u64 that counts its changes, from 0.
 
 ## Datagrams
-A datagram is a u8 that gives its kind, and then a body. Any request may get one of these replies, which have no body.
+    u8 format (1) | u8 kind | u32 sender | u64 serial | body | 16-byte tag
+
+- The *sender* is 0 for the office, and any other number for a dock. Its *key* is HMAC-SHA-256 of the text `sender` followed by that u32, keyed with the server's secret.
+- The client chooses the *serial*, and uses a new one for each request, or else someone could play it an old reply. The reply has the same sender and serial.
+- A request's *tag* is the first 16 bytes of HMAC-SHA-256 of all that comes before it, under the sender's key. A reply's is the same, but of all that comes before it followed by the request's tag. Both sides ignore a datagram with a wrong tag.
+
+Any request may get one of these replies, which have no body.
 
 | Kind | Reply | Meaning |
 |-|-|-|
 | 0xf0 | TRY_LATER | The server can't answer just now. |
 | 0xf1 | BAD_REQUEST | The kind is unknown, or the body doesn't fit it. |
+| 0xf2 | FORBIDDEN | That request isn't for this sender. |
 
 ## The office
 **SET (0x01)** has the revision that the office last saw, and then up to 128 changes, each a pass and a status. They're made in order, all or none, and a pass that's new is issued. A change that makes no difference isn't counted.

@@ -1,6 +1,9 @@
 // Clients for the scenes. They write and read bytes as PROTOCOL.md says, with none of the server's
 // code, so that a slip there can't be matched by one here.
+import sha256
 import server/scenarios { udp_connect_to, write_bytes }
+
+pub const secret = "a secret that only the tests use"
 
 pub const valid: u8 = 0
 pub const blocked: u8 = 1
@@ -13,11 +16,24 @@ pub fn conflict(revision: u64) -> Answer { Answer { ..saved(revision), kind: 0x8
 
 pub const try_later = Answer { kind: 0xf0 }
 pub const bad_request = Answer { kind: 0xf1 }
+pub const forbidden = Answer { kind: 0xf2 }
 
 // Each name has a UDP port of its own.
-pub data Client { name: Text }
+pub data Client { name: Text, sender: u32, key: [u8; 32] }
 
-pub fn office(name: Str = "office") -> Client { Client { name } }
+pub fn client(name: Str, sender: u32) -> Client {
+  Client { name, sender, key: sha256.hmac_bytes(secret, concat(["sender", sender.be_bytes()])) }
+}
+
+pub fn office(name: Str = "office") -> Client { client(name, 0) }
+
+fn Client.tag(self, bytes: [u8]) -> List<u8> { sha256.hmac_bytes(@key, bytes)[..16] }
+
+pub fn Client.seal(self, kind: u8, body: [u8]) -> List<u8> {
+  serial = u64(Clock.now().micros())
+  message = concat([[1, kind], @sender.be_bytes(), serial.be_bytes(), body])
+  message + @tag(message)
+}
 
 // Returns the next datagram that arrives, which is empty if none does.
 pub fn Client.send(self, datagram: [u8]) -> List<u8> {
@@ -25,9 +41,16 @@ pub fn Client.send(self, datagram: [u8]) -> List<u8> {
   write_bytes(@name, datagram, 2s).bytes()
 }
 
+// Returns none if there's no reply to this request.
 pub fn Client.call(self, kind: u8, body: [u8]) -> Answer? {
-  reply = @send(concat([[kind], body]))
-  Answer { kind: try reply.first(), body: reply[1..] }
+  request = @seal(kind, body)
+  var reply = @send(request)
+  while not reply.is_empty() and reply[2..14] != request[2..14] { reply = @send([]) }
+
+  if reply.is_empty() { return none }
+  message = reply[..reply.size - 16]
+  expect reply[0] == 1 and reply.last_items(16) == @tag(concat([message, request.last_items(16)]))
+  Answer { kind: reply[1], body: message[14..] }
 }
 
 pub fn Client.set(self, seen: u64, changes: [(u64, u8)]) -> Answer? {

@@ -1,28 +1,40 @@
-// passlist --listen HOST:PORT [--data DIR]
+// PASS_SECRET=… passlist --listen HOST:PORT [--data DIR]
 //
 // A UDP server that delivers a list of valid and blocked passes to bike docks.
 import cli
 import net
 import serving
+import settings
 import system
 import tasks
 import server/config
 import server/saved_state
+import ./envelope { Keyring }
 import ./state { database }
 import ./talk
+
+const min_secret_size = 32
 
 data Options is cli.Cli {
   listen: net.Address,  // where the docks and the office send their datagrams
   data: cli.File?,      // the folder that holds the list (data by default)
 }
 
-fn run(address: net.Address) {
+fn read_keyring() -> Keyring {
+  if settings.secret("PASS_SECRET") is some(secret) and secret.expose().size >= min_secret_size {
+    return Keyring(secret.expose())
+  }
+
+  fail config.invalid("PASS_SECRET", "has to be at least {min_secret_size} random characters")
+}
+
+fn run(address: net.Address, keyring: Keyring) {
   _serving = serving.begin()
   socket = net.listen_udp(address.host, address.port)
   Console.line("listening on {address}")
   was_told_to_stop = tasks.cancel_when(
     () => {
-      talk.serve(socket)
+      talk.serve(socket, keyring)
       tasks.is_canceled()
     },
     () => { _ = Signal.wait_for_term() },
@@ -35,8 +47,9 @@ fn run(address: net.Address) {
 fn main() {
   system.private_file_modes()  // so that this machine's other users can't read what it saves
   options = cli.read<Options>("passlist")
+  keyring = read_keyring()
   data: Path = options.data?.path() else "data"
   with saved_state.Store = database.open_in(data, saved_state.Options {}) {
-    database.upkeep().run(() => run(options.listen))
+    database.upkeep().run(() => run(options.listen, keyring))
   }
 }

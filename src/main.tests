@@ -1,12 +1,18 @@
 // These tests run the real main on a simulated network, disk and clock.
 import tasks
 import server/scenarios { checkpoint, power_loss, send_sigterm, set_disk_fault, start }
-import ./clients { bad_request, blocked, conflict, office, saved, try_later, valid }
+import ./clients {
+  Client, bad_request, blocked, client, conflict, forbidden, office, saved, try_later, valid,
+}
 
 with scenarios
 
 fn with_server(scene: fn()) {
-  scenarios.run(main, settings: ["--listen", "127.0.0.1:8090"], scene)
+  scenarios.run(
+    main,
+    settings: ["PASS_SECRET={clients.secret}", "--listen", "127.0.0.1:8090"],
+    scene,
+  )
 }
 
 // ## The office
@@ -66,7 +72,40 @@ test "whatever fails, a request is saved whole or not at all, and a confirmed on
   })
 }
 
-// ## Stopping
+// ## Keys
+
+test "a dock can't change a pass, even in the office's name" {
+  with_server(() => {
+    dock = client("dock", 5)
+    expect dock.set(0, [(7, valid)]) == forbidden
+    expect Client { ..dock, sender: 0 }.set(0, [(7, valid)]) is none
+    expect office().set(0, []) == saved(0)
+  })
+}
+
+test "a datagram that's damaged or cut short gets no reply" {
+  with_server(() => {
+    request = office().seal(0x01, [0; 8])
+    for at in 0..request.size {
+      var damaged = copy request
+      damaged[at] ^= 1
+      expect office().send(damaged).is_empty()
+      expect office().send(request[..at]).is_empty()
+    }
+
+    reply = office().send(request)
+    expect reply[1] == 0x81
+    expect office().send(reply).is_empty()
+  })
+}
+
+// ## Starting and stopping
+
+test "the server doesn't start with a short secret" {
+  scenarios.run(main, autostart: false, settings: ["PASS_SECRET=short"], () => {
+    expect scenarios.start_command("--listen 127.0.0.1:8090").wait_for_exit(1s) == 2
+  })
+}
 
 test "the server stops promptly when it's told to" {
   with_server(() => {

@@ -7,10 +7,7 @@ const max_changes = 128
 
 pub type Request = | set(seen: Revision, changes: List<Change>)
 
-pub type Reply = saved(Revision) | conflict(Revision) | full | try_later | bad_request
-
-// A message is a kind and a body. Kinds from this one up are replies.
-pub const first_reply_kind: u8 = 0x80
+pub type Reply = saved(Revision) | conflict(Revision) | full | try_later | bad_request | forbidden
 
 data Malformed {}
 
@@ -45,6 +42,7 @@ pub fn Reply.kind(self) -> u8 {
     :full => 0x83
     :try_later => 0xf0
     :bad_request => 0xf1
+    :forbidden => 0xf2
   }
 }
 
@@ -52,7 +50,7 @@ pub fn Reply.body(self) -> List<u8> {
   var body = List<u8>()
   match self {
     :saved(revision) | :conflict(revision) => body.put_be64(revision)
-    :full | :try_later | :bad_request => {}
+    :full | :try_later | :bad_request | :forbidden => {}
   }
 
   body

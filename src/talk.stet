@@ -2,20 +2,23 @@
 // again, so the server never has to resend.
 import net
 import tasks
+import ./envelope { Envelope, Keyring, Sender }
 import ./office
 import ./protocol { Reply, Request }
 
 // The most that IPv6 is sure to carry in one packet. A longer datagram is dropped.
 const max_datagram_size = 1232
 
+const office_sender: Sender = 0
+
 data Datagram { peer: net.Peer, bytes: List<u8> }
 
 // Returns when it's canceled, or if the socket fails.
-pub fn serve(socket: net.Socket) {
+pub fn serve(socket: net.Socket, keyring: Keyring) {
   tasks.workers<Datagram>(
     limits: tasks.request_limits,
     () => next_datagram(socket),
-    datagram => handle_datagram(socket, datagram),
+    datagram => handle_datagram(socket, keyring, datagram),
   )
 }
 
@@ -28,17 +31,19 @@ fn next_datagram(socket: net.Socket) -> tasks.Next<Datagram> {
   }
 }
 
-fn handle_datagram(socket: net.Socket, datagram: Datagram) {
-  kind = datagram.bytes.first() else return
-
-  // Two servers that answered each other's replies would never stop.
-  if kind >= protocol.first_reply_kind { return }
-  reply = respond(protocol.parse(kind, datagram.bytes[1..]))
-  _ = Udp.reply(socket, datagram.peer, concat([[reply.kind()], reply.body()]))
+fn handle_datagram(socket: net.Socket, keyring: Keyring, datagram: Datagram) {
+  received = envelope.open(keyring, datagram.bytes) else return
+  reply = respond(received)
+  _ = Udp.reply(socket, datagram.peer, received.seal_reply(reply.kind(), reply.body()))
 }
 
-fn respond(request: Request?) -> Reply {
-  match request else return :bad_request {
-    :set(seen, changes) => office.set(seen, changes)
+fn respond(received: Envelope) -> Reply {
+  claim if received.sender != office_sender { office.set never called }
+
+  request = protocol.parse(received.kind, received.body) else return :bad_request
+  is_office = received.sender == office_sender
+  match request {
+    :set(seen, changes) if is_office => office.set(seen, changes)
+    else => :forbidden
   }
 }

@@ -1,0 +1,59 @@
+// The header and the tag around each message. A tag shows who sent a datagram, and that it arrived
+// undamaged.
+import sha256
+
+const format: u8 = 1
+const header_size = 14
+const tag_size = 16
+
+// Kinds from this one up are replies.
+const first_reply_kind: u8 = 0x80
+
+// The office is 0, and each dock has another number.
+pub type Sender = u32
+
+// The server's one secret, from which each sender's key is derived. A stolen dock gives away only
+// its own key.
+pub type Keyring { secret: List<u8> }
+
+pub fn Keyring.new(secret: [u8]) -> Keyring { Keyring { secret } }
+
+fn Keyring.key_of(self, sender: Sender) -> [u8; 32] {
+  sha256.hmac_bytes(@secret, concat(["sender", sender.be_bytes()]))
+}
+
+// A request whose tag was right. Only `open` can make one.
+pub type Envelope {
+  pub readonly kind: u8,
+  pub readonly sender: Sender,
+  pub readonly body: [u8],
+  serial: u64,
+  tag: [u8],
+  key: [u8; 32],
+}
+
+// Returns none for anything but a genuine request. Such a datagram mustn't be answered, since its
+// source address may be forged, and two servers that answered each other would never stop.
+pub fn open(keyring: Keyring, datagram: [u8]) -> Envelope? {
+  if datagram.size < header_size + tag_size or datagram[0] != format { return none }
+  kind = datagram[1]
+  if kind >= first_reply_kind { return none }
+
+  sender = try datagram.be32(2)
+  key = keyring.key_of(sender)
+  message = datagram[..datagram.size - tag_size]
+  tag = datagram[message.size..]
+  if not sha256.constant_time_eq(tag, sha256.hmac_bytes(key, message)[..tag_size]) { return none }
+  Envelope { kind, sender, body: message[header_size..], serial: try datagram.be64(6), tag, key }
+}
+
+// The reply's tag covers the request's, so it can't be taken for the answer to any other request.
+pub fn Envelope.seal_reply(self, kind: u8, body: [u8]) -> List<u8> {
+  var datagram: List<u8> = [format, kind]
+  datagram.put_be32(@sender)
+  datagram.put_be64(@serial)
+  datagram.extend(body)
+  tag = sha256.hmac_bytes(@key, concat([datagram, @tag]))
+  datagram.extend(tag[..tag_size])
+  datagram
+}
