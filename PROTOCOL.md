@@ -28,3 +28,20 @@ Any request may get one of these replies, which have no body.
 | 0x83 | FULL | | The list would have too many passes, so nothing was changed. |
 
 After CONFLICT, send the same changes with the revision that it gave. After TRY_LATER or no reply, the changes may have been saved, and it's safe to send them again before any later ones.
+
+## A cascade
+A cascade is a status, which is that of the passes in its first layer, and then any number of layers. Each layer is:
+
+    u32 size of the rest | u32 salt | u8 probes | table
+
+A layer *matches* a pass if, for each `probe` from 0 to `probes - 1`, this bit of its table is set. Bit n is `(table[n / 8] >> (n % 8)) & 1`.
+
+    mix(pass ^ mix(salt * 256 + probe)) % (8 * size of the table)
+
+`mix` is SplitMix64's finalizer, on u64s that wrap:
+
+    x = (x ^ (x >> 30)) * 0xbf58476d1ce4e5b9
+    x = (x ^ (x >> 27)) * 0x94d049bb133111eb
+    x ^ (x >> 31)
+
+To look up a pass, count the layers that match it, from the first until one doesn't. If the count is odd, the pass has the cascade's status, and otherwise it has the other one.
