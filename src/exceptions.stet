@@ -1,0 +1,96 @@
+// An exception list names the passes for which a cascade's answer is now wrong, in rising order.
+import ./cascade { Cascade }
+import ./passes { Change, Pass, Status }
+
+pub const bytes_per_pass = 8
+
+// The status that the changes leave a pass with, or none if they don't touch it.
+spec fn latest_status(changes: [Change], pass: Pass) -> Status? {
+  last = changes.last() else return none
+  if last.pass == pass { last.status } else { latest_status(changes[..changes.size - 1], pass) }
+}
+
+pub spec fn is_rising(passes: [Pass]) -> Bool {
+  every j in 0..passes.size {
+    every i in 0..j { passes[i] < passes[j] }
+  }
+}
+
+// What a dock answers.
+spec fn corrected_status(cascade: Cascade, exceptions: [Pass], pass: Pass) -> Status {
+  is_blocked = (cascade.status_of(pass) is :blocked) != exceptions.has(pass)
+  if is_blocked { :blocked } else { :valid }
+}
+
+// `changes` are all those since the cascade was built, oldest first.
+pub fn after(cascade: Cascade, changes: [Change]) -> List<Pass> {
+  // A pass that has changed gets its latest status, and any other keeps the cascade's answer.
+  claim every pass: Pass {
+    corrected_status(cascade, result, pass)
+      == (latest_status(changes, pass) else cascade.status_of(pass))
+  }
+
+  claim is_rising(result)
+
+  var wrong = Set<Pass>()
+  for done, change in changes {
+    invariant every pass: Pass {
+      wrong.has(pass)
+        == (latest_status(changes[..done], pass) is some(status)
+          and status != cascade.status_of(pass))
+    }
+
+    if cascade.status_of(change.pass) == change.status {
+      wrong.swap_remove(change.pass)
+    } else {
+      wrong.add(change.pass)
+    }
+  }
+
+  wrong.keys().sorted()
+}
+
+// The passes that are in one list but not the other. A dock that has `held` gets `wanted` by adding
+// each of them that it lacks, and removing each that it has.
+pub fn patch(held: [Pass], wanted: [Pass]) -> List<Pass> {
+  proved require is_rising(held) and is_rising(wanted)
+  claim every pass: Pass { (held.has(pass) != result.has(pass)) == wanted.has(pass) }
+
+  var differences = List<Pass>(), i = 0, j = 0
+  while i < held.size or j < wanted.size {
+    invariant 0 <= i <= held.size and 0 <= j <= wanted.size
+    invariant every pass: Pass {
+      differences.has(pass) == (held[..i].has(pass) != wanted[..j].has(pass))
+    }
+
+    invariant every a in 0..i {
+      every b in j..wanted.size { held[a] < wanted[b] }
+    }
+
+    invariant every b in 0..j {
+      every a in i..held.size { wanted[b] < held[a] }
+    }
+
+    if j == wanted.size or (i < held.size and held[i] < wanted[j]) {
+      differences.push(held[i])
+      i += 1
+    } else if i == held.size or wanted[j] < held[i] {
+      differences.push(wanted[j])
+      j += 1
+    } else {
+      i += 1
+      j += 1
+    }
+  }
+
+  differences
+}
+
+pub fn encode(passes: [Pass]) -> List<u8> {
+  claim result.size == bytes_per_pass * passes.size
+
+  var bytes = List<u8>()
+  for pass in passes { bytes.put_be64(pass) }
+
+  bytes
+}
