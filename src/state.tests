@@ -1,0 +1,105 @@
+import ./cascade
+
+fn State.set(edit self, changes: [Change]) { expect @apply(@revision, changes) }
+
+fn State.issue(edit self, count: Size) {
+  @set(List.filled_by(count, i => Change { pass: @revision + u64(i), status: :valid }))
+}
+
+fn State.build(self) -> Frozen<Edition> {
+  (valid, blocked) = @passes_by_status()
+  Frozen.of(Edition(cascade.build(valid, blocked, u32(@revision))))
+}
+
+fn State.publish_now(edit self) { @publish(@revision, @build()) }
+
+type FewPasses = u8 where it < 12
+
+type Step = set(List<(FewPasses, Status)>) | begin_build | finish_build
+
+test "every version that's served is right for every pass at its revision" (steps: List<Step>) {
+  var state = State {}, list = Map<Pass, Status>(), history = Map<Revision, Map<Pass, Status>>()
+  var building: (Revision, Frozen<Edition>)? = none
+  history[0] = list
+  for step in steps {
+    match step {
+      :set(pairs) => {
+        state.set(pairs.map(((pass, status)) => Change { pass, status }))
+        for (pass, status) in pairs { list[pass] = status }
+
+        history[state.revision] = list
+      }
+      :begin_build => building = (state.revision, state.build())
+      :finish_build => {
+        (built_at, edition) = building.take() else continue
+        if not state.editions.has(built_at) { state.publish(built_at, edition) }
+      }
+    }
+  }
+
+  for built_at in state.editions.all().keys() {
+    for revision, statuses in history {
+      if revision < built_at { continue }
+      version = Version { edition: built_at, revision }
+      edition = state.edition_of(version) else panic("it's kept")
+      wrong = state.exceptions_of(version) else panic("it's kept")
+      for pass, status in statuses {
+        expect (edition.cascade.status_of(pass) == status) != wrong.has(pass)
+      }
+    }
+  }
+}
+
+test "only the newest editions are kept, with the changes since the oldest" {
+  var state = State {}
+  for _ in 0..20 {
+    state.issue(1)
+    state.publish_now()
+  }
+
+  expect state.newest_version() == Version { edition: 20, revision: 20 }
+  expect state.editions.all().keys() == List.filled_by(16, i => u64(5 + i))
+  expect state.journal.all().keys() == List.filled_by(15, i => u64(6 + i))
+}
+
+test "an edition is given up once it's too far behind" {
+  var state = State {}
+  state.issue(1)
+  state.publish_now()
+  state.issue(max_backlog)
+  state.publish_now()
+  state.issue(1)
+  expect state.edition_of(Version { edition: 1, revision: 1 + max_backlog }) is not none
+  expect state.edition_of(Version { edition: 1, revision: 2 + max_backlog }) is none
+
+  state.publish_now()
+  expect state.editions.all().keys() == [1 + max_backlog, 2 + max_backlog]
+}
+
+test "a version that never existed isn't served" {
+  var state = State {}
+  state.issue(2)
+  state.publish_now()
+  state.issue(1)
+  (edition, revision) = each((0, 0), (1, 3), (2, 1), (2, 4), (3, 3))
+  expect state.exceptions_of(Version { edition: u64(edition), revision: u64(revision) }) is none
+}
+
+fn is_allowed(make_edit: fn(edit State)) -> Bool {
+  var before = State {}
+  before.issue(1)
+  before.publish_now()
+
+  var after = copy before, tx = saved_state.fake_tx("", Moment.epoch())
+  make_edit(edit after)
+  saved_state.run_rules(before, after, edit tx)
+  tx.broken_rule is none
+}
+
+test "the rules refuse a change that would rewrite history" {
+  expect is_allowed(state => state.issue(1))
+  expect not is_allowed(state => { state.revision = 0 })
+  expect not is_allowed(
+    state => state.editions.put(1, Frozen.of(Edition(cascade.build([], [0], 0))))
+  )
+}
