@@ -14,9 +14,12 @@ pub data TooManyLayers {}
 // A layer holds a pass if its filter matches, and the layers after it don't call that a mistake.
 fn holds(layers: [u8], pass: Pass) -> Bool {
   claim result == is_held(layers, pass)
+  claim terminates
 
   size = layers.be32(0) else return false
   if size > layers.size - 4 { return false }
+
+  // allow(deep-input): the layers come from `build`, which makes at most `max_layers`.
   bloom.matches(layers[4..4 + Int(size)], pass) and not holds(layers[4 + Int(size)..], pass)
 }
 
@@ -63,10 +66,14 @@ fn build_layers(members: [Pass], outsiders: [Pass], salt: u32, layers_left: Size
     every pass in outsiders { not is_held(result, pass) }
   }
 
+  claim terminates
+
   if members.is_empty() { return [] }
   if layers_left == 0 { fail TooManyLayers {} }
   filter = bloom.build(members, outsiders.size, salt)
   mistakes = outsiders.filter(pass => bloom.matches(filter, pass))
+
+  // allow(deep-input): `layers_left` counts down from `max_layers`.
   later_layers = build_layers(mistakes, members, salt +% 1, layers_left - 1)
 
   var layers = List<u8>()
