@@ -1,7 +1,11 @@
 // An edition is the cascade for the list at one revision, and is named by that revision.
 import sha256
 import ./cascade { Cascade }
+import ./exceptions
 import ./passes { Revision }
+
+// This many exceptions are never worth a new cascade, however small it is.
+const always_short = 64
 
 pub type Digest = [u8; 32]
 
@@ -9,6 +13,12 @@ pub data Edition { cascade: Cascade, digest: Digest }
 
 pub fn Edition.new(take cascade: Cascade) -> Edition {
   Edition { digest: sha256.sha256(cascade.bytes), cascade }
+}
+
+// A list of exceptions is short until it takes a quarter as much memory as its cascade.
+pub fn Edition.is_short(self, exception_count: Size) -> Bool {
+  exception_count <= always_short
+    or exception_count * exceptions.bytes_per_pass <= @cascade.bytes.size / 4
 }
 
 // What a dock can hold: an edition, and the exceptions that bring it up to a revision.

@@ -10,6 +10,7 @@ import tasks
 import server/config
 import server/saved_state
 import ./envelope { Keyring }
+import ./publisher
 import ./state { database }
 import ./talk
 
@@ -34,7 +35,7 @@ fn run(address: net.Address, keyring: Keyring) {
   Console.line("listening on {address}")
   was_told_to_stop = tasks.cancel_when(
     () => {
-      talk.serve(socket, keyring)
+      tasks.cancel_when(() => talk.serve(socket, keyring), publisher.run)
       tasks.is_canceled()
     },
     () => { _ = Signal.wait_for_term() },

@@ -1,6 +1,6 @@
 // These tests run the real main on a simulated network, disk and clock.
 import tasks
-import server/scenarios { checkpoint, power_loss, send_sigterm, set_disk_fault, start }
+import server/scenarios { checkpoint, power_loss, send_sigterm, set_disk_fault, start, wait }
 import ./clients {
   Client, bad_request, blocked, client, conflict, forbidden, office, saved, try_later, valid,
 }
@@ -69,6 +69,42 @@ test "whatever fails, a request is saved whole or not at all, and a confirmed on
     start([])
     found = office("auditor").set(0, [])
     expect found == conflict(2) or (found == saved(0) and reply != saved(2))
+  })
+}
+
+// ## Editions
+
+fn passes(from: Int, count: Size, status: u8) -> List<(u64, u8)> {
+  List.filled_by(count, i => (u64(from + i), status))
+}
+
+// Lets the server build an edition if one is due, and returns the log lines of those that it built.
+fn publish() -> List<Text> {
+  since = checkpoint()
+  wait(6s)
+  since.log_lines().filter(line => line.contains("published"))
+}
+
+test "an edition is built for the first passes, and again when its exceptions grow long" {
+  with_server(() => {
+    expect publish().is_empty()
+    expect office().set(0, passes(0, 100, valid)) == saved(100)
+    expect publish() is [first] and first.contains("edition 100,")
+
+    expect office().set(100, passes(0, 64, blocked)) == saved(164)
+    expect publish().is_empty()
+    expect office().set(164, passes(64, 1, blocked)) == saved(165)
+    expect publish() is [second] and second.contains("edition 165,")
+  })
+}
+
+test "an edition that couldn't be saved is built again" {
+  with_server(() => {
+    expect office().set(0, [(7, valid)]) == saved(1)
+    set_disk_fault(:full)
+    expect publish().is_empty()
+    set_disk_fault(:ok)
+    expect publish().size == 1
   })
 }
 
