@@ -22,6 +22,11 @@ fn Keyring.key_of(self, sender: Sender) -> [u8; 32] {
   sha256.hmac_bytes(@secret, concat(["sender", sender.be_bytes()]))
 }
 
+// Unlike its own key, this one is never given to the dock.
+pub fn Keyring.ticket_key(self, dock: Sender, address: [u8]) -> [u8; 32] {
+  sha256.hmac_bytes(@secret, concat(["ticket", dock.be_bytes(), address]))
+}
+
 // A request whose tag was right. Only `open` can make one.
 pub type Envelope {
   pub readonly kind: u8,

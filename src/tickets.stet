@@ -1,0 +1,48 @@
+// A ticket is the server's permission for one download. The dock shows it with each request, so the
+// server remembers nothing about docks, and a download can go on after a restart.
+//
+// A ticket works only for the dock and the address that it was sent to. So the memory check can't
+// be skipped, and blocks can't be aimed at an address that never asked for them.
+import addr
+import arrays
+import sha256
+import ./editions { Version }
+import ./envelope { Keyring, Sender }
+import ./passes { Revision }
+
+// `held` is the revision of the exceptions to patch, or none for a fresh cascade.
+pub data Download { version: Version, held: Revision? }
+
+pub data Ticket { download: Download, stamp: [u8; 16] }
+
+// Issues and checks the tickets of one dock at one address.
+pub type Stamper { key: [u8; 32] }
+
+// The port is left out, since a mobile network may change it during a download.
+pub fn Stamper.new(keyring: Keyring, dock: Sender, address: addr.Addr) -> Stamper {
+  Stamper { key: keyring.ticket_key(dock, address.bytes()) }
+}
+
+// No edition is built at revision 0, so that can stand for none.
+pub fn Download.encode(self) -> List<u8> {
+  claim result.size == 24
+
+  var bytes = List<u8>()
+  bytes.put_be64(@version.edition)
+  bytes.put_be64(@version.revision)
+  bytes.put_be64(@held else 0)
+  bytes
+}
+
+pub fn Stamper.issue(self, download: Download) -> Ticket {
+  mac = sha256.hmac_bytes(@key, download.encode())
+  Ticket { download, stamp: arrays.filled_by(i => mac[i]) }
+}
+
+pub fn Stamper.redeem(self, ticket: Ticket) -> Download? {
+  if sha256.constant_time_eq(ticket.stamp, @issue(ticket.download).stamp) {
+    ticket.download
+  } else {
+    none
+  }
+}
