@@ -29,6 +29,23 @@ Any request may get one of these replies, which have no body.
 
 After CONFLICT, send the same changes with the revision that it gave. After TRY_LATER or no reply, the changes may have been saved, and it's safe to send them again before any later ones.
 
+## A dock
+A dock holds an *edition*, which is the cascade that was built at one revision and is named by it. It also holds the *exceptions* that bring that edition up to a later revision. These are the passes for which the cascade's answer has to be reversed, as u64s in rising order. The *digest* of it all is:
+
+    SHA-256(u64 edition | u64 revision | SHA-256(cascade) | exceptions)
+
+**CHECK_IN (0x02)** has a u32 that says how many bytes the dock has free beside its present list, and then that list's edition, revision and digest. A dock with no list gives zeros for those three.
+
+| Kind | Reply | Body | Meaning |
+|-|-|-|-|
+| 0x84 | CURRENT | | The dock's list is intact and up to date. |
+| 0x85 | OFFER | 40-byte ticket, u32 cascade size, u32 patch size, u32 exceptions size | The dock should download this. |
+| 0x86 | NO_ROOM | u32 | Nothing fits. That many free bytes would do. |
+
+A ticket begins with the edition and the revision on offer, and the rest is the server's own. An offer is one of two sorts:
+- **A fresh cascade.** The patch is its whole list of exceptions. It takes the cascade's size plus the exceptions' size in memory.
+- **More exceptions,** if the cascade's size is 0. The dock keeps its cascade. The patch is a rising list of passes, and each is added to the exceptions if it's not there, or removed if it is. That takes the patch's size plus the new exceptions' size.
+
 ## A cascade
 A cascade is a status, which is that of the passes in its first layer, and then any number of layers. Each layer is:
 

@@ -1,5 +1,6 @@
 // Clients for the scenes. They write and read bytes as PROTOCOL.md says, with none of the server's
 // code, so that a slip there can't be matched by one here.
+import cursor
 import sha256
 import server/scenarios { udp_connect_to, write_bytes }
 
@@ -61,4 +62,65 @@ pub fn Client.set(self, seen: u64, changes: [(u64, u8)]) -> Answer? {
   }
 
   @call(0x01, body)
+}
+
+// ## Docks
+
+pub const current = Answer { kind: 0x84 }
+
+pub fn no_room(needed: u32) -> Answer { Answer { kind: 0x86, body: concat([needed.be_bytes()]) } }
+
+// What a dock stores.
+pub data PassList {
+  edition: u64 = 0,
+  revision: u64 = 0,
+  cascade: List<u8> = [],
+  exceptions: List<u64> = [],
+}
+
+pub fn PassList.size(self) -> Int { @cascade.size + 8 * @exceptions.size }
+
+fn PassList.numbers(self) -> List<u8> { concat([@edition.be_bytes(), @revision.be_bytes()]) }
+
+pub fn PassList.digest(self) -> [u8; 32] {
+  var bytes = concat([@numbers(), sha256.sha256(@cascade)])
+  for pass in @exceptions { bytes.put_be64(pass) }
+
+  sha256.sha256(bytes)
+}
+
+pub data Offer {
+  ticket: List<u8>,
+  edition: u64,
+  revision: u64,
+  cascade_size: Int,
+  patch_size: Int,
+  exceptions_size: Int,
+}
+
+// `memory` is all that it has for lists, including the one that's active.
+pub data Dock { client: Client, memory: Int, active: PassList = PassList {} }
+
+pub fn dock(number: u32 = 1, memory: Int = 100_000) -> Dock {
+  Dock { client: client("dock-{number}", number), memory }
+}
+
+pub fn Dock.check_in(self) -> Answer? {
+  free_memory = u32(@memory - @active.size())
+  @client.call(0x02, concat([free_memory.be_bytes(), @active.numbers(), @active.digest()]))
+}
+
+// Checks in, and expects an offer.
+pub fn Dock.get_offer(self) -> Offer {
+  answer = @check_in() else panic("no reply")
+  expect answer.kind == 0x85 and answer.body.size == 52
+  var fields = cursor.new(concat([answer.body[..16], answer.body[40..]]))
+  Offer {
+    ticket: answer.body[..40],
+    edition: fields.be64(),
+    revision: fields.be64(),
+    cascade_size: fields.be32(),
+    patch_size: fields.be32(),
+    exceptions_size: fields.be32(),
+  }
 }

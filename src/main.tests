@@ -2,7 +2,8 @@
 import tasks
 import server/scenarios { checkpoint, power_loss, send_sigterm, set_disk_fault, start, wait }
 import ./clients {
-  Client, bad_request, blocked, client, conflict, forbidden, office, saved, try_later, valid,
+  Client, PassList, current, dock, no_room, bad_request, blocked, client, conflict, forbidden,
+  office, saved, try_later, valid,
 }
 
 with scenarios
@@ -108,13 +109,82 @@ test "an edition that couldn't be saved is built again" {
   })
 }
 
+// ## Checking in
+
+// Makes changes that are sure to be saved, whatever the revision is.
+fn change(changes: [(u64, u8)]) {
+  for batch in changes.chunks(128) {
+    seen = office().set(0, [])?.body.be64(0) else panic("no revision")
+    expect office().set(seen, batch)?.kind == 0x81
+  }
+}
+
+// Passes 0 to 99 are valid in edition 100, whose cascade is the single byte 1.
+fn with_simple_edition(scene: fn()) {
+  with_server(() => {
+    change(passes(0, 100, valid))
+    expect publish().size == 1
+    scene()
+  })
+}
+
+const simple_edition = PassList { edition: 100, revision: 100, cascade: [1] }
+
+test "a dock has to wait for the first edition" {
+  with_server(() => {
+    expect dock().check_in() == try_later
+    change([(7, valid)])
+    expect dock().check_in() == try_later
+    _ = publish()
+    expect dock().get_offer().edition == 1
+  })
+}
+
+test "a new dock is offered the cascade and its exceptions, only if they both fit" {
+  with_simple_edition(() => {
+    change(passes(0, 2, blocked))
+    expect dock(memory: 16).check_in() == no_room(17)
+    offer = dock(memory: 17).get_offer()
+    expect (offer.edition, offer.revision) == (100, 102)
+    expect (offer.cascade_size, offer.patch_size, offer.exceptions_size) == (1, 16, 16)
+  })
+}
+
+test "a dock that has an edition is offered just the exceptions that have changed" {
+  with_simple_edition(() => {
+    var holder = dock()
+    holder.active = simple_edition
+    expect holder.check_in() == current
+
+    change(passes(0, 2, blocked))
+    holder.active = PassList { ..simple_edition, revision: 102, exceptions: [0, 1] }
+    expect holder.check_in() == current
+
+    change([(50, blocked)])
+    offer = holder.get_offer()
+    expect (offer.cascade_size, offer.patch_size, offer.exceptions_size) == (0, 8, 24)
+  })
+}
+
+test "a dock whose list is damaged or unknown is offered a fresh one" {
+  with_simple_edition(() => {
+    var holder = dock()
+    holder.active = each(
+      PassList { ..simple_edition, cascade: [0] },
+      PassList { ..simple_edition, exceptions: [3] },
+      PassList { ..simple_edition, edition: 99 },
+      PassList { ..simple_edition, revision: u64.max_value() },
+    )
+    expect holder.get_offer().cascade_size == 1
+  })
+}
+
 // ## Keys
 
 test "a dock can't change a pass, even in the office's name" {
   with_server(() => {
-    dock = client("dock", 5)
-    expect dock.set(0, [(7, valid)]) == forbidden
-    expect Client { ..dock, sender: 0 }.set(0, [(7, valid)]) is none
+    expect dock().client.set(0, [(7, valid)]) == forbidden
+    expect Client { ..dock().client, sender: 0 }.set(0, [(7, valid)]) is none
     expect office().set(0, []) == saved(0)
   })
 }

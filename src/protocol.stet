@@ -1,13 +1,30 @@
 // The requests and replies, and their bytes. PROTOCOL.md describes them for a client's author.
+import arrays
 import cursor
+import ./editions { Digest, Version }
 import ./passes { Change, Revision, Status }
+import ./tickets { Ticket }
 
 // A request with this many fits the smallest packet that IPv6 allows.
 const max_changes = 128
 
-pub type Request = | set(seen: Revision, changes: List<Change>)
+pub data CheckIn { free_memory: u32, held: Version, digest: Digest }
 
-pub type Reply = saved(Revision) | conflict(Revision) | full | try_later | bad_request | forbidden
+// `exceptions_size` is that of the whole list, once it's patched.
+pub data Offer { ticket: Ticket, cascade_size: u32, patch_size: u32, exceptions_size: u32 }
+
+pub type Request = set(seen: Revision, changes: List<Change>) | check_in(CheckIn)
+
+pub type Reply =
+  | saved(Revision)
+  | conflict(Revision)
+  | full
+  | current
+  | offer(Offer)
+  | no_room(needed: u32)
+  | try_later
+  | bad_request
+  | forbidden
 
 data Malformed {}
 
@@ -20,6 +37,11 @@ pub fn parse(kind: u8, body: [u8]) -> Request? {
 fn read_request(kind: u8, edit fields: cursor.Cursor) -> Request {
   match kind {
     0x01 => :set(fields.be64(), read_changes(edit fields))
+    0x02 => :check_in(CheckIn {
+      free_memory: fields.be32(),
+      held: read_version(edit fields),
+      digest: read_array(edit fields),
+    })
     else => fail Malformed {}
   }
 }
@@ -35,11 +57,23 @@ fn read_changes(edit fields: cursor.Cursor) -> List<Change> {
   changes
 }
 
+fn read_version(edit fields: cursor.Cursor) -> Version {
+  Version { edition: fields.be64(), revision: fields.be64() }
+}
+
+fn read_array<n>(edit fields: cursor.Cursor) -> [u8; n] {
+  bytes = fields.bytes(n)
+  arrays.filled_by(i => bytes[i])
+}
+
 pub fn Reply.kind(self) -> u8 {
   match self {
     :saved(_) => 0x81
     :conflict(_) => 0x82
     :full => 0x83
+    :current => 0x84
+    :offer(_) => 0x85
+    :no_room(_) => 0x86
     :try_later => 0xf0
     :bad_request => 0xf1
     :forbidden => 0xf2
@@ -50,7 +84,15 @@ pub fn Reply.body(self) -> List<u8> {
   var body = List<u8>()
   match self {
     :saved(revision) | :conflict(revision) => body.put_be64(revision)
-    :full | :try_later | :bad_request | :forbidden => {}
+    :offer(offer) => {
+      body.extend(offer.ticket.download.encode())
+      body.extend(offer.ticket.stamp)
+      body.put_be32(offer.cascade_size)
+      body.put_be32(offer.patch_size)
+      body.put_be32(offer.exceptions_size)
+    }
+    :no_room(needed) => body.put_be32(needed)
+    :full | :current | :try_later | :bad_request | :forbidden => {}
   }
 
   body

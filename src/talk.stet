@@ -2,9 +2,12 @@
 // again, so the server never has to resend.
 import net
 import tasks
+import ./docks
 import ./envelope { Envelope, Keyring, Sender }
 import ./office
-import ./protocol { Reply, Request }
+import ./protocol { Reply }
+import ./state { database }
+import ./tickets { Stamper }
 
 // The most that IPv6 is sure to carry in one packet. A longer datagram is dropped.
 const max_datagram_size = 1232
@@ -33,17 +36,19 @@ fn next_datagram(socket: net.Socket) -> tasks.Next<Datagram> {
 
 fn handle_datagram(socket: net.Socket, keyring: Keyring, datagram: Datagram) {
   received = envelope.open(keyring, datagram.bytes) else return
-  reply = respond(received)
+  source = datagram.peer.endpoint() else panic("a UDP sender has an address")
+  reply = respond(received, Stamper(keyring, received.sender, source.address))
   _ = Udp.reply(socket, datagram.peer, received.seal_reply(reply.kind(), reply.body()))
 }
 
-fn respond(received: Envelope) -> Reply {
+fn respond(received: Envelope, stamper: Stamper) -> Reply {
   claim if received.sender != office_sender { office.set never called }
 
   request = protocol.parse(received.kind, received.body) else return :bad_request
   is_office = received.sender == office_sender
   match request {
     :set(seen, changes) if is_office => office.set(seen, changes)
+    :check_in(check_in) if not is_office => docks.check_in(database.state(), stamper, check_in)
     else => :forbidden
   }
 }

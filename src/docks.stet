@@ -1,0 +1,75 @@
+// Answers the docks. A dock checks in and is offered a download, fetches its blocks, and then asks
+// whether it may switch.
+import ./contents { Contents }
+import ./editions { Version }
+import ./plan
+import ./protocol { CheckIn, Offer, Reply }
+import ./state { State }
+import ./tickets { Download, Stamper }
+
+// The memory that an offer takes, beside what the dock already holds.
+spec fn memory_for(offer: Offer) -> Int {
+  is_fresh = offer.ticket.download.held is none
+  offer.exceptions_size + if is_fresh { offer.cascade_size } else { offer.patch_size }
+}
+
+pub fn check_in(state: State, stamper: Stamper, request: CheckIn) -> Reply {
+  // **Memory.** No download is offered that won't fit in the memory that the dock stated.
+  claim if result is :offer(offer) { memory_for(offer) <= request.free_memory }
+
+  // An offer is always of the list as it is now.
+  claim if result is :offer(offer) { offer.ticket.download.version.revision == state.revision }
+
+  held = recognize(state, request)
+  if held is some(old_list) and old_list.version.revision == state.revision { return :current }
+
+  // There's no version to offer until the first edition is built, or just after a flood of changes.
+  newest_version = state.newest_version() else return :try_later
+  newest = contents.work_out(state, newest_version) else return :try_later
+  fresh = plan.Fresh {
+    cascade_size: newest.cascade_size,
+    exceptions_size: newest.exceptions_size(),
+  }
+
+  correction = if held is some(old_list) { correct(state, old_list, newest_version) } else { none }
+
+  match plan.choose(request.free_memory, fresh, correction) {
+    :no_room(needed) => :no_room(u32(needed))
+    :fresh => :offer(Offer {
+      ticket: stamper.issue(Download { version: newest_version, held: none }),
+      cascade_size: fresh.cascade_size,
+      patch_size: fresh.exceptions_size,
+      exceptions_size: fresh.exceptions_size,
+    })
+    :correction => {
+      chosen = correction else panic("only a correction that exists is chosen")
+      version = Version { edition: request.held.edition, revision: state.revision }
+      :offer(Offer {
+        ticket: stamper.issue(Download { version, held: request.held.revision }),
+        cascade_size: 0,
+        patch_size: chosen.patch_size,
+        exceptions_size: chosen.new_exceptions_size,
+      })
+    }
+  }
+}
+
+// A dock whose copy is damaged, or whose edition has been given up, counts as holding nothing.
+fn recognize(state: State, request: CheckIn) -> Contents? {
+  held = try contents.work_out(state, request.held)
+  if held.has_digest(request.digest) { held } else { none }
+}
+
+// Returns none if the dock's edition is too far behind to correct.
+fn correct(state: State, held: Contents, newest: Version) -> plan.Correction? {
+  version = Version { edition: held.version.edition, revision: state.revision }
+  edition = try state.edition_of(version)
+  wanted = try contents.work_out(state, version)
+  plan.Correction {
+    patch_size: u32(wanted.patch_from(held).size),
+    old_exceptions_size: held.exceptions_size(),
+    new_exceptions_size: wanted.exceptions_size(),
+    stays_short: edition.is_short(wanted.exceptions.size),
+    has_newer_edition: newest.edition > version.edition,
+  }
+}
