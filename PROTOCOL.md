@@ -46,6 +46,19 @@ A ticket begins with the edition and the revision on offer, and the rest is the 
 - **A fresh cascade.** The patch is its whole list of exceptions. It takes the cascade's size plus the exceptions' size in memory.
 - **More exceptions,** if the cascade's size is 0. The dock keeps its cascade. The patch is a rising list of passes, and each is added to the exceptions if it's not there, or removed if it is. That takes the patch's size plus the new exceptions' size.
 
+**FETCH (0x03)** has the ticket, a u8 that's 0 for the cascade or 1 for the patch, and a u32 block number, from 0. Blocks can be fetched in any order, or several at once.
+
+**CONFIRM (0x04)** has the ticket, and the digest of the list that the dock has put together. It should work that out from what it has stored. The dock answers from its old list until it gets ACTIVATE, and then switches to the cascade and the exceptions in one step.
+
+| Kind | Reply | Body | Meaning |
+|-|-|-|-|
+| 0x87 | BLOCK | 512 bytes, or fewer in a part's last block | The reply's tag checks both the bytes and their place. |
+| 0x88 | ACTIVATE | u64 edition, u64 revision | The digest is right, so switch. |
+| 0x89 | MISMATCH | | It isn't. Discard the download, and check in again. |
+| 0x8a | GONE | | The ticket is no longer good. Check in again. |
+
+A ticket stays good while the list changes, and if the server restarts. It ends when its edition is given up, or the dock's IP address changes. If the next offer has the same edition, the dock can keep the blocks of the cascade that it has.
+
 ## A cascade
 A cascade is a status, which is that of the passes in its first layer, and then any number of layers. Each layer is:
 

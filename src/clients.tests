@@ -2,6 +2,7 @@
 // code, so that a slip there can't be matched by one here.
 import cursor
 import sha256
+import splitmix
 import server/scenarios { udp_connect_to, write_bytes }
 
 pub const secret = "a secret that only the tests use"
@@ -67,6 +68,11 @@ pub fn Client.set(self, seen: u64, changes: [(u64, u8)]) -> Answer? {
 // ## Docks
 
 pub const current = Answer { kind: 0x84 }
+pub const mismatch = Answer { kind: 0x89 }
+pub const gone = Answer { kind: 0x8a }
+
+pub const cascade_part: u8 = 0
+pub const patch_part: u8 = 1
 
 pub fn no_room(needed: u32) -> Answer { Answer { kind: 0x86, body: concat([needed.be_bytes()]) } }
 
@@ -87,6 +93,26 @@ pub fn PassList.digest(self) -> [u8; 32] {
   for pass in @exceptions { bytes.put_be64(pass) }
 
   sha256.sha256(bytes)
+}
+
+pub fn PassList.status_of(self, pass: u64) -> u8 {
+  var fields = cursor.new(@cascade), matches = 0
+  first_status = fields.u8()
+  while not fields.is_at_end() {
+    table_size = fields.be32() - 5
+    salt = u64(fields.be32())
+    probes = fields.u8()
+    table = fields.bytes(table_size)
+    is_match = every probe in 0..probes {
+      bit = Int(splitmix.mix(pass ^ splitmix.mix(salt * 256 + probe)) % u64(8 * table.size))
+      ((table[bit / 8] >> (bit % 8)) & 1) == 1
+    }
+
+    if not is_match { break }
+    matches += 1
+  }
+
+  if (matches % 2 == 1) != @exceptions.has(pass) { first_status } else { 1 - first_status }
 }
 
 pub data Offer {
@@ -123,4 +149,67 @@ pub fn Dock.get_offer(self) -> Offer {
     patch_size: fields.be32(),
     exceptions_size: fields.be32(),
   }
+}
+
+pub fn Dock.fetch(self, offer: Offer, part: u8, index: u32) -> Answer? {
+  @client.call(0x03, concat([offer.ticket, [part], index.be_bytes()]))
+}
+
+fn Dock.fetch_part(self, offer: Offer, part: u8, size: Int) -> List<u8> {
+  var bytes = List<u8>()
+  for index in 0..size.ceil_div(512) {
+    answer = @fetch(offer, part, u32(index)) else panic("no reply")
+    expect answer.kind == 0x87 and answer.body.size == min(size - bytes.size, 512)
+    bytes.extend(answer.body)
+  }
+
+  bytes
+}
+
+// Puts the new list together beside the active one, and expects them both to fit.
+pub fn Dock.download(self, offer: Offer) -> PassList {
+  is_fresh = offer.cascade_size > 0
+  var staged = if is_fresh { PassList {} } else { @active }
+  staged.edition = offer.edition
+  staged.revision = offer.revision
+  if is_fresh {
+    staged.cascade = @fetch_part(offer, cascade_part, offer.cascade_size)
+  }
+
+  patch = @fetch_part(offer, patch_part, offer.patch_size)
+  for bytes in patch.chunks(8) {
+    pass = bytes.be64(0) else panic("a patch is whole passes")
+    if staged.exceptions.find(pass) is some(at) {
+      _ = staged.exceptions.remove(at)
+    } else {
+      staged.exceptions.push(pass)
+    }
+  }
+
+  staged.exceptions.sort()
+  expect 8 * staged.exceptions.size == offer.exceptions_size
+  added = if is_fresh { staged.size() } else { patch.size + 8 * staged.exceptions.size }
+  expect @active.size() + added <= @memory
+  staged
+}
+
+pub fn Dock.confirm(self, offer: Offer, staged: PassList) -> Answer? {
+  @client.call(0x04, concat([offer.ticket, staged.digest()]))
+}
+
+pub fn Dock.finish(edit self, offer: Offer) {
+  staged = @download(offer)
+  expect @confirm(offer, staged) == Answer { kind: 0x88, body: staged.numbers() }
+  @active = staged
+}
+
+// Checks in, downloads what's offered and switches to it.
+pub fn Dock.update(edit self) -> ignorable Offer {
+  offer = @get_offer()
+  @finish(offer)
+  offer
+}
+
+pub fn Dock.knows(self, list: [(u64, u8)]) -> Bool {
+  list.all(((pass, status)) => @active.status_of(pass) == status)
 }

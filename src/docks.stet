@@ -1,11 +1,16 @@
 // Answers the docks. A dock checks in and is offered a download, fetches its blocks, and then asks
 // whether it may switch.
 import ./contents { Contents }
-import ./editions { Version }
+import ./editions { Digest, Version }
 import ./plan
-import ./protocol { CheckIn, Offer, Reply }
+import ./protocol { CheckIn, Offer, Part, Reply }
 import ./state { State }
-import ./tickets { Download, Stamper }
+import ./tickets { Download, Stamper, Ticket }
+
+// A block and its envelope fit the smallest datagram that every IPv4 host accepts.
+const block_size = 512
+
+// ## Checking in
 
 // The memory that an offer takes, beside what the dock already holds.
 spec fn memory_for(offer: Offer) -> Int {
@@ -72,4 +77,48 @@ fn correct(state: State, held: Contents, newest: Version) -> plan.Correction? {
     stays_short: edition.is_short(wanted.exceptions.size),
     has_newer_edition: newest.edition > version.edition,
   }
+}
+
+// ## Downloading
+
+pub fn fetch(state: State, stamper: Stamper, ticket: Ticket, part: Part, index: u32) -> Reply {
+  claim if result is :block(_) { stamper.redeem(ticket) is not none }
+
+  download = stamper.redeem(ticket) else return :gone
+  version = download.version
+  match part {
+    // The memory for a cascade was only checked if one was offered.
+    :cascade if download.held is not none => :bad_request
+    :cascade => {
+      edition = state.edition_of(version) else return :gone
+      block_of(edition.cascade.bytes, index)
+    }
+    :patch => {
+      // An edition has no exceptions at the revision that it was built from.
+      held_version = Version { ..version, revision: download.held else version.edition }
+      held = contents.work_out(state, held_version) else return :gone
+      wanted = contents.work_out(state, version) else return :gone
+      block_of(wanted.patch_from(held), index)
+    }
+  }
+}
+
+fn block_of(bytes: [u8], index: u32) -> Reply {
+  start = Int(index) * block_size
+  if start >= bytes.size { return :bad_request }
+  :block(bytes[start..].first_items(block_size))
+}
+
+pub fn confirm(state: State, stamper: Stamper, ticket: Ticket, digest: Digest) -> Reply {
+  // **Activation.** A dock is told to switch only to the version that it was offered, and only if
+  // the digest of what it has put together is that version's.
+  claim if result is :activate(version) {
+    stamper.redeem(ticket)?.version == version
+      and contents.work_out(state, version) is some(expected)
+      and expected.has_digest(digest)
+  }
+
+  download = stamper.redeem(ticket) else return :gone
+  expected = contents.work_out(state, download.version) else return :gone
+  if expected.has_digest(digest) { :activate(download.version) } else { :mismatch }
 }

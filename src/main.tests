@@ -2,8 +2,8 @@
 import tasks
 import server/scenarios { checkpoint, power_loss, send_sigterm, set_disk_fault, start, wait }
 import ./clients {
-  Client, PassList, current, dock, no_room, bad_request, blocked, client, conflict, forbidden,
-  office, saved, try_later, valid,
+  Client, cascade_part, patch_part, gone, mismatch, PassList, current, dock, no_room, bad_request,
+  blocked, client, conflict, forbidden, office, saved, try_later, valid,
 }
 
 with scenarios
@@ -176,6 +176,77 @@ test "a dock whose list is damaged or unknown is offered a fresh one" {
       PassList { ..simple_edition, revision: u64.max_value() },
     )
     expect holder.get_offer().cascade_size == 1
+  })
+}
+
+// ## Downloading
+
+// Enough for a cascade of two blocks.
+const city = passes(0, 1500, valid) + passes(1500, 1000, blocked)
+
+fn with_city(scene: fn()) {
+  with_server(() => {
+    change(city)
+    expect publish().size == 1
+    scene()
+  })
+}
+
+test "a dock takes a cascade, then exceptions, and then a fresh cascade" {
+  with_city(() => {
+    var holder = dock()
+    expect holder.update().cascade_size > 512 and holder.knows(city)
+    expect holder.check_in() == current
+
+    news = [(0, blocked), (1500, valid)] + passes(5000, 10, valid) + passes(6000, 10, blocked)
+    change(news)
+    expect holder.update().cascade_size == 0
+    expect holder.knows(news) and holder.knows(city[1..1500]) and holder.knows(city[1501..])
+
+    change(passes(0, 200, blocked))
+    expect publish().size == 1
+    expect holder.update().cascade_size > 0 and holder.active.exceptions.is_empty()
+    expect holder.knows(passes(0, 200, blocked)) and holder.knows(news)
+  })
+}
+
+test "a dock isn't told to activate what's incomplete, damaged or mixed" {
+  with_city(() => {
+    old_list = dock().download(dock().get_offer())
+    change(passes(0, 100, blocked))
+    expect publish().size == 1
+    change([(500, blocked)])
+
+    offer = dock().get_offer()
+    whole = dock().download(offer)
+    for broken in [
+      PassList { ..whole, cascade: whole.cascade[..512] },
+      PassList { ..whole, cascade: concat([old_list.cascade[..512], whole.cascade[512..]]) },
+      PassList { ..whole, cascade: concat([whole.cascade[512..], whole.cascade[..512]]) },
+      PassList { ..whole, cascade: old_list.cascade },
+      PassList { ..whole, exceptions: [] },
+      PassList { ..whole, exceptions: [501] },
+      old_list,
+    ] {
+      expect dock().confirm(offer, broken) == mismatch
+    }
+
+    expect dock().confirm(offer, whole)?.kind == 0x88
+  })
+}
+
+test "a ticket is good only for its own dock, and for what was offered" {
+  with_simple_edition(() => {
+    var holder = dock()
+    fresh = holder.update()
+    expect dock(2).fetch(fresh, cascade_part, 0) == gone
+    expect dock(2).confirm(fresh, simple_edition) == gone
+    expect holder.fetch(fresh, cascade_part, each(1, u32.max_value())) == bad_request
+    expect holder.fetch(fresh, patch_part, 0) == bad_request
+    expect holder.fetch(fresh, 2, 0) == bad_request
+
+    change([(1, blocked)])
+    expect holder.fetch(holder.get_offer(), cascade_part, 0) == bad_request
   })
 }
 

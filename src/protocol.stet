@@ -3,7 +3,7 @@ import arrays
 import cursor
 import ./editions { Digest, Version }
 import ./passes { Change, Revision, Status }
-import ./tickets { Ticket }
+import ./tickets { Download, Ticket }
 
 // A request with this many fits the smallest packet that IPv6 allows.
 const max_changes = 128
@@ -13,7 +13,13 @@ pub data CheckIn { free_memory: u32, held: Version, digest: Digest }
 // `exceptions_size` is that of the whole list, once it's patched.
 pub data Offer { ticket: Ticket, cascade_size: u32, patch_size: u32, exceptions_size: u32 }
 
-pub type Request = set(seen: Revision, changes: List<Change>) | check_in(CheckIn)
+pub type Part = cascade | patch
+
+pub type Request =
+  | set(seen: Revision, changes: List<Change>)
+  | check_in(CheckIn)
+  | fetch(Ticket, Part, index: u32)
+  | confirm(Ticket, Digest)
 
 pub type Reply =
   | saved(Revision)
@@ -22,6 +28,10 @@ pub type Reply =
   | current
   | offer(Offer)
   | no_room(needed: u32)
+  | block(List<u8>)
+  | activate(Version)
+  | mismatch
+  | gone
   | try_later
   | bad_request
   | forbidden
@@ -42,6 +52,8 @@ fn read_request(kind: u8, edit fields: cursor.Cursor) -> Request {
       held: read_version(edit fields),
       digest: read_array(edit fields),
     })
+    0x03 => :fetch(read_ticket(edit fields), read_part(edit fields), fields.be32())
+    0x04 => :confirm(read_ticket(edit fields), read_array(edit fields))
     else => fail Malformed {}
   }
 }
@@ -61,6 +73,21 @@ fn read_version(edit fields: cursor.Cursor) -> Version {
   Version { edition: fields.be64(), revision: fields.be64() }
 }
 
+fn read_ticket(edit fields: cursor.Cursor) -> Ticket {
+  version = read_version(edit fields)
+  held = fields.be64()
+  download = Download { version, held: if held == 0 { none } else { held } }
+  Ticket { download, stamp: read_array(edit fields) }
+}
+
+fn read_part(edit fields: cursor.Cursor) -> Part {
+  match fields.u8() {
+    0 => :cascade
+    1 => :patch
+    else => fail Malformed {}
+  }
+}
+
 fn read_array<n>(edit fields: cursor.Cursor) -> [u8; n] {
   bytes = fields.bytes(n)
   arrays.filled_by(i => bytes[i])
@@ -74,6 +101,10 @@ pub fn Reply.kind(self) -> u8 {
     :current => 0x84
     :offer(_) => 0x85
     :no_room(_) => 0x86
+    :block(_) => 0x87
+    :activate(_) => 0x88
+    :mismatch => 0x89
+    :gone => 0x8a
     :try_later => 0xf0
     :bad_request => 0xf1
     :forbidden => 0xf2
@@ -92,7 +123,12 @@ pub fn Reply.body(self) -> List<u8> {
       body.put_be32(offer.exceptions_size)
     }
     :no_room(needed) => body.put_be32(needed)
-    :full | :current | :try_later | :bad_request | :forbidden => {}
+    :block(bytes) => body.extend(bytes)
+    :activate(version) => {
+      body.put_be64(version.edition)
+      body.put_be64(version.revision)
+    }
+    :full | :current | :mismatch | :gone | :try_later | :bad_request | :forbidden => {}
   }
 
   body

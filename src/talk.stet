@@ -49,6 +49,10 @@ fn respond(received: Envelope, stamper: Stamper) -> Reply {
   match request {
     :set(seen, changes) if is_office => office.set(seen, changes)
     :check_in(check_in) if not is_office => docks.check_in(database.state(), stamper, check_in)
+    :fetch(ticket, part, index) if not is_office =>
+      docks.fetch(database.state(), stamper, ticket, part, index)
+    :confirm(ticket, digest) if not is_office =>
+      docks.confirm(database.state(), stamper, ticket, digest)
     else => :forbidden
   }
 }
