@@ -137,8 +137,9 @@ pub fn Dock.check_in(self) -> Answer? {
 }
 
 // Checks in, and expects an offer.
-pub fn Dock.get_offer(self) -> Offer {
-  answer = @check_in() else panic("no reply")
+pub fn Dock.get_offer(self) -> Offer { read_offer(@check_in() else panic("no reply")) }
+
+pub fn read_offer(answer: Answer) -> Offer {
   expect answer.kind == 0x85 and answer.body.size == 52
   var fields = cursor.new(concat([answer.body[..16], answer.body[40..]]))
   Offer {

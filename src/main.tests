@@ -250,6 +250,136 @@ test "a ticket is good only for its own dock, and for what was offered" {
   })
 }
 
+// ## While other things happen
+
+test "a download outlasts changes, a new edition and a power failure" {
+  with_city(() => {
+    change([(3, blocked)])
+    var holder = dock()
+    offer = holder.get_offer()
+
+    change(passes(100, 200, blocked))
+    expect publish().size == 1
+    power_loss()
+    start([])
+
+    holder.finish(offer)
+    expect holder.knows([(3, blocked)]) and holder.knows(city[4..])
+    holder.update()
+    expect holder.knows(passes(100, 200, blocked))
+  })
+}
+
+test "a dock whose edition has been given up starts afresh" {
+  with_simple_edition(() => {
+    var holder = dock()
+    offer = holder.update()
+    for round in 0..16 {
+      change(passes(0, 100, if round % 2 == 0 { blocked } else { valid }))
+      expect publish().size == 1
+    }
+
+    expect holder.fetch(offer, cascade_part, 0) == gone
+    expect holder.confirm(offer, holder.active) == gone
+    expect holder.update().edition == 1700
+  })
+}
+
+test "a dock with no room for a second cascade takes exceptions until it's full" {
+  with_city(() => {
+    var holder = dock()
+    holder.update()
+    holder.memory = holder.active.size() + 64
+    change(passes(0, 100, blocked))
+    expect publish().size == 1
+    expect holder.check_in()?.kind == 0x86
+
+    change(passes(4, 96, valid))
+    expect holder.update().cascade_size == 0 and holder.knows(passes(0, 4, blocked))
+  })
+}
+
+test "docks that update while the office writes each get the list at one revision" {
+  with_simple_edition(() => {
+    (lists, _) = simulate(
+      only: [],
+      () => tasks.all(
+        () => tasks.map_index(3, i => {
+          var holder = dock(u32(1 + i))
+          wait(100ms * i)
+          holder.update()
+          holder.active
+        }),
+        () => {
+          for i in 0..3 {
+            expect office().set(100 + u64(i), [(u64(i), blocked)]) == saved(101 + u64(i))
+          }
+        },
+      ),
+    )
+
+    for list in lists {
+      for pass in 0..100 {
+        expect list.status_of(u64(pass)) == if 100 + pass < list.revision { blocked } else { valid }
+      }
+    }
+  })
+}
+
+test "whatever fails while an edition is published, docks end up with the right list" {
+  with_simple_edition(() => {
+    var holder = dock()
+    holder.update()
+    change(passes(0, 70, blocked))
+    simulate(() => wait(6s))
+
+    change([(80, blocked)])
+    wait(6s)
+    expect holder.update().cascade_size > 0
+    expect holder.knows(passes(0, 70, blocked) + [(79, valid), (80, blocked), (81, valid)])
+  })
+}
+
+type Step = set(from: u8, count: u8, is_blocked: Bool) | pause | restart | check_in | finish
+
+test "whatever happens in between, a dock activates the list as it was offered" (
+  steps: List<Step>,
+  spare_memory: u16,
+) {
+  with_simple_edition(() => {
+    var list = Map.of_pairs(passes(0, 100, valid)), holder = dock(memory: spare_memory)
+    var pending: (clients.Offer, Map<u64, u8>)? = none
+    for step in steps.first_items(12) + [Step.check_in, Step.finish] {
+      match step {
+        :set(from, count, is_blocked) => {
+          changes = passes(from, count, if is_blocked { blocked } else { valid })
+          change(changes)
+          for (pass, status) in changes { list[pass] = status }
+        }
+        :pause => wait(6s)
+        :restart => {
+          power_loss()
+          start([])
+        }
+        :check_in => {
+          answer = holder.check_in() else panic("no reply")
+          if answer == current {
+            expect list.all((pass, status) => holder.knows([(pass, status)]))
+          }
+
+          has_nothing_to_fetch = answer == current or answer.kind == 0x86
+          pending = if has_nothing_to_fetch { none } else { (clients.read_offer(answer), list) }
+        }
+        :finish => {
+          (offer, offered) = pending.take() else continue
+          holder.finish(offer)
+          expect offered.all((pass, status) => holder.knows([(pass, status)]))
+        }
+      }
+    }
+  })
+}
+
 // ## Keys
 
 test "a dock can't change a pass, even in the office's name" {
