@@ -1,7 +1,9 @@
 // Answers the docks. A dock checks in and is offered a download, fetches its blocks, and then asks
 // whether it may switch.
+import ./cache
 import ./contents { Contents }
 import ./editions { Digest, Version }
+import ./envelope { Sender }
 import ./plan
 import ./protocol { CheckIn, Offer, Part, Reply }
 import ./state { State }
@@ -9,6 +11,9 @@ import ./tickets { Download, Stamper, Ticket }
 
 // A block and its envelope fit the smallest datagram that every IPv4 host accepts.
 const block_size = 512
+
+// The dock that sent a request.
+pub data Dock { number: Sender, stamper: Stamper }
 
 // ## Checking in
 
@@ -18,30 +23,36 @@ spec fn memory_for(offer: Offer) -> Int {
   offer.exceptions_size + if is_fresh { offer.cascade_size } else { offer.patch_size }
 }
 
-pub fn check_in(state: State, stamper: Stamper, request: CheckIn) -> Reply {
+pub fn check_in(state: State, dock: Dock, request: CheckIn) -> Reply {
   // **Memory.** No download is offered that won't fit in the memory that the dock stated.
-  claim if result is :offer(offer) { memory_for(offer) <= request.free_memory }
+  claim if succeeds and result is :offer(offer) { memory_for(offer) <= request.free_memory }
 
   // An offer is always of the list as it is now.
-  claim if result is :offer(offer) { offer.ticket.download.version.revision == state.revision }
+  claim if succeeds and result is :offer(offer) {
+    offer.ticket.download.version.revision == state.revision
+  }
 
-  held = recognize(state, request)
+  held = recognize(state, dock, request)
   if held is some(old_list) and old_list.version.revision == state.revision { return :current }
 
   // There's no version to offer until the first edition is built, or just after a flood of changes.
   newest_version = state.newest_version() else return :try_later
-  newest = contents.work_out(state, newest_version) else return :try_later
+  newest = cache.find(state, newest_version, dock.number) else return :try_later
   fresh = plan.Fresh {
     cascade_size: newest.cascade_size,
     exceptions_size: newest.exceptions_size(),
   }
 
-  correction = if held is some(old_list) { correct(state, old_list, newest_version) } else { none }
+  correction = if held is some(old_list) {
+    correct(state, dock, old_list, newest_version)
+  } else {
+    none
+  }
 
   match plan.choose(request.free_memory, fresh, correction) {
     :no_room(needed) => :no_room(u32(needed))
     :fresh => :offer(Offer {
-      ticket: stamper.issue(Download { version: newest_version, held: none }),
+      ticket: dock.stamper.issue(Download { version: newest_version, held: none }),
       cascade_size: fresh.cascade_size,
       patch_size: fresh.exceptions_size,
       exceptions_size: fresh.exceptions_size,
@@ -50,7 +61,7 @@ pub fn check_in(state: State, stamper: Stamper, request: CheckIn) -> Reply {
       chosen = correction else panic("only a correction that exists is chosen")
       version = Version { edition: request.held.edition, revision: state.revision }
       :offer(Offer {
-        ticket: stamper.issue(Download { version, held: request.held.revision }),
+        ticket: dock.stamper.issue(Download { version, held: request.held.revision }),
         cascade_size: 0,
         patch_size: chosen.patch_size,
         exceptions_size: chosen.new_exceptions_size,
@@ -60,16 +71,16 @@ pub fn check_in(state: State, stamper: Stamper, request: CheckIn) -> Reply {
 }
 
 // A dock whose copy is damaged, or whose edition has been given up, counts as holding nothing.
-fn recognize(state: State, request: CheckIn) -> Contents? {
-  held = try contents.work_out(state, request.held)
+fn recognize(state: State, dock: Dock, request: CheckIn) -> Frozen<Contents>? {
+  held = try cache.find(state, request.held, dock.number)
   if held.has_digest(request.digest) { held } else { none }
 }
 
 // Returns none if the dock's edition is too far behind to correct.
-fn correct(state: State, held: Contents, newest: Version) -> plan.Correction? {
+fn correct(state: State, dock: Dock, held: Contents, newest: Version) -> plan.Correction? {
   version = Version { edition: held.version.edition, revision: state.revision }
   edition = try state.edition_of(version)
-  wanted = try contents.work_out(state, version)
+  wanted = try cache.find(state, version, dock.number)
   plan.Correction {
     patch_size: u32(wanted.patch_from(held).size),
     old_exceptions_size: held.exceptions_size(),
@@ -81,10 +92,10 @@ fn correct(state: State, held: Contents, newest: Version) -> plan.Correction? {
 
 // ## Downloading
 
-pub fn fetch(state: State, stamper: Stamper, ticket: Ticket, part: Part, index: u32) -> Reply {
-  claim if result is :block(_) { stamper.redeem(ticket) is not none }
+pub fn fetch(state: State, dock: Dock, ticket: Ticket, part: Part, index: u32) -> Reply {
+  claim if succeeds and result is :block(_) { dock.stamper.redeem(ticket) is not none }
 
-  download = stamper.redeem(ticket) else return :gone
+  download = dock.stamper.redeem(ticket) else return :gone
   version = download.version
   match part {
     // The memory for a cascade was only checked if one was offered.
@@ -96,8 +107,8 @@ pub fn fetch(state: State, stamper: Stamper, ticket: Ticket, part: Part, index: 
     :patch => {
       // An edition has no exceptions at the revision that it was built from.
       held_version = Version { ..version, revision: download.held else version.edition }
-      held = contents.work_out(state, held_version) else return :gone
-      wanted = contents.work_out(state, version) else return :gone
+      held = cache.find(state, held_version, dock.number) else return :gone
+      wanted = cache.find(state, version, dock.number) else return :gone
       block_of(wanted.patch_from(held), index)
     }
   }
@@ -109,16 +120,17 @@ fn block_of(bytes: [u8], index: u32) -> Reply {
   :block(bytes[start..].first_items(block_size))
 }
 
-pub fn confirm(state: State, stamper: Stamper, ticket: Ticket, digest: Digest) -> Reply {
+pub fn confirm(state: State, dock: Dock, ticket: Ticket, digest: Digest) -> Reply {
   // **Activation.** A dock is told to switch only to the version that it was offered, and only if
   // the digest of what it has put together is that version's.
-  claim if result is :activate(version) {
-    stamper.redeem(ticket)?.version == version
-      and contents.work_out(state, version) is some(expected)
-      and expected.has_digest(digest)
+  claim if succeeds and result is :activate(version) {
+    dock.stamper.redeem(ticket)?.version == version
+      and any cache.find(_, asked, _) returned some(found) {
+        asked == version and found.has_digest(digest)
+      }
   }
 
-  download = stamper.redeem(ticket) else return :gone
-  expected = contents.work_out(state, download.version) else return :gone
+  download = dock.stamper.redeem(ticket) else return :gone
+  expected = cache.find(state, download.version, dock.number) else return :gone
   if expected.has_digest(digest) { :activate(download.version) } else { :mismatch }
 }

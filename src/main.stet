@@ -9,6 +9,7 @@ import system
 import tasks
 import server/config
 import server/saved_state
+import ./cache { Cache }
 import ./envelope { Keyring }
 import ./publisher
 import ./state { database }
@@ -50,7 +51,7 @@ fn main() {
   options = cli.read<Options>("passlist")
   keyring = read_keyring()
   data: Path = options.data?.path() else "data"
-  with saved_state.Store = database.open_in(data, saved_state.Options {}) {
+  with saved_state.Store = database.open_in(data, saved_state.Options {}), Cache = cache.new() {
     database.upkeep().run(() => run(options.listen, keyring))
   }
 }

@@ -250,6 +250,23 @@ test "a ticket is good only for its own dock, and for what was offered" {
   })
 }
 
+test "a dock that makes the server work too hard has to wait, and others don't" {
+  with_simple_edition(() => {
+    change(passes(1000, 100, valid))
+    var greedy = dock()
+    kinds = List.filled_by(70, i => {
+      greedy.active = PassList { ..simple_edition, revision: u64(100 + i), cascade: [] }
+      greedy.check_in()?.kind
+    })
+
+    // Its first check-in also works out the newest version.
+    expect kinds == List.filled_by(70, i => some(u8(if i < 59 { 0x85 } else { 0xf0 })))
+    expect dock(2).get_offer().revision == 200
+    wait(1m)
+    expect greedy.get_offer().revision == 200
+  })
+}
+
 // ## While other things happen
 
 test "a download outlasts changes, a new edition and a power failure" {

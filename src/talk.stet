@@ -2,7 +2,8 @@
 // again, so the server never has to resend.
 import net
 import tasks
-import ./docks
+import ./cache
+import ./docks { Dock }
 import ./envelope { Envelope, Keyring, Sender }
 import ./office
 import ./protocol { Reply }
@@ -37,7 +38,8 @@ fn next_datagram(socket: net.Socket) -> tasks.Next<Datagram> {
 fn handle_datagram(socket: net.Socket, keyring: Keyring, datagram: Datagram) {
   received = envelope.open(keyring, datagram.bytes) else return
   source = datagram.peer.endpoint() else panic("a UDP sender has an address")
-  reply = respond(received, Stamper(keyring, received.sender, source.address))
+  stamper = Stamper(keyring, received.sender, source.address)
+  reply = respond(received, stamper) catch cache.TooMuchWork(_) { Reply.try_later }
   _ = Udp.reply(socket, datagram.peer, received.seal_reply(reply.kind(), reply.body()))
 }
 
@@ -45,14 +47,16 @@ fn respond(received: Envelope, stamper: Stamper) -> Reply {
   claim if received.sender != office_sender { office.set never called }
 
   request = protocol.parse(received.kind, received.body) else return :bad_request
-  is_office = received.sender == office_sender
+  if received.sender == office_sender {
+    :set(seen, changes) = request else return :forbidden
+    return office.set(seen, changes)
+  }
+
+  dock = Dock { number: received.sender, stamper }
   match request {
-    :set(seen, changes) if is_office => office.set(seen, changes)
-    :check_in(check_in) if not is_office => docks.check_in(database.state(), stamper, check_in)
-    :fetch(ticket, part, index) if not is_office =>
-      docks.fetch(database.state(), stamper, ticket, part, index)
-    :confirm(ticket, digest) if not is_office =>
-      docks.confirm(database.state(), stamper, ticket, digest)
-    else => :forbidden
+    :check_in(check_in) => docks.check_in(database.state(), dock, check_in)
+    :fetch(ticket, part, index) => docks.fetch(database.state(), dock, ticket, part, index)
+    :confirm(ticket, digest) => docks.confirm(database.state(), dock, ticket, digest)
+    :set(_, _) => :forbidden
   }
 }
