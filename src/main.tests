@@ -407,6 +407,25 @@ test "a dock can't change a pass, even in the office's name" {
   })
 }
 
+test "the office can't act as a dock" {
+  with_simple_edition(() => {
+    expect clients.Dock { ..dock(), client: office() }.check_in() == forbidden
+  })
+}
+
+test "any signed request gets a reply that's no longer than itself" (
+  sender: u32,
+  kind: u8,
+  filler: u8,
+  size: u8,
+) {
+  with_simple_edition(() => {
+    body = List.filled(each(size, 8, 45, 52, 72), filler)
+    answer = client("anyone", sender).call(kind % 8, body) else panic("no reply")
+    expect answer.body.size <= body.size
+  })
+}
+
 test "a datagram that's damaged or cut short gets no reply" {
   with_server(() => {
     request = office().seal(0x01, [0; 8])

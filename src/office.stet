@@ -6,6 +6,8 @@ import ./state { database }
 
 // Replies `saved` only once the changes are on disk.
 pub fn set(seen: Revision, changes: [Change]) -> Reply {
+  claim result is :saved(_) | :conflict(_) | :full | :try_later
+
   database.change(rules.no_caller(), (state, _) => {
     was_applied = state.apply(seen, changes)
     if was_applied { Reply.saved(state.revision) } else { Reply.conflict(state.revision) }

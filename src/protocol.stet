@@ -39,6 +39,10 @@ pub type Reply =
 data Malformed {}
 
 pub fn parse(kind: u8, body: [u8]) -> Request? {
+  // Each request is as long as its longest reply, apart from a block.
+  claim if result is some(:set(_, _)) { body.size >= 8 }
+  claim if result is some(:check_in(_) | :confirm(_, _)) { body.size >= 52 }
+
   var fields = cursor.new(body)
   request = read_request(kind, edit fields) catch _ { return none }
   if fields.is_at_end() { request } else { none }

@@ -67,6 +67,9 @@ pub fn State.apply(edit self, seen: Revision, changes: [Change]) -> Bool {
 
 // Returns the valid passes, and then the blocked ones.
 pub fn State.passes_by_status(self) -> (List<Pass>, List<Pass>) {
+  claim every pass: Pass { result.0.has(pass) == (@passes.get(pass) == Status.valid) }
+  claim every pass: Pass { result.1.has(pass) == (@passes.get(pass) == Status.blocked) }
+
   var valid = List<Pass>(), blocked = List<Pass>()
   for row in @passes.all() {
     match row.value() {

@@ -36,6 +36,12 @@ fn next_datagram(socket: net.Socket) -> tasks.Next<Datagram> {
 }
 
 fn handle_datagram(socket: net.Socket, keyring: Keyring, datagram: Datagram) {
+  // **Floods.** A reply is never longer than its request, unless it's a block. That takes a ticket,
+  // which was sent to the same address.
+  claim before Udp.reply(_, _, bytes) {
+    bytes.size <= datagram.bytes.size or docks.fetch returned :block(_)
+  }
+
   received = envelope.open(keyring, datagram.bytes) else return
   source = datagram.peer.endpoint() else panic("a UDP sender has an address")
   stamper = Stamper(keyring, received.sender, source.address)
@@ -45,6 +51,9 @@ fn handle_datagram(socket: net.Socket, keyring: Keyring, datagram: Datagram) {
 
 fn respond(received: Envelope, stamper: Stamper) -> Reply {
   claim if received.sender != office_sender { office.set never called }
+  claim if succeeds {
+    result.body().size <= received.body.size or docks.fetch returned :block(_)
+  }
 
   request = protocol.parse(received.kind, received.body) else return :bad_request
   if received.sender == office_sender {
