@@ -1,0 +1,191 @@
+#!/usr/bin/env python3
+"""A sample office and dock, written from PROTOCOL.md.
+
+  passlist.py key SENDER                          print a sender's key, from PASS_SECRET
+  passlist.py set HOST:PORT                       send lines such as "1234 blocked" from stdin
+  passlist.py update HOST:PORT DOCK MEMORY FILE   bring the list in FILE up to date
+  passlist.py lookup FILE PASS...                 answer from FILE, with no network
+
+`set` and `update` need the sender's key in PASS_KEY. The office is sender 0.
+"""
+import hashlib
+import hmac
+import itertools
+import os
+import socket
+import struct
+import sys
+import time
+from dataclasses import dataclass
+
+STATUSES = ["valid", "blocked"]
+SET, CHECK_IN, FETCH, CONFIRM = range(1, 5)
+SAVED, CONFLICT, FULL, CURRENT, OFFER, NO_ROOM, BLOCK, ACTIVATE, MISMATCH, GONE = range(0x81, 0x8B)
+TRY_LATER = 0xF0
+CASCADE, PATCH = 0, 1
+
+
+class Refused(Exception):
+    pass
+
+
+def derive_key(secret, sender):
+    return hmac.digest(secret.encode(), b"sender" + struct.pack(">I", sender), "sha256")
+
+
+class Link:
+    def __init__(self, address, sender, key, timeout=1.0):
+        host, _, port = address.rpartition(":")
+        family, *_, place = socket.getaddrinfo(host.strip("[]"), port, type=socket.SOCK_DGRAM)[0]
+        self.socket = socket.socket(family, socket.SOCK_DGRAM)
+        self.socket.connect(place)
+        self.socket.settimeout(timeout)
+        self.sender, self.key, self.timeout = sender, key, timeout
+
+    def tag(self, data):
+        return hmac.digest(self.key, data, "sha256")[:16]
+
+    def call(self, kind, body, *expected):
+        """Asks until it gets an answer, and returns that answer's kind and body."""
+        for _ in range(60):
+            request = struct.pack(">BBI", 1, kind, self.sender) + os.urandom(8) + body
+            request += self.tag(request)
+            try:
+                self.socket.send(request)
+                while True:
+                    reply = self.socket.recv(2048)
+                    if hmac.compare_digest(reply[-16:], self.tag(reply[:-16] + request[-16:])):
+                        break
+            except socket.timeout:
+                continue
+            except ConnectionRefusedError:
+                reply = None
+            if reply is None or reply[1] == TRY_LATER:
+                time.sleep(self.timeout)
+            elif reply[1] in expected:
+                return reply[1], reply[14:-16]
+            else:
+                raise Refused(f"the server replied {reply[1]:#x}")
+        raise Refused("the server didn't answer")
+
+
+def send_changes(link, changes):
+    """Sends (pass, status) pairs, and returns the list's revision."""
+    changes, revision = iter(changes), bytes(8)
+    while True:
+        batch = b"".join(struct.pack(">QB", *change) for change in itertools.islice(changes, 128))
+        kind = CONFLICT
+        while kind == CONFLICT:
+            kind, revision = link.call(SET, revision + batch, SAVED, CONFLICT)
+        if not batch:
+            return int.from_bytes(revision, "big")
+
+
+def mix(x):
+    x = (x ^ x >> 30) * 0xBF58476D1CE4E5B9 % 2**64
+    x = (x ^ x >> 27) * 0x94D049BB133111EB % 2**64
+    return x ^ x >> 31
+
+
+def read_passes(data):
+    return frozenset(number for (number,) in struct.iter_unpack(">Q", data))
+
+
+@dataclass(frozen=True)
+class PassList:
+    edition: int = 0
+    revision: int = 0
+    cascade: bytes = b""
+    exceptions: frozenset = frozenset()
+
+    def size(self):
+        return len(self.cascade) + 8 * len(self.exceptions)
+
+    def numbers(self):
+        return struct.pack(">QQ", self.edition, self.revision)
+
+    def exception_bytes(self):
+        return b"".join(struct.pack(">Q", number) for number in sorted(self.exceptions))
+
+    def digest(self):
+        cascade_hash = hashlib.sha256(self.cascade).digest()
+        return hashlib.sha256(self.numbers() + cascade_hash + self.exception_bytes()).digest()
+
+    def status_of(self, number):
+        at, matches = 1, 0
+        while at < len(self.cascade):
+            size, salt, probes = struct.unpack_from(">IIB", self.cascade, at)
+            bits = (mix(number ^ mix(salt * 256 + i)) % (8 * (size - 5)) for i in range(probes))
+            if not all(self.cascade[at + 9 + bit // 8] >> bit % 8 & 1 for bit in bits):
+                break
+            at, matches = at + 4 + size, matches + 1
+        is_held = (matches % 2 == 1) != (number in self.exceptions)
+        return self.cascade[0] if is_held else 1 - self.cascade[0]
+
+    def save(self, path):
+        """Renaming the file switches to the cascade and its exceptions in one step."""
+        with open(path + ".new", "wb") as file:
+            file.write(self.numbers() + struct.pack(">I", len(self.cascade)))
+            file.write(self.cascade + self.exception_bytes())
+            file.flush()
+            os.fsync(file.fileno())
+        os.replace(path + ".new", path)
+
+    @staticmethod
+    def load(path):
+        with open(path, "rb") as file:
+            edition, revision, size = struct.unpack(">QQI", file.read(20))
+            return PassList(edition, revision, file.read(size), read_passes(file.read()))
+
+
+def update(link, held, memory):
+    """Returns the list to activate, and how many of its bytes were fetched."""
+    free = struct.pack(">I", max(memory - held.size(), 0))
+    kind, offer = link.call(CHECK_IN, free + held.numbers() + held.digest(), CURRENT, OFFER, NO_ROOM)
+    if kind == CURRENT:
+        return held, 0
+    if kind == NO_ROOM:
+        raise Refused(f"no room: it takes {int.from_bytes(offer, 'big')} free bytes")
+    ticket = offer[:40]
+    edition, revision, cascade_size, patch_size, _ = struct.unpack(">QQ24xIII", offer)
+
+    def fetch(part, size):
+        requests = (ticket + struct.pack(">BI", part, i) for i in range((size + 511) // 512))
+        return b"".join(link.call(FETCH, request, BLOCK)[1] for request in requests)
+
+    base = PassList(cascade=fetch(CASCADE, cascade_size)) if cascade_size else held
+    exceptions = base.exceptions ^ read_passes(fetch(PATCH, patch_size))
+    staged = PassList(edition, revision, base.cascade, exceptions)
+    link.call(CONFIRM, ticket + staged.digest(), ACTIVATE)
+    return staged, cascade_size + patch_size
+
+
+def main(args):
+    def link_as(address, sender):
+        return Link(address, sender, bytes.fromhex(os.environ["PASS_KEY"]))
+
+    match args:
+        case ["key", sender]:
+            print(derive_key(os.environ["PASS_SECRET"], int(sender)).hex())
+        case ["set", address]:
+            lines = (line.split() for line in sys.stdin if line.strip())
+            changes = ((int(number), STATUSES.index(status)) for number, status in lines)
+            print("revision", send_changes(link_as(address, 0), changes))
+        case ["update", address, dock, memory, path]:
+            held = PassList.load(path) if os.path.exists(path) else PassList()
+            new, fetched = update(link_as(address, int(dock)), held, int(memory))
+            new.save(path)
+            print(f"edition {new.edition}, revision {new.revision}, fetched {fetched} bytes")
+        case ["lookup", path, *numbers]:
+            held = PassList.load(path)
+            for number in numbers:
+                print(number, STATUSES[held.status_of(int(number))])
+        case _:
+            sys.exit(__doc__)
+
+
+if __name__ == "__main__":
+    try:
+        main(sys.argv[1:])
+    except Refused as refusal:
+        sys.exit(str(refusal))
