@@ -1,0 +1,136 @@
+#!/usr/bin/env python3
+"""Runs a city's list through the built server: a million passes, or the number given."""
+import os
+import random
+import subprocess
+import sys
+import time
+from concurrent.futures import ThreadPoolExecutor
+
+sys.dont_write_bytecode = True
+sys.path.insert(0, os.path.join(os.path.dirname(__file__), "..", "client"))
+import passlist
+from passlist import PassList, Refused
+
+COUNT = int(sys.argv[1]) if len(sys.argv) > 1 else 1_000_000
+MAX_PASSES = 10_000_000
+ADDRESS = f"127.0.0.1:{os.environ['PORT']}"
+SECRET = "0123456789abcdef0123456789abcdef"
+MEMORY = 16 << 20
+VALID, BLOCKED = 0, 1
+began = time.monotonic()
+
+
+def report(text):
+    print(f"{time.monotonic() - began:6.1f} s  {text}", flush=True)
+
+
+def start():
+    command = [os.environ["PROGRAM"], "--listen", ADDRESS]
+    server = subprocess.Popen(command, env={**os.environ, "PASS_SECRET": SECRET}, stdout=subprocess.PIPE)
+    assert server.stdout.readline().startswith(b"listening")
+    return server
+
+
+def link(sender, timeout=2.0):
+    return passlist.Link(ADDRESS, sender, passlist.derive_key(SECRET, sender), timeout)
+
+
+class LossySocket:
+    """Loses, repeats and damages datagrams."""
+
+    def __init__(self, inner):
+        self.inner, self.random = inner, random.Random(1)
+
+    def send(self, data):
+        for _ in range(self.random.choices([0, 1, 2], [1, 8, 1])[0]):
+            self.inner.send(data)
+
+    def recv(self, size):
+        data = bytearray(self.inner.recv(size))
+        if self.random.random() < 0.1:
+            data[self.random.randrange(len(data))] ^= 1
+        return bytes(data)
+
+
+def pass_at(index):
+    return passlist.mix(index)
+
+
+changed = {}
+
+
+def status_at(index):
+    return changed.get(index, BLOCKED if index % 20 == 0 else VALID)
+
+
+def flip(indexes):
+    changed.update({index: 1 - status_at(index) for index in indexes})
+    return passlist.send_changes(link(0), ((pass_at(i), status_at(i)) for i in indexes))
+
+
+def check(held, step):
+    for index in [*range(0, COUNT, step), *changed]:
+        assert held.status_of(pass_at(index)) == status_at(index), index
+
+
+def wait_for_short_list():
+    """Returns a new dock's list, once the server has no more cause to build."""
+    for _ in range(120):
+        held, _ = passlist.update(link(1), PassList(), MEMORY)
+        is_short = 8 * len(held.exceptions) <= len(held.cascade) // 4
+        if is_short and held.revision - held.edition <= 125_000:
+            return held
+        time.sleep(1)
+    raise AssertionError("no edition was built")
+
+
+server = start()
+try:
+    revision = passlist.send_changes(link(0), ((pass_at(i), status_at(i)) for i in range(COUNT)))
+    assert revision == COUNT
+    report(f"issued {COUNT} passes, with one in 20 blocked")
+    if COUNT == MAX_PASSES:
+        try:
+            passlist.send_changes(link(0), [(pass_at(COUNT), VALID)])
+            raise AssertionError("the list went over its limit")
+        except Refused as refusal:
+            assert str(refusal).endswith("0x83")
+
+    # Outrun the newest edition, so that the next one is built from the whole list.
+    held = None
+    while held is None or held.exceptions:
+        flip(range(130_000))
+        flip(range(130_000))
+        held = wait_for_short_list()
+    changed.clear()
+    assert 8 * len(held.cascade) < 0.65 * COUNT
+    report(f"a dock has a cascade of {len(held.cascade)} bytes")
+    check(held, 1)
+    report("it's right for every pass")
+
+    flip(range(7, COUNT, COUNT // 100))
+    server.kill()
+    server.wait()
+    server = start()
+    report("restarted after a kill")
+
+    def correct(dock):
+        return passlist.update(link(dock), held, MEMORY)
+
+    with ThreadPoolExecutor(50) as pool:
+        results = set(pool.map(correct, range(2, 2002)))
+    [(corrected, fetched)] = results
+    assert corrected.cascade == held.cascade and fetched == 800
+    check(corrected, 97)
+    report("2,000 docks took 100 corrections")
+
+    lossy = link(1, timeout=0.05)
+    lossy.socket = LossySocket(lossy.socket)
+    assert passlist.update(lossy, PassList(), MEMORY)[0] == corrected
+    report("a dock on a bad link got the same list")
+
+    server.terminate()
+    assert server.wait() == 0
+finally:
+    server.kill()
