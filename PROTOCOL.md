@@ -25,7 +25,7 @@ Any request may get one of these replies, which have no body.
 |-|-|-|-|
 | 0x81 | SAVED | the new revision | The changes are on disk. |
 | 0x82 | CONFLICT | the list's revision | The list isn't at the revision given, so nothing was changed. |
-| 0x83 | FULL | | The list would have too many passes, so nothing was changed. |
+| 0x83 | FULL | | The server has no room for more passes, so nothing was changed. |
 
 After CONFLICT, send the same changes with the revision that it gave. After TRY_LATER or no reply, the changes may have been saved, and it's safe to send them again before any later ones.
 

@@ -1,13 +1,25 @@
 // Answers the pass office, which issues, blocks and unblocks passes.
+import server/config
 import server/rules
 import ./passes { Change, Revision }
 import ./protocol { Reply }
-import ./state { database }
+import ./state { State, database }
+
+// A build puts every pass in a list, which may have as much again to spare, and then copies it for
+// another thread. The rest is for the layers and their mistakes.
+const build_bytes_per_pass = 32
+
+// New passes are refused while an edition can still be built, and a pass can still be blocked.
+fn has_room_for(state: State, changes: [Change]) -> Bool {
+  changes.all(change => state.is_issued(change.pass))
+    or config.has_memory_for_growth(state.pass_count() * build_bytes_per_pass)
+}
 
 // Replies `saved` only once the changes are on disk.
 pub fn set(seen: Revision, changes: [Change]) -> Reply {
   claim result is :saved(_) | :conflict(_) | :full | :try_later
 
+  if not has_room_for(database.state(), changes) { return :full }
   database.change(rules.no_caller(), (state, _) => {
     was_applied = state.apply(seen, changes)
     if was_applied { Reply.saved(state.revision) } else { Reply.conflict(state.revision) }

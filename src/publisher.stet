@@ -30,14 +30,14 @@ fn is_due(state: State) -> Bool {
   not edition.is_short(wrong.size)
 }
 
-fn snapshot_if_due(state: State) -> Snapshot? {
+fn snapshot_if_due(state: State) -> Frozen<Snapshot>? {
   if not is_due(state) { return none }
   (valid, blocked) = state.passes_by_status()
-  Snapshot { revision: state.revision, valid, blocked }
+  Frozen.of(Snapshot { revision: state.revision, valid, blocked })
 }
 
 fn build_if_due(state: State, seed: u32) -> (Revision, Frozen<Edition>)? {
-  snapshot = try try cores.compute(() => snapshot_if_due(state).map(found => Frozen.of(found)))
+  snapshot = try try cores.compute(() => snapshot_if_due(state))
   edition = try cores.compute(
     () => Frozen.of(Edition(cascade.build(snapshot.valid, snapshot.blocked, seed)))
   )

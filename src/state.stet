@@ -43,6 +43,10 @@ pub State is saved_state.Stored {
 
 // ## Passes
 
+pub fn State.pass_count(self) -> Size { @passes.size() }
+
+pub fn State.is_issued(self, pass: Pass) -> Bool { @passes.has(pass) }
+
 // Makes the changes in order, unless the list is no longer at the revision that the office saw.
 // That stops a late copy of an old datagram from undoing a newer one.
 pub fn State.apply(edit self, seen: Revision, changes: [Change]) -> Bool {
