@@ -3,6 +3,8 @@
 ## Open questions
 - **What is a dock's "stated memory"?** It's taken to be what the dock has free beside the list that it's using, since it has to go on answering until it switches. A dock that can hold one cascade but not two is told how much it lacks. Whether to drop its list and start empty is left to the dock.
 - **What about a pass that was never issued?** The spec promises nothing, and a cascade answers either way. A dock has to know by other means, such as the card's signature, that a pass is genuine.
+- **Who may talk to the server?** The spec doesn't say, so every datagram is signed with its sender's key. Nothing is encrypted, and one dock's key can't be revoked without changing the secret. A stolen key can read the list, but can't change it or fool another dock.
+- **What if the server is restored from an older backup?** Its list wins, and docks are moved back to it. The office has to send the lost changes again, and should do so before the docks can reach it. Change the secret too, since the revisions repeat, and a recorded request could be played again.
 
 ## What must always hold
 1. A complete edition gives the right answer for every pass that had been issued when it was built.
@@ -11,3 +13,15 @@
 4. A download that won't fit the dock's stated memory is never started.
 5. A change that the office was told is saved is never lost, and a late or repeated datagram never undoes it.
 6. Only the office can change a pass, and nobody can use the server to flood someone else.
+
+## Other rules
+- A pass can be blocked and unblocked, but never removed.
+- The list takes 10 million passes. New ones are refused sooner if the server would be left without the memory to build an edition. Issued ones can still be changed then.
+- An empty list has no edition, so docks are told to try later and keep what they have.
+- Exceptions are *long* once there are more than 64, and they take more than a quarter as much memory as their cascade.
+- Every five seconds, a new edition is built if the newest one's exceptions are long, or it's over 125,000 changes behind.
+- A dock that has room for either gets more exceptions, unless there's a newer edition and its exceptions would be long, or would leave no room for that edition. Otherwise it gets whichever fits.
+- A dock that's up to date is left alone, even if there's a newer edition.
+- The newest 16 editions are kept. One that's over 250,000 changes behind gets no more exceptions, and is given up when the next is built. If that's so of the newest, docks are told to try later.
+- The server works out at most 60 lists of exceptions a minute for one dock, not counting those that it has cached. Beyond that, the dock is told to try later.
+- PASS_SECRET has to be at least 32 bytes long.
