@@ -56,8 +56,6 @@ pub fn build(members: [Pass], outsiders: Size, salt: u32) -> List<u8> {
   bit_count = members.size * probes * 1443 / 1000
   var table = List.filled(max(bit_count.ceil_div(8), min_table_size), u8(0))
   for done, pass in members {
-    invariant every earlier in members[..done] { has_probes(table, salt, probes, earlier) }
-
     for probe in 0..probes {
       invariant every earlier in members[..done] { has_probes(table, salt, probes, earlier) }
       invariant has_probes(table, salt, probe, pass)

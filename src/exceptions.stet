@@ -58,7 +58,6 @@ pub fn patch(held: [Pass], wanted: [Pass]) -> List<Pass> {
 
   var differences = List<Pass>(), i = 0, j = 0
   while i < held.size or j < wanted.size {
-    invariant 0 <= i <= held.size and 0 <= j <= wanted.size
     invariant every pass: Pass {
       differences.has(pass) == (held[..i].has(pass) != wanted[..j].has(pass))
     }
