@@ -1,5 +1,4 @@
 // The requests and replies, and their bytes. PROTOCOL.md describes them for a client's author.
-import arrays
 import cursor
 import ./editions { Digest, Version }
 import ./passes { Change, Revision, Status }
@@ -93,8 +92,10 @@ fn read_part(edit fields: cursor.Cursor) -> Part {
 }
 
 fn read_array<n>(edit fields: cursor.Cursor) -> [u8; n] {
-  bytes = fields.bytes(n)
-  arrays.filled_by(i => bytes[i])
+  var bytes = [u8(0); n]
+  for edit byte in bytes { byte = fields.u8() }
+
+  bytes
 }
 
 pub fn Reply.kind(self) -> u8 {

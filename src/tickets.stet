@@ -4,7 +4,6 @@
 // A ticket works only for the dock and the address that it was sent to. So the memory check can't
 // be skipped, and blocks can't be aimed at an address that never asked for them.
 import addr
-import arrays
 import sha256
 import ./editions { Version }
 import ./envelope { Keyring, Sender }
@@ -36,7 +35,10 @@ pub fn Download.encode(self) -> List<u8> {
 
 pub fn Stamper.issue(self, download: Download) -> Ticket {
   mac = sha256.hmac_bytes(@key, download.encode())
-  Ticket { download, stamp: arrays.filled_by(i => mac[i]) }
+  var stamp = [u8(0); 16]
+  for i in 0..stamp.size { stamp[i] = mac[i] }
+
+  Ticket { download, stamp }
 }
 
 pub fn Stamper.redeem(self, ticket: Ticket) -> Download? {
