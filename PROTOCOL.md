@@ -19,7 +19,7 @@ Any request may get one of these replies, which have no body.
 | 0xf2 | FORBIDDEN | That request isn't for this sender. |
 
 ## The office
-**SET (0x01)** has the revision that the office last saw, and then up to 128 changes, each a pass and a status. They're made in order, all or none, and a pass that's new is issued. A change that makes no difference isn't counted.
+**SET (0x01)** has the revision that the office last saw, and then up to 128 changes, each a pass and a status. They're made in order, all or none, and a pass that's new is issued. The revision goes up by the number of them that made a difference, and by at least one. A SET with no changes just asks for the revision.
 
 | Kind | Reply | Body | Meaning |
 |-|-|-|-|

@@ -30,7 +30,7 @@ Give a dock two and a half times the cascade's size, so that it can fetch a new 
 - **An offer fits.** The sizes in an offer never add up to more than the dock said was free. That the blocks come to those sizes is only tested.
 - **A dock is told to activate only the version on its ticket, and only if it gave that version's digest.** That the digest covers every byte, and that the cache returns the right version, are only tested. The rest relies on SHA-256.
 - **A block is sent only for a ticket that passes its check, and no other reply is longer than its request.** That a ticket fails for another dock or address is only tested.
-- **Only a request from the office's number reaches the code that changes passes,** and one that names any revision but the present one changes nothing. That a sender can't be forged is only tested.
+- **Only a request from the office's number reaches the code that changes passes,** and one that names any revision but the present one changes nothing. Each request with changes that is applied raises the revision. That a sender can't be forged is only tested.
 
 ## What's checked or tested
 Every change is checked before it's saved, so that the revision never goes back and an edition is never altered.

@@ -2,8 +2,8 @@
 import tasks
 import server/scenarios { checkpoint, power_loss, send_sigterm, set_disk_fault, start, wait }
 import ./clients {
-  Client, cascade_part, patch_part, gone, mismatch, PassList, current, dock, no_room, bad_request,
-  blocked, client, conflict, forbidden, office, saved, try_later, valid,
+  Client, PassList, bad_request, blocked, cascade_part, client, conflict, current, dock, forbidden,
+  gone, mismatch, no_room, office, patch_part, saved, try_later, valid,
 }
 
 with scenarios
@@ -31,7 +31,15 @@ test "a late copy of an old request doesn't unblock a pass" {
     expect office().set(0, [(7, valid)]) == saved(1)
     expect office().set(1, [(7, blocked)]) == saved(2)
     expect office().set(0, [(7, valid)]) == conflict(2)
-    expect office().set(2, [(7, blocked)]) == saved(2)
+    expect office().set(2, [(7, blocked), (8, valid)]) == saved(3)
+  })
+}
+
+test "a request that was held up doesn't undo a later one, even if that made no difference" {
+  with_server(() => {
+    expect office().set(0, [(7, blocked)]) == saved(1)
+    expect office().set(1, [(7, blocked)]) == saved(2)
+    expect office().set(1, [(7, valid)]) == conflict(2)
   })
 }
 

@@ -14,5 +14,6 @@ pub fn Status.of_code(code: u8) -> Status? { Status.all.first_where(status => st
 // Gives a pass a status, and issues the pass if it's new.
 pub data Change { pass: Pass, status: Status }
 
-// The number of changes that the list has had, which names the list as it was then.
+// Names the list as it was at one time. It goes up by one for each change that makes a difference,
+// and by one for a request whose changes make none.
 pub type Revision = u64

@@ -53,7 +53,12 @@ pub fn State.apply(edit self, seen: Revision, changes: [Change]) -> Bool {
   claim result == (seen == old @revision)
   claim if not result { identical(self, old self) }
 
+  // So once a change is confirmed, no request that was sent before it can be applied.
+  claim if result and not changes.is_empty() { @revision > seen }
+
   if seen != @revision { return false }
+  if changes.is_empty() { return true }
+
   var made = List<Change>()
   for change in changes {
     if @passes.get(change.pass) == change.status { continue }
@@ -61,11 +66,8 @@ pub fn State.apply(edit self, seen: Revision, changes: [Change]) -> Bool {
     made.push(change)
   }
 
-  if not made.is_empty() {
-    @revision += u64(made.size)
-    @journal.insert(@revision, Batch { changes: made })
-  }
-
+  @revision += u64(max(made.size, 1))
+  if not made.is_empty() { @journal.insert(@revision, Batch { changes: made }) }
   true
 }
 
