@@ -4,6 +4,7 @@
 - **What is a dock's "stated memory"?** It's taken to be what the dock has free beside the list that it's using, since it has to go on answering until it switches. A dock that can hold one cascade but not two is told how much it lacks. Whether to drop its list and start empty is left to the dock.
 - **What about a pass that was never issued?** The spec promises nothing, and a cascade answers either way. A dock has to know by other means, such as the card's signature, that a pass is genuine.
 - **Who may talk to the server?** The spec doesn't say, so every datagram is signed with its sender's key. Nothing is encrypted, and one dock's key can't be revoked without changing the secret. A stolen key can read the list, but can't change it or fool another dock.
+- **What counts as a flood?** It's taken to be getting the server to send someone more bytes than it would have cost to send them directly. A recorded request with a forged source still draws one reply that's no longer than itself. Only a block is longer, and someone who has a key can fetch any number to an address at which they can read a ticket.
 - **What if the server is restored from an older backup?** Its list wins, and docks are moved back to it. The office has to send the lost changes again, and should do so before the docks can reach it. Change the secret too, since the revisions repeat, and a recorded request could be played again.
 
 ## What must always hold
@@ -24,4 +25,5 @@
 - A dock that's up to date is left alone, even if there's a newer edition.
 - The newest 16 editions are kept. One that's over 250,000 changes behind gets no more exceptions, and is given up when the next is built. If that's so of the newest, docks are told to try later.
 - The server works out at most 60 lists of exceptions a minute for one dock, not counting those that it has cached. Beyond that, the dock is told to try later.
+- The server remembers the requests for at least its last 100,000 blocks, and none from before it started. A copy of one that it has forgotten draws one block, and is then remembered again.
 - PASS_SECRET has to be at least 32 bytes long.

@@ -57,6 +57,8 @@ A ticket begins with the edition and the revision on offer, and the rest is the 
 | 0x89 | MISMATCH | | It isn't. Discard the download, and check in again. |
 | 0x8a | GONE | | The ticket is no longer good. Check in again. |
 
+A FETCH with a new serial is always answered. Exact copies of one that has had its block get 60 blocks a minute for each dock, and after that no reply. Anyone can send those, so a dock should use a new serial when it asks again.
+
 A ticket stays good while the list changes, and if the server restarts. It ends when its edition is given up, or the dock's IP address changes. If the next offer has the same edition, the dock can keep the blocks of the cascade that it has.
 
 ## A cascade

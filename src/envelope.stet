@@ -52,6 +52,9 @@ pub fn open(keyring: Keyring, datagram: [u8]) -> Envelope? {
   Envelope { kind, sender, body: message[header_size..], serial: try datagram.be64(6), tag, key }
 }
 
+// This is the same for every copy of a request, and next to never for two different ones.
+pub fn Envelope.fingerprint(self) -> u64 { @tag.be64(0) else panic("a tag has 16 bytes") }
+
 // The reply's tag covers the request's, so it can't be taken for the answer to any other request.
 pub fn Envelope.seal_reply(self, kind: u8, body: [u8]) -> List<u8> {
   var datagram: List<u8> = [format, kind]

@@ -12,6 +12,7 @@ import server/saved_state
 import ./cache { Cache }
 import ./envelope { Keyring }
 import ./publisher
+import ./replays { Answered }
 import ./state { database }
 import ./talk
 
@@ -51,7 +52,9 @@ fn main() {
   options = cli.read<Options>("passlist")
   keyring = read_keyring()
   data: Path = options.data?.path() else "data"
-  with saved_state.Store = database.open_in(data, saved_state.Options {}), Cache = cache.new() {
+  with saved_state.Store = database.open_in(data, saved_state.Options {}),
+      Cache = cache.new(),
+      Answered = replays.new() {
     database.upkeep().run(() => run(options.listen, keyring))
   }
 }

@@ -450,6 +450,42 @@ test "a datagram that's damaged or cut short gets no reply" {
   })
 }
 
+// ## Floods
+
+fn recorded_fetch(holder: clients.Dock) -> List<u8> {
+  holder.client.seal(0x03, concat([holder.get_offer().ticket, [cascade_part], u32(0).be_bytes()]))
+}
+
+// Sends a datagram many times at once, each from another port, and counts the replies.
+fn replies_to_copies(datagram: [u8], count: Size) -> Size {
+  tasks
+    .map_index(count, i => client("copier-{i}", 9).send(datagram))
+    .count(reply => not reply.is_empty())
+}
+
+test "copies of a recorded request draw few blocks, and don't hold up the dock" {
+  with_city(() => {
+    var holder = dock()
+    request = recorded_fetch(holder)
+    expect holder.client.send(request).size == 542
+    expect replies_to_copies(request, 100) == 60
+
+    holder.update()
+    expect holder.knows(city)
+    wait(2m)
+    expect replies_to_copies(request, 100) == 60
+  })
+}
+
+test "a dock that lost a block can ask again in the same bytes, whatever others' copies have drawn" {
+  with_city(() => {
+    expect replies_to_copies(recorded_fetch(dock(2)), 100) == 61
+    request = recorded_fetch(dock())
+    block = dock().client.send(request)
+    expect block[1] == 0x87 and dock().client.send(request) == block
+  })
+}
+
 // ## Starting and stopping
 
 test "the server doesn't start with a short secret" {

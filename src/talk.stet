@@ -1,4 +1,4 @@
-// Receives datagrams, and answers each request with one reply. A client that hears nothing asks
+// Receives datagrams, and answers each request at most once. A client that hears nothing asks
 // again, so the server never has to resend.
 import net
 import tasks
@@ -7,6 +7,7 @@ import ./docks { Dock }
 import ./envelope { Envelope, Keyring, Sender }
 import ./office
 import ./protocol { Reply }
+import ./replays
 import ./state { database }
 import ./tickets { Stamper }
 
@@ -37,22 +38,30 @@ fn next_datagram(socket: net.Socket) -> tasks.Next<Datagram> {
 
 fn handle_datagram(socket: net.Socket, keyring: Keyring, datagram: Datagram) {
   // **Floods.** A reply is never longer than its request, unless it's a block. That takes a ticket,
-  // which was sent to the same address.
+  // which was sent to the same address, and a request that isn't one copy too many.
   claim before Udp.reply(_, _, bytes) {
-    bytes.size <= datagram.bytes.size or docks.fetch returned :block(_)
+    bytes.size <= datagram.bytes.size
+      or (docks.fetch returned :block(_) and replays.may_send_block returned true)
   }
+
+  claim Udp.reply.calls.size <= 1
 
   received = envelope.open(keyring, datagram.bytes) else return
   source = datagram.peer.endpoint() else panic("a UDP sender has an address")
   stamper = Stamper(keyring, received.sender, source.address)
   reply = respond(received, stamper) catch cache.TooMuchWork(_) { Reply.try_later }
+  if reply is :block(_) and not replays.may_send_block(received) { return }
   _ = Udp.reply(socket, datagram.peer, received.seal_reply(reply.kind(), reply.body()))
 }
 
 fn respond(received: Envelope, stamper: Stamper) -> Reply {
   claim if received.sender != office_sender { office.set never called }
   claim if succeeds {
-    result.body().size <= received.body.size or docks.fetch returned :block(_)
+    if result is :block(_) {
+      docks.fetch returned :block(_)
+    } else {
+      result.body().size <= received.body.size
+    }
   }
 
   request = protocol.parse(received.kind, received.body) else return :bad_request
