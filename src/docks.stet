@@ -93,7 +93,7 @@ fn correct(state: State, dock: Dock, held: Contents, newest: Version) -> plan.Co
 // ## Downloading
 
 pub fn fetch(state: State, dock: Dock, ticket: Ticket, part: Part, index: u32) -> Reply {
-  claim if succeeds and result is :block(_) { dock.stamper.redeem(ticket) is not none }
+  claim if succeeds and result is :block(_) { dock.stamper.has_stamped(ticket) }
 
   download = dock.stamper.redeem(ticket) else return :gone
   version = download.version
@@ -124,7 +124,8 @@ pub fn confirm(state: State, dock: Dock, ticket: Ticket, digest: Digest) -> Repl
   // **Activation.** A dock is told to switch only to the version that it was offered, and only if
   // the digest of what it has put together is that version's.
   claim if succeeds and result is :activate(version) {
-    dock.stamper.redeem(ticket)?.version == version
+    dock.stamper.has_stamped(ticket)
+      and ticket.download.version == version
       and any cache.find(_, asked, _) returned some(found) {
         asked == version and found.has_digest(digest)
       }

@@ -24,7 +24,24 @@ fn Keyring.key_of(self, sender: Sender) -> [u8; 32] {
 
 // Unlike its own key, this one is never given to the dock.
 pub fn Keyring.ticket_key(self, dock: Sender, address: [u8]) -> [u8; 32] {
+  claim result == @key_for_tickets(dock, address)
+
   sha256.hmac_bytes(@secret, concat(["ticket", dock.be_bytes(), address]))
+}
+
+pub spec fn Keyring.key_for_tickets(self, dock: Sender, address: [u8]) -> [u8] {
+  sha256.hmac_of(@secret, "ticket".bytes + big_endian_bytes(dock, 4) + address)
+}
+
+// Whether a datagram is a request from `sender`, with the tag that PROTOCOL.md calls for.
+pub spec fn Keyring.is_signed(self, datagram: [u8], sender: Sender) -> Bool {
+  if datagram.size < 30 { return false }
+  key = sha256.hmac_of(@secret, "sender".bytes + big_endian_bytes(sender, 4))
+  tag_start = datagram.size - 16
+  datagram[0] == 1
+    and datagram[1] < 0x80
+    and datagram.be32(2) == sender
+    and datagram[tag_start..] == sha256.hmac_of(key, datagram[..tag_start])[..16]
 }
 
 // A request whose tag was right. Only `open` can make one.
@@ -40,6 +57,14 @@ pub type Envelope {
 // Returns none for anything but a genuine request. Such a datagram mustn't be answered, since its
 // source address may be forged, and two servers that answered each other would never stop.
 pub fn open(keyring: Keyring, datagram: [u8]) -> Envelope? {
+  claim every sender: Sender {
+    (result?.sender == sender) == keyring.is_signed(datagram, sender)
+  }
+
+  claim if result is some(request) {
+    request.kind == datagram[1] and request.body == datagram[14..datagram.size - 16]
+  }
+
   if datagram.size < header_size + tag_size or datagram[0] != format { return none }
   kind = datagram[1]
   if kind >= first_reply_kind { return none }

@@ -15,6 +15,13 @@ import ./publisher
 import ./replays { Answered }
 import ./state { database }
 import ./talk
+import ./office
+
+// There's no other way to send a datagram or to change a pass, so the claims on `handle_datagram`
+// cover the whole server.
+claim never uses Udp except [net.listen_udp, Udp.receive, Udp.close, talk.handle_datagram]
+claim never uses office.set except [talk.handle_datagram]
+claim never uses state.State.apply except [office.set]
 
 const min_secret_size = 32
 

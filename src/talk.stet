@@ -36,6 +36,12 @@ fn next_datagram(socket: net.Socket) -> tasks.Next<Datagram> {
   }
 }
 
+spec fn is_source(dock: Dock, keyring: Keyring, datagram: Datagram) -> Bool {
+  keyring.is_signed(datagram.bytes, dock.number)
+    and datagram.peer.endpoint() is some(source)
+    and dock.stamper.is_for(keyring, dock.number, source.address)
+}
+
 fn handle_datagram(socket: net.Socket, keyring: Keyring, datagram: Datagram) {
   // **Floods.** A reply is never longer than its request, unless it's a block. That takes a ticket,
   // which was sent to the same address, and a request that isn't one copy too many.
@@ -45,6 +51,19 @@ fn handle_datagram(socket: net.Socket, keyring: Keyring, datagram: Datagram) {
   }
 
   claim Udp.reply.calls.size <= 1
+
+  // A reply goes only to where a genuine request came from.
+  claim before Udp.reply(_, peer, _) {
+    peer == datagram.peer and any sender: Sender { keyring.is_signed(datagram.bytes, sender) }
+  }
+
+  // **Addresses.** Tickets are issued and checked with the key of that dock at that address.
+  claim before docks.check_in(_, dock, _) { is_source(dock, keyring, datagram) }
+  claim before docks.fetch(_, dock, _, _, _) { is_source(dock, keyring, datagram) }
+  claim before docks.confirm(_, dock, _, _) { is_source(dock, keyring, datagram) }
+
+  // **The office.** Passes are changed only for a request that was signed with the office's key.
+  claim before office.set(_, _) { keyring.is_signed(datagram.bytes, 0) }
 
   received = envelope.open(keyring, datagram.bytes) else return
   source = datagram.peer.endpoint() else panic("a UDP sender has an address")

@@ -19,12 +19,30 @@ pub type Stamper { key: [u8; 32] }
 
 // The port is left out, since a mobile network may change it during a download.
 pub fn Stamper.new(keyring: Keyring, dock: Sender, address: addr.Addr) -> Stamper {
+  claim result.is_for(keyring, dock, address)
+
   Stamper { key: keyring.ticket_key(dock, address.bytes()) }
+}
+
+pub spec fn Stamper.is_for(self, keyring: Keyring, dock: Sender, address: addr.Addr) -> Bool {
+  @key == keyring.key_for_tickets(dock, address.bytes())
+}
+
+// Whether the stamp was made with this key, from all that the ticket says.
+pub spec fn Stamper.has_stamped(self, ticket: Ticket) -> Bool {
+  ticket.stamp == sha256.hmac_of(@key, ticket.download.fields())[..16]
+}
+
+spec fn Download.fields(self) -> [u8] {
+  big_endian_bytes(@version.edition, 8)
+    + big_endian_bytes(@version.revision, 8)
+    + big_endian_bytes(@held else 0, 8)
 }
 
 // No edition is built at revision 0, so that can stand for none.
 pub fn Download.encode(self) -> List<u8> {
   claim result.size == 24
+  claim result == @fields()
 
   var bytes = List<u8>()
   bytes.put_be64(@version.edition)
@@ -34,6 +52,8 @@ pub fn Download.encode(self) -> List<u8> {
 }
 
 pub fn Stamper.issue(self, download: Download) -> Ticket {
+  claim result.download == download and @has_stamped(result)
+
   mac = sha256.hmac_bytes(@key, download.encode())
   var stamp = [u8(0); 16]
   for i in 0..stamp.size { stamp[i] = mac[i] }
@@ -42,6 +62,8 @@ pub fn Stamper.issue(self, download: Download) -> Ticket {
 }
 
 pub fn Stamper.redeem(self, ticket: Ticket) -> Download? {
+  claim result == if @has_stamped(ticket) { some(ticket.download) } else { none }
+
   if sha256.constant_time_eq(ticket.stamp, @issue(ticket.download).stamp) {
     ticket.download
   } else {

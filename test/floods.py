@@ -10,7 +10,7 @@ import time
 sys.dont_write_bytecode = True
 sys.path.insert(0, os.path.join(os.path.dirname(__file__), "..", "client"))
 import passlist
-from passlist import BLOCK, CASCADE, CHECK_IN, FETCH, OFFER
+from passlist import BLOCK, CASCADE, CHECK_IN, CONFIRM, FETCH, GONE, OFFER
 
 PORT = int(os.environ["PORT"])
 ADDRESS = f"127.0.0.1:{PORT}"
@@ -60,5 +60,12 @@ try:
 
     held, _ = passlist.update(dock, passlist.PassList(), MEMORY)
     assert all(held.status_of(number) == number % 2 for number in range(5000))
+
+    # Even with the dock's key, its ticket is no good at another address, which needs its own.
+    elsewhere = passlist.Link(ADDRESS, 1, dock.key)
+    elsewhere.socket = socket_at("127.0.0.2")
+    elsewhere.call(FETCH, offer[:40] + struct.pack(">BI", CASCADE, 0), GONE)
+    elsewhere.call(CONFIRM, offer[:40] + held.digest(), GONE)
+    assert passlist.update(elsewhere, passlist.PassList(), MEMORY)[0].revision == held.revision
 finally:
     server.kill()
