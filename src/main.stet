@@ -23,6 +23,9 @@ claim never uses Udp except [net.listen_udp, Udp.receive, Udp.close, talk.handle
 claim never uses office.set except [talk.handle_datagram]
 claim never uses state.State.apply except [office.set]
 
+// Nor is there another way to add an edition.
+claim never uses state.State.publish except [publisher.publish_if_due]
+
 const min_secret_size = 32
 
 data Options is cli.Cli {

@@ -295,6 +295,23 @@ test "a download outlasts changes, a new edition and a power failure" {
   })
 }
 
+test "a pass that's blocked while an edition is built is among its first exceptions" {
+  with_server(() => {
+    change(passes(0, 100, valid))
+
+    // The build begins 5 seconds after the start, when this change is still on its way to the disk.
+    wait(4s)
+    set_disk_fault(:slow(1500ms))
+    expect office().set(100, [(7, blocked)]) == saved(101)
+    set_disk_fault(:ok)
+    wait(3s)
+
+    var holder = dock()
+    holder.update()
+    expect holder.active == PassList { ..simple_edition, revision: 101, exceptions: [7] }
+  })
+}
+
 test "a dock whose edition has been given up starts afresh" {
   with_simple_edition(() => {
     var holder = dock()

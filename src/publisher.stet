@@ -2,6 +2,7 @@
 import cores
 import tasks
 import server/rules
+import server/saved_state
 import ./cascade
 import ./editions { Edition }
 import ./passes { Pass, Revision }
@@ -37,6 +38,10 @@ fn snapshot_if_due(state: State) -> Frozen<Snapshot>? {
 }
 
 fn build_if_due(state: State, seed: u32) -> (Revision, Frozen<Edition>)? {
+  claim if succeeds and result is some((built_at, edition)) {
+    built_at == state.revision and state.is_listed_by(edition)
+  }
+
   snapshot = try try cores.compute(() => snapshot_if_due(state))
   edition = try cores.compute(
     () => Frozen.of(Edition(cascade.build(snapshot.valid, snapshot.blocked, seed)))
@@ -46,6 +51,13 @@ fn build_if_due(state: State, seed: u32) -> (Revision, Frozen<Edition>)? {
 
 // Requests are answered meanwhile. Whatever they change becomes the new edition's first exceptions.
 fn publish_if_due() {
+  // **Editions.** One is saved only under the revision of a list that it's wholly right for.
+  claim before State.publish(_, built_at, edition) {
+    any saved_state.Database<State>.state(_) returned earlier {
+      earlier.revision == built_at and earlier.is_listed_by(edition)
+    }
+  }
+
   (built_at, edition) = build_if_due(database.state(), u32(Random.below(1 << 32))) else return
   database.change(rules.no_caller(), (state, _) => state.publish(built_at, edition))
   Log.line("published edition {built_at}, of {edition.cascade.bytes.size} bytes")

@@ -89,6 +89,13 @@ pub fn State.passes_by_status(self) -> (List<Pass>, List<Pass>) {
 
 // ## Editions
 
+// Whether the edition gives the right answer for every pass that has been issued.
+pub spec fn State.is_listed_by(self, edition: Edition) -> Bool {
+  every pass: Pass {
+    if @passes.row(pass) is some(status) { edition.cascade.status_of(pass) == status }
+  }
+}
+
 // `edition` was built from the list at `built_at`, which may have changed since.
 pub fn State.publish(edit self, built_at: Revision, take edition: Frozen<Edition>) {
   require built_at <= @revision
