@@ -5,9 +5,14 @@ import ./passes { Change, Pass, Status }
 pub const bytes_per_pass = 8
 
 // The status that the changes leave a pass with, or none if they don't touch it.
-spec fn latest_status(changes: [Change], pass: Pass) -> Status? {
+pub spec fn latest_status(changes: [Change], pass: Pass) -> Status? {
   last = changes.last() else return none
   if last.pass == pass { last.status } else { latest_status(changes[..changes.size - 1], pass) }
+}
+
+pub proof fn later_changes_win(earlier: [Change], later: [Change], pass: Pass) {
+  claim latest_status(earlier + later, pass)
+    == (latest_status(later, pass) else latest_status(earlier, pass))
 }
 
 pub spec fn is_rising(passes: [Pass]) -> Bool {
@@ -17,7 +22,7 @@ pub spec fn is_rising(passes: [Pass]) -> Bool {
 }
 
 // What a dock answers.
-spec fn corrected_status(cascade: Cascade, exceptions: [Pass], pass: Pass) -> Status {
+pub spec fn corrected_status(cascade: Cascade, exceptions: [Pass], pass: Pass) -> Status {
   is_blocked = (cascade.status_of(pass) is :blocked) != exceptions.has(pass)
   if is_blocked { :blocked } else { :valid }
 }

@@ -2,7 +2,7 @@
 import server/saved_state
 import server/store
 import ./editions { Edition, Version }
-import ./exceptions
+import ./exceptions { corrected_status, latest_status }
 import ./passes { Change, Pass, Revision, Status }
 
 const max_passes = 10_000_000
@@ -41,6 +41,33 @@ pub State is saved_state.Stored {
   }
 }
 
+// ## The journal
+
+spec fn State.changes_at(self, revision: Revision) -> [Change] {
+  if @journal.row(revision) is some(batch) { batch.changes } else { [] }
+}
+
+// The status that the journal gives a pass between two revisions, or none if it doesn't touch it.
+spec fn State.journaled(self, since: Revision, until: Revision, pass: Pass) -> Status? {
+  decreases until
+
+  if until <= since { return none }
+  latest_status(@changes_at(until), pass) else @journaled(since, until - 1, pass)
+}
+
+// Revisions that have no batch change nothing.
+proof fn skip_gap(state: State, since: Revision, from: Revision, to: Revision, pass: Pass) {
+  require since <= from <= to
+  require every revision: Revision {
+    if from < revision <= to { state.journal.row(revision) is none }
+  }
+
+  claim state.journaled(since, to, pass) == state.journaled(since, from, pass)
+  decreases to
+
+  if from < to { skip_gap(state, since, from, to - 1, pass) }
+}
+
 // ## Passes
 
 pub fn State.pass_count(self) -> Size { @passes.size() }
@@ -56,11 +83,37 @@ pub fn State.apply(edit self, seen: Revision, changes: [Change]) -> Bool {
   // So once a change is confirmed, no request that was sent before it can be applied.
   claim if result and not changes.is_empty() { @revision > seen }
 
+  // **Changes.** Each pass gets the last status that the request gave it, and the rest keep theirs.
+  claim if result {
+    every pass: Pass {
+      @passes.row(pass) == (latest_status(changes, pass) else (old @passes).row(pass))
+    }
+  }
+
+  // The journal gets a batch that does the same, and nothing else changes.
+  claim if @revision > seen and result and (old @journal).row(@revision) is none {
+    every pass: Pass {
+      @passes.row(pass)
+        == (latest_status(@changes_at(@revision), pass) else (old @passes).row(pass))
+    }
+  }
+
+  claim @journal.differs_only_at(old @journal, @revision) and identical(@editions, old @editions)
+  claim if changes.is_empty() { identical(self, old self) }
+
   if seen != @revision { return false }
   if changes.is_empty() { return true }
 
   var made = List<Change>()
-  for change in changes {
+  for done, change in changes {
+    invariant every pass: Pass {
+      @passes.row(pass) == (latest_status(changes[..done], pass) else (old @passes).row(pass))
+    }
+
+    invariant every pass: Pass {
+      @passes.row(pass) == (latest_status(made, pass) else (old @passes).row(pass))
+    }
+
     if @passes.get(change.pass) == change.status { continue }
     @passes.put(change.pass, change.status)
     made.push(change)
@@ -125,11 +178,50 @@ pub fn State.edition_of(self, version: Version) -> Frozen<Edition>? {
 
 pub fn State.exceptions_of(self, version: Version) -> List<Pass>? {
   claim if result is some(passes) { exceptions.is_rising(passes) }
+  claim (result is none) == (@edition_of(version) is none)
+
+  // **Exceptions.** They correct the cascade by just the journal's changes in between.
+  claim if result is some(wrong) and @editions.row(version.edition) is some(built) {
+    every pass: Pass {
+      corrected_status(built.cascade, wrong, pass)
+        == (@journaled(version.edition, version.revision, pass) else built.cascade.status_of(pass))
+    }
+  }
 
   edition = try @edition_of(version)
   var changes = List<Change>()
+  spec var reached = version.edition
   for row in @journal.all().after(version.edition).through(version.revision) {
+    invariant version.edition <= reached <= version.revision
+    invariant every revision: Revision {
+      _rest.rows_left().get(revision)
+        == if reached < revision <= version.revision { @journal.row(revision) } else { none }
+    }
+
+    invariant every pass: Pass {
+      latest_status(changes, pass) == @journaled(version.edition, reached, pass)
+    }
+
+    prove every revision: Revision {
+      if reached < revision < row.key() { @journal.row(revision) is none }
+    }
+
+    prove every pass: Pass {
+      latest_status(changes + @changes_at(row.key()), pass)
+        == @journaled(version.edition, row.key(), pass)
+    } by {
+      skip_gap(self, version.edition, reached, row.key() - 1, pass)
+      exceptions.later_changes_win(changes, @changes_at(row.key()), pass)
+    }
+
     changes.append(row.value().changes)
+    spec reached = row.key()
+  }
+
+  prove every pass: Pass {
+    latest_status(changes, pass) == @journaled(version.edition, version.revision, pass)
+  } by {
+    skip_gap(self, version.edition, reached, version.revision, pass)
   }
 
   exceptions.after(edition.cascade, changes)
