@@ -23,7 +23,8 @@ claim never uses Udp except [net.listen_udp, Udp.receive, Udp.close, talk.handle
 claim never uses office.set except [talk.handle_datagram]
 claim never uses state.State.apply except [office.set]
 
-// Nor is there another way to add an edition.
+// Nor is there another way to add an edition, or to save anything.
+claim never uses saved_state.Database.change except [office.set, publisher.publish_if_due]
 claim never uses state.State.publish except [publisher.publish_if_due]
 
 const min_secret_size = 32

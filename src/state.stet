@@ -1,4 +1,6 @@
 // The stored data, and the rules that every change to it has to follow.
+part history
+
 import server/saved_state
 import server/store
 import ./editions { Edition, Version }
@@ -38,6 +40,11 @@ pub State is saved_state.Stored {
     are_fixed =
       after.editions.all_changes(before.editions, (_, was, now) => was is none or now is none)
     tx.guard_rule("an edition never changes", are_fixed)
+
+    // **History.** This is proved of every change, even one that's added later.
+    if not tx.skips_proof {
+      proved require if before.is_valid() { after.is_valid() and after.follows(before) }
+    }
   }
 }
 
@@ -101,6 +108,8 @@ pub fn State.apply(edit self, seen: Revision, changes: [Change]) -> Bool {
   claim @journal.differs_only_at(old @journal, @revision) and identical(@editions, old @editions)
   claim if changes.is_empty() { identical(self, old self) }
 
+  claim if (old self).is_valid() { @is_valid() and @follows(old self) }
+
   if seen != @revision { return false }
   if changes.is_empty() { return true }
 
@@ -121,6 +130,12 @@ pub fn State.apply(edit self, seen: Revision, changes: [Change]) -> Bool {
 
   @revision += u64(max(made.size, 1))
   if not made.is_empty() { @journal.insert(@revision, Batch { changes: made }) }
+  prove if (old self).is_valid() { @accounts_for(old self) } by {
+    prove every pass: Pass { @journaled(seen, @revision - 1, pass) is none } by {
+      skip_gap(self, seen, seen, @revision - 1, pass)
+    }
+  }
+
   true
 }
 
@@ -153,14 +168,42 @@ pub spec fn State.is_listed_by(self, edition: Edition) -> Bool {
 pub fn State.publish(edit self, built_at: Revision, take edition: Frozen<Edition>) {
   require built_at <= @revision
 
+  // The journal may no longer have the changes that an older edition would need.
+  require @editions.all().from(built_at).keys().is_empty()
+  claim @editions.row(built_at) == old edition
+  claim every other: Revision {
+    if other != built_at and @has_edition(other) { (old self).has_edition(other) }
+  }
+
+  claim @revision == old @revision and identical(@passes, old @passes)
+  claim if (old self).is_valid() { @is_valid() and @follows(old self) }
+
   @editions.insert(built_at, edition)
 
   for age, older in @editions.all().before(built_at).reversed().keys() {
+    invariant @editions.row(built_at) == old edition
+    invariant every other: Revision {
+      other == built_at
+        or not @has_edition(other)
+        or @editions.row(other) == (old @editions).row(other)
+    }
+
     if age + 1 >= max_editions or @revision - older > max_backlog { @editions.remove(older) }
   }
 
   oldest = @editions.all().keys()[0]
-  for revision in @journal.all().through(oldest).keys() { @journal.remove(revision) }
+  prove every other: Revision {
+    if @has_edition(other) { oldest <= other }
+  }
+
+  for revision in @journal.all().through(oldest).keys() {
+    invariant every other: Revision {
+      @journal.row(other) == (old @journal).row(other)
+        or (other <= oldest and @journal.row(other) is none)
+    }
+
+    @journal.remove(revision)
+  }
 }
 
 // The newest edition, brought up to date.
