@@ -1,5 +1,6 @@
 // An edition is the cascade for the list at one revision, and is named by that revision.
 import sha256
+import server/store
 import ./cascade { Cascade }
 import ./exceptions
 import ./passes { Revision }
@@ -9,7 +10,10 @@ const always_short = 64
 
 pub type Digest = [u8; 32]
 
-pub data Edition { cascade: Cascade, digest: Digest }
+pub type Edition { pub readonly cascade: Cascade, pub readonly digest: Digest }
+  claim @digest == sha256.sha256(@cascade.bytes)
+
+pub Edition is store.Row
 
 pub fn Edition.new(take cascade: Cascade) -> Edition {
   Edition { digest: sha256.sha256(cascade.bytes), cascade }

@@ -21,6 +21,25 @@ pub spec fn is_rising(passes: [Pass]) -> Bool {
   }
 }
 
+// The passes below a limit that meet a test, in rising order.
+pub spec fn passes_below(limit: Int, is_in: fn(Pass) -> Bool) -> [Pass] {
+  opaque
+
+  claim is_rising(result)
+  claim every pass: Pass { result.has(pass) == (pass < limit and is_in(pass)) }
+  decreases limit
+
+  last = Pass.of(limit - 1) else return if limit > 0 { passes_below(limit - 1, is_in) } else { [] }
+  passes_below(limit - 1, is_in) + if is_in(last) { [last] } else { [] }
+}
+
+pub proof fn same_members(a: [Pass], b: [Pass]) {
+  require is_rising(a), is_rising(b), every pass: Pass { a.has(pass) == b.has(pass) }
+  claim a == b
+
+  same_members_sorted(a, b, (x, y) => x < y)
+}
+
 // What a dock answers.
 pub spec fn corrected_status(cascade: Cascade, exceptions: [Pass], pass: Pass) -> Status {
   is_blocked = (cascade.status_of(pass) is :blocked) != exceptions.has(pass)
@@ -90,8 +109,11 @@ pub fn patch(held: [Pass], wanted: [Pass]) -> List<Pass> {
   differences
 }
 
+pub spec fn encoded(passes: [Pass]) -> [u8] { passes.flat_map(pass => big_endian_bytes(pass, 8)) }
+
 pub fn encode(passes: [Pass]) -> List<u8> {
   claim result.size == bytes_per_pass * passes.size
+  claim result == encoded(passes)
 
   var bytes = List<u8>()
   for pass in passes { bytes.put_be64(pass) }

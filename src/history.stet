@@ -125,6 +125,25 @@ proof fn following_carries_on(first: State, second: State, third: State) {
   }
 }
 
+// A version stays the same for as long as it's served.
+pub proof fn versions_never_change(earlier: State, later: State, version: Version) {
+  require later.follows(earlier)
+  require earlier.edition_of(version) is not none, later.edition_of(version) is not none
+  claim later.edition_of(version) == earlier.edition_of(version)
+  claim later.exceptions_in(version) == earlier.exceptions_in(version)
+
+  prove later.editions.row(version.edition) == earlier.editions.row(version.edition)
+  prove later.remembers(version.edition)
+
+  prove every pass: Pass {
+    earlier.exceptions_in(version).has(pass) == later.exceptions_in(version).has(pass)
+  } by {
+    journals_agree(earlier, later, version.edition, version.revision, pass)
+  }
+
+  exceptions.same_members(earlier.exceptions_in(version), later.exceptions_in(version))
+}
+
 // ## A server's whole life
 
 // The states that a server has saved, oldest first. `State.rules` proves that each follows the
@@ -187,9 +206,8 @@ pub proof fn versions_are_right(
   require is_history(states), 0 <= then <= now < states.size
   require version.revision == states[then].revision
   claim if states[now].edition_of(version) is some(edition)
-      and states[now].exceptions_of(version) is some(wrong)
       and states[then].passes.row(pass) is some(status) {
-    corrected_status(edition.cascade, wrong, pass) == status
+    corrected_status(edition.cascade, states[now].exceptions_in(version), pass) == status
   }
 
   if states[now].editions.row(version.edition) is some(edition)

@@ -219,9 +219,21 @@ pub fn State.edition_of(self, version: Version) -> Frozen<Edition>? {
   @editions.get(version.edition)
 }
 
+// The passes whose status in the journal isn't the one that the version's cascade gives them.
+pub spec fn State.exceptions_in(self, version: Version) -> [Pass] {
+  edition = @editions.row(version.edition) else return []
+  exceptions.passes_below(
+    1 << 64,
+    pass => @journaled(version.edition, version.revision, pass) is some(status)
+      and status != edition.cascade.status_of(pass),
+  )
+}
+
 pub fn State.exceptions_of(self, version: Version) -> List<Pass>? {
   claim if result is some(passes) { exceptions.is_rising(passes) }
   claim (result is none) == (@edition_of(version) is none)
+
+  claim if result is some(wrong) { wrong == @exceptions_in(version) }
 
   // **Exceptions.** They correct the cascade by just the journal's changes in between.
   claim if result is some(wrong) and @editions.row(version.edition) is some(built) {
@@ -267,5 +279,12 @@ pub fn State.exceptions_of(self, version: Version) -> List<Pass>? {
     skip_gap(self, version.edition, reached, version.revision, pass)
   }
 
-  exceptions.after(edition.cascade, changes)
+  wrong = exceptions.after(edition.cascade, changes)
+  prove every pass: Pass { wrong.has(pass) == @exceptions_in(version).has(pass) } by {
+    prove corrected_status(edition.cascade, wrong, pass)
+      == (@journaled(version.edition, version.revision, pass) else edition.cascade.status_of(pass))
+  }
+
+  proof exceptions.same_members(wrong, @exceptions_in(version))
+  wrong
 }
