@@ -1,7 +1,8 @@
 // Answers the docks. A dock checks in and is offered a download, fetches its blocks, and then asks
 // whether it may switch.
+import server/rate
 import ./cache
-import ./contents { Contents }
+import ./contents { Contents, is_digest_of }
 import ./editions { Digest, Version }
 import ./envelope { Sender }
 import ./plan
@@ -26,6 +27,13 @@ spec fn memory_for(offer: Offer) -> Int {
 pub fn check_in(state: State, dock: Dock, request: CheckIn) -> Reply {
   // **Memory.** No download is offered that won't fit in the memory that the dock stated.
   claim if succeeds and result is :offer(offer) { memory_for(offer) <= request.free_memory }
+
+  // **Up to date.** A dock is told so exactly when it has the digest of a version at this revision.
+  claim if succeeds and cache.is_no_newer_than(state) {
+    (result is :current)
+      == (request.held.revision == state.revision
+        and is_digest_of(state, request.held, request.digest))
+  }
 
   // An offer is always of the list as it is now.
   claim if succeeds and result is :offer(offer) {
@@ -130,6 +138,14 @@ pub fn confirm(state: State, dock: Dock, ticket: Ticket, digest: Digest) -> Repl
         asked == version and found.has_digest(digest)
       }
   }
+
+  // That digest covers every byte of the version, and a dock that has it is always told to switch.
+  claim if succeeds and cache.is_no_newer_than(state) {
+    (result is :activate(_))
+      == (dock.stamper.has_stamped(ticket) and is_digest_of(state, ticket.download.version, digest))
+  }
+
+  claim fails == (rate.spend returned false)
 
   download = dock.stamper.redeem(ticket) else return :gone
   expected = cache.find(state, download.version, dock.number) else return :gone
