@@ -96,5 +96,8 @@ pub fn Contents.exceptions_size(self) -> u32 { u32(@exceptions.size * exceptions
 
 // The bytes that turn the exceptions of `held` into these.
 pub fn Contents.patch_from(self, held: Contents) -> List<u8> {
+  claim result == exceptions.encoded(exceptions.differences(held.exceptions, @exceptions))
+  claim if held.exceptions.is_empty() { result == exceptions.encoded(@exceptions) }
+
   exceptions.encode(exceptions.patch(held.exceptions, @exceptions))
 }

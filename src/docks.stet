@@ -3,12 +3,14 @@
 import server/rate
 import ./cache
 import ./contents { Contents, is_digest_of }
+import ./downloads { bytes_of, is_served, memory_of }
 import ./editions { Digest, Version }
 import ./envelope { Sender }
 import ./plan
 import ./protocol { CheckIn, Offer, Part, Reply }
 import ./state { State }
 import ./tickets { Download, Stamper, Ticket }
+import ./exceptions
 
 // A block and its envelope fit the smallest datagram that every IPv4 host accepts.
 const block_size = 512
@@ -103,6 +105,19 @@ fn correct(state: State, dock: Dock, held: Contents, newest: Version) -> plan.Co
 pub fn fetch(state: State, dock: Dock, ticket: Ticket, part: Part, index: u32) -> Reply {
   claim if succeeds and result is :block(_) { dock.stamper.has_stamped(ticket) }
 
+  // **Blocks.** A good ticket gets every block of its download, and nothing else.
+  spec whole = bytes_of(state, ticket.download, part)
+  spec start = 512 * index
+  claim if succeeds and cache.is_no_newer_than(state) {
+    if result is :block(bytes) {
+      start < whole.size and bytes == whole[start..min(start + 512, whole.size)]
+    } else {
+      start >= whole.size or not dock.stamper.has_stamped(ticket)
+    }
+  }
+
+  claim fails == (rate.spend returned false)
+
   download = dock.stamper.redeem(ticket) else return :gone
   version = download.version
   match part {
@@ -115,6 +130,10 @@ pub fn fetch(state: State, dock: Dock, ticket: Ticket, part: Part, index: u32) -
     :patch => {
       // An edition has no exceptions at the revision that it was built from.
       held_version = Version { ..version, revision: download.held else version.edition }
+      prove if download.held is none { state.exceptions_in(held_version).is_empty() } by {
+        exceptions.same_members(state.exceptions_in(held_version), [])
+      }
+
       held = cache.find(state, held_version, dock.number) else return :gone
       wanted = cache.find(state, version, dock.number) else return :gone
       block_of(wanted.patch_from(held), index)

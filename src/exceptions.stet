@@ -74,16 +74,22 @@ pub fn after(cascade: Cascade, changes: [Change]) -> List<Pass> {
   wrong.keys().sorted()
 }
 
+pub spec fn differences(held: [Pass], wanted: [Pass]) -> [Pass] {
+  passes_below(1 << 64, pass => held.has(pass) != wanted.has(pass))
+}
+
 // The passes that are in one list but not the other. A dock that has `held` gets `wanted` by adding
 // each of them that it lacks, and removing each that it has.
 pub fn patch(held: [Pass], wanted: [Pass]) -> List<Pass> {
   proved require is_rising(held) and is_rising(wanted)
   claim every pass: Pass { (held.has(pass) != result.has(pass)) == wanted.has(pass) }
+  claim result == differences(held, wanted)
+  claim if held.is_empty() { result == wanted }
 
-  var differences = List<Pass>(), i = 0, j = 0
+  var found = List<Pass>(), i = 0, j = 0
   while i < held.size or j < wanted.size {
     invariant every pass: Pass {
-      differences.has(pass) == (held[..i].has(pass) != wanted[..j].has(pass))
+      found.has(pass) == (held[..i].has(pass) != wanted[..j].has(pass))
     }
 
     invariant every a in 0..i {
@@ -94,11 +100,16 @@ pub fn patch(held: [Pass], wanted: [Pass]) -> List<Pass> {
       every a in i..held.size { wanted[b] < held[a] }
     }
 
+    invariant is_rising(found)
+    invariant every pass in found {
+      (i == held.size or pass < held[i]) and (j == wanted.size or pass < wanted[j])
+    }
+
     if j == wanted.size or (i < held.size and held[i] < wanted[j]) {
-      differences.push(held[i])
+      found.push(held[i])
       i += 1
     } else if i == held.size or wanted[j] < held[i] {
-      differences.push(wanted[j])
+      found.push(wanted[j])
       j += 1
     } else {
       i += 1
@@ -106,10 +117,17 @@ pub fn patch(held: [Pass], wanted: [Pass]) -> List<Pass> {
     }
   }
 
-  differences
+  proof same_members(found, differences(held, wanted))
+  prove if held.is_empty() { found == wanted } by { same_members(found, wanted) }
+  found
 }
 
-pub spec fn encoded(passes: [Pass]) -> [u8] { passes.flat_map(pass => big_endian_bytes(pass, 8)) }
+pub spec fn encoded(passes: [Pass]) -> [u8] {
+  claim result.size == 8 * passes.size
+
+  last = passes.last() else return []
+  encoded(passes[..passes.size - 1]) + big_endian_bytes(last, 8)
+}
 
 pub fn encode(passes: [Pass]) -> List<u8> {
   claim result.size == bytes_per_pass * passes.size
