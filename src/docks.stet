@@ -26,6 +26,25 @@ spec fn memory_for(offer: Offer) -> Int {
   offer.exceptions_size + if is_fresh { offer.cascade_size } else { offer.patch_size }
 }
 
+// Whether the dock could use this download: the newest edition, or a patch to the list that it has.
+spec fn suits(state: State, request: CheckIn, download: Download) -> Bool {
+  download.version.revision == state.revision
+    and is_served(state, download.version)
+    and match download.held {
+      none => state.newest_version() == download.version
+      some(revision) => request.held == Version { ..download.version, revision }
+        and is_digest_of(state, request.held, request.digest)
+    }
+}
+
+// Whether an offer gives the real sizes of its download.
+spec fn is_accurate(state: State, offer: Offer) -> Bool {
+  download = offer.ticket.download
+  offer.cascade_size == bytes_of(state, download, :cascade).size
+    and offer.patch_size == bytes_of(state, download, :patch).size
+    and offer.exceptions_size == 8 * state.exceptions_in(download.version).size
+}
+
 pub fn check_in(state: State, dock: Dock, request: CheckIn) -> Reply {
   // **Memory.** No download is offered that won't fit in the memory that the dock stated.
   claim if succeeds and result is :offer(offer) { memory_for(offer) <= request.free_memory }
@@ -41,6 +60,29 @@ pub fn check_in(state: State, dock: Dock, request: CheckIn) -> Reply {
   claim if succeeds and result is :offer(offer) {
     offer.ticket.download.version.revision == state.revision
   }
+
+  // **Offers.** It's of a download that suits the dock and really fits, with a ticket that works.
+  claim if succeeds and cache.is_no_newer_than(state) and result is :offer(offer) {
+    suits(state, request, offer.ticket.download)
+      and memory_of(state, offer.ticket.download) <= request.free_memory
+      and is_accurate(state, offer)
+      and dock.stamper.has_stamped(offer.ticket)
+  }
+
+  // **Refusals.** A dock is turned away only if nothing that suits it would fit, if the newest
+  // edition can't be served, or if it has used up its share of the work.
+  claim if succeeds and cache.is_no_newer_than(state) and result is :no_room(_) {
+    every download: Download {
+      if suits(state, request, download) { memory_of(state, download) > request.free_memory }
+    }
+  }
+
+  claim if succeeds and result is not :current | :offer(_) | :no_room(_) {
+    result is :try_later
+      and not (state.newest_version() is some(version) and is_served(state, version))
+  }
+
+  claim fails == (rate.spend returned false)
 
   held = recognize(state, dock, request)
   if held is some(old_list) and old_list.version.revision == state.revision { return :current }

@@ -208,12 +208,28 @@ pub fn State.publish(edit self, built_at: Revision, take edition: Frozen<Edition
 
 // The newest edition, brought up to date.
 pub fn State.newest_version(self) -> Version? {
+  claim (result is none) == not @has_edition_from(0)
+  claim if result is some(newest) {
+    newest.revision == @revision and @has_edition(newest.edition) and every other: Revision {
+      if @has_edition(other) { other <= newest.edition }
+    }
+  }
+
   edition = try @editions.all().reversed().limit(1).keys().first()
+  prove @has_edition(edition)
   Version { edition, revision: @revision }
 }
 
 // Returns none for a version that the server can't serve, such as one that a dock made up.
 pub fn State.edition_of(self, version: Version) -> Frozen<Edition>? {
+  claim result
+    == if version.edition <= version.revision <= @revision
+        and version.revision - version.edition <= 250_000 {
+          @editions.row(version.edition)
+        } else {
+          none
+        }
+
   if not version.edition <= version.revision <= @revision { return none }
   if version.revision - version.edition > max_backlog { return none }
   @editions.get(version.edition)
