@@ -43,6 +43,21 @@ test "a request that was held up doesn't undo a later one, even if that made no 
   })
 }
 
+test "a recorded request doesn't undo a later one after a power failure" {
+  with_server(() => {
+    unblock = office().seal(0x01, concat([u64(0).be_bytes(), u64(7).be_bytes(), [valid]]))
+    expect office().send(unblock)[1] == 0x81
+    expect office().set(1, [(7, blocked)]) == saved(2)
+    power_loss()
+    start([])
+    expect client("copier", 9).send(unblock)[1] == 0x82
+
+    _ = publish()
+    var holder = dock()
+    expect holder.update().revision == 2 and holder.knows([(7, blocked)])
+  })
+}
+
 test "when two clerks write at once, one is told to try again" {
   with_server(() => {
     replies = simulate(only: [], () => tasks.map_index(2, i => office("clerk-{i}")

@@ -1,6 +1,7 @@
 // Answers the pass office, which issues, blocks and unblocks passes.
 import server/config
 import server/rules
+import server/saved_state
 import ./passes { Change, Revision }
 import ./protocol { Reply }
 import ./state { State, database }
@@ -18,6 +19,13 @@ fn has_room_for(state: State, changes: [Change]) -> Bool {
 // Replies `saved` only once the changes are on disk.
 pub fn set(seen: Revision, changes: [Change]) -> Reply {
   claim result is :saved(_) | :conflict(_) | :full | :try_later
+
+  // **Saving.** SAVED means that these changes were applied, in a change that the store has synced.
+  claim before State.apply(_, at, applied) { at == seen and applied == changes }
+  claim if result is :saved(_) {
+    State.apply returned true
+      and any saved_state.Database<State>.change<Reply>(_, _, _) returned reply { reply == result }
+  }
 
   if not has_room_for(database.state(), changes) { return :full }
   database.change(rules.no_caller(), (state, _) => {
