@@ -49,6 +49,9 @@ pub type Envelope {
   pub readonly kind: u8,
   pub readonly sender: Sender,
   pub readonly body: [u8],
+
+  // This is the same for every copy of a request, and next to never for two different ones.
+  pub readonly fingerprint: u64,
   serial: u64,
   tag: [u8],
   key: [u8; 32],
@@ -62,7 +65,9 @@ pub fn open(keyring: Keyring, datagram: [u8]) -> Envelope? {
   }
 
   claim if result is some(request) {
-    request.kind == datagram[1] and request.body == datagram[14..datagram.size - 16]
+    request.kind == datagram[1]
+      and request.body == datagram[14..datagram.size - 16]
+      and datagram.be64(datagram.size - 16) == request.fingerprint
   }
 
   if datagram.size < header_size + tag_size or datagram[0] != format { return none }
@@ -74,11 +79,16 @@ pub fn open(keyring: Keyring, datagram: [u8]) -> Envelope? {
   message = datagram[..datagram.size - tag_size]
   tag = datagram[message.size..]
   if not sha256.constant_time_eq(tag, sha256.hmac_bytes(key, message)[..tag_size]) { return none }
-  Envelope { kind, sender, body: message[header_size..], serial: try datagram.be64(6), tag, key }
+  Envelope {
+    kind,
+    sender,
+    body: message[header_size..],
+    fingerprint: try tag.be64(0),
+    serial: try datagram.be64(6),
+    tag,
+    key,
+  }
 }
-
-// This is the same for every copy of a request, and next to never for two different ones.
-pub fn Envelope.fingerprint(self) -> u64 { @tag.be64(0) else panic("a tag has 16 bytes") }
 
 // The reply's tag covers the request's, so it can't be taken for the answer to any other request.
 pub fn Envelope.seal_reply(self, kind: u8, body: [u8]) -> List<u8> {

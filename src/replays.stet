@@ -54,7 +54,7 @@ pub fn Requests.add(edit self, id: u64) -> Bool {
 
 // Call this once for each block, just before it's sent.
 pub fn may_send_block(request: Envelope) -> Bool {
-  claim result == (Answered.add(request.fingerprint()) returned true or rate.spend returned true)
+  claim result == (Answered.add(request.fingerprint) returned true or rate.spend returned true)
 
-  Answered.add(request.fingerprint()) or rate.spend(copies, "{request.sender}", 1)
+  Answered.add(request.fingerprint) or rate.spend(copies, "{request.sender}", 1)
 }

@@ -9,3 +9,11 @@ test "a request is remembered until the limit of others have come, and memory is
 
   expect requests.add(0)
 }
+
+test "the server remembers the requests for its last 100,000 blocks" {
+  var requests = new()
+  for id in 0..250_000 {
+    expect requests.add(u64(id))
+    expect not requests.add(u64(max(id - 100_000, 0)))
+  }
+}

@@ -50,6 +50,10 @@ fn handle_datagram(socket: net.Socket, keyring: Keyring, datagram: Datagram) {
       or (docks.fetch returned :block(_) and replays.may_send_block returned true)
   }
 
+  claim before replays.may_send_block(request) {
+    datagram.bytes.be64(datagram.bytes.size - 16) == request.fingerprint
+  }
+
   claim Udp.reply.calls.size <= 1
 
   // A reply goes only to where a genuine request came from.
