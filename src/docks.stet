@@ -1,5 +1,8 @@
 // Answers the docks. A dock checks in and is offered a download, fetches its blocks, and then asks
 // whether it may switch.
+//
+// None of the ports that these functions list can wait. If one did, another request could put a
+// newer state's contents in the cache, and their claims would no longer apply.
 import server/rate
 import ./cache
 import ./contents { Contents, is_digest_of }
@@ -45,7 +48,8 @@ spec fn is_accurate(state: State, offer: Offer) -> Bool {
     and offer.exceptions_size == 8 * state.exceptions_in(download.version).size
 }
 
-pub fn check_in(state: State, dock: Dock, request: CheckIn) -> Reply {
+pub fn check_in(state: State, dock: Dock, request: CheckIn) -> Reply
+    uses cache.Cache, rate.Rates, Log {
   // **Memory.** No download is offered that won't fit in the memory that the dock stated.
   claim if succeeds and result is :offer(offer) { memory_for(offer) <= request.free_memory }
 
@@ -144,7 +148,8 @@ fn correct(state: State, dock: Dock, held: Contents, newest: Version) -> plan.Co
 
 // ## Downloading
 
-pub fn fetch(state: State, dock: Dock, ticket: Ticket, part: Part, index: u32) -> Reply {
+pub fn fetch(state: State, dock: Dock, ticket: Ticket, part: Part, index: u32) -> Reply
+    uses cache.Cache, rate.Rates, Log {
   claim if succeeds and result is :block(_) { dock.stamper.has_stamped(ticket) }
 
   // **Blocks.** A good ticket gets every block of its download, and nothing else.
@@ -189,7 +194,8 @@ fn block_of(bytes: [u8], index: u32) -> Reply {
   :block(bytes[start..].first_items(block_size))
 }
 
-pub fn confirm(state: State, dock: Dock, ticket: Ticket, digest: Digest) -> Reply {
+pub fn confirm(state: State, dock: Dock, ticket: Ticket, digest: Digest) -> Reply
+    uses cache.Cache, rate.Rates, Log {
   // **Activation.** A dock is told to switch only to the version that it was offered, and only if
   // the digest of what it has put together is that version's.
   claim if succeeds and result is :activate(version) {
