@@ -37,10 +37,14 @@ pub fn Client.seal(self, kind: u8, body: [u8]) -> List<u8> {
   message + @tag(message)
 }
 
-// Returns the next datagram that arrives, which is empty if none does.
+// Returns the next datagram that arrives, which is empty if none does. Replies aren't encrypted, so
+// none may hold the secret or a key.
 pub fn Client.send(self, datagram: [u8]) -> List<u8> {
   udp_connect_to(@name, 8090)
-  write_bytes(@name, datagram, 2s).bytes()
+  reply = write_bytes(@name, datagram, 2s).bytes()
+  expect not reply.contains(secret[..8])
+  expect not reply.contains(@key[..8]) and not reply.contains(office().key[..8])
+  reply
 }
 
 // Returns none if there's no reply to this request.

@@ -92,6 +92,10 @@ pub fn open(keyring: Keyring, datagram: [u8]) -> Envelope? {
 
 // The reply's tag covers the request's, so it can't be taken for the answer to any other request.
 pub fn Envelope.seal_reply(self, kind: u8, body: [u8]) -> List<u8> {
+  // The key goes into nothing but the tag.
+  spec message = [1, kind] + big_endian_bytes(@sender, 4) + big_endian_bytes(@serial, 8) + body
+  claim result == message + sha256.hmac_of(@key, message + @tag)[..16]
+
   var datagram: List<u8> = [format, kind]
   datagram.put_be32(@sender)
   datagram.put_be64(@serial)

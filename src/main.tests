@@ -447,6 +447,26 @@ test "a dock can't change a pass, even in the office's name" {
   })
 }
 
+test "the secret is never logged or saved" {
+  with_server(() => {
+    since = checkpoint()
+    change([(7, valid)])
+    _ = publish()
+    var holder = dock()
+    holder.update()
+    expect Client { ..dock().client, sender: 0 }.set(1, [(7, blocked)]) is none
+    set_disk_fault(:full)
+    expect office().set(1, [(7, blocked)]) == try_later
+    set_disk_fault(:ok)
+    power_loss()
+    start([])
+
+    expect since.places_reached("published") == [:log]
+    expect since.places_reached(clients.secret).is_empty()
+    expect scenarios.count_writes_containing(clients.secret) == 0
+  })
+}
+
 test "the office can't act as a dock" {
   with_simple_edition(() => {
     expect clients.Dock { ..dock(), client: office() }.check_in() == forbidden
