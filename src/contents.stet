@@ -67,18 +67,11 @@ pub fn work_out(state: State, version: Version) -> Contents? {
   edition = try state.edition_of(version)
   wrong = try state.exceptions_of(version)
   numbers = concat([version.edition.be_bytes(), version.revision.be_bytes()])
-  hashed = concat([numbers, edition.digest, exceptions.encode(wrong)])
-  prove edition.digest == sha256.sha256_of(edition.cascade.bytes)
   prove numbers == big_endian_bytes(version.edition, 8) + big_endian_bytes(version.revision, 8)
-  prove hashed
-    == big_endian_bytes(version.edition, 8)
-      + big_endian_bytes(version.revision, 8)
-      + sha256.sha256_of(edition.cascade.bytes)
-      + exceptions.encoded(wrong)
   Contents {
     version,
     cascade_size: u32(edition.cascade.bytes.size),
-    digest: sha256.sha256(hashed),
+    digest: sha256.sha256(concat([numbers, edition.digest, exceptions.encode(wrong)])),
     exceptions: wrong,
     source: proof_only(state),
   }

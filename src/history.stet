@@ -63,11 +63,6 @@ pub spec fn State.follows(self, earlier: State) -> Bool {
     and if @remembers(earlier.revision) or @revision == earlier.revision { @accounts_for(earlier) }
 }
 
-proof fn memory_only_fades(earlier: State, later: State, since: Revision) {
-  require later.keeps_editions_of(earlier), later.remembers(since)
-  claim earlier.remembers(since)
-}
-
 proof fn journals_agree(
   earlier: State,
   later: State,
@@ -79,10 +74,7 @@ proof fn journals_agree(
   claim later.journaled(since, until, pass) == earlier.journaled(since, until, pass)
   decreases until
 
-  if since < until {
-    prove later.remembers(until - 1)
-    journals_agree(earlier, later, since, until - 1, pass)
-  }
+  if since < until { journals_agree(earlier, later, since, until - 1, pass) }
 }
 
 proof fn journal_splits(
@@ -104,23 +96,14 @@ proof fn following_carries_on(first: State, second: State, third: State) {
   require second.follows(first), third.follows(second)
   claim third.follows(first)
 
-  prove every since: Revision {
-    if third.remembers(since) { second.remembers(since) }
-  } by {
-    memory_only_fades(second, third, since)
-  }
-
   prove third.keeps_editions_of(first)
-  prove third.keeps_journal_of(first)
 
   if third.remembers(first.revision) {
-    prove third.remembers(second.revision)
     prove every pass: Pass {
       third.passes.row(pass)
         == (third.journaled(first.revision, third.revision, pass) else first.passes.row(pass))
     } by {
       journal_splits(third, first.revision, second.revision, third.revision, pass)
-      journals_agree(second, third, first.revision, second.revision, pass)
     }
   }
 }
@@ -132,9 +115,7 @@ pub proof fn versions_never_change(earlier: State, later: State, version: Versio
   claim later.edition_of(version) == earlier.edition_of(version)
   claim later.exceptions_in(version) == earlier.exceptions_in(version)
 
-  prove later.editions.row(version.edition) == earlier.editions.row(version.edition)
-  prove later.remembers(version.edition)
-
+  // Both journals have the same batches between the version's edition and its revision.
   prove every pass: Pass {
     earlier.exceptions_in(version).has(pass) == later.exceptions_in(version).has(pass)
   } by {
@@ -214,8 +195,6 @@ pub proof fn versions_are_right(
       and version.edition <= version.revision {
     editions_are_right(states, now, version.edition)
     later_states_follow(states, then, now)
-    prove states[now].remembers(version.edition)
-    memory_only_fades(states[then], states[now], version.edition)
     journals_agree(states[then], states[now], version.edition, version.revision, pass)
     prove every source in 0..now {
       if states[source].revision == version.edition {

@@ -114,11 +114,7 @@ pub fn State.apply(edit self, seen: Revision, changes: [Change]) -> Bool {
   if changes.is_empty() { return true }
 
   var made = List<Change>()
-  for done, change in changes {
-    invariant every pass: Pass {
-      @passes.row(pass) == (latest_status(changes[..done], pass) else (old @passes).row(pass))
-    }
-
+  for change in changes {
     invariant every pass: Pass {
       @passes.row(pass) == (latest_status(made, pass) else (old @passes).row(pass))
     }
@@ -296,10 +292,6 @@ pub fn State.exceptions_of(self, version: Version) -> List<Pass>? {
   }
 
   wrong = exceptions.after(edition.cascade, changes)
-  prove every pass: Pass { wrong.has(pass) == @exceptions_in(version).has(pass) } by {
-    prove corrected_status(edition.cascade, wrong, pass)
-      == (@journaled(version.edition, version.revision, pass) else edition.cascade.status_of(pass))
-  }
 
   proof exceptions.same_members(wrong, @exceptions_in(version))
   wrong
