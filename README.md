@@ -25,16 +25,24 @@ When a pass is blocked, the dock fetches just 8 bytes.
 Give a dock two and a half times the cascade's size, so that it can fetch a new one while it uses the old. With ten million passes, the server took about 300 MB, and 8 seconds to start.
 
 ## What's proved
-- **A cascade has no mistakes.** Read from its bytes, it gives the right answer for every pass that it was built from, and the lists that it's built from have every issued pass. That a build succeeds, and is saved under the right revision, is only tested.
-- **Exceptions put it right.** Given the changes since a cascade was built, each changed pass gets its latest status and every other keeps its answer. A patch turns one list of exceptions into exactly the other. Finding those changes in the journal is only tested.
-- **An offer fits.** The sizes in an offer never add up to more than the dock said was free. That the blocks come to those sizes is only tested.
-- **A dock is told to activate only the version on its ticket, and only if it gave that version's digest.** That the digest covers every byte, and that the cache returns the right version, are only tested. The rest relies on SHA-256.
-- **A block is sent only for a ticket that passes its check, and no other reply is longer than its request.** That a ticket fails for another dock or address is only tested.
-- **Only a request from the office's number reaches the code that changes passes,** and one that names any revision but the present one changes nothing. Each request with changes that is applied raises the revision. That a sender can't be forged is only tested.
+The numbers are those of the rules in NOTES.md. Each proof is about calls that return, and none is about the layout of the datagrams' bodies, which is only tested.
+
+- **An edition has no mistakes (1).** It's saved under the revision that it was built from, and its bytes give the right answer for every pass that had been issued then. That a build succeeds, that one is begun when it's due, and that PROTOCOL.md's lookup agrees with the server's, are only tested.
+- **With its exceptions, it's right for every pass at their revision (2),** whatever has changed or been published since. The office's changes give the passes their statuses, the journal records the same ones, and the exceptions come from just those. A patch turns one list of exceptions into exactly the other.
+- **A dock is told to activate exactly when it shows a good ticket and the digest of that ticket's version (3).** It's told CURRENT exactly when it shows the digest of a version at the present revision. A digest covers every byte of the cascade and the exceptions. That no other list has the same one relies on SHA-256.
+- **An offer fits (4).** Its sizes are those of the real download, which needs no more memory than the dock said was free. Its ticket gets exactly that download's blocks, and those don't change for as long as its edition is kept.
+- **A dock is turned away only for a reason.** It gets NO_ROOM only if neither the newest edition nor a patch would fit. A check-in gets TRY_LATER only if there's no edition that's recent enough, or the dock is over its limit of work. The choice between two downloads that both fit, and how long an edition is kept, are only tested.
+- **SAVED means that the request's changes were applied, and that the store reported them synced (5).** A request that names any revision but the present one changes nothing, and each one with changes that is applied raises the revision. That the store keeps them through a crash is only tested here.
+- **Passes are changed only for a datagram that's signed with the office's key (6),** and one that isn't signed with its sender's key gets no reply. That nobody can sign without the key relies on HMAC.
+- **A request gets at most one reply, which goes to its source, and is no longer than itself unless it's a block (6).** A block takes a ticket that was stamped with the key for that dock at that IP address. A copy of a request for any of the latest blocks gets another only if the limit on copies allows it. That the latest are 100,000, and that the limit is 60 a minute for each dock, are only tested.
+
+### Where those proofs stop
+- They take the store's word for its tables, that each change starts from the last, and that a restart brings back what was saved. So they don't cover a restore from a backup. src/history.stet works out rules 1 and 2 for any run of states in which each follows the last. Every change is proved to do that, but joining those steps into a run is left to the reader.
+- What's said of digests, downloads and NO_ROOM supposes that the cache has nothing from a later state than the one that a request is using. That's so because the docks' handlers can't wait, which the compiler checks.
 
 ## What's checked or tested
-Every change is checked before it's saved, so that the revision never goes back and an edition is never altered.
+Every change is also checked before it's saved, so that the revision never goes back and an edition is never altered. A new edition is checked to be newer than the rest, and one that's read from the disk is checked against its hash.
 
-The rest is tested. src/main.tests runs the real server on a simulated network and disk, with crashes, power failures and several clients at once. The scripts in test/ run the built server against the Python client, with a million passes, a lossy link and too little memory. slow/largest.sh does so with ten million passes.
+The rest is tested. src/main.tests runs the real server on a simulated network and disk, with crashes, power failures and several clients at once. It also looks for the secret in the replies, the log and the disk. The scripts in test/ run the built server against the Python client, with a million passes, a lossy link, too little memory, a second address and 10,000 copies of one request. slow/largest.sh does so with ten million passes.
 
 Stet marks its SHA-256 as experimental, since no cryptographer has reviewed it. The Python client checks it against another implementation.

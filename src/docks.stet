@@ -65,7 +65,7 @@ pub fn check_in(state: State, dock: Dock, request: CheckIn) -> Reply
     offer.ticket.download.version.revision == state.revision
   }
 
-  // **Offers.** It's of a download that suits the dock and really fits, with a ticket that works.
+  // **Offers.** The download suits the dock and really fits, and its ticket works.
   claim if succeeds and cache.is_no_newer_than(state) and result is :offer(offer) {
     suits(state, request, offer.ticket.download)
       and memory_of(state, offer.ticket.download) <= request.free_memory

@@ -9,7 +9,7 @@ pub spec fn is_served(state: State, version: Version) -> Bool {
   state.edition_of(version) is not none
 }
 
-// All the bytes of one part, which are none if the server can't serve it.
+// All the bytes of one part. It's empty if the server can't serve it.
 pub spec fn bytes_of(state: State, download: Download, part: Part) -> [u8] {
   edition = state.edition_of(download.version) else return []
   wanted = state.exceptions_in(download.version)

@@ -3,8 +3,8 @@
 import server/rate
 import ./envelope { Envelope }
 
-// To make the server forget a request, someone has to send it more bytes than are in the blocks of
-// the largest download.
+// It takes this many other requests to make the server forget one. They come to more bytes than
+// the largest download's blocks, so someone who has recorded that gains nothing by sending them.
 const min_remembered = 100_000
 
 // This is for a dock that lost a reply, and asks again in the same bytes. A request with a new
