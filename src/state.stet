@@ -200,6 +200,14 @@ pub fn State.publish(edit self, built_at: Revision, take edition: Frozen<Edition
 
     @journal.remove(revision)
   }
+
+  // The passes are as they were, so it's the editions and the journal that have to follow.
+  prove every other: Revision {
+    if (old self).has_edition(other) { other < built_at }
+  }
+
+  prove @keeps_editions_of(old self)
+  prove @keeps_journal_of(old self)
 }
 
 // The newest edition, brought up to date.
