@@ -356,6 +356,38 @@ test "a dock with no room for a second cascade takes exceptions until it's full"
   })
 }
 
+// Checks in until it's not told to try later, and takes what's offered.
+fn catch_up(edit holder: clients.Dock) {
+  for _ in 0..10 {
+    if holder.check_in() != try_later { break }
+    wait(1s)
+  }
+
+  holder.update()
+}
+
+test "a dock that checks in just after a burst of changes can still take the next edition" {
+  with_server(() => {
+    change(passes(0, 10_000, valid) + passes(10_000, 10_000, blocked))
+    _ = publish()
+    var holder = dock()
+    holder.update()
+    holder.memory = holder.active.cascade.size * 5 / 2 + 1024
+
+    // Their exceptions would fit, but would leave no room for a second cascade.
+    burst = passes(0, holder.active.cascade.size / 10, blocked)
+    change(burst)
+    if each(false, true) { holder.active = PassList {} }
+    catch_up(edit holder)
+    expect holder.knows(burst)
+
+    _ = publish()
+    change(passes(9000, 60, blocked))
+    catch_up(edit holder)
+    expect holder.knows(burst) and holder.knows(passes(9000, 60, blocked))
+  })
+}
+
 test "docks that update while the office writes each get the list at one revision" {
   with_simple_edition(() => {
     (lists, _) = simulate(
