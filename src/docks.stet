@@ -6,7 +6,7 @@
 import server/rate
 import ./cache
 import ./contents { Contents, is_digest_of }
-import ./downloads { bytes_of, is_served, memory_of }
+import ./downloads { bytes_of, is_served, memory_of, size_of }
 import ./editions { Digest, Version }
 import ./envelope { Sender }
 import ./plan
@@ -48,6 +48,16 @@ spec fn is_accurate(state: State, offer: Offer) -> Bool {
     and offer.exceptions_size == 8 * state.exceptions_in(download.version).size
 }
 
+// Whether a dock with this much memory in all has what README.md asks for, and is using at most
+// half of it.
+spec fn is_well_off(state: State, request: CheckIn, memory: Int) -> Bool {
+  2 * request.free_memory >= memory and every version: Version {
+    if state.edition_of(version) is some(edition) {
+      2 * memory >= 5 * edition.cascade.bytes.size + 2 * 1024
+    }
+  }
+}
+
 pub fn check_in(state: State, dock: Dock, request: CheckIn) -> Reply
     uses cache.Cache, rate.Rates, Log {
   // **Memory.** No download is offered that won't fit in the memory that the dock stated.
@@ -71,6 +81,18 @@ pub fn check_in(state: State, dock: Dock, request: CheckIn) -> Reply
       and memory_of(state, offer.ticket.download) <= request.free_memory
       and is_accurate(state, offer)
       and dock.stamper.has_stamped(offer.ticket)
+  }
+
+  // **No dead ends.** Such a dock is never refused, and its next list takes at most half as well.
+  claim if succeeds and cache.is_no_newer_than(state) {
+    every memory: Int {
+      if is_well_off(state, request, memory) {
+        result is not :no_room(_)
+          and if result is :offer(offer) {
+            2 * size_of(state, offer.ticket.download.version) <= memory
+          }
+      }
+    }
   }
 
   // **Refusals.** A dock is turned away only if nothing that suits it would fit, if the newest

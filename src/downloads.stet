@@ -34,6 +34,11 @@ pub spec fn memory_of(state: State, download: Download) -> Int {
   bytes_of(state, download, part).size + encoded(state.exceptions_in(download.version)).size
 }
 
+// The memory that a dock's list takes, once it has switched to that version.
+pub spec fn size_of(state: State, version: Version) -> Int {
+  memory_of(state, Download { version, held: none })
+}
+
 // So the blocks of a download all belong together, and come to the sizes that were offered.
 pub proof fn downloads_never_change(earlier: State, later: State, download: Download, part: Part) {
   spec held = Version { ..download.version, revision: download.held else download.version.revision }
