@@ -21,6 +21,7 @@
 - An empty list has no edition, so docks are told to try later and keep what they have.
 - Exceptions are *long* once there are more than 64, and they take more than a quarter as much memory as their cascade.
 - Every five seconds, a new edition is built if the newest one's exceptions are long, or it's over 125,000 changes behind.
+- While the newest edition's exceptions are long, a dock is told to try later, so that they don't take its room for the next edition. It isn't if it has room for that cascade and those exceptions twice over, or no room for the cascade anyway.
 - A dock that has room for either gets more exceptions, unless there's a newer edition and its exceptions would be long, or would leave no room for that edition. Otherwise it gets whichever fits.
 - A dock that's up to date is left alone, even if there's a newer edition.
 - The newest 16 editions are kept. One that's over 250,000 changes behind gets no more exceptions, and is given up when the next is built. If that's so of the newest, docks are told to try later.

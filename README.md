@@ -22,7 +22,7 @@ When a pass is blocked, the dock fetches just 8 bytes.
     PASS_KEY=$dock_key client/passlist.py update 127.0.0.1:7000 7 4096 tmp/dock.list
     client/passlist.py lookup tmp/dock.list 1001 1002 1003
 
-Give a dock two and a half times the cascade's size, so that it can fetch a new one while it uses the old. With ten million passes, the server took about 300 MB, and 8 seconds to start.
+Give a dock two and a half times the size of the largest cascade that you expect, plus 1 KB, so that it can fetch a new one while it uses the old. With ten million passes, the server took about 300 MB, and 8 seconds to start.
 
 ## What's proved
 The numbers are those of the rules in NOTES.md. Each proof is about calls that return, and none is about the layout of the datagrams' bodies, which is only tested.
@@ -31,7 +31,8 @@ The numbers are those of the rules in NOTES.md. Each proof is about calls that r
 - **With its exceptions, it's right for every pass at their revision (2),** whatever has changed or been published since. The office's changes give the passes their statuses, the journal records the same ones, and the exceptions come from just those. A patch turns one list of exceptions into exactly the other.
 - **A dock is told to activate exactly when it shows a good ticket and the digest of that ticket's version (3).** It's told CURRENT exactly when it shows the digest of a version at the present revision. A digest covers every byte of the cascade and the exceptions. That no other list has the same one relies on SHA-256.
 - **An offer fits (4).** Its sizes are those of the real download, which needs no more memory than the dock said was free. Its ticket gets exactly that download's blocks, and those don't change for as long as its edition is kept.
-- **A dock is turned away only for a reason.** It gets NO_ROOM only if neither the newest edition nor a patch would fit. A check-in gets TRY_LATER only if there's no edition that's recent enough, or the dock is over its limit of work. The choice between two downloads that both fit, and how long an edition is kept, are only tested.
+- **A dock with the memory advised above never runs out.** While at least half of it is free, the dock isn't told NO_ROOM, and any list that it's offered leaves half free again.
+- **A dock is turned away only for a reason.** It gets NO_ROOM only if neither the newest edition nor a patch would fit. A check-in gets TRY_LATER only if there's no edition that's recent enough, the dock is over its limit of work, or it's to wait for the next edition as NOTES.md says. The choice between two downloads that both fit, and how long an edition is kept, are only tested.
 - **SAVED means that the request's changes were applied, and that the store reported them synced (5).** A request that names any revision but the present one changes nothing, and each one with changes that is applied raises the revision. That the store keeps them through a crash is only tested here.
 - **Passes are changed only for a datagram that's signed with the office's key (6),** and one that isn't signed with its sender's key gets no reply. That nobody can sign without the key relies on HMAC.
 - **A request gets at most one reply, which goes to its source, and is no longer than itself unless it's a block (6).** A block takes a ticket that was stamped with the key for that dock at that IP address. A copy of a request for any of the latest blocks gets another only if the limit on copies allows it. That the latest are 100,000, and that the limit is 60 a minute for each dock, are only tested.

@@ -51,11 +51,19 @@ spec fn is_accurate(state: State, offer: Offer) -> Bool {
 // Whether a dock with this much memory in all has what README.md asks for, and is using at most
 // half of it.
 spec fn is_well_off(state: State, request: CheckIn, memory: Int) -> Bool {
-  2 * request.free_memory >= memory and every version: Version {
+  request.free_memory <= memory <= 2 * request.free_memory and every version: Version {
     if state.edition_of(version) is some(edition) {
       2 * memory >= 5 * edition.cascade.bytes.size + 2 * 1024
     }
   }
+}
+
+// Whether the version's exceptions call for a new edition, and the dock has room for a cascade but
+// not for that version twice over.
+spec fn is_worth_waiting(state: State, request: CheckIn, version: Version) -> Bool {
+  edition = state.edition_of(version) else return false
+  not edition.is_short(state.exceptions_in(version).size)
+    and edition.cascade.bytes.size <= request.free_memory < 2 * size_of(state, version)
 }
 
 pub fn check_in(state: State, dock: Dock, request: CheckIn) -> Reply
@@ -96,16 +104,18 @@ pub fn check_in(state: State, dock: Dock, request: CheckIn) -> Reply
   }
 
   // **Refusals.** A dock is turned away only if nothing that suits it would fit, if the newest
-  // edition can't be served, or if it has used up its share of the work.
+  // edition can't be served or is about to be replaced, or if it has used up its share of the work.
   claim if succeeds and cache.is_no_newer_than(state) and result is :no_room(_) {
     every download: Download {
       if suits(state, request, download) { memory_of(state, download) > request.free_memory }
     }
   }
 
-  claim if succeeds and result is not :current | :offer(_) | :no_room(_) {
-    result is :try_later
-      and not (state.newest_version() is some(version) and is_served(state, version))
+  claim if succeeds { result is :current | :offer(_) | :no_room(_) | :try_later }
+  claim if succeeds and cache.is_no_newer_than(state) and result is :try_later {
+    if state.newest_version() is some(version) and is_served(state, version) {
+      is_worth_waiting(state, request, version)
+    }
   }
 
   claim fails == (rate.spend returned false)
@@ -116,10 +126,14 @@ pub fn check_in(state: State, dock: Dock, request: CheckIn) -> Reply
   // There's no version to offer until the first edition is built, or just after a flood of changes.
   newest_version = state.newest_version() else return :try_later
   newest = cache.find(state, newest_version, dock.number) else return :try_later
+  edition = state.edition_of(newest_version) else panic("that version was just found")
   fresh = plan.Fresh {
     cascade_size: newest.cascade_size,
     exceptions_size: newest.exceptions_size(),
+    is_short: edition.is_short(newest.exceptions.size),
   }
+
+  if plan.should_wait(request.free_memory, fresh) { return :try_later }
 
   correction = if held is some(old_list) {
     correct(state, dock, old_list, newest_version)

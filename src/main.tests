@@ -451,7 +451,12 @@ test "whatever happens in between, a dock activates the list as it was offered" 
           start([])
         }
         :check_in => {
-          answer = holder.check_in() else panic("no reply")
+          var answer = holder.check_in() else panic("no reply")
+          if answer == try_later {
+            expect publish().size == 1
+            answer = holder.check_in() else panic("no reply")
+          }
+
           if answer == current {
             expect list.all((pass, status) => holder.knows([(pass, status)]))
           }

@@ -2,7 +2,7 @@
 // keeps its old list until it switches, so all of a download has to fit in the memory that's free.
 
 // The newest edition, with its own exceptions.
-pub data Fresh { cascade_size: u32, exceptions_size: u32 }
+pub data Fresh { cascade_size: u32, exceptions_size: u32, is_short: Bool }
 
 // A patch to the exceptions of the edition that the dock has.
 pub data Correction {
@@ -25,6 +25,13 @@ pub fn Correction.memory(self) -> Int { Int(@patch_size) + @new_exceptions_size 
 fn should_move_on(free_memory: u32, fresh: Fresh, correction: Correction) -> Bool {
   free_after = Int(free_memory) + correction.old_exceptions_size - correction.new_exceptions_size
   correction.has_newer_edition and (not correction.stays_short or free_after < fresh.memory())
+}
+
+// Once the newest edition's exceptions are long, the next one is seconds away. A dock that took
+// them now could be left with no room for it, or for any later one. It needn't wait if it has room
+// for both, or for neither cascade.
+pub fn should_wait(free_memory: u32, fresh: Fresh) -> Bool {
+  not fresh.is_short and fresh.cascade_size <= free_memory < 2 * fresh.memory()
 }
 
 // `correction` is none if the dock holds nothing that the server can correct.

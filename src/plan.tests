@@ -1,4 +1,4 @@
-const fresh = Fresh { cascade_size: 1000, exceptions_size: 16 }
+const fresh = Fresh { cascade_size: 1000, exceptions_size: 16, is_short: true }
 
 const short = Correction {
   patch_size: 24,
@@ -35,6 +35,13 @@ test "a dock gets whichever fits, even if the other would suit it better" {
   expect choose(128, fresh, long) is :correction
   expect choose(127, fresh, long) is :no_room(128)
   expect choose(1016, fresh, Correction { ..short, patch_size: 1000 }) is :fresh
+}
+
+test "a dock waits for the next edition only if long exceptions could crowd it out" {
+  outdated = Fresh { cascade_size: 1000, exceptions_size: 600, is_short: false }
+  expect should_wait(each(1000, 3199), outdated)
+  expect not should_wait(each(0, 999, 3200), outdated)
+  expect not should_wait(1016, fresh)
 }
 
 test "a refusal names the least memory that would do" (
