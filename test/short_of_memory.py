@@ -1,21 +1,51 @@
 #!/usr/bin/env python3
 """A server that has no memory for more passes can still block one, and still serves docks."""
 import os
+import struct
 import subprocess
 import sys
+import time
 
 sys.dont_write_bytecode = True
 sys.path.insert(0, os.path.join(os.path.dirname(__file__), "..", "client"))
 import passlist
+from passlist import CHECK_IN, OFFER
 
 ADDRESS = f"127.0.0.1:{os.environ['PORT']}"
 SECRET = "0123456789abcdef0123456789abcdef"
 VALID, BLOCKED = 0, 1
+NEW_DOCK = struct.pack(">I48x", 16 << 20)
+
+
+def link(sender):
+    return passlist.Link(ADDRESS, sender, passlist.derive_key(SECRET, sender))
+
+
+def wait_for_edition():
+    """Returns a new dock's list, once the server has no more cause to build."""
+    for _ in range(60):
+        held, _ = passlist.update(dock, passlist.PassList(), 16 << 20)
+        if held.revision - held.edition <= 125_000 and 32 * len(held.exceptions) <= len(held.cascade):
+            return held
+        time.sleep(1)
+    raise AssertionError("no edition was built")
+
+
+def change_at_once(number, status):
+    """Fails on TRY_LATER, where the sample office would ask again."""
+    _, revision = office.call(passlist.SET, bytes(8), passlist.CONFLICT)
+    request = struct.pack(">BBI", 1, passlist.SET, 0) + os.urandom(8) + revision
+    request += struct.pack(">QB", number, status)
+    office.socket.send(request + office.tag(request))
+    while (reply := office.socket.recv(2048))[2:14] != request[2:14]:
+        pass
+    assert reply[1] == passlist.SAVED, f"the server replied {reply[1]:#x}"
+
 
 settings = {**os.environ, "PASS_SECRET": SECRET, "STET_MEMORY": str(64 << 20)}
 server = subprocess.Popen([os.environ["PROGRAM"], "--listen", ADDRESS], env=settings)
 try:
-    office, dock = (passlist.Link(ADDRESS, n, passlist.derive_key(SECRET, n)) for n in (0, 1))
+    office, dock = link(0), link(1)
     try:
         passlist.send_changes(office, ((number, VALID) for number in range(10_000_000)))
         raise AssertionError("the memory never filled")
@@ -27,6 +57,16 @@ try:
     held, _ = passlist.update(dock, passlist.PassList(), 16 << 20)
     assert held.revision == revision
     assert held.status_of(250_000) == BLOCKED and held.status_of(250_001) == VALID
+
+    # A long day: the list has exceptions, and some dock checks in after each change.
+    held = wait_for_edition()
+    count = len(held.cascade) // 32 - len(held.exceptions) - 1
+    passlist.send_changes(office, ((number, VALID) for number in range(1, count)))
+    docks = [link(number) for number in range(2, 202)]
+    office.socket.settimeout(30)
+    for turn in range(2000):
+        change_at_once(0, turn % 2)
+        docks[turn % len(docks)].call(CHECK_IN, NEW_DOCK, OFFER)
     print("reached revision", revision)
 finally:
     server.kill()
