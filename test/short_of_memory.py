@@ -1,6 +1,8 @@
 #!/usr/bin/env python3
-"""A server that has no memory for more passes can still block one, and still serves docks."""
+"""A server that has no memory for more passes can still block one, build an edition and serve docks,
+whatever the docks have made it remember."""
 import os
+import random
 import struct
 import subprocess
 import sys
@@ -9,7 +11,7 @@ import time
 sys.dont_write_bytecode = True
 sys.path.insert(0, os.path.join(os.path.dirname(__file__), "..", "client"))
 import passlist
-from passlist import CHECK_IN, OFFER
+from passlist import BLOCK, CASCADE, CHECK_IN, FETCH, OFFER
 
 ADDRESS = f"127.0.0.1:{os.environ['PORT']}"
 SECRET = "0123456789abcdef0123456789abcdef"
@@ -52,21 +54,40 @@ try:
     except passlist.Refused as refusal:
         assert str(refusal).endswith("0x83")
 
-    # These are too many for the last edition's exceptions, so a dock needs a new one.
-    revision = passlist.send_changes(office, ((number, BLOCKED) for number in range(250_001)))
-    held, _ = passlist.update(dock, passlist.PassList(), 16 << 20)
-    assert held.revision == revision
-    assert held.status_of(250_000) == BLOCKED and held.status_of(250_001) == VALID
+    def block_many(first):
+        """These are too many for the last edition's exceptions, so a dock needs a new one."""
+        numbers = range(first, first + 250_001)
+        revision = passlist.send_changes(office, ((number, BLOCKED) for number in numbers))
+        held, _ = passlist.update(dock, passlist.PassList(), 16 << 20)
+        assert held.revision == revision
+        assert held.status_of(numbers[-1]) == BLOCKED and held.status_of(numbers[-1] + 1) == VALID
+        print("reached revision", revision)
 
-    # A long day: the list has exceptions, and some dock checks in after each change.
+    block_many(0)
+
+    # Enough blocks for the server to remember as many requests as it ever does.
     held = wait_for_edition()
-    count = len(held.cascade) // 32 - len(held.exceptions) - 1
-    passlist.send_changes(office, ((number, VALID) for number in range(1, count)))
-    docks = [link(number) for number in range(2, 202)]
+    _, offer = dock.call(CHECK_IN, NEW_DOCK, OFFER)
+    for _ in range(200_000):
+        dock.call(FETCH, offer[:40] + struct.pack(">BI", CASCADE, 0), BLOCK)
+
+    # Long days, with few exceptions and then with many. After each change a dock checks in, which
+    # is new, or has one of the lists that came before.
+    docks, lists, draw = [link(number) for number in range(2, 502)], [held], random.Random(1)
     office.socket.settimeout(30)
-    for turn in range(2000):
-        change_at_once(0, turn % 2)
-        docks[turn % len(docks)].call(CHECK_IN, NEW_DOCK, OFFER)
-    print("reached revision", revision)
+    most = len(held.cascade) // 32 - len(held.exceptions) - 1
+    for count, turns in [(0, 10_000), (most, 2000)]:
+        passlist.send_changes(office, ((number, VALID) for number in range(1, count)))
+        for turn in range(turns):
+            change_at_once(0, turn % 2)
+            asker, had = docks[turn % len(docks)], draw.choice(lists)
+            if turn % 100 == 0:
+                lists.append(passlist.update(asker, had, 16 << 20)[0])
+            elif turn % 10 == 0:
+                asker.call(CHECK_IN, NEW_DOCK[:4] + had.numbers() + had.digest(), OFFER)
+            else:
+                asker.call(CHECK_IN, NEW_DOCK, OFFER)
+
+    block_many(250_001)
 finally:
     server.kill()
