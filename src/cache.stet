@@ -1,6 +1,7 @@
 // Remembers the contents of recent versions, since many docks ask about the same few. A version's
 // contents never change, so nothing here goes stale.
 import lru
+import runtime
 import server/rate
 import ./contents { Contents }
 import ./editions { Version }
@@ -8,7 +9,15 @@ import ./envelope { Sender }
 import ./state { State }
 
 const max_versions = 10_000
-const max_bytes = 128 << 20
+
+// About what an entry takes beside its exceptions.
+const entry_overhead = 256
+
+// The store refuses changes when memory is short, so the cache keeps to a small share of it.
+pub fn max_bytes() -> Int {
+  most = 128 << 20
+  if runtime.read(:memory_limit) is some(limit) { min(limit / 16, most) } else { most }
+}
 
 // An update misses at most three times, so only a broken or stolen dock should reach this.
 const misses = rate.Rate { name: "versions worked out", n: 60, per: 1m }
@@ -26,14 +35,14 @@ pub shared type Recent { versions: lru.Lru<Version, Frozen<Contents>> }
     if lru.value_of(@versions, version) is some(found) { found.version == version }
   }
 
-pub fn new() -> Recent { Recent { versions: lru.Lru.new(max_versions, max_bytes) } }
+pub fn new() -> Recent { Recent { versions: lru.Lru.new(max_versions, max_bytes()) } }
 
 pub Recent is Cache {
   fn get(edit self, version: Version) -> Frozen<Contents>? { @versions.get(version) }
 
   fn add(edit self, take found: Frozen<Contents>) {
     version = found.version
-    weight = found.exceptions_size()
+    weight = entry_overhead + Int(found.exceptions_size())
     _ = @versions.put(version, found, weight)
   }
 }

@@ -2,6 +2,7 @@
 import server/config
 import server/rules
 import server/saved_state
+import ./cache
 import ./passes { Change, Revision }
 import ./protocol { Reply }
 import ./state { State, database }
@@ -10,10 +11,11 @@ import ./state { State, database }
 // another thread. The rest is for the layers and their mistakes.
 const build_bytes_per_pass = 32
 
-// New passes are refused while an edition can still be built, and a pass can still be blocked.
+// New passes are refused while an edition can still be built, and a pass can still be blocked,
+// even once the cache has filled.
 fn has_room_for(state: State, changes: [Change]) -> Bool {
   changes.all(change => state.is_issued(change.pass))
-    or config.has_memory_for_growth(state.pass_count() * build_bytes_per_pass)
+    or config.has_memory_for_growth(state.pass_count() * build_bytes_per_pass + cache.max_bytes())
 }
 
 // Replies `saved` only once the changes are on disk.
