@@ -2,9 +2,11 @@
 // again, so the server never has to resend.
 import net
 import tasks
+import server/rate
 import ./cache
 import ./docks { Dock }
 import ./envelope { Envelope, Keyring, Sender }
+import ./exceptions
 import ./office
 import ./protocol { Reply }
 import ./replays
@@ -86,6 +88,11 @@ fn respond(received: Envelope, stamper: Stamper) -> Reply {
       result.body().size <= received.body.size
     }
   }
+
+  // **Work.** What takes longer as the exceptions grow is done only out of a dock's allowance.
+  claim before state.State.exceptions_of(_, _) { rate.spend returned true }
+  claim before exceptions.patch(_, _) { rate.spend returned true }
+  claim before exceptions.encode(_) { rate.spend returned true }
 
   request = protocol.parse(received.kind, received.body) else return :bad_request
   if received.sender == office_sender {
