@@ -26,6 +26,6 @@
 - A dock that's up to date is left alone, even if there's a newer edition.
 - The newest 16 editions are kept. One that's over 250,000 changes behind gets no more exceptions, and is given up when the next is built. If that's so of the newest, docks are told to try later.
 - The cache takes at most a sixteenth of the server's memory limit, and at most 128 MB.
-- The server works out at most 60 lists of exceptions a minute for one dock, not counting those that it has cached. Beyond that, the dock is told to try later.
+- The server works out at most 60 lists of exceptions and 600 patches a minute for one dock, not counting those that it has cached. Beyond that, the dock is told to try later.
 - The server remembers the requests for at least its last 100,000 blocks, and none from before it started. A copy of one that it has forgotten draws one block, and is then remembered again.
 - PASS_SECRET has to be at least 32 bytes long.

@@ -1,16 +1,18 @@
-// Remembers the contents of recent versions, since many docks ask about the same few. A version's
-// contents never change, so nothing here goes stale.
+// Remembers the contents of recent versions, since many docks ask about the same few, and the
+// patches between them, since each is asked for a block at a time. A version's contents never
+// change, so nothing here goes stale.
 import lru
 import runtime
 import server/rate
-import ./contents { Contents }
+import ./contents { Contents, Patch }
 import ./editions { Version }
 import ./envelope { Sender }
+import ./exceptions
 import ./state { State }
 
-const max_versions = 10_000
+const max_entries = 10_000
 
-// About what an entry takes beside its exceptions.
+// About what an entry takes beside its passes.
 const entry_overhead = 256
 
 // The store refuses changes when memory is short, so the cache keeps to a small share of it.
@@ -22,20 +24,37 @@ pub fn max_bytes() -> Int {
 // An update misses at most three times, so only a broken or stolen dock should reach this.
 const misses = rate.Rate { name: "versions worked out", n: 60, per: 1m }
 
+// An update needs one patch, which is far less work than a version.
+const patch_misses = rate.Rate { name: "patches worked out", n: 600, per: 1m }
+
 pub port Cache {
   get(version: Version) -> Frozen<Contents>?
     claim if result is some(found) { found.version == version }
 
   add(take found: Frozen<Contents>)
+
+  get_patch(held: Version, wanted: Version) -> Frozen<Patch>?
+    claim if result is some(found) { found.held == held and found.wanted == wanted }
+
+  add_patch(take found: Frozen<Patch>)
 }
 
-pub shared type Recent { versions: lru.Lru<Version, Frozen<Contents>> }
-  claim lru.is_well_formed(@versions)
+pub shared type Recent {
+  versions: lru.Lru<Version, Frozen<Contents>>,
+  patches: lru.Lru<(Version, Version), Frozen<Patch>>,
+}
+  claim lru.is_well_formed(@versions) and lru.is_well_formed(@patches)
   claim every version: Version {
     if lru.value_of(@versions, version) is some(found) { found.version == version }
   }
+  claim every ends: (Version, Version) {
+    if lru.value_of(@patches, ends) is some(found) { (found.held, found.wanted) == ends }
+  }
 
-pub fn new() -> Recent { Recent { versions: lru.Lru.new(max_versions, max_bytes()) } }
+pub fn new() -> Recent {
+  half = max_bytes() / 2
+  Recent { versions: lru.Lru.new(max_entries, half), patches: lru.Lru.new(max_entries, half) }
+}
 
 pub Recent is Cache {
   fn get(edit self, version: Version) -> Frozen<Contents>? { @versions.get(version) }
@@ -45,6 +64,16 @@ pub Recent is Cache {
     weight = entry_overhead + Int(found.exceptions_size())
     _ = @versions.put(version, found, weight)
   }
+
+  fn get_patch(edit self, held: Version, wanted: Version) -> Frozen<Patch>? {
+    @patches.get((held, wanted))
+  }
+
+  fn add_patch(edit self, take found: Frozen<Patch>) {
+    ends = (found.held, found.wanted)
+    weight = entry_overhead + found.bytes.size
+    _ = @patches.put(ends, found, weight)
+  }
 }
 
 pub data TooMuchWork {}
@@ -52,9 +81,14 @@ pub data TooMuchWork {}
 // Whether all that the cache has returned was worked out from this state or an earlier one. That
 // holds as long as nothing waits between getting a state from the store and using it.
 pub spec fn is_no_newer_than(state: State) -> Bool {
-  every Cache.get(_) returned cached {
+  (every Cache.get(_) returned cached {
     if cached is some(found) { state.follows(found.source) }
-  }
+  })
+    and every Cache.get_patch(_, _) returned cached {
+      if cached is some(found) {
+        state.follows(found.before.source) and state.follows(found.after.source)
+      }
+    }
 }
 
 // Returns none if the server can't serve that version.
@@ -79,5 +113,38 @@ pub fn find(state: State, version: Version, dock: Sender) -> Frozen<Contents>? f
   if not rate.spend(misses, "{dock}", 1) { fail TooMuchWork {} }
   found = Frozen.of(try contents.work_out(state, version))
   Cache.add(found)
+  found
+}
+
+// Returns none if the server can't serve both versions.
+pub fn find_patch(state: State, held: Version, wanted: Version, dock: Sender) -> Frozen<Patch>?
+    fails TooMuchWork {
+  claim if succeeds {
+    (result is none) == (state.edition_of(held) is none or state.edition_of(wanted) is none)
+  }
+
+  claim if succeeds and is_no_newer_than(state) and result is some(found) {
+    found.bytes == exceptions.encoded(
+      exceptions.differences(state.exceptions_in(held), state.exceptions_in(wanted))
+    )
+  }
+
+  claim fails == (rate.spend returned false)
+
+  if state.edition_of(held) is none or state.edition_of(wanted) is none { return none }
+  if Cache.get_patch(held, wanted) is some(found) {
+    prove if is_no_newer_than(state) {
+      found.before.are_in(state) and found.after.are_in(state)
+    } by {
+      contents.contents_never_change(found.before, state)
+      contents.contents_never_change(found.after, state)
+    }
+
+    return found
+  }
+
+  if not rate.spend(patch_misses, "{dock}", 1) { fail TooMuchWork {} }
+  found = Frozen.of(Patch(try find(state, held, dock), try find(state, wanted, dock)))
+  Cache.add_patch(found)
   found
 }

@@ -87,10 +87,25 @@ pub fn Contents.has_digest(self, digest: Digest) -> Bool {
 
 pub fn Contents.exceptions_size(self) -> u32 { u32(@exceptions.size * exceptions.bytes_per_pass) }
 
-// The bytes that turn the exceptions of `held` into these.
-pub fn Contents.patch_from(self, held: Contents) -> List<u8> {
-  claim result == exceptions.encoded(exceptions.differences(held.exceptions, @exceptions))
-  claim if held.exceptions.is_empty() { result == exceptions.encoded(@exceptions) }
+// The bytes that turn one version's exceptions into another's.
+pub type Patch {
+  pub readonly held: Version,
+  pub readonly wanted: Version,
+  pub readonly bytes: List<u8>,
+  pub readonly before: ProofOnly<Contents>,
+  pub readonly after: ProofOnly<Contents>,
+}
+  claim @held == @before.version and @wanted == @after.version
+  claim @bytes == exceptions.encoded(exceptions.differences(@before.exceptions, @after.exceptions))
 
-  exceptions.encode(exceptions.patch(held.exceptions, @exceptions))
+pub fn Patch.new(held: Contents, wanted: Contents) -> Patch {
+  claim identical(result.before, held) and identical(result.after, wanted)
+
+  Patch {
+    held: held.version,
+    wanted: wanted.version,
+    bytes: exceptions.encode(exceptions.patch(held.exceptions, wanted.exceptions)),
+    before: proof_only(held),
+    after: proof_only(wanted),
+  }
 }

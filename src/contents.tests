@@ -18,7 +18,7 @@ fn at(revision: u64) -> Contents {
 
 test "a version stays the same while the list moves on" {
   expect at(3).exceptions == [] and at(4).exceptions == [2] and at(6).exceptions == [1]
-  expect at(6).patch_from(at(4)) == exceptions.encode([1, 2])
+  expect Patch(at(4), at(6)).bytes == exceptions.encode([1, 2])
 }
 
 test "the digest is of the version's numbers, its cascade's hash and its exceptions" {

@@ -173,8 +173,9 @@ fn correct(state: State, dock: Dock, held: Contents, newest: Version) -> plan.Co
   version = Version { edition: held.version.edition, revision: state.revision }
   edition = try state.edition_of(version)
   wanted = try cache.find(state, version, dock.number)
+  patch = try cache.find_patch(state, held.version, version, dock.number)
   plan.Correction {
-    patch_size: u32(wanted.patch_from(held).size),
+    patch_size: u32(patch.bytes.size),
     old_exceptions_size: held.exceptions_size(),
     new_exceptions_size: wanted.exceptions_size(),
     stays_short: edition.is_short(wanted.exceptions.size),
@@ -213,13 +214,14 @@ pub fn fetch(state: State, dock: Dock, ticket: Ticket, part: Part, index: u32) -
     :patch => {
       // An edition has no exceptions at the revision that it was built from.
       held_version = Version { ..version, revision: download.held else version.edition }
-      prove if download.held is none { state.exceptions_in(held_version).is_empty() } by {
-        exceptions.same_members(state.exceptions_in(held_version), [])
+      spec wanted = state.exceptions_in(version)
+      spec changed = exceptions.differences(state.exceptions_in(held_version), wanted)
+      prove if download.held is none { changed == wanted } by {
+        exceptions.same_members(changed, wanted)
       }
 
-      held = cache.find(state, held_version, dock.number) else return :gone
-      wanted = cache.find(state, version, dock.number) else return :gone
-      block_of(wanted.patch_from(held), index)
+      patch = cache.find_patch(state, held_version, version, dock.number) else return :gone
+      block_of(patch.bytes, index)
     }
   }
 }

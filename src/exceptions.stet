@@ -82,7 +82,6 @@ pub fn patch(held: [Pass], wanted: [Pass]) -> List<Pass> {
   proved require is_rising(held) and is_rising(wanted)
   claim every pass: Pass { (held.has(pass) != result.has(pass)) == wanted.has(pass) }
   claim result == differences(held, wanted)
-  claim if held.is_empty() { result == wanted }
 
   var found = List<Pass>(), i = 0, j = 0
   while i < held.size or j < wanted.size {
@@ -111,7 +110,6 @@ pub fn patch(held: [Pass], wanted: [Pass]) -> List<Pass> {
   }
 
   proof same_members(found, differences(held, wanted))
-  prove if held.is_empty() { found == wanted } by { same_members(found, wanted) }
   found
 }
 
@@ -127,6 +125,7 @@ pub fn encode(passes: [Pass]) -> List<u8> {
   claim result == encoded(passes)
 
   var bytes = List<u8>()
+  bytes.reserve(bytes_per_pass * passes.size)
   for pass in passes { bytes.put_be64(pass) }
 
   bytes

@@ -1,0 +1,37 @@
+import ./cascade
+import ./editions { Edition }
+import ./passes { Change }
+
+with Cache = new()
+
+// Passes 2 to 31 are each issued as blocked, at the revision of the same number.
+fn sample() -> State {
+  var state = State()
+  expect state.apply(0, [Change { pass: 1, status: :valid }])
+  state.publish(1, Frozen.of(Edition(cascade.build([1], [], 0))))
+  for pass in 2..32 {
+    expect state.apply(state.revision, [Change { pass: u64(pass), status: :blocked }])
+  }
+
+  state
+}
+
+fn patch_for(dock: Sender, state: State, held: Int, wanted: Int) -> List<u8> {
+  from = Version { edition: 1, revision: u64(held) }
+  to = Version { edition: 1, revision: u64(wanted) }
+  find_patch(state, from, to, dock)?.bytes else panic("the sample has those versions")
+}
+
+test "a dock may have 600 patches worked out in a minute, and then only gets cached ones" {
+  state = sample()
+  for held in 1..=20 {
+    for wanted in 1..=30 {
+      between = List.filled_by((wanted - held).abs(), i => u64(min(held, wanted) + 1 + i))
+      expect patch_for(7, state, held, wanted) == exceptions.encode(between)
+    }
+  }
+
+  expect patch_for(7, state, 21, 22) fails TooMuchWork {}
+  expect patch_for(8, state, 21, 22) == exceptions.encode([22])
+  expect patch_for(7, state, 21, 22) == exceptions.encode([22])
+}
