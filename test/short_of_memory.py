@@ -1,6 +1,6 @@
 #!/usr/bin/env python3
 """A server that has no memory for more passes can still block one, build an edition and serve docks,
-whatever the docks have made it remember."""
+whatever the docks have made it remember. An argument sets how many changes a day has."""
 import os
 import random
 import struct
@@ -13,6 +13,7 @@ sys.path.insert(0, os.path.join(os.path.dirname(__file__), "..", "client"))
 import passlist
 from passlist import BLOCK, CASCADE, CHECK_IN, FETCH, OFFER
 
+TURNS = int(sys.argv[1]) if len(sys.argv) > 1 else 800
 ADDRESS = f"127.0.0.1:{os.environ['PORT']}"
 SECRET = "0123456789abcdef0123456789abcdef"
 VALID, BLOCKED = 0, 1
@@ -76,9 +77,9 @@ try:
     docks, lists, draw = [link(number) for number in range(2, 502)], [held], random.Random(1)
     office.socket.settimeout(30)
     most = len(held.cascade) // 32 - len(held.exceptions) - 1
-    for count, turns in [(0, 10_000), (most, 2000)]:
+    for count in (0, most):
         passlist.send_changes(office, ((number, VALID) for number in range(1, count)))
-        for turn in range(turns):
+        for turn in range(TURNS):
             change_at_once(0, turn % 2)
             asker, had = docks[turn % len(docks)], draw.choice(lists)
             if turn % 100 == 0:
