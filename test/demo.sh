@@ -23,6 +23,14 @@ expect "$(echo '1002 blocked' | office)" "revision 4"
 expect "$(dock 4096)" "edition 3, revision 4, fetched 8 bytes"
 expect "$("$client" lookup dock.list 1001 1002 1003 | paste -sd " ")" "1001 valid 1002 blocked 1003 blocked"
 
+# A list that has lost its last exception, or everything, gives no answer and is fetched again.
+for size in -8 0; do
+  truncate -s $size dock.list
+  expect "$("$client" lookup dock.list 1002 2>&1)" "dock.list is damaged"
+  expect "$(dock 4096 | cut -d, -f1-2)" "edition 3, revision 4"
+  expect "$("$client" lookup dock.list 1002)" "1002 blocked"
+done
+
 trap - EXIT
 kill $server
 wait $server
