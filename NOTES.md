@@ -29,3 +29,4 @@
 - The server works out at most 60 lists of exceptions and 600 patches a minute for one dock, not counting those that it has cached. Beyond that, the dock is told to try later.
 - The server remembers the requests for at least its last 100,000 blocks, and none from before it started. A copy of one that it has forgotten draws one block, and is then remembered again.
 - PASS_SECRET has to be at least 32 bytes long.
+- The sample dock doesn't answer from a file that's damaged, and its next update fetches the whole list.

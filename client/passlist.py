@@ -29,6 +29,10 @@ class Refused(Exception):
     pass
 
 
+class Damaged(Refused):
+    pass
+
+
 def derive_key(secret, sender):
     return hmac.digest(secret.encode(), b"sender" + struct.pack(">I", sender), "sha256")
 
@@ -124,9 +128,10 @@ class PassList:
 
     def save(self, path):
         """Renaming the file switches to the cascade and its exceptions in one step."""
+        data = self.numbers() + struct.pack(">I", len(self.cascade))
+        data += self.cascade + self.exception_bytes()
         with open(path + ".new", "wb") as file:
-            file.write(self.numbers() + struct.pack(">I", len(self.cascade)))
-            file.write(self.cascade + self.exception_bytes())
+            file.write(hashlib.sha256(data).digest() + data)
             file.flush()
             os.fsync(file.fileno())
         os.replace(path + ".new", path)
@@ -134,8 +139,11 @@ class PassList:
     @staticmethod
     def load(path):
         with open(path, "rb") as file:
-            edition, revision, size = struct.unpack(">QQI", file.read(20))
-            return PassList(edition, revision, file.read(size), read_passes(file.read()))
+            checksum, data = file.read(32), file.read()
+        if checksum != hashlib.sha256(data).digest():
+            raise Damaged(f"{path} is damaged")
+        edition, revision, size = struct.unpack_from(">QQI", data)
+        return PassList(edition, revision, data[20 : 20 + size], read_passes(data[20 + size :]))
 
 
 def update(link, held, memory):
@@ -172,7 +180,10 @@ def main(args):
             changes = ((int(number), STATUSES.index(status)) for number, status in lines)
             print("revision", send_changes(link_as(address, 0), changes))
         case ["update", address, dock, memory, path]:
-            held = PassList.load(path) if os.path.exists(path) else PassList()
+            try:
+                held = PassList.load(path)
+            except (FileNotFoundError, Damaged):
+                held = PassList()
             new, fetched = update(link_as(address, int(dock)), held, int(memory))
             new.save(path)
             print(f"edition {new.edition}, revision {new.revision}, fetched {fetched} bytes")
