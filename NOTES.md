@@ -5,7 +5,8 @@
 - **What about a pass that was never issued?** The spec promises nothing, and a cascade answers either way. A dock has to know by other means, such as the card's signature, that a pass is genuine.
 - **Who may talk to the server?** The spec doesn't say, so every datagram is signed with its sender's key. Nothing is encrypted, and one dock's key can't be revoked without changing the secret. A stolen key can read the list, but can't change it or fool another dock.
 - **What counts as a flood?** It's taken to be getting the server to send someone more bytes than it would have cost to send them directly. A recorded request with a forged source still draws one reply that's no longer than itself. Only a block is longer, and someone who has a key can fetch any number to an address at which they can read a ticket.
-- **What if the server is restored from an older backup?** Its list wins, and docks are moved back to it. The office has to send the lost changes again, and should do so before the docks can reach it. Change the secret too, since the revisions repeat, and a recorded request could be played again.
+- **Should a recorded request expire?** Today none does, since that would take a clock or a challenge in the protocol. That leaves two attacks that need no key. Someone who has recorded over 200,000 FETCHes from one address, such as a carrier's gateway, and can forge it, can play them in a loop and draw seven times the bytes. And while the list changes every second or so, copies of a dock's CHECK_IN can use up its limit of work, so that it's told to try later.
+- **What if the server is restored from an older backup?** Its list wins, and docks are moved back to it. The same happens, with just a line in the log, if its data file is cut short, or if it's started on an empty folder without DATA_THERE=1 and the office sends a change. Whether a dock that's ahead should keep its list is for the owner to say. The office has to send the lost changes again, and should do so before the docks can reach it. Change the secret too, since the revisions repeat, and a recorded request could be played again.
 
 ## What must always hold
 1. A complete edition gives the right answer for every pass that had been issued when it was built.

@@ -4,7 +4,7 @@ A UDP server that delivers a list of valid and blocked passes to bike docks, whi
 PROTOCOL.md describes the datagrams, and NOTES.md the open questions and smaller rules. client/passlist.py is a sample office and dock, for Python 3.10 or later.
 
 ## Running it
-Build it with `stet build`. Every key is derived from PASS_SECRET, so keep that for later runs.
+Build it with `stet build`. Every key is derived from PASS_SECRET, so keep that for later runs. In those, set DATA_THERE=1 too, so that the server won't start on the wrong folder.
 
     export PASS_SECRET=$(python3 -c 'import secrets; print(secrets.token_hex(32))')
     tmp/main --listen 127.0.0.1:7000 --data data &
@@ -31,19 +31,21 @@ The numbers are those of the rules in NOTES.md. Each proof is about calls that r
 - **With its exceptions, it's right for every pass at their revision (2),** whatever has changed or been published since. The office's changes give the passes their statuses, the journal records the same ones, and the exceptions come from just those. A patch turns one list of exceptions into exactly the other.
 - **A dock is told to activate exactly when it shows a good ticket and the digest of that ticket's version (3).** It's told CURRENT exactly when it shows the digest of a version at the present revision. A digest covers every byte of the cascade and the exceptions. That no other list has the same one relies on SHA-256.
 - **An offer fits (4).** Its sizes are those of the real download, which needs no more memory than the dock said was free. Its ticket gets exactly that download's blocks, and those don't change for as long as its edition is kept.
-- **A dock with the memory advised above never runs out.** While at least half of it is free, the dock isn't told NO_ROOM, and any list that it's offered leaves half free again.
-- **A dock is turned away only for a reason.** It gets NO_ROOM only if neither the newest edition nor a patch would fit. A check-in gets TRY_LATER only if there's no edition that's recent enough, the dock is over its limit of work, or it's to wait for the next edition as NOTES.md says. The choice between two downloads that both fit, and how long an edition is kept, are only tested.
+- **A dock with the memory advised above never runs out.** While at least half of it is free, the dock isn't told NO_ROOM, and any list that it's offered leaves half free again. It may be told to wait for the next edition.
+- **A dock is turned away only for a reason.** It gets NO_ROOM only if neither the newest edition nor a patch would fit. A check-in gets TRY_LATER only if there's no edition that's recent enough, the dock is over its limit of work, or it's to wait for the next edition as NOTES.md says. The choice between two downloads that both fit, when exceptions count as long, and how long an edition is kept, are only tested.
 - **SAVED means that the request's changes were applied, and that the store reported them synced (5).** A request that names any revision but the present one changes nothing, and each one with changes that is applied raises the revision. That the store keeps them through a crash is only tested here.
 - **Passes are changed only for a datagram that's signed with the office's key (6),** and one that isn't signed with its sender's key gets no reply. That nobody can sign without the key relies on HMAC.
 - **A request gets at most one reply, which goes to its source, and is no longer than itself unless it's a block (6).** A block takes a ticket that was stamped with the key for that dock at that IP address. A copy of a request for any of the latest blocks gets another only if the limit on copies allows it. That the latest are 100,000, and that the limit is 60 a minute for each dock, are only tested.
+- **A request works out exceptions or a patch only if a limit on work allows it.** That each dock has its own limits, their sizes, and that a repeated request is quick, are only tested.
 
 ### Where those proofs stop
 - They take the store's word for its tables, that each change starts from the last, and that a restart brings back what was saved. So they don't cover a restore from a backup. src/history.stet works out rules 1 and 2 for any run of states in which each follows the last. Every change is proved to do that, but joining those steps into a run is left to the reader.
+- A dock that's over its limit of work may get TRY_LATER in place of any answer above.
 - What's said of digests, downloads and NO_ROOM supposes that the cache has nothing from a later state than the one that a request is using. That's so because the docks' handlers can't wait, which the compiler checks.
 
 ## What's checked or tested
 Every change is also checked before it's saved, so that the revision never goes back and an edition is never altered. A new edition is checked to be newer than the rest, and one that's read from the disk is checked against its hash.
 
-The rest is tested. src/main.tests runs the real server on a simulated network and disk, with crashes, power failures and several clients at once. It also looks for the secret in the replies, the log and the disk. The scripts in test/ run the built server against the Python client, with a million passes, a lossy link, too little memory, a second address and 10,000 copies of one request. slow/largest.sh does so with ten million passes.
+The rest is tested. src/main.tests runs the real server on a simulated network and disk, with crashes, power failures and several clients at once. It also looks for the secret in the replies, the log and the disk. The scripts in test/ run the built server against the Python client, with a million passes, a lossy link, too little memory, a damaged list, a second address and 10,000 copies of one request. Those in slow/ do so with ten million passes, and with many more changes.
 
 Stet marks its SHA-256 as experimental, since no cryptographer has reviewed it. The Python client checks it against another implementation.
