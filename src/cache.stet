@@ -133,6 +133,7 @@ pub fn find_patch(state: State, held: Version, wanted: Version, dock: Sender) ->
 
   if state.edition_of(held) is none or state.edition_of(wanted) is none { return none }
   if Cache.get_patch(held, wanted) is some(found) {
+    // A patch is still right because neither of its ends has changed.
     prove if is_no_newer_than(state) {
       found.before.are_in(state) and found.after.are_in(state)
     } by {
