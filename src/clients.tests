@@ -78,6 +78,8 @@ pub const gone = Answer { kind: 0x8a }
 pub const cascade_part: u8 = 0
 pub const patch_part: u8 = 1
 
+pub fn ahead(revision: u64) -> Answer { Answer { ..saved(revision), kind: 0x8b } }
+
 pub fn no_room(needed: u32) -> Answer { Answer { kind: 0x86, body: concat([needed.be_bytes()]) } }
 
 // What a dock stores.

@@ -2,8 +2,8 @@
 import tasks
 import server/scenarios { checkpoint, power_loss, send_sigterm, set_disk_fault, start, wait }
 import ./clients {
-  Client, PassList, bad_request, blocked, cascade_part, client, conflict, current, dock, forbidden,
-  gone, mismatch, no_room, office, patch_part, saved, try_later, valid,
+  Client, PassList, ahead, bad_request, blocked, cascade_part, client, conflict, current, dock,
+  forbidden, gone, mismatch, no_room, office, patch_part, saved, try_later, valid,
 }
 
 with scenarios
@@ -471,6 +471,62 @@ test "whatever happens in between, a dock activates the list as it was offered" 
         }
       }
     }
+  })
+}
+
+// ## Restores
+
+type Backup = Map<Text, List<u8>>
+
+fn back_up() -> Backup { scenarios.main_host().edit_disk(disk => disk.files) }
+
+fn restore(backup: Backup) {
+  scenarios.kill()
+  scenarios.main_host().edit_disk(disk => { disk.files = backup })
+  start([])
+}
+
+// The server has gone back to revision 1000, from before passes 1 to 10 were blocked. The scene is
+// given dock 7, which has revision 1012.
+fn with_lost_changes(scene: fn(edit clients.Dock)) {
+  with_server(() => {
+    var holder = dock(7)
+    change(passes(1, 1000, valid))
+    _ = publish()
+    expect holder.update().revision == 1000
+    backup = back_up()
+
+    expect office().set(1000, passes(1, 11, blocked)) == saved(1011)
+    expect office().set(1011, [(11, valid)]) == saved(1012)
+    expect holder.update().revision == 1012
+    restore(backup)
+    scene(edit holder)
+  })
+}
+
+test "a dock that's ahead of a restored server keeps its list" {
+  with_lost_changes(holder => {
+    expect holder.check_in() == ahead(1000)
+    expect dock(8).get_offer().revision == 1000
+
+    expect office().set(1000, passes(1, 10, blocked)) == saved(1010)
+    expect holder.check_in() == ahead(1010)
+
+    // Once the server has reached the dock's revision, its list wins.
+    expect office().set(1010, passes(20, 2, blocked)) == saved(1012)
+    holder.update()
+    expect holder.knows(passes(1, 10, blocked) + passes(20, 2, blocked))
+  })
+}
+
+test "a dock keeps its list when the server is started on an empty folder" {
+  with_lost_changes(holder => {
+    restore(Map())
+    expect holder.check_in() == ahead(0)
+    change([(1, valid)])
+    expect publish().size == 1
+    expect holder.check_in() == ahead(1)
+    expect dock(8).get_offer().revision == 1
   })
 }
 
