@@ -78,6 +78,12 @@ pub fn check_in(state: State, dock: Dock, request: CheckIn) -> Reply
         and is_digest_of(state, request.held, request.digest))
   }
 
+  // **Going back.** Whatever the server has lost, it offers no lower revision than the dock's own.
+  // `confirm` activates only what was offered.
+  claim if succeeds and result is :offer(offer) {
+    offer.ticket.download.version.revision >= request.held.revision
+  }
+
   // An offer is always of the list as it is now.
   claim if succeeds and result is :offer(offer) {
     offer.ticket.download.version.revision == state.revision
