@@ -6,7 +6,6 @@
 - **Who may talk to the server?** The spec doesn't say, so every datagram is signed with its sender's key. Nothing is encrypted, and one dock's key can't be revoked without changing the secret. A stolen key can read the list, but can't change it or fool another dock.
 - **What counts as a flood?** It's taken to be getting the server to send someone more bytes than it would have cost to send them directly. A recorded request with a forged source still draws one reply that's no longer than itself. Only a block is longer, and someone who has a key can fetch any number to an address at which they can read a ticket.
 - **Should a recorded request expire?** Today none does, since that would take a clock or a challenge in the protocol. That leaves two attacks that need no key. Someone who has recorded over 200,000 FETCHes from one address, such as a carrier's gateway, and can forge it, can play them in a loop and draw seven times the bytes. And while the list changes every second or so, copies of a dock's CHECK_IN can use up its limit of work, so that it's told to try later.
-- **What if the server is restored from an older backup?** Its list wins, and docks are moved back to it. The same happens, with just a line in the log, if its data file is cut short, or if it's started on an empty folder without DATA_THERE=1 and the office sends a change. Whether a dock that's ahead should keep its list is for the owner to say. The office has to send the lost changes again, and should do so before the docks can reach it. Change the secret too, since the revisions repeat, and a recorded request could be played again.
 
 ## What must always hold
 1. A complete edition gives the right answer for every pass that had been issued when it was built.
@@ -15,6 +14,7 @@
 4. A download that won't fit the dock's stated memory is never started.
 5. A change that the office was told is saved is never lost, and a late or repeated datagram never undoes it.
 6. Only the office can change a pass, and nobody can use the server to flood someone else.
+7. A dock is never offered, or told to activate, a lower revision than it has said it holds in that update.
 
 ## Other rules
 - A pass can be blocked and unblocked, but never removed.
@@ -24,6 +24,7 @@
 - Every five seconds, a new edition is built if the newest one's exceptions are long, or it's over 125,000 changes behind.
 - While the newest edition's exceptions are long, a dock is told to try later, so that they don't take its room for the next edition. It isn't if it has room for that cascade and those exceptions twice over, or no room for the cascade anyway.
 - A dock that has room for either gets more exceptions, unless there's a newer edition and its exceptions would be long, or would leave no room for that edition. Otherwise it gets whichever fits.
+- A dock that's ahead of the server is told so even if there's no edition, or its digest is wrong. The server logs the dock and both revisions, at most once a minute in all.
 - A dock that's up to date is left alone, even if there's a newer edition.
 - The newest 16 editions are kept. One that's over 250,000 changes behind gets no more exceptions, and is given up when the next is built. If that's so of the newest, docks are told to try later.
 - The cache takes at most a sixteenth of the server's memory limit, and at most 128 MB.

@@ -41,6 +41,7 @@ A dock holds an *edition*, which is the cascade that was built at one revision a
 | 0x84 | CURRENT | | The dock's list is intact and up to date. |
 | 0x85 | OFFER | 40-byte ticket, u32 cascade size, u32 patch size, u32 exceptions size | The dock should download this. |
 | 0x86 | NO_ROOM | u32 | Nothing fits. That many free bytes would do. |
+| 0x8b | AHEAD | the server's revision | The dock's revision is higher, so the server has lost changes. Keep the list, and check in again later. |
 
 A ticket begins with the edition and the revision on offer, and the rest is the server's own. An offer is one of two sorts:
 - **A fresh cascade.** The patch is its whole list of exceptions. It takes the cascade's size plus the exceptions' size in memory.

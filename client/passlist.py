@@ -21,6 +21,7 @@ from dataclasses import dataclass
 STATUSES = ["valid", "blocked"]
 SET, CHECK_IN, FETCH, CONFIRM = range(1, 5)
 SAVED, CONFLICT, FULL, CURRENT, OFFER, NO_ROOM, BLOCK, ACTIVATE, MISMATCH, GONE = range(0x81, 0x8B)
+AHEAD = 0x8B
 TRY_LATER = 0xF0
 CASCADE, PATCH = 0, 1
 
@@ -149,11 +150,15 @@ class PassList:
 def update(link, held, memory):
     """Returns the list to activate, and how many of its bytes were fetched."""
     free = struct.pack(">I", max(memory - held.size(), 0))
-    kind, offer = link.call(CHECK_IN, free + held.numbers() + held.digest(), CURRENT, OFFER, NO_ROOM)
+    request = free + held.numbers() + held.digest()
+    kind, offer = link.call(CHECK_IN, request, CURRENT, OFFER, NO_ROOM, AHEAD)
     if kind == CURRENT:
         return held, 0
     if kind == NO_ROOM:
         raise Refused(f"no room: it takes {int.from_bytes(offer, 'big')} free bytes")
+    if kind == AHEAD:
+        revisions = f"it has revision {held.revision}, and the server has {int.from_bytes(offer, 'big')}"
+        raise Refused(f"the dock is ahead of the server: {revisions}")
     ticket = offer[:40]
     edition, revision, cascade_size, patch_size, _ = struct.unpack(">QQ24xIII", offer)
 

@@ -84,6 +84,9 @@ pub fn check_in(state: State, dock: Dock, request: CheckIn) -> Reply
     offer.ticket.download.version.revision >= request.held.revision
   }
 
+  claim (succeeds and result is :ahead(_)) == (request.held.revision > state.revision)
+  claim if succeeds and result is :ahead(revision) { revision == state.revision }
+
   // An offer is always of the list as it is now.
   claim if succeeds and result is :offer(offer) {
     offer.ticket.download.version.revision == state.revision
@@ -117,7 +120,10 @@ pub fn check_in(state: State, dock: Dock, request: CheckIn) -> Reply
     }
   }
 
-  claim if succeeds { result is :current | :offer(_) | :no_room(_) | :try_later }
+  claim if succeeds {
+    result is :current | :ahead(_) | :offer(_) | :no_room(_) | :try_later
+  }
+
   claim if succeeds and cache.is_no_newer_than(state) and result is :try_later {
     if state.newest_version() is some(version) and is_served(state, version) {
       is_worth_waiting(state, request, version)
@@ -126,6 +132,7 @@ pub fn check_in(state: State, dock: Dock, request: CheckIn) -> Reply
 
   claim fails == (rate.spend returned false)
 
+  if request.held.revision > state.revision { return :ahead(state.revision) }
   held = recognize(state, dock, request)
   if held is some(old_list) and old_list.version.revision == state.revision { return :current }
 

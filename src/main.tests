@@ -196,7 +196,7 @@ test "a dock whose list is damaged or unknown is offered a fresh one" {
       PassList { ..simple_edition, cascade: [0] },
       PassList { ..simple_edition, exceptions: [3] },
       PassList { ..simple_edition, edition: 99 },
-      PassList { ..simple_edition, revision: u64.max_value() },
+      PassList { ..simple_edition, revision: 99 },
     )
     expect holder.get_offer().cascade_size == 1
   })
@@ -527,6 +527,32 @@ test "a dock keeps its list when the server is started on an empty folder" {
     expect publish().size == 1
     expect holder.check_in() == ahead(1)
     expect dock(8).get_offer().revision == 1
+  })
+}
+
+test "a dock that's ahead is told so, whatever else it says" {
+  with_simple_edition(() => {
+    var holder = dock(memory: each(1, 100_000))
+    holder.active = PassList { ..simple_edition, revision: each(101, u64.max_value()) }
+    holder.active.edition = each(0, 100, 101)
+    expect holder.check_in() == ahead(100)
+  })
+}
+
+test "docks that are ahead are logged, once a minute in all" {
+  with_lost_changes(holder => {
+    since = checkpoint()
+    other = clients.Dock { ..dock(9), active: holder.active }
+    for _ in 0..5 {
+      expect holder.check_in() == ahead(1000) and other.check_in() == ahead(1000)
+      wait(10s)
+    }
+
+    wait(10s)
+    expect other.check_in() == ahead(1000)
+    expect since.log_lines().filter(line => line.contains("ahead")) is [first, second]
+      and first.contains("dock 7 is ahead: it has revision 1012, and the server has 1000")
+      and second.contains("dock 9 ")
   })
 }
 

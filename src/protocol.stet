@@ -25,6 +25,7 @@ pub type Reply =
   | conflict(Revision)
   | full
   | current
+  | ahead(Revision)
   | offer(Offer)
   | no_room(needed: u32)
   | block(List<u8>)
@@ -110,6 +111,7 @@ pub fn Reply.kind(self) -> u8 {
     :activate(_) => 0x88
     :mismatch => 0x89
     :gone => 0x8a
+    :ahead(_) => 0x8b
     :try_later => 0xf0
     :bad_request => 0xf1
     :forbidden => 0xf2
@@ -119,7 +121,7 @@ pub fn Reply.kind(self) -> u8 {
 pub fn Reply.body(self) -> List<u8> {
   var body = List<u8>()
   match self {
-    :saved(revision) | :conflict(revision) => body.put_be64(revision)
+    :saved(revision) | :conflict(revision) | :ahead(revision) => body.put_be64(revision)
     :offer(offer) => {
       body.extend(offer.ticket.download.encode())
       body.extend(offer.ticket.stamp)

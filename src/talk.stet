@@ -8,6 +8,7 @@ import ./docks { Dock }
 import ./envelope { Envelope, Keyring, Sender }
 import ./exceptions
 import ./office
+import ./passes { Revision }
 import ./protocol { Reply }
 import ./replays
 import ./state { database }
@@ -17,6 +18,9 @@ import ./tickets { Stamper }
 const max_datagram_size = 1232
 
 const office_sender: Sender = 0
+
+// After a restore, every dock may be ahead at once.
+const warnings = rate.Rate { name: "warnings of lost changes", n: 1, per: 1m }
 
 data Datagram { peer: net.Peer, bytes: List<u8> }
 
@@ -102,9 +106,19 @@ fn respond(received: Envelope, stamper: Stamper) -> Reply {
 
   dock = Dock { number: received.sender, stamper }
   match request {
-    :check_in(check_in) => docks.check_in(database.state(), dock, check_in)
+    :check_in(check_in) => {
+      reply = docks.check_in(database.state(), dock, check_in)
+      if reply is :ahead(revision) { warn_of_lost_changes(dock, check_in.held.revision, revision) }
+      reply
+    }
     :fetch(ticket, part, index) => docks.fetch(database.state(), dock, ticket, part, index)
     :confirm(ticket, digest) => docks.confirm(database.state(), dock, ticket, digest)
     :set(_, _) => :forbidden
+  }
+}
+
+fn warn_of_lost_changes(dock: Dock, held: Revision, revision: Revision) {
+  if rate.spend(warnings, "all docks", 1) {
+    Log.line("dock {dock.number} is ahead: it has revision {held}, and the server has {revision}")
   }
 }
