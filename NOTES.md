@@ -15,11 +15,12 @@
 5. A change that the office was told is saved is never lost, and a late or repeated datagram never undoes it.
 6. Only the office can change a pass, and nobody can use the server to flood someone else.
 7. A dock is never offered, or told to activate, a lower revision than it has said it holds in that update.
+8. Raising the revision changes no pass's answer.
 
 ## Other rules
 - A pass can be blocked and unblocked, but never removed.
 - The list takes 10 million passes. New ones are refused sooner if the server would be left without the memory to build an edition. Issued ones can still be changed then.
-- An empty list has no edition, so docks are told to try later and keep what they have.
+- An empty list has no edition, even if its revision is raised, so docks are told to try later and keep what they have.
 - Exceptions are *long* once there are more than 64, and they take more than a quarter as much memory as their cascade.
 - Every five seconds, a new edition is built if the newest one's exceptions are long, or it's over 125,000 changes behind.
 - While the newest edition's exceptions are long, a dock is told to try later, so that they don't take its room for the next edition. It isn't if it has room for that cascade and those exceptions twice over, or no room for the cascade anyway.
@@ -27,6 +28,7 @@
 - A dock that's ahead of the server is told so even if there's no edition, or its digest is wrong. The server logs the dock and both revisions, at most once a minute in all.
 - A dock that's up to date is left alone, even if there's a newer edition.
 - The newest 16 editions are kept. One that's over 250,000 changes behind gets no more exceptions, and is given up when the next is built. If that's so of the newest, docks are told to try later.
+- The revisions that a raise skips count as changes in those limits. So after a large one, docks wait for the next edition and fetch its cascade.
 - The cache takes at most a sixteenth of the server's memory limit, and at most 128 MB.
 - The server works out at most 60 lists of exceptions and 600 patches a minute for one dock, not counting those that it has cached. Beyond that, the dock is told to try later.
 - The server remembers the requests for at least its last 100,000 blocks, and none from before it started. A copy of one that it has forgotten draws one block, and is then remembered again.

@@ -1,7 +1,7 @@
 # The protocol
 A client sends a request in one UDP datagram, and the server sends one reply. If no reply comes, the client asks again. Numbers are unsigned and big-endian, and `u32` is one of 32 bits.
 
-A *pass* is a u64. Its *status* is a u8, with 0 for valid and 1 for blocked. The list's *revision* is a u64 that counts its changes, from 0.
+A *pass* is a u64. Its *status* is a u8, with 0 for valid and 1 for blocked. The list's *revision* is a u64 that counts its changes, from 0, and that the office can raise.
 
 ## Datagrams
     u8 format (1) | u8 kind | u32 sender | u64 serial | body | 16-byte tag
@@ -28,6 +28,8 @@ Any request may get one of these replies, which have no body.
 | 0x83 | FULL | | The server has no room for more passes, so nothing was changed. |
 
 After CONFLICT, send the same changes with the revision that it gave. After TRY_LATER or no reply, the changes may have been saved, and it's safe to send them again before any later ones.
+
+**RAISE (0x05)** has the revision that the office last saw, and a new one. It sets the list's revision to the new one and changes no pass, so that docks that are ahead can update again. Its replies are those of SET. It gets BAD_REQUEST unless the new revision is higher than the one seen and below 2^62.
 
 ## A dock
 A dock holds an *edition*, which is the cascade that was built at one revision and is named by it. It also holds the *exceptions* that bring that edition up to a later revision. These are the passes for which the cascade's answer has to be reversed, as u64s in rising order. The *digest* of it all is:

@@ -69,6 +69,10 @@ pub fn Client.set(self, seen: u64, changes: [(u64, u8)]) -> Answer? {
   @call(0x01, body)
 }
 
+pub fn Client.raise(self, seen: u64, wanted: u64) -> Answer? {
+  @call(0x05, concat([seen.be_bytes(), wanted.be_bytes()]))
+}
+
 // ## Docks
 
 pub const current = Answer { kind: 0x84 }

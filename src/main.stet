@@ -17,14 +17,21 @@ import ./state { database }
 import ./talk
 import ./office
 
-// There's no other way to send a datagram or to change a pass, so the claims on `handle_datagram`
+// There's no other way to send a datagram or to change the list, so the claims on `handle_datagram`
 // cover the whole server.
 claim never uses Udp except [net.listen_udp, Udp.receive, Udp.close, talk.handle_datagram]
 claim never uses office.set except [talk.handle_datagram]
 claim never uses state.State.apply except [office.set]
+claim never uses office.raise except [talk.handle_datagram]
+claim never uses state.State.raise except [office.raise]
 
 // Nor is there another way to add an edition, or to save anything.
-claim never uses saved_state.Database.change except [office.set, publisher.publish_if_due]
+claim never uses saved_state.Database.change except [
+  office.set,
+  office.raise,
+  publisher.publish_if_due,
+]
+
 claim never uses state.State.publish except [publisher.publish_if_due]
 
 const min_secret_size = 32

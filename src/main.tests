@@ -81,6 +81,7 @@ test "a change that can't be saved isn't confirmed" {
   with_server(() => {
     set_disk_fault(:full)
     expect office().set(0, [(7, valid)]) == try_later
+    expect office().raise(0, 500) == try_later
     set_disk_fault(:ok)
     expect office().set(0, [(7, valid)]) == saved(1)
   })
@@ -556,6 +557,80 @@ test "docks that are ahead are logged, once a minute in all" {
   })
 }
 
+test "raising the revision lets a dock that was ahead update again" {
+  with_lost_changes(holder => {
+    expect office().set(1000, passes(1, 10, blocked)) == saved(1010)
+    expect office().raise(1010, 1_000_000) == saved(1_000_000)
+    power_loss()
+    start([])
+    expect office().set(0, []) == conflict(1_000_000)
+
+    var newcomer = dock(8)
+    expect publish().size == 1
+    expect holder.update().revision == 1_000_000 and newcomer.update().revision == 1_000_000
+    list = passes(1, 10, blocked) + passes(11, 990, valid)
+    expect holder.knows(list) and newcomer.knows(list)
+
+    expect office().raise(1010, 2_000_000) == conflict(1_000_000)
+    for wanted in [u64(1_000_000), 5, 1 << 62, u64.max_value()] {
+      expect office().raise(1_000_000, wanted) == bad_request
+      expect holder.client.raise(1_000_000, wanted) == forbidden
+    }
+
+    expect holder.client.raise(1_000_000, 2_000_000) == forbidden
+    expect office().set(1_000_000, [(12, blocked)]) == saved(1_000_001)
+    expect holder.update().revision == 1_000_001 and holder.knows([(12, blocked), (13, valid)])
+  })
+}
+
+test "a raise of any size changes no pass's answer" {
+  with_simple_edition(() => {
+    change([(7, blocked)])
+    var holder = dock()
+    holder.update()
+
+    wanted: u64 = each(102, 125_101, 250_100, 250_101, (1 << 62) - 1)
+    expect office().raise(101, wanted) == saved(wanted)
+    catch_up(edit holder)
+    expect holder.active.revision == wanted
+    expect holder.knows(passes(0, 7, valid) + [(7, blocked)] + passes(8, 92, valid))
+
+    _ = publish()
+    expect office().set(wanted, [(8, blocked)]) == saved(wanted + 1)
+    holder.update()
+    expect holder.knows(passes(7, 2, blocked) + passes(9, 91, valid))
+  })
+}
+
+test "raising an empty list's revision doesn't wipe the docks' lists" {
+  with_lost_changes(holder => {
+    restore(Map())
+    expect office().raise(0, 1_000_000) == saved(1_000_000)
+    expect publish().is_empty()
+    expect holder.check_in() == try_later
+  })
+}
+
+test "whatever fails, a raise that's confirmed is kept" {
+  with_server(() => {
+    reply = simulate(() => office().raise(0, 500))
+    power_loss()
+    start([])
+    found = office("auditor").set(0, [])
+    expect found == conflict(500) or (found == saved(0) and reply != saved(500))
+  })
+}
+
+test "of a raise and a change that come at once, one is told to try again" {
+  with_server(() => {
+    replies = simulate(
+      only: [],
+      () => tasks.all(() => office("a").raise(0, 500), () => office("b").set(0, [(7, valid)])),
+    )
+    expect replies == (saved(500), conflict(500)) or replies == (conflict(1), saved(1))
+  })
+}
+
 // ## Keys
 
 test "a dock can't change a pass, even in the office's name" {
@@ -599,7 +674,7 @@ test "any signed request gets a reply that's no longer than itself" (
   size: u8,
 ) {
   with_simple_edition(() => {
-    body = List.filled(each(size, 8, 45, 52, 72), filler)
+    body = List.filled(each(size, 8, 16, 45, 52, 72), filler)
     answer = client("anyone", sender).call(kind % 8, body) else panic("no reply")
     expect answer.body.size <= body.size
   })

@@ -1,4 +1,5 @@
 // Answers the pass office, which issues, blocks and unblocks passes.
+import error
 import server/config
 import server/rules
 import server/saved_state
@@ -10,6 +11,9 @@ import ./state { State, database }
 // A build puts every pass in a list, which may have as much again to spare, and then copies it for
 // another thread. The rest is for the layers and their mistakes.
 const build_bytes_per_pass = 32
+
+// A raise stays below this, which leaves room for all the changes that could ever follow it.
+const raise_limit: Revision = 1 << 62
 
 // New passes are refused while an edition can still be built, and a pass can still be blocked,
 // even once the cache has filled.
@@ -34,7 +38,32 @@ pub fn set(seen: Revision, changes: [Change]) -> Reply {
     was_applied = state.apply(seen, changes)
     if was_applied { Reply.saved(state.revision) } else { Reply.conflict(state.revision) }
   }) catch e {
-    Log.line("can't save the office's changes: {e}")
-    if e.was_rejected() { :full } else { :try_later }
+    report_unsaved(e)
   }
+}
+
+// Replies `saved` only once the new revision is on disk.
+pub fn raise(seen: Revision, wanted: Revision) -> Reply {
+  claim result is :saved(_) | :conflict(_) | :full | :try_later | :bad_request
+  claim (result is :bad_request) == not seen < wanted < 1 << 62
+
+  claim before State.raise(_, at, to) { at == seen and to == wanted }
+  claim if result is :saved(revision) {
+    revision == wanted
+      and State.raise returned true
+      and any saved_state.Database<State>.change<Reply>(_, _, _) returned reply { reply == result }
+  }
+
+  if not seen < wanted < raise_limit { return :bad_request }
+  database.change(rules.no_caller(), (state, _) => {
+    was_raised = state.raise(seen, wanted)
+    if was_raised { Reply.saved(state.revision) } else { Reply.conflict(state.revision) }
+  }) catch e {
+    report_unsaved(e)
+  }
+}
+
+fn report_unsaved(failure: error.Error) -> Reply {
+  Log.line("can't save the office's changes: {failure}")
+  if failure.was_rejected() { :full } else { :try_later }
 }

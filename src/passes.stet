@@ -15,5 +15,5 @@ pub fn Status.of_code(code: u8) -> Status? { Status.all.first_where(status => st
 pub data Change { pass: Pass, status: Status }
 
 // Names the list as it was at one time. It goes up by one for each change that makes a difference,
-// and by one for a request whose changes make none.
+// and by one for a request whose changes make none. The office can also raise it.
 pub type Revision = u64

@@ -16,6 +16,7 @@ pub type Part = cascade | patch
 
 pub type Request =
   | set(seen: Revision, changes: List<Change>)
+  | raise(seen: Revision, wanted: Revision)
   | check_in(CheckIn)
   | fetch(Ticket, Part, index: u32)
   | confirm(Ticket, Digest)
@@ -40,7 +41,7 @@ data Malformed {}
 
 pub fn parse(kind: u8, body: [u8]) -> Request? {
   // Each request is as long as its longest reply, apart from a block.
-  claim if result is some(:set(_, _)) { body.size >= 8 }
+  claim if result is some(:set(_, _) | :raise(_, _)) { body.size >= 8 }
   claim if result is some(:check_in(_) | :confirm(_, _)) { body.size >= 52 }
 
   var fields = cursor.new(body)
@@ -58,6 +59,7 @@ fn read_request(kind: u8, edit fields: cursor.Cursor) -> Request {
     })
     0x03 => :fetch(read_ticket(edit fields), read_part(edit fields), fields.be32())
     0x04 => :confirm(read_ticket(edit fields), read_array(edit fields))
+    0x05 => :raise(fields.be64(), fields.be64())
     else => fail Malformed {}
   }
 }

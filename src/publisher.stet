@@ -20,9 +20,9 @@ pub fn run() {
 }
 
 // An empty list gets no edition, so that a server that's started on the wrong folder doesn't wipe
-// the docks' lists.
+// the docks' lists, even if its revision is raised.
 fn is_due(state: State) -> Bool {
-  version = state.newest_version() else return state.revision > 0
+  version = state.newest_version() else return state.pass_count() > 0
 
   // Building at half of the limit leaves docks time to move on before the old edition is given up.
   if version.revision - version.edition > max_backlog / 2 { return true }

@@ -135,6 +135,27 @@ pub fn State.apply(edit self, seen: Revision, changes: [Change]) -> Bool {
   true
 }
 
+// Skips to a higher revision, unless the list is no longer at the one that the office saw.
+pub fn State.raise(edit self, seen: Revision, wanted: Revision) -> Bool {
+  require seen < wanted
+  claim result == (seen == old @revision)
+  claim @revision == if result { wanted } else { old @revision }
+
+  // **Raising.** No pass changes, and nor does an edition or the journal.
+  claim identical(self, State { ..old self, revision: @revision })
+  claim if (old self).is_valid() { @is_valid() and @follows(old self) }
+
+  if seen != @revision { return false }
+  @revision = wanted
+  prove if (old self).is_valid() { @accounts_for(old self) } by {
+    prove every pass: Pass { @journaled(seen, wanted, pass) is none } by {
+      skip_gap(self, seen, seen, wanted, pass)
+    }
+  }
+
+  true
+}
+
 // Returns the valid passes, and then the blocked ones.
 pub fn State.passes_by_status(self) -> (List<Pass>, List<Pass>) {
   claim every pass: Pass { result.0.has(pass) == (@passes.get(pass) == Status.valid) }

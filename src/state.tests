@@ -15,7 +15,7 @@ fn State.publish_now(edit self) { @publish(@revision, @build()) }
 
 type FewPasses = u8 where it < 12
 
-type Step = set(List<(FewPasses, Status)>) | begin_build | finish_build
+type Step = set(List<(FewPasses, Status)>) | raise(u8) | begin_build | finish_build
 
 test "every version that's served is right for every pass at its revision" (steps: List<Step>) {
   var state = State {}, list = Map<Pass, Status>(), history = Map<Revision, Map<Pass, Status>>()
@@ -27,6 +27,10 @@ test "every version that's served is right for every pass at its revision" (step
         state.set(pairs.map(((pass, status)) => Change { pass, status }))
         for (pass, status) in pairs { list[pass] = status }
 
+        history[state.revision] = list
+      }
+      :raise(gap) => {
+        expect state.raise(state.revision, state.revision + 1 + gap)
         history[state.revision] = list
       }
       :begin_build => building = (state.revision, state.build())

@@ -72,8 +72,9 @@ fn handle_datagram(socket: net.Socket, keyring: Keyring, datagram: Datagram) {
   claim before docks.fetch(_, dock, _, _, _) { is_source(dock, keyring, datagram) }
   claim before docks.confirm(_, dock, _, _) { is_source(dock, keyring, datagram) }
 
-  // **The office.** Passes are changed only for a request that was signed with the office's key.
+  // **The office.** The list is changed only for a request that was signed with the office's key.
   claim before office.set(_, _) { keyring.is_signed(datagram.bytes, 0) }
+  claim before office.raise(_, _) { keyring.is_signed(datagram.bytes, 0) }
 
   received = envelope.open(keyring, datagram.bytes) else return
   source = datagram.peer.endpoint() else panic("a UDP sender has an address")
@@ -84,7 +85,10 @@ fn handle_datagram(socket: net.Socket, keyring: Keyring, datagram: Datagram) {
 }
 
 fn respond(received: Envelope, stamper: Stamper) -> Reply {
-  claim if received.sender != office_sender { office.set never called }
+  claim if received.sender != office_sender {
+    office.set never called and office.raise never called
+  }
+
   claim if succeeds {
     if result is :block(_) {
       docks.fetch returned :block(_)
@@ -100,8 +104,11 @@ fn respond(received: Envelope, stamper: Stamper) -> Reply {
 
   request = protocol.parse(received.kind, received.body) else return :bad_request
   if received.sender == office_sender {
-    :set(seen, changes) = request else return :forbidden
-    return office.set(seen, changes)
+    return match request {
+      :set(seen, changes) => office.set(seen, changes)
+      :raise(seen, wanted) => office.raise(seen, wanted)
+      :check_in(_) | :fetch(_, _, _) | :confirm(_, _) => :forbidden
+    }
   }
 
   dock = Dock { number: received.sender, stamper }
@@ -113,7 +120,7 @@ fn respond(received: Envelope, stamper: Stamper) -> Reply {
     }
     :fetch(ticket, part, index) => docks.fetch(database.state(), dock, ticket, part, index)
     :confirm(ticket, digest) => docks.confirm(database.state(), dock, ticket, digest)
-    :set(_, _) => :forbidden
+    :set(_, _) | :raise(_, _) => :forbidden
   }
 }
 
