@@ -24,6 +24,22 @@ When a pass is blocked, the dock fetches just 8 bytes.
 
 Give a dock two and a half times the size of the largest cascade that you expect, plus 1 KB, so that it can fetch a new one while it uses the old. With ten million passes, the server took about 300 MB, and 8 seconds to start.
 
+## Restoring a backup
+To make a backup, stop the server and copy its data folder. A server that's restored from one has lost the later changes. A dock that has a higher revision than the server is told that it's ahead, and keeps its list. The log names one such dock a minute.
+
+**A dock that's ahead learns of no new blocks,** so finish a restore promptly. **And it's protected only until the server's revision reaches its own.** From then on the server's list wins, even if changes are still missing. So go in this order:
+
+1. Stop the server, and replace its data folder with a copy of the backup.
+2. Start it where the office can reach it and the docks can't, such as on another port.
+3. Send all the changes since the backup again, in order, with `set`.
+4. Raise the revision above any that a dock may have. Sending the changes again may not get there. Other docks may be further ahead than those in the log, so leave a wide margin above the last revision that the office saw.
+
+       PASS_KEY=$office_key client/passlist.py raise 127.0.0.1:7001 1000000
+
+5. Start the server at its usual address. After a large raise, docks wait a few seconds for a new edition, and then fetch its cascade.
+
+If there's no backup, start on an empty folder without DATA_THERE=1, and send the whole list in step 3.
+
 ## What's proved
 The numbers are those of the rules in NOTES.md. Each proof is about calls that return, and none is about the layout of the datagrams' bodies, which is only tested.
 

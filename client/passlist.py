@@ -3,10 +3,11 @@
 
   passlist.py key SENDER                          print a sender's key, from PASS_SECRET
   passlist.py set HOST:PORT                       send lines such as "1234 blocked" from stdin
+  passlist.py raise HOST:PORT REVISION            raise the list's revision, after a restore
   passlist.py update HOST:PORT DOCK MEMORY FILE   bring the list in FILE up to date
   passlist.py lookup FILE PASS...                 answer from FILE, with no network
 
-`set` and `update` need the sender's key in PASS_KEY. The office is sender 0.
+`set`, `raise` and `update` need the sender's key in PASS_KEY. The office is sender 0.
 """
 import hashlib
 import hmac
@@ -19,7 +20,7 @@ import time
 from dataclasses import dataclass
 
 STATUSES = ["valid", "blocked"]
-SET, CHECK_IN, FETCH, CONFIRM = range(1, 5)
+SET, CHECK_IN, FETCH, CONFIRM, RAISE = range(1, 6)
 SAVED, CONFLICT, FULL, CURRENT, OFFER, NO_ROOM, BLOCK, ACTIVATE, MISMATCH, GONE = range(0x81, 0x8B)
 AHEAD = 0x8B
 TRY_LATER = 0xF0
@@ -84,6 +85,19 @@ def send_changes(link, changes):
             kind, revision = link.call(SET, revision + batch, SAVED, CONFLICT)
         if not batch:
             return int.from_bytes(revision, "big")
+
+
+def raise_revision(link, wanted):
+    """Returns the list's revision, once it has reached the one that's wanted."""
+    revision = send_changes(link, [])
+    if not revision < wanted < 2**62:
+        raise Refused(f"the new revision has to be above {revision} and below 2^62")
+
+    # If SAVED is lost, asking again gets CONFLICT with the new revision.
+    while revision < wanted:
+        _, body = link.call(RAISE, struct.pack(">QQ", revision, wanted), SAVED, CONFLICT)
+        revision = int.from_bytes(body, "big")
+    return revision
 
 
 def mix(x):
@@ -184,6 +198,8 @@ def main(args):
             lines = (line.split() for line in sys.stdin if line.strip())
             changes = ((int(number), STATUSES.index(status)) for number, status in lines)
             print("revision", send_changes(link_as(address, 0), changes))
+        case ["raise", address, revision]:
+            print("revision", raise_revision(link_as(address, 0), int(revision)))
         case ["update", address, dock, memory, path]:
             try:
                 held = PassList.load(path)

@@ -1,0 +1,40 @@
+"""What the scripts need to run the built server and the sample client's commands."""
+import contextlib
+import os
+import subprocess
+import sys
+
+CLIENT_FOLDER = os.path.join(os.path.dirname(os.path.abspath(__file__)), "..", "client")
+sys.path.insert(0, CLIENT_FOLDER)
+import passlist
+
+PORT = int(os.environ["PORT"])
+ADDRESS = f"127.0.0.1:{PORT}"
+SECRET = "0123456789abcdef0123456789abcdef"
+
+
+@contextlib.contextmanager
+def server():
+    """Runs the server on the folder `data`, with its log in `log`, and kills it afterwards."""
+    command = [os.environ["PROGRAM"], "--listen", ADDRESS]
+    settings = {**os.environ, "PASS_SECRET": SECRET}
+    with open("log", "ab") as log:
+        process = subprocess.Popen(command, env=settings, stdout=subprocess.PIPE, stderr=log)
+    try:
+        assert process.stdout.readline().startswith(b"listening")
+        yield
+    finally:
+        process.kill()
+        process.wait()
+
+
+def link(sender):
+    return passlist.Link(ADDRESS, sender, passlist.derive_key(SECRET, sender))
+
+
+def run(sender, *args, stdin=b""):
+    """Runs the sample client with that sender's key. Returns its exit code and all that it said."""
+    command = [os.path.join(CLIENT_FOLDER, "passlist.py"), *map(str, args)]
+    settings = {**os.environ, "PASS_KEY": passlist.derive_key(SECRET, sender).hex()}
+    ended = subprocess.run(command, env=settings, input=stdin, capture_output=True)
+    return ended.returncode, (ended.stdout + ended.stderr).decode().strip()
