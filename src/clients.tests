@@ -20,6 +20,23 @@ pub const try_later = Answer { kind: 0xf0 }
 pub const bad_request = Answer { kind: 0xf1 }
 pub const forbidden = Answer { kind: 0xf2 }
 
+// A request as it was sent, and the name of the client that sent it.
+pub data Recorded { source: Text, bytes: List<u8> }
+
+// Someone with no key, who sees every request that a client makes.
+pub shared port Tap = Recording { add, all }
+
+pub data Recording { requests: List<Recorded> = [] }
+
+pub fn Recording.add(edit self, take request: Recorded) { @requests.push(request) }
+
+pub fn Recording.all(self) -> List<Recorded> { @requests }
+
+// Sends a copy, which has the original's address and port unless it's given another client's name.
+pub fn Recorded.play(self, source: Str? = none) -> List<u8> {
+  client(source else @source, 9).send(@bytes)
+}
+
 // Each name has a UDP port of its own.
 pub data Client { name: Text, sender: u32, key: [u8; 32] }
 
@@ -50,6 +67,7 @@ pub fn Client.send(self, datagram: [u8]) -> List<u8> {
 // Returns none if there's no reply to this request.
 pub fn Client.call(self, kind: u8, body: [u8]) -> Answer? {
   request = @seal(kind, body)
+  Tap.add(Recorded { source: @name, bytes: request })
   var reply = @send(request)
   while not reply.is_empty() and reply[2..14] != request[2..14] { reply = @send([]) }
 

@@ -2,11 +2,11 @@
 import tasks
 import server/scenarios { checkpoint, power_loss, send_sigterm, set_disk_fault, start, wait }
 import ./clients {
-  Client, PassList, ahead, bad_request, blocked, cascade_part, client, conflict, current, dock,
-  forbidden, gone, mismatch, no_room, office, patch_part, saved, try_later, valid,
+  Client, PassList, Recorded, Tap, ahead, bad_request, blocked, cascade_part, client, conflict,
+  current, dock, forbidden, gone, mismatch, no_room, office, patch_part, saved, try_later, valid,
 }
 
-with scenarios
+with scenarios, Tap = clients.Recording {}
 
 fn with_server(scene: fn()) {
   scenarios.run(
@@ -729,6 +729,79 @@ test "a dock that lost a block can ask again in the same bytes, whatever others'
     request = recorded_fetch(dock())
     block = dock().client.send(request)
     expect block[1] == 0x87 and dock().client.send(request) == block
+  })
+}
+
+// ## Recorded requests
+
+fn recorded(kind: u8) -> List<Recorded> { Tap.all().filter(request => request.bytes[1] == kind) }
+
+test "recorded FETCHes draw no blocks after a restart" {
+  with_city(() => {
+    offer = dock().get_offer()
+    for _ in 0..100 { expect dock().fetch(offer, cascade_part, 0)?.kind == 0x87 }
+
+    power_loss()
+    start([])
+    expect recorded(0x03).count(request => request.play().size > request.bytes.size) == 0
+  })
+}
+
+// For a minute, the office changes a pass ten times a second, and a copy follows each change.
+fn update_among_copies(edit holder: clients.Dock, copies: [Recorded]) {
+  tasks.all(
+    () => {
+      for _ in 0..20 {
+        wait(2500ms)
+        holder.update()
+      }
+    },
+    () => {
+      for i in 0..600 {
+        seen = 100 + u64(i)
+        expect office().set(seen, [(7, u8(1 - i % 2))]) == saved(seen + 1)
+      }
+    },
+    () => {
+      for i in 0..600 { _ = copies[i % copies.size].play("copier") }
+    },
+  )
+}
+
+test "copies of a check-in don't hold up the dock while the list changes" {
+  with_simple_edition(() => {
+    var holder = dock(7)
+    holder.update()
+    update_among_copies(edit holder, recorded(0x02).last_items(1))
+  })
+}
+
+test "nor do 1,000 different check-ins that are played after a restart" {
+  with_simple_edition(() => {
+    var holder = dock(7)
+    for _ in 0..1000 { _ = holder.get_offer() }
+
+    power_loss()
+    start([])
+    update_among_copies(edit holder, recorded(0x02))
+  })
+}
+
+test "the office's recorded requests don't undo a restore" {
+  with_lost_changes(_ => {
+    for request in recorded(0x01) { _ = request.play() }
+
+    expect office().set(1000, []) == saved(1000)
+  })
+}
+
+test "a request that was refused isn't applied when the list reaches the revision that it named" {
+  with_lost_changes(_ => {
+    expect office().set(1012, [(1, valid)]) == conflict(1000)
+    refused = recorded(0x01).last() else panic("it was just sent")
+    expect office().set(1000, passes(1, 12, blocked)) == saved(1012)
+    _ = refused.play()
+    expect office().set(1012, []) == saved(1012)
   })
 }
 

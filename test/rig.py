@@ -38,3 +38,18 @@ def run(sender, *args, stdin=b""):
     settings = {**os.environ, "PASS_KEY": passlist.derive_key(SECRET, sender).hex()}
     ended = subprocess.run(command, env=settings, input=stdin, capture_output=True)
     return ended.returncode, (ended.stdout + ended.stderr).decode().strip()
+
+
+class Tap:
+    """Stands in for a link's socket, and records what goes each way."""
+
+    def __init__(self, inner):
+        self.inner, self.sent, self.received = inner, [], []
+
+    def send(self, data):
+        self.sent.append(data)
+        self.inner.send(data)
+
+    def recv(self, size):
+        self.received.append(self.inner.recv(size))
+        return self.received[-1]
