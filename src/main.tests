@@ -805,6 +805,36 @@ test "a request that was refused isn't applied when the list reaches the revisio
   })
 }
 
+type Event = change(seen: u8) | raise | update(is_first_dock: Bool) | restart | restore | play
+
+// Whatever they were, and wherever they come from, the server doesn't take up their content.
+fn play_everything() {
+  before = office().set(0, [])
+  for request in Tap.all() {
+    for reply in [request.play(), request.play("copier")] {
+      expect reply.is_empty() or (reply[1] > forbidden.kind and reply.size <= request.bytes.size)
+    }
+  }
+
+  expect office().set(0, []) == before
+}
+
+test "whatever happens in between, no request is acted on twice" (events: List<Event>) {
+  with_simple_edition(() => {
+    backup = back_up()
+    for event in events.first_items(6) + [Event.play] {
+      match event {
+        :change(seen) => _ = office().set(100 + u64(seen % 4), [(7, seen % 2)])
+        :raise => _ = office().raise(100, 102)
+        :update(is_first_dock) => dock(if is_first_dock { 1 } else { 2 }).update()
+        :restart => restore(back_up())
+        :restore => restore(backup)
+        :play => play_everything()
+      }
+    }
+  })
+}
+
 // ## Starting and stopping
 
 test "the server doesn't start with a short secret" {
