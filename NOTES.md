@@ -5,7 +5,6 @@
 - **What about a pass that was never issued?** The spec promises nothing, and a cascade answers either way. A dock has to know by other means, such as the card's signature, that a pass is genuine.
 - **Who may talk to the server?** The spec doesn't say, so every datagram is signed with its sender's key. Nothing is encrypted, and one dock's key can't be revoked without changing the secret. A stolen key can read the list, but can't change it or fool another dock.
 - **What counts as a flood?** It's taken to be getting the server to send someone more bytes than it would have cost to send them directly. A recorded request with a forged source still draws one reply that's no longer than itself. Only a block is longer, and someone who has a key can fetch any number to an address at which they can read a ticket.
-- **Should a recorded request expire?** Today none does, since that would take a clock or a challenge in the protocol. That leaves two attacks that need no key. Someone who has recorded over 200,000 FETCHes from one address, such as a carrier's gateway, and can forge it, can play them in a loop and draw seven times the bytes. And while the list changes every second or so, copies of a dock's CHECK_IN can use up its limit of work, so that it's told to try later.
 
 ## What must always hold
 1. A complete edition gives the right answer for every pass that had been issued when it was built.
@@ -16,6 +15,7 @@
 6. Only the office can change a pass, and nobody can use the server to flood someone else.
 7. A dock is never offered, or told to activate, a lower revision than it has said it holds in that update.
 8. Raising the revision changes no pass's answer.
+9. Someone with no key can't use recorded requests, however many, to flood anyone, hold up a dock or undo a restore.
 
 ## Other rules
 - A pass can be blocked and unblocked, but never removed.
@@ -31,6 +31,7 @@
 - The revisions that a raise skips count as changes in those limits. So after a large one, docks wait for the next edition and fetch its cascade.
 - The cache takes at most a sixteenth of the server's memory limit, and at most 128 MB.
 - The server works out at most 60 lists of exceptions and 600 patches a minute for one dock, not counting those that it has cached. Beyond that, the dock is told to try later.
-- The server remembers the requests for at least its last 100,000 blocks, and none from before it started. A copy of one that it has forgotten draws one block, and is then remembered again.
+- The server acts on a request at most once, and on none from before it started. A copy never draws a block.
+- It remembers a few numbers for each sender that it has heard from since it started, and forgets none, so that busy docks can't crowd out a slow one.
 - PASS_SECRET has to be at least 32 bytes long.
 - The sample dock doesn't answer from a file that's damaged, and its next update fetches the whole list.

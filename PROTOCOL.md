@@ -4,19 +4,29 @@ A client sends a request in one UDP datagram, and the server sends one reply. If
 A *pass* is a u64. Its *status* is a u8, with 0 for valid and 1 for blocked. The list's *revision* is a u64 that counts its changes, from 0, and that the office can raise.
 
 ## Datagrams
-    u8 format (1) | u8 kind | u32 sender | u64 serial | body | 16-byte tag
+    request: u8 format (2) | u8 kind | u32 sender | u64 serial | u64 challenge | u64 count | body | 16-byte tag
+    reply:   u8 format (2) | u8 kind | u32 sender | u64 serial | body | 16-byte tag
 
 - The *sender* is 0 for the office, and any other number for a dock. Its *key* is HMAC-SHA-256 of the text `sender` followed by that u32, keyed with the server's secret.
 - The client chooses the *serial*, and uses a new one for each request, or else someone could play it an old reply. The reply has the same sender and serial.
 - A request's *tag* is the first 16 bytes of HMAC-SHA-256 of all that comes before it, under the sender's key. A reply's is the same, but of all that comes before it followed by the request's tag. Both sides ignore a datagram with a wrong tag.
 
-Any request may get one of these replies, which have no body.
+Any request may get one of these replies.
 
-| Kind | Reply | Meaning |
-|-|-|-|
-| 0xf0 | TRY_LATER | The server can't answer just now. |
-| 0xf1 | BAD_REQUEST | The kind is unknown, or the body doesn't fit it. |
-| 0xf2 | FORBIDDEN | That request isn't for this sender. |
+| Kind | Reply | Body | Meaning |
+|-|-|-|-|
+| 0xf0 | TRY_LATER | | The server can't answer just now. |
+| 0xf1 | BAD_REQUEST | | The kind is unknown, or the body doesn't fit it. |
+| 0xf2 | FORBIDDEN | | That request isn't for this sender. |
+| 0xf3 | CHALLENGE | u64 challenge, u64 count | This datagram wasn't acted on. Ask again at once, with these. |
+
+## Challenges and counts
+The server acts on a request at most once, so recording one gains nothing. A client needs no clock for that, and saves nothing. It begins with zeros for the challenge and the count, and takes the real ones from the CHALLENGE that it gets. Then it adds one to the count for each request.
+
+- The *challenge* changes when the server starts, and when the client's IP address or port changes. So keep one socket.
+- The *count* has to be higher than any that the sender has used since the server started, and may skip up to 65,535. A FETCH may also have an unused count that's up to 63 below the highest, so 64 can be on their way at once, in any order.
+- If no reply comes, ask again with a new serial and the next count. After eight such tries, stop adding to the count. A request that was lost can still be acted on once, until a higher count is, so this leaves little for someone who has kept them.
+- An exact copy of the sender's latest request to be acted on gets no reply. A copy of any other gets CHALLENGE.
 
 ## The office
 **SET (0x01)** has the revision that the office last saw, and then up to 128 changes, each a pass and a status. They're made in order, all or none, and a pass that's new is issued. The revision goes up by the number of them that made a difference, and by at least one. A SET with no changes just asks for the revision.
@@ -27,7 +37,7 @@ Any request may get one of these replies, which have no body.
 | 0x82 | CONFLICT | the list's revision | The list isn't at the revision given, so nothing was changed. |
 | 0x83 | FULL | | The server has no room for more passes, so nothing was changed. |
 
-After CONFLICT, send the same changes with the revision that it gave. After TRY_LATER or no reply, the changes may have been saved, and it's safe to send them again before any later ones.
+After CONFLICT, send the same changes with the revision that it gave. After TRY_LATER, CHALLENGE or no reply, the changes may have been saved, and it's safe to send them again before any later ones.
 
 **RAISE (0x05)** has the revision that the office last saw, and a new one. It sets the list's revision to the new one and changes no pass, so that docks that are ahead can update again. Its replies are those of SET. It gets BAD_REQUEST unless the new revision is higher than the one seen and below 2^62.
 
@@ -59,8 +69,6 @@ A ticket begins with the edition and the revision on offer, and the rest is the 
 | 0x88 | ACTIVATE | u64 edition, u64 revision | The digest is right, so switch. |
 | 0x89 | MISMATCH | | It isn't. Discard the download, and check in again. |
 | 0x8a | GONE | | The ticket is no longer good. Check in again. |
-
-A FETCH with a new serial is always answered. Exact copies of one that has had its block get 60 blocks a minute for each dock, and after that no reply. Anyone can send those, so a dock should use a new serial when it asks again.
 
 A ticket stays good while the list changes, and if the server restarts. It ends when its edition is given up, or the dock's IP address changes. If the next offer has the same edition, the dock can keep the blocks of the cascade that it has.
 

@@ -38,7 +38,7 @@ To make a backup, stop the server and copy its data folder. A server that's rest
 
 5. Start the server at its usual address. After a large raise, docks wait a few seconds for a new edition, and then fetch its cascade.
 
-If there's no backup, start on an empty folder without DATA_THERE=1, and send the whole list in step 3.
+If there's no backup, start on an empty folder without DATA_THERE=1, and send the whole list in step 3. A restore needs no new secret, since requests from before a start no longer work.
 
 ## What's proved
 The numbers are those of the rules in NOTES.md. Each proof is about calls that return, and none is about the layout of the datagrams' bodies, which is only tested.

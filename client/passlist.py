@@ -23,7 +23,7 @@ STATUSES = ["valid", "blocked"]
 SET, CHECK_IN, FETCH, CONFIRM, RAISE = range(1, 6)
 SAVED, CONFLICT, FULL, CURRENT, OFFER, NO_ROOM, BLOCK, ACTIVATE, MISMATCH, GONE = range(0x81, 0x8B)
 AHEAD = 0x8B
-TRY_LATER = 0xF0
+TRY_LATER, CHALLENGE = 0xF0, 0xF3
 CASCADE, PATCH = 0, 1
 
 
@@ -47,31 +47,55 @@ class Link:
         self.socket.connect(place)
         self.socket.settimeout(timeout)
         self.sender, self.key, self.timeout = sender, key, timeout
+        self.challenge, self.count = 0, 0
 
     def tag(self, data):
         return hmac.digest(self.key, data, "sha256")[:16]
 
+    def seal(self, kind, body):
+        header = struct.pack(">BBI8sQQ", 2, kind, self.sender, os.urandom(8), self.challenge, self.count)
+        return header + body + self.tag(header + body)
+
+    def ask_once(self, kind, body):
+        """Returns the reply's kind and body, which are None if there's no reply."""
+        request = self.seal(kind, body)
+        try:
+            self.socket.send(request)
+            while True:
+                reply = self.socket.recv(2048)
+                if hmac.compare_digest(reply[-16:], self.tag(reply[:-16] + request[-16:])):
+                    break
+        except socket.timeout:
+            return None, None
+        except ConnectionRefusedError:
+            time.sleep(self.timeout)
+            return None, None
+        if reply[1] == CHALLENGE:
+            self.challenge, self.count = struct.unpack(">QQ", reply[14:-16])
+        else:
+            self.count += 1
+        return reply[1], reply[14:-16]
+
     def call(self, kind, body, *expected):
         """Asks until it gets an answer, and returns that answer's kind and body."""
-        for _ in range(60):
-            request = struct.pack(">BBI", 1, kind, self.sender) + os.urandom(8) + body
-            request += self.tag(request)
-            try:
-                self.socket.send(request)
-                while True:
-                    reply = self.socket.recv(2048)
-                    if hmac.compare_digest(reply[-16:], self.tag(reply[:-16] + request[-16:])):
-                        break
-            except socket.timeout:
-                continue
-            except ConnectionRefusedError:
-                reply = None
-            if reply is None or reply[1] == TRY_LATER:
+        tries = 0
+        while tries < 60:
+            challenge = self.challenge
+            answer, content = self.ask_once(kind, body)
+            if answer in expected:
+                return answer, content
+            if answer == TRY_LATER:
                 time.sleep(self.timeout)
-            elif reply[1] in expected:
-                return reply[1], reply[14:-16]
-            else:
-                raise Refused(f"the server replied {reply[1]:#x}")
+            elif answer is None:
+                # The last may have been acted on. But few tries should work if they're played later.
+                if tries < 8:
+                    self.count += 1
+            elif answer != CHALLENGE:
+                raise Refused(f"the server replied {answer:#x}")
+
+            # A count that was used, as by another of the office's clerks, isn't a failure.
+            if answer != CHALLENGE or self.challenge != challenge:
+                tries += 1
         raise Refused("the server didn't answer")
 
 

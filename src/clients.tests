@@ -19,6 +19,7 @@ pub fn conflict(revision: u64) -> Answer { Answer { ..saved(revision), kind: 0x8
 pub const try_later = Answer { kind: 0xf0 }
 pub const bad_request = Answer { kind: 0xf1 }
 pub const forbidden = Answer { kind: 0xf2 }
+pub const challenge_kind: u8 = 0xf3
 
 // A request as it was sent, and the name of the client that sent it.
 pub data Recorded { source: Text, bytes: List<u8> }
@@ -37,6 +38,19 @@ pub fn Recorded.play(self, source: Str? = none) -> List<u8> {
   client(source else @source, 9).send(@bytes)
 }
 
+// The challenge and the count for each client's next request.
+pub shared port Counts = CountsByName { take_next, set }
+
+pub data CountsByName { counts: Map<Text, (u64, u64)> = Map() }
+
+pub fn CountsByName.take_next(edit self, name: Str) -> (u64, u64) {
+  (challenge, count) = @counts.get(name) else (0, 0)
+  @counts[name] = (challenge, count + 1)
+  (challenge, count)
+}
+
+pub fn CountsByName.set(edit self, name: Str, turn: (u64, u64)) { @counts[name] = turn }
+
 // Each name has a UDP port of its own.
 pub data Client { name: Text, sender: u32, key: [u8; 32] }
 
@@ -50,7 +64,9 @@ fn Client.tag(self, bytes: [u8]) -> List<u8> { sha256.hmac_bytes(@key, bytes)[..
 
 pub fn Client.seal(self, kind: u8, body: [u8]) -> List<u8> {
   serial = u64(Clock.now().micros())
-  message = concat([[1, kind], @sender.be_bytes(), serial.be_bytes(), body])
+  (challenge, count) = Counts.take_next(@name)
+  turn = concat([challenge.be_bytes(), count.be_bytes()])
+  message = concat([[2, kind], @sender.be_bytes(), serial.be_bytes(), turn, body])
   message + @tag(message)
 }
 
@@ -65,16 +81,25 @@ pub fn Client.send(self, datagram: [u8]) -> List<u8> {
 }
 
 // Returns none if there's no reply to this request.
-pub fn Client.call(self, kind: u8, body: [u8]) -> Answer? {
-  request = @seal(kind, body)
+pub fn Client.ask(self, request: [u8]) -> Answer? {
   Tap.add(Recorded { source: @name, bytes: request })
   var reply = @send(request)
   while not reply.is_empty() and reply[2..14] != request[2..14] { reply = @send([]) }
 
   if reply.is_empty() { return none }
   message = reply[..reply.size - 16]
-  expect reply[0] == 1 and reply.last_items(16) == @tag(concat([message, request.last_items(16)]))
+  expect reply[0] == 2 and reply.last_items(16) == @tag(concat([message, request.last_items(16)]))
   Answer { kind: reply[1], body: message[14..] }
+}
+
+// Asks again if it's challenged.
+pub fn Client.call(self, kind: u8, body: [u8]) -> Answer? {
+  loop {
+    answer = try @ask(@seal(kind, body))
+    if answer.kind != challenge_kind { return answer }
+    expect answer.body.size == 16
+    Counts.set(@name, (try answer.body.be64(0), try answer.body.be64(8)))
+  }
 }
 
 pub fn Client.set(self, seen: u64, changes: [(u64, u8)]) -> Answer? {

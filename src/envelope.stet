@@ -2,8 +2,8 @@
 // undamaged.
 import sha256
 
-const format: u8 = 1
-const header_size = 14
+const format: u8 = 2
+const request_header_size = 30
 const tag_size = 16
 
 // Kinds from this one up are replies.
@@ -11,6 +11,9 @@ const first_reply_kind: u8 = 0x80
 
 // The office is 0, and each dock has another number.
 pub type Sender = u32
+
+// What shows that a request is new. replays.stet hands these out, and checks them.
+pub data Turn { challenge: u64, count: u64 }
 
 // The server's one secret, from which each sender's key is derived. A stolen dock gives away only
 // its own key.
@@ -35,10 +38,10 @@ pub spec fn Keyring.key_for_tickets(self, dock: Sender, address: [u8]) -> [u8] {
 
 // Whether a datagram is a request from `sender`, with the tag that PROTOCOL.md calls for.
 pub spec fn Keyring.is_signed(self, datagram: [u8], sender: Sender) -> Bool {
-  if datagram.size < 30 { return false }
+  if datagram.size < 46 { return false }
   key = sha256.hmac_of(@secret, "sender".bytes + big_endian_bytes(sender, 4))
   tag_start = datagram.size - 16
-  datagram[0] == 1
+  datagram[0] == 2
     and datagram[1] < 0x80
     and datagram.be32(2) == sender
     and datagram[tag_start..] == sha256.hmac_of(key, datagram[..tag_start])[..16]
@@ -48,6 +51,7 @@ pub spec fn Keyring.is_signed(self, datagram: [u8], sender: Sender) -> Bool {
 pub type Envelope {
   pub readonly kind: u8,
   pub readonly sender: Sender,
+  pub readonly turn: Turn,
   pub readonly body: [u8],
 
   // This is the same for every copy of a request, and next to never for two different ones.
@@ -66,11 +70,13 @@ pub fn open(keyring: Keyring, datagram: [u8]) -> Envelope? {
 
   claim if result is some(request) {
     request.kind == datagram[1]
-      and request.body == datagram[14..datagram.size - 16]
+      and request.body == datagram[30..datagram.size - 16]
+      and datagram.be64(14) == request.turn.challenge
+      and datagram.be64(22) == request.turn.count
       and datagram.be64(datagram.size - 16) == request.fingerprint
   }
 
-  if datagram.size < header_size + tag_size or datagram[0] != format { return none }
+  if datagram.size < request_header_size + tag_size or datagram[0] != format { return none }
   kind = datagram[1]
   if kind >= first_reply_kind { return none }
 
@@ -82,7 +88,8 @@ pub fn open(keyring: Keyring, datagram: [u8]) -> Envelope? {
   Envelope {
     kind,
     sender,
-    body: message[header_size..],
+    turn: Turn { challenge: try datagram.be64(14), count: try datagram.be64(22) },
+    body: message[request_header_size..],
     fingerprint: try tag.be64(0),
     serial: try datagram.be64(6),
     tag,
@@ -93,7 +100,7 @@ pub fn open(keyring: Keyring, datagram: [u8]) -> Envelope? {
 // The reply's tag covers the request's, so it can't be taken for the answer to any other request.
 pub fn Envelope.seal_reply(self, kind: u8, body: [u8]) -> List<u8> {
   // The key goes into nothing but the tag.
-  spec message = [1, kind] + big_endian_bytes(@sender, 4) + big_endian_bytes(@serial, 8) + body
+  spec message = [2, kind] + big_endian_bytes(@sender, 4) + big_endian_bytes(@serial, 8) + body
   claim result == message + sha256.hmac_of(@key, message + @tag)[..16]
 
   var datagram: List<u8> = [format, kind]

@@ -12,7 +12,7 @@ import server/saved_state
 import ./cache { Cache }
 import ./envelope { Keyring }
 import ./publisher
-import ./replays { Answered }
+import ./replays { Turns }
 import ./state { database }
 import ./talk
 import ./office
@@ -72,7 +72,7 @@ fn main() {
   data: Path = options.data?.path() else "data"
   with saved_state.Store = database.open_in(data, saved_state.Options {}),
       Cache = cache.new(),
-      Answered = replays.new() {
+      Turns = replays.new() {
     database.upkeep().run(() => run(options.listen, keyring))
   }
 }

@@ -2,11 +2,12 @@
 import tasks
 import server/scenarios { checkpoint, power_loss, send_sigterm, set_disk_fault, start, wait }
 import ./clients {
-  Client, PassList, Recorded, Tap, ahead, bad_request, blocked, cascade_part, client, conflict,
-  current, dock, forbidden, gone, mismatch, no_room, office, patch_part, saved, try_later, valid,
+  Client, PassList, Recorded, Tap, Counts, ahead, challenge_kind, bad_request, blocked,
+  cascade_part, client, conflict, current, dock, forbidden, gone, mismatch, no_room, office,
+  patch_part, saved, try_later, valid,
 }
 
-with scenarios, Tap = clients.Recording {}
+with scenarios, Tap = clients.Recording {}, Counts = clients.CountsByName {}
 
 fn with_server(scene: fn()) {
   scenarios.run(
@@ -45,12 +46,12 @@ test "a request that was held up doesn't undo a later one, even if that made no 
 
 test "a recorded request doesn't undo a later one after a power failure" {
   with_server(() => {
-    unblock = office().seal(0x01, concat([u64(0).be_bytes(), u64(7).be_bytes(), [valid]]))
-    expect office().send(unblock)[1] == 0x81
+    expect office().set(0, [(7, valid)]) == saved(1)
+    unblock = recorded(0x01).last() else panic("it was just sent")
     expect office().set(1, [(7, blocked)]) == saved(2)
     power_loss()
     start([])
-    expect client("copier", 9).send(unblock)[1] == 0x82
+    expect unblock.play()[1] == challenge_kind
 
     _ = publish()
     var holder = dock()
@@ -682,6 +683,7 @@ test "any signed request gets a reply that's no longer than itself" (
 
 test "a datagram that's damaged or cut short gets no reply" {
   with_server(() => {
+    expect office().set(0, []) == saved(0)
     request = office().seal(0x01, [0; 8])
     for at in 0..request.size {
       var damaged = copy request
@@ -698,37 +700,49 @@ test "a datagram that's damaged or cut short gets no reply" {
 
 // ## Floods
 
-fn recorded_fetch(holder: clients.Dock) -> List<u8> {
-  holder.client.seal(0x03, concat([holder.get_offer().ticket, [cascade_part], u32(0).be_bytes()]))
+fn fetch_request(holder: clients.Dock, offer: clients.Offer) -> List<u8> {
+  holder.client.seal(0x03, concat([offer.ticket, [cascade_part], u32(0).be_bytes()]))
 }
 
-// Sends a datagram many times at once, each from another port, and counts the replies.
-fn replies_to_copies(datagram: [u8], count: Size) -> Size {
+// Sends a datagram many times at once, each from another port, and counts the longer replies.
+fn blocks_for_copies(datagram: [u8], count: Size) -> Size {
   tasks
     .map_index(count, i => client("copier-{i}", 9).send(datagram))
-    .count(reply => not reply.is_empty())
+    .count(reply => reply.size > datagram.size)
 }
 
-test "copies of a recorded request draw few blocks, and don't hold up the dock" {
+test "copies of a request draw no blocks, and don't hold up the dock even if they arrive first" {
   with_city(() => {
     var holder = dock()
-    request = recorded_fetch(holder)
+    request = fetch_request(holder, holder.get_offer())
+    expect blocks_for_copies(request, 100) == 0
     expect holder.client.send(request).size == 542
-    expect replies_to_copies(request, 100) == 60
+    expect holder.client.send(request).is_empty()
 
     holder.update()
     expect holder.knows(city)
     wait(2m)
-    expect replies_to_copies(request, 100) == 60
+    expect blocks_for_copies(request, 100) == 0
+    expect holder.client.ask(request)?.kind == challenge_kind
   })
 }
 
-test "a dock that lost a block can ask again in the same bytes, whatever others' copies have drawn" {
+test "a dock can have 64 FETCHes on their way, and each draws one block in any order" {
   with_city(() => {
-    expect replies_to_copies(recorded_fetch(dock(2)), 100) == 61
-    request = recorded_fetch(dock())
-    block = dock().client.send(request)
-    expect block[1] == 0x87 and dock().client.send(request) == block
+    offer = dock().get_offer()
+    requests = List.filled_by(64, _ => fetch_request(dock(), offer)).reversed()
+    expect requests.all(request => dock().client.ask(request)?.kind == 0x87)
+    expect requests.all(request => dock().client.ask(request)?.kind != 0x87)
+  })
+}
+
+test "a download goes on when the dock's port changes" {
+  with_city(() => {
+    var holder = dock()
+    offer = holder.get_offer()
+    holder.client.name = "another-port"
+    holder.finish(offer)
+    expect holder.knows(city)
   })
 }
 
@@ -749,10 +763,11 @@ test "recorded FETCHes draw no blocks after a restart" {
 
 // For a minute, the office changes a pass ten times a second, and a copy follows each change.
 fn update_among_copies(edit holder: clients.Dock, copies: [Recorded]) {
+  began = Clock.monotonic()
   tasks.all(
     () => {
-      for _ in 0..20 {
-        wait(2500ms)
+      for i in 1..=20 {
+        wait(began + 3s * i - Clock.monotonic())
         holder.update()
       }
     },
@@ -760,10 +775,9 @@ fn update_among_copies(edit holder: clients.Dock, copies: [Recorded]) {
       for i in 0..600 {
         seen = 100 + u64(i)
         expect office().set(seen, [(7, u8(1 - i % 2))]) == saved(seen + 1)
+        _ = copies[i % copies.size].play("copier")
+        wait(began + 100ms * (i + 1) - Clock.monotonic())
       }
-    },
-    () => {
-      for i in 0..600 { _ = copies[i % copies.size].play("copier") }
     },
   )
 }
@@ -805,6 +819,24 @@ test "a request that was refused isn't applied when the list reaches the revisio
   })
 }
 
+test "nor is one that was held up until a later one had been answered" {
+  with_simple_edition(() => {
+    held_up = office().seal(0x01, concat([u64(101).be_bytes(), u64(7).be_bytes(), [valid]]))
+    expect office().set(100, [(7, blocked)]) == saved(101)
+    expect office().ask(held_up)?.kind == challenge_kind
+    expect office().set(101, []) == saved(101)
+  })
+}
+
+test "a copy that arrives while a change is being saved doesn't get the office another answer" {
+  with_simple_edition(() => {
+    set_disk_fault(:slow(3s))
+    request = office().seal(0x01, concat([u64(100).be_bytes(), u64(7).be_bytes(), [blocked]]))
+    expect office().send(request).is_empty()
+    expect office().ask(request) == saved(101)
+  })
+}
+
 type Event = change(seen: u8) | raise | update(is_first_dock: Bool) | restart | restore | play
 
 // Whatever they were, and wherever they come from, the server doesn't take up their content.
@@ -812,7 +844,7 @@ fn play_everything() {
   before = office().set(0, [])
   for request in Tap.all() {
     for reply in [request.play(), request.play("copier")] {
-      expect reply.is_empty() or (reply[1] > forbidden.kind and reply.size <= request.bytes.size)
+      expect reply.is_empty() or (reply[1] == challenge_kind and reply.size <= request.bytes.size)
     }
   }
 

@@ -1,6 +1,7 @@
 // The requests and replies, and their bytes. PROTOCOL.md describes them for a client's author.
 import cursor
 import ./editions { Digest, Version }
+import ./envelope { Turn }
 import ./passes { Change, Revision, Status }
 import ./tickets { Download, Ticket }
 
@@ -36,8 +37,12 @@ pub type Reply =
   | try_later
   | bad_request
   | forbidden
+  | challenge(Turn)
 
 data Malformed {}
+
+// Several FETCHes may be on their way at once. Any other request lapses once it's overtaken.
+pub fn may_be_late(kind: u8) -> Bool { kind == 0x03 }
 
 pub fn parse(kind: u8, body: [u8]) -> Request? {
   // Each request is as long as its longest reply, apart from a block.
@@ -117,6 +122,7 @@ pub fn Reply.kind(self) -> u8 {
     :try_later => 0xf0
     :bad_request => 0xf1
     :forbidden => 0xf2
+    :challenge(_) => 0xf3
   }
 }
 
@@ -136,6 +142,10 @@ pub fn Reply.body(self) -> List<u8> {
     :activate(version) => {
       body.put_be64(version.edition)
       body.put_be64(version.revision)
+    }
+    :challenge(turn) => {
+      body.put_be64(turn.challenge)
+      body.put_be64(turn.count)
     }
     :full | :current | :mismatch | :gone | :try_later | :bad_request | :forbidden => {}
   }

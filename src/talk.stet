@@ -10,7 +10,7 @@ import ./exceptions
 import ./office
 import ./passes { Revision }
 import ./protocol { Reply }
-import ./replays
+import ./replays { Arrival, Turns }
 import ./state { database }
 import ./tickets { Stamper }
 
@@ -48,16 +48,34 @@ spec fn is_source(dock: Dock, keyring: Keyring, datagram: Datagram) -> Bool {
     and dock.stamper.is_for(keyring, dock.number, source.address)
 }
 
+// Whether this very datagram has been admitted, which happens to a request at most once.
+spec fn is_admitted(datagram: Datagram) -> Bool {
+  any Turns.admit(arrival) returned verdict {
+    verdict is :fresh
+      and datagram.peer.endpoint() == arrival.source
+      and datagram.bytes.be32(2) == arrival.sender
+      and datagram.bytes.be64(14) == arrival.turn.challenge
+      and datagram.bytes.be64(22) == arrival.turn.count
+      and arrival.may_be_late == (datagram.bytes.get(1) == 0x03)
+  }
+}
+
 fn handle_datagram(socket: net.Socket, keyring: Keyring, datagram: Datagram) {
   // **Floods.** A reply is never longer than its request, unless it's a block. That takes a ticket,
-  // which was sent to the same address, and a request that isn't one copy too many.
+  // which was sent to the same address, and a request that isn't a copy.
   claim before Udp.reply(_, _, bytes) {
-    bytes.size <= datagram.bytes.size
-      or (docks.fetch returned :block(_) and replays.may_send_block returned true)
+    bytes.size <= datagram.bytes.size or (docks.fetch returned :block(_) and is_admitted(datagram))
   }
 
-  claim before replays.may_send_block(request) {
-    datagram.bytes.be64(datagram.bytes.size - 16) == request.fingerprint
+  // **Copies.** Only a request that's admitted can change the list or use up anyone's allowance.
+  claim before office.set(_, _) { is_admitted(datagram) }
+  claim before office.raise(_, _) { is_admitted(datagram) }
+  claim before rate.spend(_, _, _) { is_admitted(datagram) }
+
+  // And it takes the sender's own key to use up its turn.
+  claim before Turns.admit(arrival) {
+    keyring.is_signed(datagram.bytes, arrival.sender)
+      and datagram.bytes.be64(datagram.bytes.size - 16) == arrival.fingerprint
   }
 
   claim Udp.reply.calls.size <= 1
@@ -78,9 +96,26 @@ fn handle_datagram(socket: net.Socket, keyring: Keyring, datagram: Datagram) {
 
   received = envelope.open(keyring, datagram.bytes) else return
   source = datagram.peer.endpoint() else panic("a UDP sender has an address")
-  stamper = Stamper(keyring, received.sender, source.address)
-  reply = respond(received, stamper) catch cache.TooMuchWork(_) { Reply.try_later }
-  if reply is :block(_) and not replays.may_send_block(received) { return }
+  arrival = Arrival {
+    sender: received.sender,
+    source,
+    turn: received.turn,
+    fingerprint: received.fingerprint,
+    may_be_late: protocol.may_be_late(received.kind),
+  }
+
+  reply = match Turns.admit(arrival) {
+    :fresh => {
+      stamper = Stamper(keyring, received.sender, source.address)
+      respond(received, stamper) catch cache.TooMuchWork(_) { Reply.try_later }
+    }
+    :stale(turn) => Reply.challenge(turn)
+
+    // A challenge could overtake the reply to a change that's still being saved. If every request
+    // were copied, the office would then never see one.
+    :repeated => return
+  }
+
   _ = Udp.reply(socket, datagram.peer, received.seal_reply(reply.kind(), reply.body()))
 }
 

@@ -1,5 +1,5 @@
 // A ticket is the server's permission for one download. The dock shows it with each request, so the
-// server remembers nothing about docks, and a download can go on after a restart.
+// server remembers nothing about downloads, and one can go on after a restart.
 //
 // A ticket works only for the dock and the address that it was sent to. So the memory check can't
 // be skipped, and blocks can't be aimed at an address that never asked for them.

@@ -37,12 +37,8 @@ def wait_for_edition():
 def change_at_once(number, status):
     """Fails on TRY_LATER, where the sample office would ask again."""
     _, revision = office.call(passlist.SET, bytes(8), passlist.CONFLICT)
-    request = struct.pack(">BBI", 1, passlist.SET, 0) + os.urandom(8) + revision
-    request += struct.pack(">QB", number, status)
-    office.socket.send(request + office.tag(request))
-    while (reply := office.socket.recv(2048))[2:14] != request[2:14]:
-        pass
-    assert reply[1] == passlist.SAVED, f"the server replied {reply[1]:#x}"
+    kind, _ = office.ask_once(passlist.SET, revision + struct.pack(">QB", number, status))
+    assert kind == passlist.SAVED, f"the server replied {kind}"
 
 
 settings = {**os.environ, "PASS_SECRET": SECRET, "STET_MEMORY": str(64 << 20)}
@@ -66,7 +62,7 @@ try:
 
     block_many(0)
 
-    # Enough blocks for the server to remember as many requests as it ever does.
+    # However many blocks are fetched, they mustn't take up memory.
     held = wait_for_edition()
     _, offer = dock.call(CHECK_IN, NEW_DOCK, OFFER)
     for _ in range(200_000):
