@@ -70,7 +70,7 @@ A ticket begins with the edition and the revision on offer, and the rest is the 
 | 0x89 | MISMATCH | | It isn't. Discard the download, and check in again. |
 | 0x8a | GONE | | The ticket is no longer good. Check in again. |
 
-A ticket stays good while the list changes, and if the server restarts. It ends when its edition is given up, or the dock's IP address changes. If the next offer has the same edition, the dock can keep the blocks of the cascade that it has.
+A ticket stays good while the list changes, and if the server restarts. It ends when its edition is given up, or the dock's IP address changes. If the next offer has the same edition, the dock can keep the blocks of the cascade that it has. After a restore, a ticket may be for other bytes than before. The dock then gets MISMATCH, or BAD_REQUEST for a block that was offered, and should discard the download either way.
 
 ## A cascade
 A cascade is a status, which is that of the passes in its first layer, and then any number of layers. Each layer is:

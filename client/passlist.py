@@ -23,7 +23,7 @@ STATUSES = ["valid", "blocked"]
 SET, CHECK_IN, FETCH, CONFIRM, RAISE = range(1, 6)
 SAVED, CONFLICT, FULL, CURRENT, OFFER, NO_ROOM, BLOCK, ACTIVATE, MISMATCH, GONE = range(0x81, 0x8B)
 AHEAD = 0x8B
-TRY_LATER, CHALLENGE = 0xF0, 0xF3
+TRY_LATER, BAD_REQUEST, FORBIDDEN, CHALLENGE = range(0xF0, 0xF4)
 CASCADE, PATCH = 0, 1
 
 
@@ -33,6 +33,12 @@ class Refused(Exception):
 
 class Damaged(Refused):
     pass
+
+
+class Unexpected(Refused):
+    def __init__(self, kind):
+        super().__init__(f"the server replied {kind:#x}")
+        self.kind = kind
 
 
 def derive_key(secret, sender):
@@ -91,7 +97,7 @@ class Link:
                 if tries < 8:
                     self.count += 1
             elif answer != CHALLENGE:
-                raise Refused(f"the server replied {answer:#x}")
+                raise Unexpected(answer)
 
             # A count that was used, as by another of the office's clerks, isn't a failure.
             if answer != CHALLENGE or self.challenge != challenge:
@@ -185,30 +191,48 @@ class PassList:
         return PassList(edition, revision, data[20 : 20 + size], read_passes(data[20 + size :]))
 
 
-def update(link, held, memory):
-    """Returns the list to activate, and how many of its bytes were fetched."""
+def check_in(link, held, memory):
+    """Returns the offer, or None if the list is up to date."""
     free = struct.pack(">I", max(memory - held.size(), 0))
     request = free + held.numbers() + held.digest()
-    kind, offer = link.call(CHECK_IN, request, CURRENT, OFFER, NO_ROOM, AHEAD)
-    if kind == CURRENT:
-        return held, 0
+    kind, body = link.call(CHECK_IN, request, CURRENT, OFFER, NO_ROOM, AHEAD)
     if kind == NO_ROOM:
-        raise Refused(f"no room: it takes {int.from_bytes(offer, 'big')} free bytes")
+        raise Refused(f"no room: it takes {int.from_bytes(body, 'big')} free bytes")
     if kind == AHEAD:
-        revisions = f"it has revision {held.revision}, and the server has {int.from_bytes(offer, 'big')}"
+        revisions = f"it has revision {held.revision}, and the server has {int.from_bytes(body, 'big')}"
         raise Refused(f"the dock is ahead of the server: {revisions}")
-    ticket = offer[:40]
-    edition, revision, cascade_size, patch_size, _ = struct.unpack(">QQ24xIII", offer)
+    return body if kind == OFFER else None
 
-    def fetch(part, size):
-        requests = (ticket + struct.pack(">BI", part, i) for i in range((size + 511) // 512))
-        return b"".join(link.call(FETCH, request, BLOCK)[1] for request in requests)
 
-    base = PassList(cascade=fetch(CASCADE, cascade_size)) if cascade_size else held
-    exceptions = base.exceptions ^ read_passes(fetch(PATCH, patch_size))
-    staged = PassList(edition, revision, base.cascade, exceptions)
-    link.call(CONFIRM, ticket + staged.digest(), ACTIVATE)
-    return staged, cascade_size + patch_size
+def fetch(link, ticket, part, size, blocks):
+    """Adds the blocks that are missing from the end of `blocks`, and returns the whole part."""
+    while 512 * len(blocks) < size:
+        blocks.append(link.call(FETCH, ticket + struct.pack(">BI", part, len(blocks)), BLOCK)[1])
+    return b"".join(blocks)
+
+
+def update(link, held, memory):
+    """Returns the list to activate, and the size of its download."""
+    blocks_of, blocks, has_discarded = None, [], False
+    while offer := check_in(link, held, memory):
+        ticket = offer[:40]
+        edition, revision, cascade_size, patch_size, _ = struct.unpack(">QQ24xIII", offer)
+        if blocks_of != (edition, cascade_size):
+            blocks_of, blocks = (edition, cascade_size), []
+        try:
+            cascade = fetch(link, ticket, CASCADE, cascade_size, blocks)
+            base = PassList(cascade=cascade) if cascade_size else held
+            exceptions = base.exceptions ^ read_passes(fetch(link, ticket, PATCH, patch_size, []))
+            staged = PassList(edition, revision, base.cascade, exceptions)
+            link.call(CONFIRM, ticket + staged.digest(), ACTIVATE)
+            return staged, cascade_size + patch_size
+        except Unexpected as reply:
+            # After a restore, the same ticket may be for other bytes, or fewer.
+            if reply.kind in (MISMATCH, BAD_REQUEST) and not has_discarded:
+                blocks, has_discarded = [], True
+            elif reply.kind != GONE:
+                raise
+    return held, 0
 
 
 def main(args):

@@ -5,10 +5,9 @@ import sys
 
 sys.dont_write_bytecode = True
 from rig import Tap, link, passlist, server
-from passlist import BLOCK, CASCADE, CHECK_IN, FETCH, OFFER, PassList
+from passlist import BAD_REQUEST, BLOCK, CASCADE, CHECK_IN, FETCH, OFFER, PassList
 
 MEMORY = 1 << 20
-BAD_REQUEST = 0xF1
 
 gateway = Tap(link(1).socket)
 marker, *docks = [link(number) for number in range(1, 12)]

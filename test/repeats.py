@@ -10,13 +10,12 @@ import time
 sys.dont_write_bytecode = True
 sys.path.insert(0, os.path.join(os.path.dirname(__file__), "..", "client"))
 import passlist
-from passlist import BLOCK, CHECK_IN, FETCH, OFFER, PATCH, PassList
+from passlist import BAD_REQUEST, BLOCK, CHECK_IN, FETCH, OFFER, PATCH, PassList
 
 ADDRESS = f"127.0.0.1:{os.environ['PORT']}"
 SECRET = "0123456789abcdef0123456789abcdef"
 MEMORY = 16 << 20
 COUNT = 120_000
-BAD_REQUEST = 0xF1
 
 
 def check_in_with(held):

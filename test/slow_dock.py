@@ -1,0 +1,126 @@
+#!/usr/bin/env python3
+"""The sample dock finishes a download by itself, whatever happens when it's half done."""
+import contextlib
+import shutil
+import socket
+import sys
+import time
+
+sys.dont_write_bytecode = True
+from rig import PORT, Tap, link, passlist, server
+from passlist import BLOCK, CASCADE, FETCH, PassList, Refused
+
+COUNT = 200_000
+MEMORY = 1 << 20
+running = contextlib.ExitStack()
+
+
+def restart():
+    running.close()
+    running.enter_context(server())
+
+
+def issue(count):
+    """Returns a new dock's list, once the server has no more cause to build."""
+    passlist.send_changes(link(0), ((number, number % 2) for number in range(count)))
+    for _ in range(60):
+        held, _ = passlist.update(link(1), PassList(), MEMORY)
+        if held.revision - held.edition <= 125_000 and 32 * len(held.exceptions) <= len(held.cascade):
+            return held
+        time.sleep(1)
+    raise AssertionError("no edition was built")
+
+
+class Interrupted(Tap):
+    """Calls `event` when half of the cascade has arrived, and lists the blocks that do."""
+
+    def __init__(self, inner, event):
+        super().__init__(inner)
+        self.event, self.blocks, self.asked_again = event, [], []
+
+    def send(self, data):
+        if self.event and len(self.blocks) == len(wanted.cascade) // 1024:
+            self.event(self)
+            self.event = None
+        if data[1] == FETCH and data[-21] == CASCADE and data[-20:-16] in self.blocks:
+            self.asked_again.append(data)
+        super().send(data)
+
+    def recv(self, size):
+        reply, request = super().recv(size), self.sent[-1]
+        if reply[1] == BLOCK and reply[2:14] == request[2:14] and request[-21] == CASCADE:
+            self.blocks.append(request[-20:-16])
+        return reply
+
+
+def download(event):
+    """Returns the list, and whether the dock asked for a block of a cascade that it had had."""
+    dock = link(7)
+    dock.socket = Interrupted(dock.socket, event)
+    held, _ = passlist.update(dock, PassList(), MEMORY)
+    assert dock.socket.event is None
+    return held, bool(dock.socket.asked_again)
+
+
+def move(tap):
+    tap.inner = socket.socket(socket.AF_INET, socket.SOCK_DGRAM)
+    tap.inner.bind(("127.0.0.2", 0))
+    tap.inner.connect(("127.0.0.1", PORT))
+    tap.inner.settimeout(1)
+
+
+def lose_everything(_):
+    """The new list has no edition of the old one's number, or has one with other bytes."""
+    global rebuilt
+    running.close()
+    shutil.rmtree("data")
+    restart()
+    rebuilt = issue(COUNT)
+
+
+class LosesEveryOtherReply(Tap):
+    def recv(self, size):
+        reply = super().recv(size)
+        return reply if len(self.received) % 2 == 0 else b""
+
+
+class KeepsRequests(Tap):
+    """Lets the dock get its challenge, and keeps all else from the server."""
+
+    def send(self, data):
+        self.sent.append(data)
+        if not self.received:
+            self.inner.send(data)
+
+    def recv(self, size):
+        if self.received:
+            raise socket.timeout
+        return super().recv(size)
+
+
+with running:
+    restart()
+    wanted = issue(COUNT)
+    assert all(wanted.status_of(number) == number % 2 for number in range(0, COUNT, 7))
+
+    assert download(lambda _: restart()) == (wanted, False)
+    assert download(move) == (wanted, False)
+    assert download(lose_everything)[0] == rebuilt
+
+    dock = link(7)
+    dock.socket = LosesEveryOtherReply(dock.socket)
+    dock.socket.inner.settimeout(0.02)
+    assert passlist.update(dock, PassList(), MEMORY)[0] == rebuilt
+
+    # Check-ins that never arrived are played later, each after a change, to use up its limit of work.
+    dock = link(8)
+    kept = dock.socket = KeepsRequests(dock.socket)
+    with contextlib.suppress(Refused):
+        passlist.update(dock, PassList(), MEMORY)
+    replies = []
+    for request in kept.sent:
+        passlist.send_changes(link(0), [(0, 0)])
+        kept.inner.send(request)
+        with contextlib.suppress(socket.timeout):
+            replies.append(kept.inner.recv(2048)[1])
+    assert len(kept.sent) == 60 and 0 < replies.count(passlist.OFFER) <= 9
