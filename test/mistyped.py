@@ -1,5 +1,6 @@
 #!/usr/bin/env python3
 """The sample client says what's mistyped, and then sends nothing."""
+import random
 import sys
 
 sys.dont_write_bytecode = True
@@ -19,6 +20,49 @@ def expect_refusal(lines, number):
     assert revision() == before
 
 
+def is_change(line):
+    words = line.split()
+    is_pair = len(words) == 2 and words[1] in (b"valid", b"blocked")
+    return is_pair and words[0].isdigit() and int(words[0]) < 2**64
+
+
+def mistype(line, draw):
+    at = draw.randrange(len(line))
+    typed = draw.choice([b"", b" ", b"9", b"x", b"-", b"+", b"_", b".", b"\0", b"\xff", "٣".encode()])
+    return line[:at] + typed + line[at + draw.randrange(2) :]
+
+
 with server():
     for line in (b"201 blokced", b"201", b"-1 valid", b"18446744073709551616 valid"):
         expect_refusal(GOOD + line + b"\n", 201)
+
+    # Wherever the slip is, the line is either still a change, or the first that's named.
+    draw = random.Random(1)
+    for _ in range(80):
+        line = mistype(draw.choice([b"0 valid", b"1002 blocked", b"18446744073709551615 valid"]), draw)
+        good = draw.choice([0, 1, 127, 128, 129, 300])
+        lines = b"7 blocked\n" * good + line + b"\n"
+        if is_change(line):
+            before = revision()
+            assert run(0, "set", ADDRESS, stdin=lines)[0] == 0 and revision() > before, line
+        else:
+            expect_refusal(lines + b"8 valid\nnonsense\n", good + 1)
+
+    # A blank line is skipped, and still has a number.
+    expect_refusal(b"1 valid\r\n\n \n" + b"9" * 5000 + b" valid", 4)
+    before = revision()
+    assert run(0, "set", ADDRESS, stdin=b"\n 005000\tvalid \r\n\n") == (0, f"revision {before + 1}")
+
+    # The same goes for a number on the command line.
+    passlist.PassList(cascade=b"\1").save("list")
+    for word in ("1e6", "-1", "", str(2**64)):
+        for args in (
+            ["key", word],
+            ["raise", ADDRESS, word],
+            ["update", ADDRESS, word, 4096, "list"],
+            ["update", ADDRESS, 7, word, "list"],
+            ["lookup", "list", 1, word],
+        ):
+            code, text = run(0, *args)
+            assert code == 1 and text.startswith(f"{word!r} isn't a number"), (args, text)
+    assert revision() == before + 1

@@ -35,7 +35,8 @@ def link(sender):
 def run(sender, *args, stdin=b""):
     """Runs the sample client with that sender's key. Returns its exit code and all that it said."""
     command = [os.path.join(CLIENT_FOLDER, "passlist.py"), *map(str, args)]
-    settings = {**os.environ, "PASS_KEY": passlist.derive_key(SECRET, sender).hex()}
+    key = passlist.derive_key(SECRET, sender).hex()
+    settings = {**os.environ, "PASS_SECRET": SECRET, "PASS_KEY": key}
     ended = subprocess.run(command, env=settings, input=stdin, capture_output=True)
     return ended.returncode, (ended.stdout + ended.stderr).decode().strip()
 
