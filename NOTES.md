@@ -35,4 +35,5 @@
 - It remembers a few numbers for each sender that it has heard from since it started, and forgets none, so that busy docks can't crowd out a slow one.
 - PASS_SECRET has to be at least 32 bytes long.
 - When its ticket ends, the sample dock checks in again by itself, and keeps its blocks if the edition is the same. It starts afresh after one download that doesn't match, and gives up after a second.
+- The sample office reads all of its input first. If a line isn't blank, or a pass in plain digits and a status, it names the first such line, sends nothing and exits with 1.
 - The sample dock doesn't answer from a file that's damaged, and its next update fetches the whole list.

@@ -9,10 +9,12 @@
 
 `set`, `raise` and `update` need the sender's key in PASS_KEY. The office is sender 0.
 """
+import array
 import hashlib
 import hmac
 import itertools
 import os
+import re
 import socket
 import struct
 import sys
@@ -103,6 +105,28 @@ class Link:
             if answer != CHALLENGE or self.challenge != challenge:
                 tries += 1
         raise Refused("the server didn't answer")
+
+
+def read_number(word, bits):
+    digits = re.fullmatch("0*([0-9]{1,20})", word)
+    if not digits or int(digits[1]) >> bits:
+        raise Refused(f"{word!r} isn't a number from 0 to {2**bits - 1}")
+    return int(digits[1])
+
+
+def read_changes(lines):
+    """Checks every line before it returns any (pass, status) pairs. Each takes 9 bytes until then."""
+    numbers, statuses = array.array("Q"), bytearray()
+    for line_number, line in enumerate(lines, 1):
+        if not line.strip():
+            continue
+        try:
+            number, status = line.split()
+            numbers.append(read_number(number, 64))
+            statuses.append(STATUSES.index(status))
+        except (ValueError, Refused):
+            raise Refused(f"line {line_number} isn't a pass and a status") from None
+    return zip(numbers, statuses)
 
 
 def send_changes(link, changes):
@@ -241,25 +265,26 @@ def main(args):
 
     match args:
         case ["key", sender]:
-            print(derive_key(os.environ["PASS_SECRET"], int(sender)).hex())
+            print(derive_key(os.environ["PASS_SECRET"], read_number(sender, 32)).hex())
         case ["set", address]:
-            lines = (line.split() for line in sys.stdin if line.strip())
-            changes = ((int(number), STATUSES.index(status)) for number, status in lines)
+            sys.stdin.reconfigure(errors="replace")
+            changes = read_changes(sys.stdin)
             print("revision", send_changes(link_as(address, 0), changes))
         case ["raise", address, revision]:
-            print("revision", raise_revision(link_as(address, 0), int(revision)))
+            print("revision", raise_revision(link_as(address, 0), read_number(revision, 64)))
         case ["update", address, dock, memory, path]:
             try:
                 held = PassList.load(path)
             except (FileNotFoundError, Damaged):
                 held = PassList()
-            new, fetched = update(link_as(address, int(dock)), held, int(memory))
+            new, fetched = update(link_as(address, read_number(dock, 32)), held, read_number(memory, 32))
             new.save(path)
             print(f"edition {new.edition}, revision {new.revision}, fetched {fetched} bytes")
         case ["lookup", path, *numbers]:
             held = PassList.load(path)
-            for number in numbers:
-                print(number, STATUSES[held.status_of(int(number))])
+            statuses = [held.status_of(read_number(number, 64)) for number in numbers]
+            for number, status in zip(numbers, statuses):
+                print(number, STATUSES[status])
         case _:
             sys.exit(__doc__)
 
