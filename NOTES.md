@@ -1,10 +1,7 @@
 # Notes
 
 ## Open questions
-- **What is a dock's "stated memory"?** It's taken to be what the dock has free beside the list that it's using, since it has to go on answering until it switches. A dock that can hold one cascade but not two is told how much it lacks. Whether to drop its list and start empty is left to the dock.
-- **What about a pass that was never issued?** The spec promises nothing, and a cascade answers either way. A dock has to know by other means, such as the card's signature, that a pass is genuine.
-- **Who may talk to the server?** The spec doesn't say, so every datagram is signed with its sender's key. Nothing is encrypted, and one dock's key can't be revoked without changing the secret. A stolen key can read the list, but can't change it or fool another dock.
-- **What counts as a flood?** It's taken to be getting the server to send someone more bytes than it would have cost to send them directly. A recorded request with a forged source still draws one reply that's no longer than itself. Only a block is longer, and someone who has a key can fetch any number to an address at which they can read a ticket.
+- **How many docks can there be?** The spec doesn't say. The server keeps about 55 bytes for each that it has heard from since it started, since forgetting one could let busy docks crowd out a slow one. Only a dock's key can add it. A full server with 64 MB coped with 400,000 docks, but with 700,000 it could save no changes.
 
 ## What must always hold
 1. A complete edition gives the right answer for every pass that had been issued when it was built.
@@ -18,6 +15,10 @@
 9. Someone with no key can't use recorded requests, however many, to flood anyone, hold up a dock or undo a restore.
 
 ## Other rules
+- A dock's *stated memory* is what it has free beside the list that it's using, since it has to go on answering until it switches. A dock that can hold one cascade but not two is told how much it lacks. Whether to drop its list and start empty is left to the dock.
+- Nothing is promised of a pass that was never issued, and a cascade answers either way. A dock has to know by other means, such as the card's signature, that a pass is genuine.
+- Every datagram is signed with its sender's key. Nothing is encrypted, and one dock's key can't be revoked without changing the secret. A stolen key can read the list, but can't change it or fool another dock.
+- A *flood* is getting the server to send someone more bytes than it would have cost to send them directly. A recorded request with a forged source still draws one reply that's no longer than itself. Only a block is longer, and someone who has a key can fetch any number to an address at which they can read a ticket.
 - A pass can be blocked and unblocked, but never removed.
 - The list takes 10 million passes. New ones are refused sooner if the server would be left without the memory to build an edition. Issued ones can still be changed then.
 - An empty list has no edition, even if its revision is raised, so docks are told to try later and keep what they have.
@@ -32,7 +33,6 @@
 - The cache takes at most a sixteenth of the server's memory limit, and at most 128 MB.
 - The server works out at most 60 lists of exceptions and 600 patches a minute for one dock, not counting those that it has cached. Beyond that, the dock is told to try later.
 - The server acts on a request at most once, and on none from before it started. A copy never draws a block.
-- It remembers a few numbers for each sender that it has heard from since it started, and forgets none, so that busy docks can't crowd out a slow one.
 - PASS_SECRET has to be at least 32 bytes long.
 - When its ticket ends, the sample dock checks in again by itself, and keeps its blocks if the edition is the same. It starts afresh after one download that doesn't match, and gives up after a second.
 - The sample office reads all of its input first. If a line isn't blank, or a pass in plain digits and a status, it names the first such line, sends nothing and exits with 1.

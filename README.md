@@ -22,7 +22,7 @@ When a pass is blocked, the dock fetches just 8 bytes.
     PASS_KEY=$dock_key client/passlist.py update 127.0.0.1:7000 7 4096 tmp/dock.list
     client/passlist.py lookup tmp/dock.list 1001 1002 1003
 
-Give a dock two and a half times the size of the largest cascade that you expect, plus 1 KB, so that it can fetch a new one while it uses the old. With ten million passes, the server took about 300 MB, and 8 seconds to start.
+Give a dock two and a half times the size of the largest cascade that you expect, plus 1 KB, so that it can fetch a new one while it uses the old. With ten million passes, the server took about 300 MB, and 8 seconds to start. Allow it 100 bytes more for each dock.
 
 ## Restoring a backup
 To make a backup, stop the server and copy its data folder. A server that's restored from one has lost the later changes. A dock that has a higher revision than the server is told that it's ahead, and keeps its list. The log names one such dock a minute.

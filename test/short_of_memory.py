@@ -68,6 +68,12 @@ try:
     for _ in range(200_000):
         dock.call(FETCH, offer[:40] + struct.pack(">BI", CASCADE, 0), BLOCK)
 
+    # Each dock that's heard from does take some, until the server stops.
+    crowd = link(1000)
+    for number in range(1000, 101_000):
+        crowd.sender, crowd.key, crowd.count = number, passlist.derive_key(SECRET, number), 0
+        crowd.call(CHECK_IN, NEW_DOCK, OFFER)
+
     # Long days, with few exceptions and then with many. After each change a dock checks in, which
     # is new, or has one of the lists that came before.
     docks, lists, draw = [link(number) for number in range(2, 502)], [held], random.Random(1)
