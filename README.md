@@ -50,18 +50,23 @@ The numbers are those of the rules in NOTES.md. Each proof is about calls that r
 - **A dock with the memory advised above never runs out.** While at least half of it is free, the dock isn't told NO_ROOM, and any list that it's offered leaves half free again. It may be told to wait for the next edition.
 - **A dock is turned away only for a reason.** It gets NO_ROOM only if neither the newest edition nor a patch would fit. A check-in gets TRY_LATER only if there's no edition that's recent enough, the dock is over its limit of work, or it's to wait for the next edition as NOTES.md says. The choice between two downloads that both fit, when exceptions count as long, and how long an edition is kept, are only tested.
 - **SAVED means that the request's changes were applied, and that the store reported them synced (5).** A request that names any revision but the present one changes nothing, and each one with changes that is applied raises the revision. That the store keeps them through a crash is only tested here.
-- **Passes are changed only for a datagram that's signed with the office's key (6),** and one that isn't signed with its sender's key gets no reply. That nobody can sign without the key relies on HMAC.
-- **A request gets at most one reply, which goes to its source, and is no longer than itself unless it's a block (6).** A block takes a ticket that was stamped with the key for that dock at that IP address. A copy of a request for any of the latest blocks gets another only if the limit on copies allows it. That the latest are 100,000, and that the limit is 60 a minute for each dock, are only tested.
+- **The list is changed only for a datagram that's signed with the office's key (6),** and one that isn't signed with its sender's key gets no reply. That nobody can sign without the key relies on HMAC.
+- **A request gets at most one reply, which goes to its source, and is no longer than itself unless it's a block (6).** A block takes a ticket that was stamped with the key for that dock at that IP address.
+- **A dock isn't moved back (7).** It's told AHEAD exactly when its revision is higher than the server's, and no offer is of a lower revision than the one that it stated. The log line is only tested.
+- **A raise changes nothing but the revision (8),** so rule 2 holds across it. It gets BAD_REQUEST exactly when PROTOCOL.md says, and SAVED only for the revision that was asked for, once that's synced. That an empty list still gets no edition is only tested.
+- **A request is acted on at most once (9).** Before it can draw a block, change the list or use a dock's allowance, it needs this run's challenge for its address and port, and a count that its sender hasn't used. Unless it's a FETCH, that count is above all the earlier ones. That another run, address or port has another challenge relies on a random seed and SHA-256, and is only tested.
+- **Neither copies nor other docks can take a sender's turn (9).** Only its own new requests move its count on. One with the right challenge and the next count is taken as new, unless its tag begins with the same 8 bytes as the last one's. That a FETCH may be late, and that a count may skip, are only tested.
 - **A request works out exceptions or a patch only if a limit on work allows it.** That each dock has its own limits, their sizes, and that a repeated request is quick, are only tested.
 
 ### Where those proofs stop
-- They take the store's word for its tables, that each change starts from the last, and that a restart brings back what was saved. So they don't cover a restore from a backup. src/history.stet works out rules 1 and 2 for any run of states in which each follows the last. Every change is proved to do that, but joining those steps into a run is left to the reader.
-- A dock that's over its limit of work may get TRY_LATER in place of any answer above.
+- They take the store's word for its tables, that each change starts from the last, and that a restart brings back what was saved. So rules 1, 2 and 5 aren't covered across a restore from a backup. src/history.stet works out rules 1 and 2 for any run of states in which each follows the last. Every change is proved to do that, but joining those steps into a run is left to the reader.
+- What's said above of a reply is for a request that's taken as new. Any other gets CHALLENGE, or nothing.
+- A dock that's over its limit of work may get TRY_LATER in place of any answer above but AHEAD.
 - What's said of digests, downloads and NO_ROOM supposes that the cache has nothing from a later state than the one that a request is using. That's so because the docks' handlers can't wait, which the compiler checks.
 
 ## What's checked or tested
 Every change is also checked before it's saved, so that the revision never goes back and an edition is never altered. A new edition is checked to be newer than the rest, and one that's read from the disk is checked against its hash.
 
-The rest is tested. src/main.tests runs the real server on a simulated network and disk, with crashes, power failures and several clients at once. It also looks for the secret in the replies, the log and the disk. The scripts in test/ run the built server against the Python client, with a million passes, a lossy link, too little memory, a damaged list, a second address and 10,000 copies of one request. Those in slow/ do so with ten million passes, and with many more changes.
+The rest is tested. src/main.tests runs the real server on a simulated network and disk, with crashes, power failures, restores, recorded requests and several clients at once. It also looks for the secret in the replies, the log and the disk. The scripts in test/ run the built server against the Python client, with a million passes, a lossy link, too little memory, a damaged list, mistyped input, a second address, a restore, interrupted downloads and 210,000 recorded requests. Those in slow/ do so with ten million passes, and with many more changes.
 
 Stet marks its SHA-256 as experimental, since no cryptographer has reviewed it. The Python client checks it against another implementation.

@@ -67,7 +67,9 @@ fn handle_datagram(socket: net.Socket, keyring: Keyring, datagram: Datagram) {
     bytes.size <= datagram.bytes.size or (docks.fetch returned :block(_) and is_admitted(datagram))
   }
 
-  // **Copies.** Only a request that's admitted can change the list or use up anyone's allowance.
+  // **Copies.** Only a request that's admitted is looked into, so no other can change the list or
+  // use up anyone's allowance.
+  claim before respond(_, _) { is_admitted(datagram) }
   claim before office.set(_, _) { is_admitted(datagram) }
   claim before office.raise(_, _) { is_admitted(datagram) }
   claim before rate.spend(_, _, _) { is_admitted(datagram) }
