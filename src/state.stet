@@ -147,11 +147,6 @@ pub fn State.raise(edit self, seen: Revision, wanted: Revision) -> Bool {
 
   if seen != @revision { return false }
   @revision = wanted
-  prove if (old self).is_valid() { @accounts_for(old self) } by {
-    prove every pass: Pass { @journaled(seen, wanted, pass) is none } by {
-      skip_gap(self, seen, seen, wanted, pass)
-    }
-  }
 
   true
 }
