@@ -127,6 +127,14 @@ pub fn Reply.kind(self) -> u8 {
 }
 
 pub fn Reply.body(self) -> List<u8> {
+  claim result.size <= match self {
+    :block(bytes) => bytes.size
+    :offer(_) => 52
+    :activate(_) | :challenge(_) => 16
+    :saved(_) | :conflict(_) | :ahead(_) | :no_room(_) => 8
+    :full | :current | :mismatch | :gone | :try_later | :bad_request | :forbidden => 0
+  }
+
   var body = List<u8>()
   match self {
     :saved(revision) | :conflict(revision) | :ahead(revision) => body.put_be64(revision)
