@@ -1,7 +1,7 @@
 # Notes
 
 ## Open questions
-- **How many docks can there be?** The spec doesn't say. The server keeps about 55 bytes for each that it has heard from since it started, since forgetting one could let busy docks crowd out a slow one. Only a dock's key can add it. A full server with 64 MB coped with 400,000 docks, but with 700,000 it could save no changes.
+None.
 
 ## What must always hold
 1. A complete edition gives the right answer for every pass that had been issued when it was built.
@@ -13,6 +13,9 @@
 7. A dock is never offered, or told to activate, a lower revision than it has said it holds in that update.
 8. Raising the revision changes no pass's answer.
 9. Someone with no key can't use recorded requests, however many, to flood anyone, hold up a dock or undo a restore.
+10. Wherever an update stops, each section that a dock answers from is right for all of its passes at that section's revision.
+11. A dock never needs more memory than it stated, even in the middle of an update.
+12. A dock with the memory advised for sections is never stuck for lack of room.
 
 ## Other rules
 - A dock's *stated memory* is what it has free beside the list that it's using, since it has to go on answering until it switches. A dock that can hold one cascade but not two is told how much it lacks. Whether to drop its list and start empty is left to the dock.
@@ -31,9 +34,21 @@
 - The newest 16 editions are kept. One that's over 250,000 changes behind gets no more exceptions, and is given up when the next is built. If that's so of the newest, docks are told to try later.
 - The revisions that a raise skips count as changes in those limits. So after a large one, docks wait for the next edition and fetch its cascade.
 - The cache takes at most a sixteenth of the server's memory limit, and at most 128 MB.
-- The server works out at most 60 lists of exceptions and 600 patches a minute for one dock, not counting those that it has cached. Beyond that, the dock is told to try later.
+- The server works out at most 60 lists of exceptions and 600 patches a minute for one dock, not counting those that it has cached. One for a section counts as a 32nd. Beyond that, the dock is told to try later.
 - The server acts on a request at most once, and on none from before it started. A copy never draws a block.
+- There's no limit on the number of docks. The server keeps about 55 bytes for each that it has heard from since it started, since forgetting one could let busy docks crowd out a slow one. Only a dock's key can add it. A full server with 64 MB coped with 400,000 docks, but with 700,000 it could save no changes.
 - PASS_SECRET has to be at least 32 bytes long.
 - When its ticket ends, the sample dock checks in again by itself, and keeps its blocks if the edition is the same. It starts afresh after one download that doesn't match, and gives up after a second.
 - The sample office reads all of its input first. If a line isn't blank, or a pass in plain digits and a status, it names the first such line, sends nothing and exits with 1.
 - The sample dock doesn't answer from a file that's damaged, and its next update fetches the whole list.
+
+### Sections
+The rules above hold for each section as they do for the whole list, apart from these.
+- The *memory advised* is 20 times the largest cascade of any section that the dock holds or may be offered, plus 4,000 bytes.
+- Each section has its own editions, so changes in one don't make docks fetch the others again. The whole list's are built no sooner for them.
+- A section's exceptions are *long* once they take more than 224 bytes plus a sixth of its cascade. It gets a new edition when they're halfway there, so docks seldom have to wait.
+- While the newest edition's exceptions are long, a dock needn't wait if it has 17 times that cascade and those exceptions free.
+- An update's *goal* is the list's revision when it began. An edition that was built at the goal or later is offered with no exceptions, so a dock waits for at most one edition of each section.
+- A section whose exceptions are the same at the goal takes that revision with no download.
+- The sample dock goes on with the other sections while one has to wait or has no room. It asks again for one that had no room if another has since freed some memory.
+- The sample dock's file has one checksum, so damage to it costs all 16 sections.
