@@ -8,7 +8,7 @@ with Cache = new()
 fn sample() -> State {
   var state = State()
   expect state.apply(0, [Change { pass: 1, status: :valid }])
-  state.publish(1, Frozen.of(Edition(cascade.build([1], [], 0))))
+  state.publish(:whole, 1, Frozen.of(Edition(cascade.build([1], [], 0))))
   for pass in 2..32 {
     expect state.apply(state.revision, [Change { pass: u64(pass), status: :blocked }])
   }

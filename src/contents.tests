@@ -6,7 +6,7 @@ import ./passes { Change }
 fn sample() -> State {
   var state = State()
   expect state.apply(0, List.filled_by(3, i => Change { pass: u64(1 + i), status: :valid }))
-  state.publish(3, Frozen.of(Edition(cascade.build([1, 2, 3], [], 0))))
+  state.publish(:whole, 3, Frozen.of(Edition(cascade.build([1, 2, 3], [], 0))))
   expect state.apply(3, [Change { pass: 2, status: :blocked }])
   expect state.apply(4, [Change { pass: 1, status: :blocked }, Change { pass: 2, status: :valid }])
   state

@@ -34,7 +34,7 @@ spec fn suits(state: State, request: CheckIn, download: Download) -> Bool {
   download.version.revision == state.revision
     and is_served(state, download.version)
     and match download.held {
-      none => state.newest_version() == download.version
+      none => state.newest_version(:whole) == download.version
       some(revision) => request.held == Version { ..download.version, revision }
         and is_digest_of(state, request.held, request.digest)
     }
@@ -125,7 +125,7 @@ pub fn check_in(state: State, dock: Dock, request: CheckIn) -> Reply
   }
 
   claim if succeeds and cache.is_no_newer_than(state) and result is :try_later {
-    if state.newest_version() is some(version) and is_served(state, version) {
+    if state.newest_version(:whole) is some(version) and is_served(state, version) {
       is_worth_waiting(state, request, version)
     }
   }
@@ -137,7 +137,7 @@ pub fn check_in(state: State, dock: Dock, request: CheckIn) -> Reply
   if held is some(old_list) and old_list.version.revision == state.revision { return :current }
 
   // There's no version to offer until the first edition is built, or just after a flood of changes.
-  newest_version = state.newest_version() else return :try_later
+  newest_version = state.newest_version(:whole) else return :try_later
   newest = cache.find(state, newest_version, dock.number) else return :try_later
   edition = state.edition_of(newest_version) else panic("that version was just found")
   fresh = plan.Fresh {

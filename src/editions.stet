@@ -1,9 +1,10 @@
-// An edition is the cascade for the list at one revision, and is named by that revision.
+// An edition is the cascade for the list or a section at one revision, and is named by that
+// revision.
 import sha256
 import server/store
 import ./cascade { Cascade }
 import ./exceptions
-import ./passes { Revision }
+import ./passes { Revision, Scope }
 
 // This many exceptions are never worth a new cascade, however small it is.
 const always_short = 64
@@ -26,4 +27,4 @@ pub fn Edition.is_short(self, exception_count: Size) -> Bool {
 }
 
 // What a dock can hold: an edition, and the exceptions that bring it up to a revision.
-pub data Version { edition: Revision, revision: Revision }
+pub data Version { scope: Scope = :whole, edition: Revision, revision: Revision }

@@ -1,6 +1,6 @@
 // An exception list names the passes for which a cascade's answer is now wrong, in rising order.
 import ./cascade { Cascade }
-import ./passes { Change, Pass, Status }
+import ./passes { Change, Pass, Scope, Status }
 
 pub const bytes_per_pass = 8
 
@@ -10,9 +10,20 @@ pub spec fn latest_status(changes: [Change], pass: Pass) -> Status? {
   if last.pass == pass { last.status } else { latest_status(changes[..changes.size - 1], pass) }
 }
 
-pub proof fn later_changes_win(earlier: [Change], later: [Change], pass: Pass) {
-  claim latest_status(earlier + later, pass)
-    == (latest_status(later, pass) else latest_status(earlier, pass))
+// Adds those of the later changes that are to the scope's passes.
+pub fn add_changes(edit changes: List<Change>, later: [Change], scope: Scope) {
+  claim every pass: Pass {
+    latest_status(changes, pass)
+      == if scope.has(pass) {
+        latest_status(later, pass) else latest_status(old changes, pass)
+      } else {
+        latest_status(old changes, pass)
+      }
+  }
+
+  for change in later {
+    if scope.has(change.pass) { changes.push(change) }
+  }
 }
 
 pub spec fn is_rising(passes: [Pass]) -> Bool {

@@ -7,35 +7,46 @@ part of state
 spec fn State.is_valid(self) -> Bool {
   every revision: Revision {
     if revision > @revision {
-      @journal.row(revision) is none and not @has_edition(revision)
+      @journal.row(revision) is none and not @has_any_edition(revision)
     }
   }
 }
 
-spec fn State.has_edition(self, built_at: Revision) -> Bool { @editions.row(built_at) is not none }
-
-spec fn State.has_edition_by(self, revision: Revision) -> Bool {
-  any built_at: Revision { built_at <= revision and @has_edition(built_at) }
+spec fn State.has_edition(self, scope: Scope, built_at: Revision) -> Bool {
+  @edition_at(scope, built_at) is not none
 }
 
-spec fn State.has_edition_from(self, revision: Revision) -> Bool {
-  any built_at: Revision { built_at >= revision and @has_edition(built_at) }
+spec fn State.has_edition_from(self, scope: Scope, revision: Revision) -> Bool {
+  any built_at: Revision { built_at >= revision and @has_edition(scope, built_at) }
 }
 
-// The journal is only ever cut as far as the oldest edition.
+spec fn State.has_any_edition(self, built_at: Revision) -> Bool {
+  any scope: Scope { @has_edition(scope, built_at) }
+}
+
+spec fn State.has_no_editions(self) -> Bool {
+  every scope: Scope, built_at: Revision { not @has_edition(scope, built_at) }
+}
+
+// The journal is only ever cut as far as the oldest edition of any scope.
 spec fn State.remembers(self, since: Revision) -> Bool {
-  @has_edition_by(since) or not @has_edition_from(0)
+  @has_no_editions()
+    or any scope: Scope, built_at: Revision { built_at <= since and @has_edition(scope, built_at) }
 }
 
-// An edition is never altered, the newest is never given up, and a new one is newer than the rest.
+// In each scope, an edition is never altered, the newest is never given up, and a new one is newer
+// than the rest. Nor is it from before where the journal was cut.
 spec fn State.keeps_editions_of(self, earlier: State) -> Bool {
-  (every built_at: Revision {
-    if @has_edition(built_at) and earlier.has_edition_from(built_at) {
-      @editions.row(built_at) == earlier.editions.row(built_at)
+  (every scope: Scope, built_at: Revision {
+    if @has_edition(scope, built_at) and earlier.has_edition_from(scope, built_at) {
+      @edition_at(scope, built_at) == earlier.edition_at(scope, built_at)
     }
   })
-    and every built_at: Revision {
-      if earlier.has_edition(built_at) { @has_edition_from(built_at) }
+    and (every scope: Scope, built_at: Revision {
+      if earlier.has_edition(scope, built_at) { @has_edition_from(scope, built_at) }
+    })
+    and every since: Revision {
+      if @remembers(since) { earlier.remembers(since) }
     }
 }
 
@@ -132,14 +143,14 @@ pub proof fn versions_never_change(earlier: State, later: State, version: Versio
 // to start each change from the last state, and to hand out no others.
 pub spec fn is_history(states: [State]) -> Bool {
   states.size > 0
-    and not states[0].has_edition_from(0)
+    and states[0].has_no_editions()
     and (every at in 1..states.size { states[at].follows(states[at - 1]) })
     and every at in 1..states.size {
-      every built_at: Revision {
-        if states[at].editions.row(built_at) is some(edition)
-            and not states[at - 1].has_edition(built_at) {
+      every scope: Scope, built_at: Revision {
+        if states[at].edition_at(scope, built_at) is some(edition)
+            and not states[at - 1].has_edition(scope, built_at) {
           any source in 0..at {
-            states[source].revision == built_at and states[source].is_listed_by(edition)
+            states[source].revision == built_at and states[source].is_listed_by(scope, edition)
           }
         }
       }
@@ -159,24 +170,24 @@ proof fn later_states_follow(states: [State], earlier: Int, later: Int) {
   }
 }
 
-// **Rule 1.** An edition is right for every pass that had been issued at its revision.
-pub proof fn editions_are_right(states: [State], now: Int, built_at: Revision) {
+// **Rule 1.** An edition is right for every pass in its scope that had been issued at its revision.
+pub proof fn editions_are_right(states: [State], now: Int, scope: Scope, built_at: Revision) {
   require is_history(states), 0 <= now < states.size
-  claim if states[now].editions.row(built_at) is some(edition) {
+  claim if states[now].edition_at(scope, built_at) is some(edition) {
     any source in 0..now {
-      states[source].revision == built_at and states[source].is_listed_by(edition)
+      states[source].revision == built_at and states[source].is_listed_by(scope, edition)
     }
   }
 
   decreases now
 
-  if now > 0 and states[now - 1].has_edition(built_at) {
-    editions_are_right(states, now - 1, built_at)
+  if now > 0 and states[now - 1].has_edition(scope, built_at) {
+    editions_are_right(states, now - 1, scope, built_at)
   }
 }
 
-// **Rule 2.** An edition and its exceptions give every pass the status that it had at their
-// revision, however the list has moved on since.
+// **Rules 2 and 10.** An edition and its exceptions give every pass in their scope the status that
+// it had at their revision, however the list has moved on since.
 pub proof fn versions_are_right(
   states: [State],
   then: Int,
@@ -185,15 +196,15 @@ pub proof fn versions_are_right(
   pass: Pass,
 ) {
   require is_history(states), 0 <= then <= now < states.size
-  require version.revision == states[then].revision
+  require version.revision == states[then].revision, version.scope.has(pass)
   claim if states[now].edition_of(version) is some(edition)
       and states[then].passes.row(pass) is some(status) {
     corrected_status(edition.cascade, states[now].exceptions_in(version), pass) == status
   }
 
-  if states[now].editions.row(version.edition) is some(edition)
+  if states[now].edition_at(version.scope, version.edition) is some(edition)
       and version.edition <= version.revision {
-    editions_are_right(states, now, version.edition)
+    editions_are_right(states, now, version.scope, version.edition)
     later_states_follow(states, then, now)
     journals_agree(states[then], states[now], version.edition, version.revision, pass)
     prove every source in 0..now {

@@ -22,7 +22,7 @@ pub fn run() {
 // An empty list gets no edition, so that a server that's started on the wrong folder doesn't wipe
 // the docks' lists, even if its revision is raised.
 fn is_due(state: State) -> Bool {
-  version = state.newest_version() else return state.pass_count() > 0
+  version = state.newest_version(:whole) else return state.pass_count() > 0
 
   // Building at half of the limit leaves docks time to move on before the old edition is given up.
   if version.revision - version.edition > max_backlog / 2 { return true }
@@ -39,7 +39,7 @@ fn snapshot_if_due(state: State) -> Frozen<Snapshot>? {
 
 fn build_if_due(state: State, seed: u32) -> (Revision, Frozen<Edition>)? {
   claim if succeeds and result is some((built_at, edition)) {
-    built_at == state.revision and state.is_listed_by(edition)
+    built_at == state.revision and state.is_listed_by(:whole, edition)
   }
 
   snapshot = try try cores.compute(() => snapshot_if_due(state))
@@ -52,13 +52,13 @@ fn build_if_due(state: State, seed: u32) -> (Revision, Frozen<Edition>)? {
 // Requests are answered meanwhile. Whatever they change becomes the new edition's first exceptions.
 fn publish_if_due() {
   // **Editions.** One is saved only under the revision of a list that it's wholly right for.
-  claim before State.publish(_, built_at, edition) {
+  claim before State.publish(_, scope, built_at, edition) {
     any saved_state.Database<State>.state(_) returned earlier {
-      earlier.revision == built_at and earlier.is_listed_by(edition)
+      earlier.revision == built_at and earlier.is_listed_by(scope, edition)
     }
   }
 
   (built_at, edition) = build_if_due(database.state(), u32(Random.below(1 << 32))) else return
-  database.change(rules.no_caller(), (state, _) => state.publish(built_at, edition))
+  database.change(rules.no_caller(), (state, _) => state.publish(:whole, built_at, edition))
   Log.line("published edition {built_at}, of {edition.cascade.bytes.size} bytes")
 }

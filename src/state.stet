@@ -5,11 +5,11 @@ import server/saved_state
 import server/store
 import ./editions { Edition, Version }
 import ./exceptions { corrected_status, latest_status }
-import ./passes { Change, Pass, Revision, Status }
+import ./passes { Change, Pass, Revision, Scope, Section, Status }
 
 const max_passes = 10_000_000
 
-// Older editions are kept so that their docks can go on taking exceptions.
+// Each scope's older editions are kept so that their docks can go on taking exceptions.
 const max_editions = 16
 
 // Exceptions are worked out from at most this many changes, which bounds the work for one request.
@@ -22,8 +22,9 @@ pub type State {
   pub readonly revision: Revision = 0,
   passes: store.Table<Pass, Status> = store.Table(max_rows: max_passes),
   editions: store.Table<Revision, Frozen<Edition>> = store.Table(),
+  section_editions: store.Table<(Section, Revision), Frozen<Edition>> = store.Table(),
 
-  // Every batch since the oldest edition, under the revision that it led to.
+  // Every batch since the oldest edition of any scope, under the revision that it led to.
   journal: store.Table<Revision, Batch> = store.Table(),
 }
 
@@ -37,8 +38,14 @@ pub State is saved_state.Stored {
   fn rules(before: State, after: State, edit tx: saved_state.Tx) {
     tx.guard_rule("the revision never goes back", after.revision >= before.revision)
 
-    are_fixed =
-      after.editions.all_changes(before.editions, (_, was, now) => was is none or now is none)
+    are_fixed = after.editions.all_changes(
+      before.editions,
+      (_, was, now) => was is none or now is none,
+    )
+      and after.section_editions.all_changes(
+        before.section_editions,
+        (_, was, now) => was is none or now is none,
+      )
     tx.guard_rule("an edition never changes", are_fixed)
 
     // **History.** This is proved of every change, even one that's added later.
@@ -106,6 +113,7 @@ pub fn State.apply(edit self, seen: Revision, changes: [Change]) -> Bool {
   }
 
   claim @journal.differs_only_at(old @journal, @revision) and identical(@editions, old @editions)
+  claim identical(@section_editions, old @section_editions)
   claim if changes.is_empty() { identical(self, old self) }
 
   claim if (old self).is_valid() { @is_valid() and @follows(old self) }
@@ -169,45 +177,93 @@ pub fn State.passes_by_status(self) -> (List<Pass>, List<Pass>) {
 
 // ## Editions
 
-// Whether the edition gives the right answer for every pass that has been issued.
-pub spec fn State.is_listed_by(self, edition: Edition) -> Bool {
+// Whether the edition gives the right answer for every pass in the scope that has been issued.
+pub spec fn State.is_listed_by(self, scope: Scope, edition: Edition) -> Bool {
   every pass: Pass {
-    if @passes.row(pass) is some(status) { edition.cascade.status_of(pass) == status }
+    if scope.has(pass) and @passes.row(pass) is some(status) {
+      edition.cascade.status_of(pass) == status
+    }
   }
 }
 
+spec fn State.edition_at(self, scope: Scope, built_at: Revision) -> Frozen<Edition>? {
+  match scope {
+    :whole => @editions.row(built_at)
+    :section(number) => @section_editions.row((number, built_at))
+  }
+}
+
+// The scope's editions, oldest first.
+fn State.editions_in(self, scope: Scope) -> List<Revision> {
+  claim every built_at: Revision { result.has(built_at) == @has_edition(scope, built_at) }
+  claim exceptions.is_rising(result)
+
+  match scope {
+    :whole => @editions.all().keys()
+    :section(number) => @section_editions.all().under(number).keys().map(key => key.1)
+  }
+}
+
+// With none, it removes that edition.
+fn State.put_edition(edit self, scope: Scope, built_at: Revision, take edition: Frozen<Edition>?) {
+  claim every other_scope: Scope, other: Revision {
+    @edition_at(other_scope, other)
+      == if (other_scope, other) == (scope, built_at) {
+        old edition
+      } else {
+        (old self).edition_at(other_scope, other)
+      }
+  }
+
+  claim @revision == old @revision and identical(@passes, old @passes)
+  claim identical(@journal, old @journal)
+
+  match (scope, edition) {
+    (:whole, some(added)) => @editions.insert(built_at, added)
+    (:whole, none) => @editions.remove(built_at)
+    (:section(number), some(added)) => @section_editions.insert((number, built_at), added)
+    (:section(number), none) => @section_editions.remove((number, built_at))
+  }
+}
+
+// The revisions of all the editions that are kept.
+fn State.all_editions(self) -> List<Revision> {
+  claim every built_at: Revision { result.has(built_at) == @has_any_edition(built_at) }
+
+  @editions.all().keys() + @section_editions.all().keys().map(key => key.1)
+}
+
 // `edition` was built from the list at `built_at`, which may have changed since.
-pub fn State.publish(edit self, built_at: Revision, take edition: Frozen<Edition>) {
+pub fn State.publish(edit self, scope: Scope, built_at: Revision, take edition: Frozen<Edition>) {
   require built_at <= @revision
 
   // The journal may no longer have the changes that an older edition would need.
-  require @editions.all().from(built_at).keys().is_empty()
-  claim @editions.row(built_at) == old edition
-  claim every other: Revision {
-    if other != built_at and @has_edition(other) { (old self).has_edition(other) }
+  require @all_editions().all(other => other <= built_at), not @editions_in(scope).has(built_at)
+  claim @edition_at(scope, built_at) == old edition
+  claim every other_scope: Scope, other: Revision {
+    if (other_scope, other) != (scope, built_at) and @has_edition(other_scope, other) {
+      (old self).has_edition(other_scope, other)
+    }
   }
 
   claim @revision == old @revision and identical(@passes, old @passes)
   claim if (old self).is_valid() { @is_valid() and @follows(old self) }
 
-  @editions.insert(built_at, edition)
-
-  for age, older in @editions.all().before(built_at).reversed().keys() {
-    invariant @editions.row(built_at) == old edition
-    invariant every other: Revision {
-      other == built_at
-        or not @has_edition(other)
-        or @editions.row(other) == (old @editions).row(other)
+  earlier = @editions_in(scope)
+  @put_edition(scope, built_at, edition)
+  for at, older in earlier {
+    invariant @edition_at(scope, built_at) == old edition
+    invariant every other_scope: Scope, other: Revision {
+      (other_scope == scope and (other == built_at or not @has_edition(scope, other)))
+        or @edition_at(other_scope, other) == (old self).edition_at(other_scope, other)
     }
 
-    if age + 1 >= max_editions or @revision - older > max_backlog { @editions.remove(older) }
+    if earlier.size - at >= max_editions or @revision - older > max_backlog {
+      @put_edition(scope, older, none)
+    }
   }
 
-  oldest = @editions.all().keys()[0]
-  prove every other: Revision {
-    if @has_edition(other) { oldest <= other }
-  }
-
+  oldest = @all_editions().min() else panic("an edition was just added")
   for revision in @journal.all().through(oldest).keys() {
     invariant every other: Revision {
       @journal.row(other) == (old @journal).row(other)
@@ -218,26 +274,24 @@ pub fn State.publish(edit self, built_at: Revision, take edition: Frozen<Edition
   }
 
   // The passes are as they were, so it's the editions and the journal that have to follow.
-  prove every other: Revision {
-    if (old self).has_edition(other) { other < built_at }
-  }
-
   prove @keeps_editions_of(old self)
   prove @keeps_journal_of(old self)
 }
 
-// The newest edition, brought up to date.
-pub fn State.newest_version(self) -> Version? {
-  claim (result is none) == not @has_edition_from(0)
+// The scope's newest edition, brought up to date.
+pub fn State.newest_version(self, scope: Scope) -> Version? {
+  claim (result is none) == not @has_edition_from(scope, 0)
   claim if result is some(newest) {
-    newest.revision == @revision and @has_edition(newest.edition) and every other: Revision {
-      if @has_edition(other) { other <= newest.edition }
-    }
+    newest.scope == scope
+      and newest.revision == @revision
+      and @has_edition(scope, newest.edition)
+      and every other: Revision {
+        if @has_edition(scope, other) { other <= newest.edition }
+      }
   }
 
-  edition = try @editions.all().reversed().limit(1).keys().first()
-  prove @has_edition(edition)
-  Version { edition, revision: @revision }
+  edition = try @editions_in(scope).last()
+  Version { scope, edition, revision: @revision }
 }
 
 // Returns none for a version that the server can't serve, such as one that a dock made up.
@@ -245,22 +299,26 @@ pub fn State.edition_of(self, version: Version) -> Frozen<Edition>? {
   claim result
     == if version.edition <= version.revision <= @revision
         and version.revision - version.edition <= 250_000 {
-          @editions.row(version.edition)
+          @edition_at(version.scope, version.edition)
         } else {
           none
         }
 
   if not version.edition <= version.revision <= @revision { return none }
   if version.revision - version.edition > max_backlog { return none }
-  @editions.get(version.edition)
+  match version.scope {
+    :whole => @editions.get(version.edition)
+    :section(number) => @section_editions.get((number, version.edition))
+  }
 }
 
-// The passes whose status in the journal isn't the one that the version's cascade gives them.
+// The version's passes whose status in the journal isn't the one that its cascade gives them.
 pub spec fn State.exceptions_in(self, version: Version) -> [Pass] {
-  edition = @editions.row(version.edition) else return []
+  edition = @edition_at(version.scope, version.edition) else return []
   exceptions.passes_below(
     1 << 64,
-    pass => @journaled(version.edition, version.revision, pass) is some(status)
+    pass => version.scope.has(pass)
+      and @journaled(version.edition, version.revision, pass) is some(status)
       and status != edition.cascade.status_of(pass),
   )
 }
@@ -272,10 +330,13 @@ pub fn State.exceptions_of(self, version: Version) -> List<Pass>? {
   claim if result is some(wrong) { wrong == @exceptions_in(version) }
 
   // **Exceptions.** They correct the cascade by just the journal's changes in between.
-  claim if result is some(wrong) and @editions.row(version.edition) is some(built) {
+  claim if result is some(wrong) and @edition_at(version.scope, version.edition) is some(built) {
     every pass: Pass {
-      corrected_status(built.cascade, wrong, pass)
-        == (@journaled(version.edition, version.revision, pass) else built.cascade.status_of(pass))
+      if version.scope.has(pass) {
+        corrected_status(built.cascade, wrong, pass)
+          == (@journaled(version.edition, version.revision, pass)
+            else built.cascade.status_of(pass))
+      }
     }
   }
 
@@ -290,7 +351,8 @@ pub fn State.exceptions_of(self, version: Version) -> List<Pass>? {
     }
 
     invariant every pass: Pass {
-      latest_status(changes, pass) == @journaled(version.edition, reached, pass)
+      latest_status(changes, pass)
+        == if version.scope.has(pass) { @journaled(version.edition, reached, pass) } else { none }
     }
 
     prove every revision: Revision {
@@ -298,19 +360,19 @@ pub fn State.exceptions_of(self, version: Version) -> List<Pass>? {
     }
 
     prove every pass: Pass {
-      latest_status(changes + @changes_at(row.key()), pass)
+      (latest_status(@changes_at(row.key()), pass) else @journaled(version.edition, reached, pass))
         == @journaled(version.edition, row.key(), pass)
     } by {
       skip_gap(self, version.edition, reached, row.key() - 1, pass)
-      exceptions.later_changes_win(changes, @changes_at(row.key()), pass)
     }
 
-    changes.append(row.value().changes)
+    exceptions.add_changes(edit changes, row.value().changes, version.scope)
     spec reached = row.key()
   }
 
   prove every pass: Pass {
-    latest_status(changes, pass) == @journaled(version.edition, version.revision, pass)
+    @journaled(version.edition, reached, pass)
+      == @journaled(version.edition, version.revision, pass)
   } by {
     skip_gap(self, version.edition, reached, version.revision, pass)
   }

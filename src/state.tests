@@ -1,4 +1,5 @@
 import ./cascade
+import ./passes { all_scopes }
 
 fn State.set(edit self, changes: [Change]) { expect @apply(@revision, changes) }
 
@@ -6,20 +7,33 @@ fn State.issue(edit self, count: Size) {
   @set(List.filled_by(count, i => Change { pass: @revision + u64(i), status: :valid }))
 }
 
-fn State.build(self) -> Frozen<Edition> {
+fn State.build(self, scope: Scope) -> Frozen<Edition> {
   (valid, blocked) = @passes_by_status()
-  Frozen.of(Edition(cascade.build(valid, blocked, u32(@revision))))
+  built = cascade.build(
+    valid.filter(pass => scope.has(pass)),
+    blocked.filter(pass => scope.has(pass)),
+    u32(@revision),
+  )
+  Frozen.of(Edition(built))
 }
 
-fn State.publish_now(edit self) { @publish(@revision, @build()) }
+fn State.publish_now(edit self, scope: Scope = :whole) { @publish(scope, @revision, @build(scope)) }
 
 type FewPasses = u8 where it < 12
 
-type Step = set(List<(FewPasses, Status)>) | raise(u8) | begin_build | finish_build
+fn section_of(pass: Pass) -> Scope {
+  all_scopes().last_where(scope => scope.has(pass)) else panic("the whole list has it")
+}
+
+expect [1001, 1002, 1003, 3].map(pass => section_of(u64(pass)))
+  == [Scope.section(3), :section(3), :section(14), :section(0)]
+
+// A build is of the section that has the pass, or else of the whole list.
+type Step = set(List<(FewPasses, Status)>) | raise(u8) | begin_build(FewPasses?) | finish_build
 
 test "every version that's served is right for every pass at its revision" (steps: List<Step>) {
   var state = State {}, list = Map<Pass, Status>(), history = Map<Revision, Map<Pass, Status>>()
-  var building: (Revision, Frozen<Edition>)? = none
+  var building: (Scope, Revision, Frozen<Edition>)? = none
   history[0] = list
   for step in steps {
     match step {
@@ -33,22 +47,29 @@ test "every version that's served is right for every pass at its revision" (step
         expect state.raise(state.revision, state.revision + 1 + gap)
         history[state.revision] = list
       }
-      :begin_build => building = (state.revision, state.build())
+      :begin_build(pass) => {
+        scope: Scope = if pass is some(member) { section_of(member) } else { :whole }
+        building = (scope, state.revision, state.build(scope))
+      }
       :finish_build => {
-        (built_at, edition) = building.take() else continue
-        if not state.editions.has(built_at) { state.publish(built_at, edition) }
+        (scope, built_at, edition) = building.take() else continue
+        if not state.editions_in(scope).has(built_at) { state.publish(scope, built_at, edition) }
       }
     }
   }
 
-  for built_at in state.editions.all().keys() {
+  editions = all_scopes().flat_map(scope => state.editions_in(scope).map(at => (scope, at)))
+  for (scope, built_at) in editions {
     for revision, statuses in history {
       if revision < built_at { continue }
-      version = Version { edition: built_at, revision }
+      version = Version { scope, edition: built_at, revision }
       edition = state.edition_of(version) else panic("it's kept")
       wrong = state.exceptions_of(version) else panic("it's kept")
+      expect wrong.all(pass => scope.has(pass))
       for pass, status in statuses {
-        expect (edition.cascade.status_of(pass) == status) != wrong.has(pass)
+        if scope.has(pass) {
+          expect (edition.cascade.status_of(pass) == status) != wrong.has(pass)
+        }
       }
     }
   }
@@ -61,9 +82,24 @@ test "only the newest editions are kept, with the changes since the oldest" {
     state.publish_now()
   }
 
-  expect state.newest_version() == Version { edition: 20, revision: 20 }
+  expect state.newest_version(:whole) == Version { edition: 20, revision: 20 }
   expect state.editions.all().keys() == List.filled_by(16, i => u64(5 + i))
   expect state.journal.all().keys() == List.filled_by(15, i => u64(6 + i))
+}
+
+test "a section keeps its edition and the changes since, however many the others have" {
+  var state = State {}
+  state.issue(1)
+  state.publish_now(:section(3))
+  for _ in 0..20 {
+    state.issue(1)
+    state.publish_now()
+    state.publish_now(:section(4))
+  }
+
+  expect state.editions_in(:section(3)) == [1] and state.editions_in(:section(5)).is_empty()
+  expect state.editions_in(:section(4)) == List.filled_by(16, i => u64(6 + i))
+  expect state.journal.all().keys() == List.filled_by(20, i => u64(2 + i))
 }
 
 test "an edition is given up once it's too far behind" {
@@ -93,6 +129,7 @@ fn is_allowed(make_edit: fn(edit State)) -> Bool {
   var before = State {}
   before.issue(1)
   before.publish_now()
+  before.publish_now(:section(0))
 
   var after = copy before, tx = saved_state.fake_tx("", Moment.epoch())
   make_edit(edit after)
@@ -105,5 +142,8 @@ test "the rules refuse a change that would rewrite history" {
   expect not is_allowed(state => { state.revision = 0 })
   expect not is_allowed(
     state => state.editions.put(1, Frozen.of(Edition(cascade.build([], [0], 0))))
+  )
+  expect not is_allowed(
+    state => state.section_editions.put((0, 1), Frozen.of(Edition(cascade.build([], [0], 0))))
   )
 }
