@@ -129,6 +129,8 @@ pub fn ahead(revision: u64) -> Answer { Answer { ..saved(revision), kind: 0x8b }
 
 pub fn no_room(needed: u32) -> Answer { Answer { kind: 0x86, body: concat([needed.be_bytes()]) } }
 
+pub fn section_of(pass: u64) -> u8 { u8(splitmix.mix(pass) % 16) }
+
 // What a dock stores.
 pub data PassList {
   edition: u64 = 0,

@@ -62,7 +62,7 @@ spec fn is_well_off(state: State, request: CheckIn, memory: Int) -> Bool {
 // not for that version twice over.
 spec fn is_worth_waiting(state: State, request: CheckIn, version: Version) -> Bool {
   edition = state.edition_of(version) else return false
-  not edition.is_short(state.exceptions_in(version).size)
+  not edition.is_short(:whole, state.exceptions_in(version).size)
     and edition.cascade.bytes.size <= request.free_memory < 2 * size_of(state, version)
 }
 
@@ -143,7 +143,7 @@ pub fn check_in(state: State, dock: Dock, request: CheckIn) -> Reply
   fresh = plan.Fresh {
     cascade_size: newest.cascade_size,
     exceptions_size: newest.exceptions_size(),
-    is_short: edition.is_short(newest.exceptions.size),
+    is_short: edition.is_short(:whole, newest.exceptions.size),
   }
 
   if plan.should_wait(request.free_memory, fresh) { return :try_later }
@@ -191,7 +191,7 @@ fn correct(state: State, dock: Dock, held: Contents, newest: Version) -> plan.Co
     patch_size: u32(patch.bytes.size),
     old_exceptions_size: held.exceptions_size(),
     new_exceptions_size: wanted.exceptions_size(),
-    stays_short: edition.is_short(wanted.exceptions.size),
+    stays_short: edition.is_short(:whole, wanted.exceptions.size),
     has_newer_edition: newest.edition > version.edition,
   }
 }

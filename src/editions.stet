@@ -9,6 +9,9 @@ import ./passes { Revision, Scope }
 // This many exceptions are never worth a new cascade, however small it is.
 const always_short = 64
 
+// What a section's exceptions may take beside a sixth of its cascade, in bytes.
+const section_allowance = 224
+
 pub type Digest = [u8; 32]
 
 pub type Edition { pub readonly cascade: Cascade, pub readonly digest: Digest }
@@ -20,10 +23,14 @@ pub fn Edition.new(take cascade: Cascade) -> Edition {
   Edition { digest: sha256.sha256(cascade.bytes), cascade }
 }
 
-// A list of exceptions is short until it takes a quarter as much memory as its cascade.
-pub fn Edition.is_short(self, exception_count: Size) -> Bool {
-  exception_count <= always_short
-    or exception_count * exceptions.bytes_per_pass <= @cascade.bytes.size / 4
+// The whole list's exceptions are short until they take a quarter as much memory as its cascade. A
+// section's get less, so that 17 sections fit in 20 times the cascade plus 4,000 bytes.
+pub fn Edition.is_short(self, scope: Scope, exception_count: Size) -> Bool {
+  size = exception_count * exceptions.bytes_per_pass
+  match scope {
+    :whole => exception_count <= always_short or size <= @cascade.bytes.size / 4
+    :section(_) => size <= @cascade.bytes.size / 6 + section_allowance
+  }
 }
 
 // What a dock can hold: an edition, and the exceptions that bring it up to a revision.

@@ -4,7 +4,7 @@ import server/scenarios { checkpoint, power_loss, send_sigterm, set_disk_fault, 
 import ./clients {
   Client, PassList, Recorded, Tap, Counts, ahead, challenge_kind, bad_request, blocked,
   cascade_part, client, conflict, current, dock, forbidden, gone, mismatch, no_room, office,
-  patch_part, saved, try_later, valid,
+  patch_part, saved, section_of, try_later, valid,
 }
 
 with scenarios, Tap = clients.Recording {}, Counts = clients.CountsByName {}
@@ -121,6 +121,27 @@ test "an edition is built for the first passes, and again when its exceptions gr
     expect publish().is_empty()
     expect office().set(164, passes(64, 1, blocked)) == saved(165)
     expect publish() is [second] and second.contains("edition 165,")
+  })
+}
+
+// The first passes in a section, counting from 0.
+fn passes_in(section: u8, count: Size, status: u8) -> List<(u64, u8)> {
+  passes(0, 32 * count + 200, status).filter(((pass, _)) => section_of(pass) == section)[..count]
+}
+
+test "a section gets an edition of its own when its exceptions are halfway to long" {
+  with_server(() => {
+    began = checkpoint()
+    change(passes(0, 1000, valid))
+    _ = publish()
+    expect began.log_lines().count(line => line.contains("has edition 1000,")) == 16
+
+    since = checkpoint()
+    change(passes_in(5, 14, blocked))
+    _ = publish()
+    change(passes_in(5, 15, blocked))
+    _ = publish()
+    expect since.log_lines() is [line] and line.contains("section 5 has edition 1015,")
   })
 }
 

@@ -1,16 +1,19 @@
-// Builds a new edition in the background, whenever the newest one has fallen too far behind.
+// Builds a new edition of the list or a section in the background, whenever its newest one has
+// fallen too far behind.
 import cores
 import tasks
 import server/rules
 import server/saved_state
 import ./cascade
 import ./editions { Edition }
-import ./passes { Pass, Revision }
+import ./passes { Pass, Revision, Scope, all_scopes }
 import ./state { State, database, max_backlog }
 
 const check_interval = 5s
 
-data Snapshot { revision: Revision, valid: List<Pass>, blocked: List<Pass> }
+data Snapshot { revision: Revision, due: List<Scope>, valid: List<Pass>, blocked: List<Pass> }
+
+data Built { scope: Scope, edition: Frozen<Edition> }
 
 // Runs until it's canceled.
 pub fn run() {
@@ -21,35 +24,49 @@ pub fn run() {
 
 // An empty list gets no edition, so that a server that's started on the wrong folder doesn't wipe
 // the docks' lists, even if its revision is raised.
-fn is_due(state: State) -> Bool {
-  version = state.newest_version(:whole) else return state.pass_count() > 0
+fn is_due(state: State, scope: Scope) -> Bool {
+  version = state.newest_version(scope) else return state.pass_count() > 0
 
   // Building at half of the limit leaves docks time to move on before the old edition is given up.
   if version.revision - version.edition > max_backlog / 2 { return true }
   edition = state.edition_of(version) else panic("the backlog is within the limit")
   wrong = state.exceptions_of(version) else panic("the edition is there")
-  not edition.is_short(wrong.size)
+
+  // A section is built when it's halfway there, or a dock would meet 16 times as many waits.
+  not edition.is_short(scope, if scope is :whole { wrong.size } else { 2 * wrong.size })
 }
 
 fn snapshot_if_due(state: State) -> Frozen<Snapshot>? {
-  if not is_due(state) { return none }
+  due = all_scopes().filter(scope => is_due(state, scope))
+  if due.is_empty() { return none }
   (valid, blocked) = state.passes_by_status()
-  Frozen.of(Snapshot { revision: state.revision, valid, blocked })
+  Frozen.of(Snapshot { revision: state.revision, due, valid, blocked })
 }
 
-fn build_if_due(state: State, seed: u32) -> (Revision, Frozen<Edition>)? {
-  claim if succeeds and result is some((built_at, edition)) {
-    built_at == state.revision and state.is_listed_by(:whole, edition)
+fn Snapshot.build(self, scope: Scope, seed: u32) -> Built {
+  // The whole list is too long to copy again.
+  built = if scope is :whole {
+    cascade.build(@valid, @blocked, seed)
+  } else {
+    valid = @valid.filter(pass => scope.has(pass))
+    cascade.build(valid, @blocked.filter(pass => scope.has(pass)), seed)
+  }
+
+  Built { scope, edition: Frozen.of(Edition(built)) }
+}
+
+fn build_if_due(state: State, seed: u32) -> (Revision, List<Built>)? {
+  claim if succeeds and result is some((built_at, editions)) {
+    built_at == state.revision
+      and every built in editions { state.is_listed_by(built.scope, built.edition) }
   }
 
   snapshot = try try cores.compute(() => snapshot_if_due(state))
-  edition = try cores.compute(
-    () => Frozen.of(Edition(cascade.build(snapshot.valid, snapshot.blocked, seed)))
-  )
-  (snapshot.revision, edition)
+  editions = try cores.compute(() => snapshot.due.map(scope => snapshot.build(scope, seed)))
+  (snapshot.revision, editions)
 }
 
-// Requests are answered meanwhile. Whatever they change becomes the new edition's first exceptions.
+// Requests are answered meanwhile. Whatever they change becomes the new editions' first exceptions.
 fn publish_if_due() {
   // **Editions.** One is saved only under the revision of a list that it's wholly right for.
   claim before State.publish(_, scope, built_at, edition) {
@@ -58,7 +75,16 @@ fn publish_if_due() {
     }
   }
 
-  (built_at, edition) = build_if_due(database.state(), u32(Random.below(1 << 32))) else return
-  database.change(rules.no_caller(), (state, _) => state.publish(:whole, built_at, edition))
-  Log.line("published edition {built_at}, of {edition.cascade.bytes.size} bytes")
+  (built_at, editions) = build_if_due(database.state(), u32(Random.below(1 << 32))) else return
+  database.change(rules.no_caller(), (state, _) => {
+    for built in editions { state.publish(built.scope, built_at, built.edition) }
+  })
+
+  for built in editions {
+    size = built.edition.cascade.bytes.size
+    match built.scope {
+      :whole => Log.line("published edition {built_at}, of {size} bytes")
+      :section(number) => Log.line("section {number} has edition {built_at}, of {size} bytes")
+    }
+  }
 }
