@@ -72,6 +72,16 @@ A ticket begins with the edition and the revision on offer, and the rest is the 
 
 A ticket stays good while the list changes, and if the server restarts. It ends when its edition is given up, or the dock's IP address changes. If the next offer has the same edition, the dock can keep the blocks of the cascade that it has. After a restore, a ticket may be for other bytes than before. The dock then gets MISMATCH, or BAD_REQUEST for a block that was offered, and should discard the download either way.
 
+## A dock in sections
+A dock may keep its list in 16 *sections*, so that it only needs room to replace one. A pass's section is `mix(pass) % 16`, with the `mix` that's given below, and it's looked up in that section alone. Each section is a list as above, with its own cascade, exceptions, edition, revision and digest. One with no passes has a cascade too.
+
+An update has a *goal*, which is the server's revision when it began. The dock renews one section at a time, and frees its old memory when it switches.
+
+- **CHECK_IN** for a section has that section's edition, revision and digest, and then a u8 with its number and a u64 with the goal. The free bytes are those beside all 16. CURRENT means that the section is intact and has reached the goal. An OFFER is of the goal or later, and never below the section's own revision. It gets AHEAD if either is above the server's.
+- **FETCH** and **CONFIRM** for a section end with a u8 with its number. A ticket is good only for the section that it was offered for.
+
+After TRY_LATER or NO_ROOM, go on with the other sections, and then ask again with the same goal. However quickly the list changes, a section waits for no more than its next edition.
+
 ## A cascade
 A cascade is a status, which is that of the passes in its first layer, and then any number of layers. Each layer is:
 

@@ -21,11 +21,19 @@ pub fn max_bytes() -> Int {
   if runtime.read(:memory_limit) is some(limit) { min(limit / 16, most) } else { most }
 }
 
+// Work is counted in sections. An update of 16 may look at each twice, if the list changes
+// meanwhile, so with this a dock in sections can update as often as any other.
+const whole_cost = 32
+
+fn cost_of(version: Version) -> Int {
+  if version.scope is :whole { whole_cost } else { 1 }
+}
+
 // An update misses at most three times, so only a broken or stolen dock should reach this.
-const misses = rate.Rate { name: "versions worked out", n: 60, per: 1m }
+const misses = rate.Rate { name: "versions worked out", n: 60 * whole_cost, per: 1m }
 
 // An update needs one patch, which is far less work than a version.
-const patch_misses = rate.Rate { name: "patches worked out", n: 600, per: 1m }
+const patch_misses = rate.Rate { name: "patches worked out", n: 600 * whole_cost, per: 1m }
 
 pub port Cache {
   get(version: Version) -> Frozen<Contents>?
@@ -110,7 +118,7 @@ pub fn find(state: State, version: Version, dock: Sender) -> Frozen<Contents>? f
     return found
   }
 
-  if not rate.spend(misses, "{dock}", 1) { fail TooMuchWork {} }
+  if not rate.spend(misses, "{dock}", cost_of(version)) { fail TooMuchWork {} }
   found = Frozen.of(try contents.work_out(state, version))
   Cache.add(found)
   found
@@ -144,7 +152,7 @@ pub fn find_patch(state: State, held: Version, wanted: Version, dock: Sender) ->
     return found
   }
 
-  if not rate.spend(patch_misses, "{dock}", 1) { fail TooMuchWork {} }
+  if not rate.spend(patch_misses, "{dock}", cost_of(wanted)) { fail TooMuchWork {} }
   found = Frozen.of(Patch(try find(state, held, dock), try find(state, wanted, dock)))
   Cache.add_patch(found)
   found

@@ -35,3 +35,19 @@ test "a dock may have 600 patches worked out in a minute, and then only gets cac
   expect patch_for(8, state, 21, 22) == exceptions.encode([22])
   expect patch_for(7, state, 21, 22) == exceptions.encode([22])
 }
+
+test "a section counts as a 32nd of a whole list" {
+  var state = sample()
+  state.publish(:section(0), 31, Frozen.of(Edition(cascade.build([], [], 0))))
+  expect state.raise(31, 5000)
+  for revision in 1..=30 {
+    _ = find(state, Version { edition: 1, revision: u64(revision) }, 7)
+  }
+
+  section = Version { scope: :section(0), edition: 31, revision: 31 }
+  for later in 1..=30 * 32 {
+    _ = find(state, Version { ..section, revision: 31 + u64(later) }, 7)
+  }
+
+  expect find(state, section, 7) fails TooMuchWork {}
+}

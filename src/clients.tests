@@ -170,8 +170,10 @@ pub fn PassList.status_of(self, pass: u64) -> u8 {
   if (matches % 2 == 1) != @exceptions.has(pass) { first_status } else { 1 - first_status }
 }
 
+// `section` is empty for a whole list, and otherwise has the section's number.
 pub data Offer {
   ticket: List<u8>,
+  section: List<u8> = [],
   edition: u64,
   revision: u64,
   cascade_size: Int,
@@ -208,7 +210,7 @@ pub fn read_offer(answer: Answer) -> Offer {
 }
 
 pub fn Dock.fetch(self, offer: Offer, part: u8, index: u32) -> Answer? {
-  @client.call(0x03, concat([offer.ticket, [part], index.be_bytes()]))
+  @client.call(0x03, concat([offer.ticket, [part], index.be_bytes(), offer.section]))
 }
 
 fn Dock.fetch_part(self, offer: Offer, part: u8, size: Int) -> List<u8> {
@@ -250,7 +252,7 @@ pub fn Dock.download(self, offer: Offer) -> PassList {
 }
 
 pub fn Dock.confirm(self, offer: Offer, staged: PassList) -> Answer? {
-  @client.call(0x04, concat([offer.ticket, staged.digest()]))
+  @client.call(0x04, concat([offer.ticket, staged.digest(), offer.section]))
 }
 
 pub fn Dock.finish(edit self, offer: Offer) {
@@ -268,4 +270,58 @@ pub fn Dock.update(edit self) -> ignorable Offer {
 
 pub fn Dock.knows(self, list: [(u64, u8)]) -> Bool {
   list.all(((pass, status)) => @active.status_of(pass) == status)
+}
+
+// ## Docks in sections
+
+pub data SectionDock {
+  client: Client,
+  memory: Int,
+  sections: List<PassList> = List.filled(16, PassList {}),
+}
+
+pub fn section_dock(number: u32 = 1, memory: Int = 100_000) -> SectionDock {
+  SectionDock { client: dock(number).client, memory }
+}
+
+pub fn SectionDock.size(self) -> Int { @sections.sum(list => list.size()) }
+
+// One section, with the memory that the others leave it.
+pub fn SectionDock.part(self, section: u8) -> Dock {
+  active = @sections[section]
+  Dock { client: @client, memory: @memory - @size() + active.size(), active }
+}
+
+pub fn SectionDock.check_in(self, section: u8, goal: u64) -> Answer? {
+  held = @sections[section]
+  free_memory = u32(@memory - @size())
+  @client.call(0x02, concat([
+    free_memory.be_bytes(),
+    held.numbers(),
+    held.digest(),
+    [section],
+    goal.be_bytes(),
+  ]))
+}
+
+// Checks in, and expects an offer.
+pub fn SectionDock.get_offer(self, section: u8, goal: u64) -> Offer {
+  Offer { ..read_offer(@check_in(section, goal) else panic("no reply")), section: [section] }
+}
+
+pub fn SectionDock.finish(edit self, offer: Offer) {
+  var part = @part(offer.section[0])
+  part.finish(offer)
+  @sections[offer.section[0]] = part.active
+}
+
+// Checks in, downloads what's offered and switches to it.
+pub fn SectionDock.renew(edit self, section: u8, goal: u64) -> ignorable Offer {
+  offer = @get_offer(section, goal)
+  @finish(offer)
+  offer
+}
+
+pub fn SectionDock.knows(self, list: [(u64, u8)]) -> Bool {
+  list.all(((pass, status)) => @sections[section_of(pass)].status_of(pass) == status)
 }

@@ -1,5 +1,5 @@
 // Answers the docks. A dock checks in and is offered a download, fetches its blocks, and then asks
-// whether it may switch.
+// whether it may switch. It does that for its whole list, or for one section at a time.
 //
 // None of the ports that these functions list can wait. If one did, another request could put a
 // newer state's contents in the cache, and their claims would no longer apply.
@@ -9,6 +9,7 @@ import ./contents { Contents, is_digest_of }
 import ./downloads { bytes_of, is_served, memory_of, size_of }
 import ./editions { Digest, Version }
 import ./envelope { Sender }
+import ./passes { Revision, Scope }
 import ./plan
 import ./protocol { CheckIn, Offer, Part, Reply }
 import ./state { State }
@@ -25,19 +26,40 @@ pub data Dock { number: Sender, stamper: Stamper }
 
 // The memory that an offer takes, beside what the dock already holds.
 spec fn memory_for(offer: Offer) -> Int {
-  is_fresh = offer.ticket.download.held is none
-  offer.exceptions_size + if is_fresh { offer.cascade_size } else { offer.patch_size }
+  has_cascade = offer.ticket.download.held is none
+  offer.exceptions_size + if has_cascade { offer.cascade_size } else { offer.patch_size }
+}
+
+// The lowest revision that will do. A whole list has to reach the present one.
+fn goal_of(state: State, request: CheckIn) -> Revision {
+  claim result == least_revision(state, request)
+
+  max(request.held.revision, request.goal else state.revision)
+}
+
+spec fn least_revision(state: State, request: CheckIn) -> Revision {
+  goal = request.goal else state.revision
+  if goal < request.held.revision { request.held.revision } else { goal }
+}
+
+// Whether this is the scope's newest edition, either up to date or just as it was built, and has
+// reached the goal.
+spec fn is_fresh(state: State, scope: Scope, goal: Revision, version: Version) -> Bool {
+  is_served(state, version)
+    and state.newest_version(scope) == Version { ..version, revision: state.revision }
+    and version.revision >= goal
+    and (version.revision == state.revision or version.revision == version.edition)
 }
 
 // Whether the dock could use this download: the newest edition, or a patch to the list that it has.
 spec fn suits(state: State, request: CheckIn, download: Download) -> Bool {
-  download.version.revision == state.revision
-    and is_served(state, download.version)
-    and match download.held {
-      none => state.newest_version(:whole) == download.version
-      some(revision) => request.held == Version { ..download.version, revision }
-        and is_digest_of(state, request.held, request.digest)
-    }
+  match download.held {
+    none => is_fresh(state, request.held.scope, least_revision(state, request), download.version)
+    some(revision) => download.version.revision == state.revision
+      and is_served(state, download.version)
+      and request.held == Version { ..download.version, revision }
+      and is_digest_of(state, request.held, request.digest)
+  }
 }
 
 // Whether an offer gives the real sizes of its download.
@@ -48,34 +70,55 @@ spec fn is_accurate(state: State, offer: Offer) -> Bool {
     and offer.exceptions_size == 8 * state.exceptions_in(download.version).size
 }
 
-// Whether a dock with this much memory in all has what README.md asks for, and is using at most
-// half of it.
-spec fn is_well_off(state: State, request: CheckIn, memory: Int) -> Bool {
-  request.free_memory <= memory <= 2 * request.free_memory and every version: Version {
-    if state.edition_of(version) is some(edition) {
-      2 * memory >= 5 * edition.cascade.bytes.size + 2 * 1024
+// A dock needs room for the lists that it holds, and for one more.
+spec fn shares(scope: Scope) -> Int {
+  if scope is :whole { 2 } else { 17 }
+}
+
+// Whether this much memory is what README.md asks for, with every cascade that the scope has.
+spec fn is_advised(state: State, scope: Scope, memory: Int) -> Bool {
+  every version: Version {
+    if version.scope == scope and state.edition_of(version) is some(edition) {
+      size = edition.cascade.bytes.size
+      if scope is :whole { 2 * memory >= 5 * size + 2 * 1024 } else { memory >= 20 * size + 4000 }
     }
   }
 }
 
+// Whether a dock with this much memory in all has what's advised, and one share of it is free.
+spec fn is_well_off(state: State, request: CheckIn, memory: Int) -> Bool {
+  request.free_memory <= memory <= shares(request.held.scope) * request.free_memory
+    and is_advised(state, request.held.scope, memory)
+}
+
 // Whether the version's exceptions call for a new edition, and the dock has room for a cascade but
-// not for that version twice over.
-spec fn is_worth_waiting(state: State, request: CheckIn, version: Version) -> Bool {
+// not for that version in every share.
+spec fn is_worth_waiting(state: State, free_memory: u32, version: Version) -> Bool {
   edition = state.edition_of(version) else return false
-  not edition.is_short(:whole, state.exceptions_in(version).size)
-    and edition.cascade.bytes.size <= request.free_memory < 2 * size_of(state, version)
+  not edition.is_short(version.scope, state.exceptions_in(version).size)
+    and edition.cascade.bytes.size <= free_memory < shares(version.scope) * size_of(state, version)
+}
+
+// Whether the scope has no edition from the goal or later, and its newest can't be served or is
+// about to be replaced. So the next edition ends the wait, however the list changes.
+spec fn awaits_edition(state: State, scope: Scope, goal: Revision, free_memory: u32) -> Bool {
+  newest = state.newest_version(scope) else return true
+  newest.edition < goal
+    and (not is_served(state, newest) or is_worth_waiting(state, free_memory, newest))
 }
 
 pub fn check_in(state: State, dock: Dock, request: CheckIn) -> Reply
     uses cache.Cache, rate.Rates, Log {
+  spec least = least_revision(state, request)
+
   // **Memory.** No download is offered that won't fit in the memory that the dock stated.
   claim if succeeds and result is :offer(offer) { memory_for(offer) <= request.free_memory }
 
-  // **Up to date.** A dock is told so exactly when it has the digest of a version at this revision.
+  // **Up to date.** A dock is told so exactly when it has the digest of a version that has reached
+  // its goal.
   claim if succeeds and cache.is_no_newer_than(state) {
     (result is :current)
-      == (request.held.revision == state.revision
-        and is_digest_of(state, request.held, request.digest))
+      == (request.held.revision >= least and is_digest_of(state, request.held, request.digest))
   }
 
   // **Going back.** Whatever the server has lost, it offers no lower revision than the dock's own.
@@ -84,12 +127,13 @@ pub fn check_in(state: State, dock: Dock, request: CheckIn) -> Reply
     offer.ticket.download.version.revision >= request.held.revision
   }
 
-  claim (succeeds and result is :ahead(_)) == (request.held.revision > state.revision)
+  claim (succeeds and result is :ahead(_)) == (least > state.revision)
   claim if succeeds and result is :ahead(revision) { revision == state.revision }
 
-  // An offer is always of the list as it is now.
+  // An offer is of what was asked about, and reaches the goal. So a whole list is as it is now.
   claim if succeeds and result is :offer(offer) {
-    offer.ticket.download.version.revision == state.revision
+    offer.ticket.download.version.scope == request.held.scope
+      and least <= offer.ticket.download.version.revision <= state.revision
   }
 
   // **Offers.** The download suits the dock and really fits, and its ticket works.
@@ -100,13 +144,13 @@ pub fn check_in(state: State, dock: Dock, request: CheckIn) -> Reply
       and dock.stamper.has_stamped(offer.ticket)
   }
 
-  // **No dead ends.** Such a dock is never refused, and its next list takes at most half as well.
+  // **No dead ends.** Such a dock is never refused, and what it's offered takes at most one share.
   claim if succeeds and cache.is_no_newer_than(state) {
     every memory: Int {
       if is_well_off(state, request, memory) {
         result is not :no_room(_)
           and if result is :offer(offer) {
-            2 * size_of(state, offer.ticket.download.version) <= memory
+            shares(request.held.scope) * size_of(state, offer.ticket.download.version) <= memory
           }
       }
     }
@@ -125,46 +169,25 @@ pub fn check_in(state: State, dock: Dock, request: CheckIn) -> Reply
   }
 
   claim if succeeds and cache.is_no_newer_than(state) and result is :try_later {
-    if state.newest_version(:whole) is some(version) and is_served(state, version) {
-      is_worth_waiting(state, request, version)
-    }
+    awaits_edition(state, request.held.scope, least, request.free_memory)
   }
 
   claim fails == (rate.spend returned false)
 
-  if request.held.revision > state.revision { return :ahead(state.revision) }
-  held = recognize(state, dock, request)
-  if held is some(old_list) and old_list.version.revision == state.revision { return :current }
+  goal = goal_of(state, request)
+  if goal > state.revision { return :ahead(state.revision) }
+  held = recognize(state, dock, request.held, request.digest)
+  if held is some(old_list) and old_list.version.revision == goal { return :current }
 
-  // There's no version to offer until the first edition is built, or just after a flood of changes.
-  newest_version = state.newest_version(:whole) else return :try_later
-  newest = cache.find(state, newest_version, dock.number) else return :try_later
-  edition = state.edition_of(newest_version) else panic("that version was just found")
-  fresh = plan.Fresh {
-    cascade_size: newest.cascade_size,
-    exceptions_size: newest.exceptions_size(),
-    is_short: edition.is_short(:whole, newest.exceptions.size),
-  }
-
-  if plan.should_wait(request.free_memory, fresh) { return :try_later }
-
-  correction = if held is some(old_list) {
-    correct(state, dock, old_list, newest_version)
-  } else {
-    none
-  }
-
+  (newest, fresh) =
+    find_fresh(state, dock, request.held.scope, goal, request.free_memory) else return :try_later
+  correction = if held is some(old_list) { correct(state, dock, old_list, newest) } else { none }
   match plan.choose(request.free_memory, fresh, correction) {
     :no_room(needed) => :no_room(u32(needed))
-    :fresh => :offer(Offer {
-      ticket: dock.stamper.issue(Download { version: newest_version, held: none }),
-      cascade_size: fresh.cascade_size,
-      patch_size: fresh.exceptions_size,
-      exceptions_size: fresh.exceptions_size,
-    })
+    :fresh => :offer(offer_fresh(dock, newest, fresh))
     :correction => {
       chosen = correction else panic("only a correction that exists is chosen")
-      version = Version { edition: request.held.edition, revision: state.revision }
+      version = Version { ..request.held, revision: state.revision }
       :offer(Offer {
         ticket: dock.stamper.issue(Download { version, held: request.held.revision }),
         cascade_size: 0,
@@ -176,14 +199,48 @@ pub fn check_in(state: State, dock: Dock, request: CheckIn) -> Reply
 }
 
 // A dock whose copy is damaged, or whose edition has been given up, counts as holding nothing.
-fn recognize(state: State, dock: Dock, request: CheckIn) -> Frozen<Contents>? {
-  held = try cache.find(state, request.held, dock.number)
-  if held.has_digest(request.digest) { held } else { none }
+fn recognize(state: State, dock: Dock, version: Version, digest: Digest) -> Frozen<Contents>? {
+  held = try cache.find(state, version, dock.number)
+  if held.has_digest(digest) { held } else { none }
+}
+
+// The newest edition, at the goal or later. Returns none if the dock has to wait for the next.
+fn find_fresh(
+  state: State,
+  dock: Dock,
+  scope: Scope,
+  goal: Revision,
+  free_memory: u32,
+) -> (Version, plan.Fresh)? {
+  // There's no version to offer until the first edition is built, or just after a flood of changes.
+  var version = try state.newest_version(scope)
+
+  // Otherwise a list that changes quickly could make every edition's exceptions long in turn.
+  if version.edition >= goal { version.revision = version.edition }
+
+  newest = try cache.find(state, version, dock.number)
+  edition = state.edition_of(version) else panic("that version was just found")
+  fresh = plan.Fresh {
+    cascade_size: newest.cascade_size,
+    exceptions_size: newest.exceptions_size(),
+    is_short: edition.is_short(scope, newest.exceptions.size),
+  }
+
+  if plan.should_wait(free_memory, fresh, scope.count()) { none } else { (version, fresh) }
+}
+
+fn offer_fresh(dock: Dock, version: Version, fresh: plan.Fresh) -> Offer {
+  Offer {
+    ticket: dock.stamper.issue(Download { version, held: none }),
+    cascade_size: fresh.cascade_size,
+    patch_size: fresh.exceptions_size,
+    exceptions_size: fresh.exceptions_size,
+  }
 }
 
 // Returns none if the dock's edition is too far behind to correct.
 fn correct(state: State, dock: Dock, held: Contents, newest: Version) -> plan.Correction? {
-  version = Version { edition: held.version.edition, revision: state.revision }
+  version = Version { ..held.version, revision: state.revision }
   edition = try state.edition_of(version)
   wanted = try cache.find(state, version, dock.number)
   patch = try cache.find_patch(state, held.version, version, dock.number)
@@ -191,7 +248,7 @@ fn correct(state: State, dock: Dock, held: Contents, newest: Version) -> plan.Co
     patch_size: u32(patch.bytes.size),
     old_exceptions_size: held.exceptions_size(),
     new_exceptions_size: wanted.exceptions_size(),
-    stays_short: edition.is_short(:whole, wanted.exceptions.size),
+    stays_short: edition.is_short(version.scope, wanted.exceptions.size),
     has_newer_edition: newest.edition > version.edition,
   }
 }

@@ -4,7 +4,7 @@ import server/scenarios { checkpoint, power_loss, send_sigterm, set_disk_fault, 
 import ./clients {
   Client, PassList, Recorded, Tap, Counts, ahead, challenge_kind, bad_request, blocked,
   cascade_part, client, conflict, current, dock, forbidden, gone, mismatch, no_room, office,
-  patch_part, saved, section_of, try_later, valid,
+  patch_part, saved, section_dock, section_of, try_later, valid,
 }
 
 with scenarios, Tap = clients.Recording {}, Counts = clients.CountsByName {}
@@ -650,6 +650,93 @@ test "of a raise and a change that come at once, one is told to try again" {
       () => tasks.all(() => office("a").raise(0, 500), () => office("b").set(0, [(7, valid)])),
     )
     expect replies == (saved(500), conflict(500)) or replies == (conflict(1), saved(1))
+  })
+}
+
+// ## Sections
+
+// The scene is given dock 7, which has every section of the list.
+fn with_sections(list: [(u64, u8)], memory: Int, scene: fn(edit clients.SectionDock)) {
+  with_server(() => {
+    change(list)
+    _ = publish()
+    var holder = section_dock(7, memory)
+    for section in 0..16 { holder.renew(u8(section), u64(list.size)) }
+
+    expect holder.knows(list)
+    scene(edit holder)
+  })
+}
+
+test "a section takes exceptions and then a fresh cascade, and the others keep their editions" {
+  with_sections(city, 8192, holder => {
+    expect holder.check_in(5, 2500) == current
+    change(passes_in(5, 1, blocked))
+    offer = holder.renew(5, 2501)
+    expect (offer.revision, offer.cascade_size, offer.patch_size) == (2501, 0, 8)
+    expect holder.knows(passes_in(5, 1, blocked))
+
+    change(passes_in(5, 50, blocked))
+    _ = publish()
+    expect holder.renew(5, 2550).edition == 2550 and holder.knows(passes_in(5, 50, blocked))
+    expect section_dock(8).get_offer(6, 2550).edition == 2500
+  })
+}
+
+test "a section's ticket is good only for that section, and for its whole download" {
+  with_sections(city, 8192, holder => {
+    offer = section_dock(7).get_offer(5, 2500)
+    whole = dock(7).get_offer()
+    for misused in [
+      clients.Offer { ..offer, section: [6] },
+      clients.Offer { ..offer, section: [] },
+      clients.Offer { ..whole, section: [0] },
+    ] {
+      expect dock(7).fetch(misused, cascade_part, 0) == gone
+      expect dock(7).confirm(misused, holder.sections[5]) == gone
+    }
+
+    expect dock(8).fetch(offer, cascade_part, 0) == gone
+    expect dock(7).fetch(clients.Offer { ..offer, section: [16] }, cascade_part, 0) == bad_request
+    expect dock(7).confirm(offer, holder.sections[6]) == mismatch
+    expect dock(7).confirm(offer, holder.sections[5])?.kind == 0x88
+  })
+}
+
+test "a dock waits for just one edition of a section, however quickly that changes" {
+  with_sections(passes(0, 5000, valid), 4020, holder => {
+    change(passes_in(5, 100, blocked))
+    expect holder.check_in(5, 5100) == try_later
+    expect section_dock(8, memory: 17 * 801).get_offer(5, 5100).exceptions_size == 800
+
+    _ = publish()
+    change(passes_in(5, 200, blocked))
+    offer = holder.renew(5, 5100)
+    expect (offer.edition, offer.revision) == (5100, 5100)
+    expect holder.knows(passes_in(5, 100, blocked)) and holder.check_in(5, 5100) == current
+  })
+}
+
+test "a section with no room is refused only if nothing fits, and doesn't hold up the others" {
+  with_sections(city, 8192, holder => {
+    holder.memory = holder.size() + 16
+    change(passes_in(5, 2, blocked) + passes_in(6, 1, blocked))
+    expect holder.check_in(5, 2503) == no_room(32)
+    expect holder.renew(6, 2503).patch_size == 8
+    holder.memory = holder.size() + 32
+    expect holder.renew(5, 2503).patch_size == 16
+  })
+}
+
+test "a section isn't moved back, even if it's damaged or its goal is too low" {
+  with_sections(city, 8192, holder => {
+    change(passes_in(5, 1, blocked))
+    holder.renew(5, 2501)
+    holder.sections[5].exceptions = []
+    expect holder.renew(5, 0).revision == 2501
+    expect holder.check_in(5, 2502) == ahead(2501)
+    holder.sections[5].revision = 2502
+    expect holder.check_in(5, 0) == ahead(2501)
   })
 }
 

@@ -33,6 +33,11 @@ pub fn Scope.has(self, pass: Pass) -> Bool {
   }
 }
 
+// How many lists of this sort a dock holds.
+pub fn Scope.count(self) -> Size {
+  if self is :whole { 1 } else { section_count }
+}
+
 // The whole list comes first.
 pub fn all_scopes() -> List<Scope> {
   claim every scope: Scope { result.has(scope) }

@@ -29,9 +29,9 @@ fn should_move_on(free_memory: u32, fresh: Fresh, correction: Correction) -> Boo
 
 // Once the newest edition's exceptions are long, the next one is seconds away. A dock that took
 // them now could be left with no room for it, or for any later one. It needn't wait if it has room
-// for both, or for neither cascade.
-pub fn should_wait(free_memory: u32, fresh: Fresh) -> Bool {
-  not fresh.is_short and fresh.cascade_size <= free_memory < 2 * fresh.memory()
+// for one more of that size than the lists that it holds, or for no cascade at all.
+pub fn should_wait(free_memory: u32, fresh: Fresh, list_count: Size) -> Bool {
+  not fresh.is_short and fresh.cascade_size <= free_memory < (list_count + 1) * fresh.memory()
 }
 
 // `correction` is none if the dock holds nothing that the server can correct.

@@ -39,9 +39,10 @@ test "a dock gets whichever fits, even if the other would suit it better" {
 
 test "a dock waits for the next edition only if long exceptions could crowd it out" {
   outdated = Fresh { cascade_size: 1000, exceptions_size: 600, is_short: false }
-  expect should_wait(each(1000, 3199), outdated)
-  expect not should_wait(each(0, 999, 3200), outdated)
-  expect not should_wait(1016, fresh)
+  expect should_wait(each(1000, 3199), outdated, 1)
+  expect not should_wait(each(0, 999, 3200), outdated, 1)
+  expect not should_wait(1016, fresh, each(1, 16))
+  expect should_wait(17 * 1600 - 1, outdated, 16) and not should_wait(17 * 1600, outdated, 16)
 }
 
 test "a refusal names the least memory that would do" (

@@ -2,13 +2,14 @@
 import cursor
 import ./editions { Digest, Version }
 import ./envelope { Turn }
-import ./passes { Change, Revision, Status }
+import ./passes { Change, Revision, Scope, Section, Status }
 import ./tickets { Download, Ticket }
 
 // A request with this many fits the smallest packet that IPv6 allows.
 const max_changes = 128
 
-pub data CheckIn { free_memory: u32, held: Version, digest: Digest }
+// `goal` is the revision that a section has to reach. A whole list has none.
+pub data CheckIn { free_memory: u32, held: Version, digest: Digest, goal: Revision? }
 
 // `exceptions_size` is that of the whole list, once it's patched.
 pub data Offer { ticket: Ticket, cascade_size: u32, patch_size: u32, exceptions_size: u32 }
@@ -57,13 +58,18 @@ pub fn parse(kind: u8, body: [u8]) -> Request? {
 fn read_request(kind: u8, edit fields: cursor.Cursor) -> Request {
   match kind {
     0x01 => :set(fields.be64(), read_changes(edit fields))
-    0x02 => :check_in(CheckIn {
-      free_memory: fields.be32(),
-      held: read_version(edit fields),
-      digest: read_array(edit fields),
-    })
-    0x03 => :fetch(read_ticket(edit fields), read_part(edit fields), fields.be32())
-    0x04 => :confirm(read_ticket(edit fields), read_array(edit fields))
+    0x02 => :check_in(read_check_in(edit fields))
+    0x03 => {
+      ticket = read_ticket(edit fields)
+      part = read_part(edit fields)
+      index = fields.be32()
+      :fetch(ticket.with_scope(read_scope(edit fields)), part, index)
+    }
+    0x04 => {
+      ticket = read_ticket(edit fields)
+      digest: Digest = read_array(edit fields)
+      :confirm(ticket.with_scope(read_scope(edit fields)), digest)
+    }
     0x05 => :raise(fields.be64(), fields.be64())
     else => fail Malformed {}
   }
@@ -78,6 +84,20 @@ fn read_changes(edit fields: cursor.Cursor) -> List<Change> {
   }
 
   changes
+}
+
+fn read_check_in(edit fields: cursor.Cursor) -> CheckIn {
+  free_memory = fields.be32()
+  version = read_version(edit fields)
+  digest: Digest = read_array(edit fields)
+  scope = read_scope(edit fields)
+  goal = if scope is :whole { none } else { some(fields.be64()) }
+  CheckIn { free_memory, held: Version { ..version, scope }, digest, goal }
+}
+
+// A request for a section is one for the whole list, followed by the section's number.
+fn read_scope(edit fields: cursor.Cursor) -> Scope {
+  if fields.is_at_end() { :whole } else { :section(Section.of(fields.u8()) else fail Malformed {}) }
 }
 
 fn read_version(edit fields: cursor.Cursor) -> Version {

@@ -152,7 +152,10 @@ fn respond(received: Envelope, stamper: Stamper) -> Reply {
   match request {
     :check_in(check_in) => {
       reply = docks.check_in(database.state(), dock, check_in)
-      if reply is :ahead(revision) { warn_of_lost_changes(dock, check_in.held.revision, revision) }
+      if reply is :ahead(revision) {
+        warn_of_lost_changes(dock, max(check_in.held.revision, check_in.goal else 0), revision)
+      }
+
       reply
     }
     :fetch(ticket, part, index) => docks.fetch(database.state(), dock, ticket, part, index)

@@ -7,12 +7,17 @@ import addr
 import sha256
 import ./editions { Version }
 import ./envelope { Keyring, Sender }
-import ./passes { Revision }
+import ./passes { Revision, Scope }
 
 // `held` is the revision of the exceptions to patch, or none for a fresh cascade.
 pub data Download { version: Version, held: Revision? }
 
 pub data Ticket { download: Download, stamp: [u8; 16] }
+
+pub fn Ticket.with_scope(take self, scope: Scope) -> Ticket {
+  @download.version.scope = scope
+  self
+}
 
 // Issues and checks the tickets of one dock at one address.
 pub type Stamper { key: [u8; 32] }
@@ -30,7 +35,8 @@ pub spec fn Stamper.is_for(self, keyring: Keyring, dock: Sender, address: addr.A
 
 // Whether the stamp was made with this key, from all that the ticket says.
 pub spec fn Stamper.has_stamped(self, ticket: Ticket) -> Bool {
-  ticket.stamp == sha256.hmac_of(@key, ticket.download.fields())[..16]
+  section: [u8] = if ticket.download.version.scope is :section(number) { [number] } else { [] }
+  ticket.stamp == sha256.hmac_of(@key, ticket.download.fields() + section)[..16]
 }
 
 spec fn Download.fields(self) -> [u8] {
@@ -39,7 +45,8 @@ spec fn Download.fields(self) -> [u8] {
     + big_endian_bytes(@held else 0, 8)
 }
 
-// No edition is built at revision 0, so that can stand for none.
+// No edition is built at revision 0, so that can stand for none. A section's number is left out,
+// since the dock sends that beside the ticket.
 pub fn Download.encode(self) -> List<u8> {
   claim result.size == 24
   claim result == @fields()
@@ -54,7 +61,9 @@ pub fn Download.encode(self) -> List<u8> {
 pub fn Stamper.issue(self, download: Download) -> Ticket {
   claim result.download == download and @has_stamped(result)
 
-  mac = sha256.hmac_bytes(@key, download.encode())
+  var stamped = download.encode()
+  if download.version.scope is :section(number) { stamped.push(number) }
+  mac = sha256.hmac_bytes(@key, stamped)
   var stamp = [u8(0); 16]
   for i in 0..stamp.size { stamp[i] = mac[i] }
 

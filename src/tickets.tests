@@ -18,6 +18,7 @@ test "a ticket can't be used for another download" {
     Download { ..download, held: 8 },
     Download { ..download, version: Version { edition: 6, revision: 9 } },
     Download { ..download, version: Version { edition: 5, revision: 10 } },
+    Download { ..download, version: Version { ..download.version, scope: :section(0) } },
   )
   expect stamper().redeem(Ticket { ..stamper().issue(download), download: other }) is none
 }
