@@ -75,7 +75,13 @@ A ticket stays good while the list changes, and if the server restarts. It ends 
 ## A dock in sections
 A dock may keep its list in 16 *sections*, so that it only needs room to replace one. A pass's section is `mix(pass) % 16`, with the `mix` that's given below, and it's looked up in that section alone. Each section is a list as above, with its own cascade, exceptions, edition, revision and digest. One with no passes has a cascade too.
 
-An update has a *goal*, which is the server's revision when it began. The dock renews one section at a time, and frees its old memory when it switches.
+An update begins with **SURVEY (0x06),** which has each section's edition, revision and digest, in order. It gets AHEAD if any of those revisions is above the server's, and the dock then changes nothing.
+
+| Kind | Reply | Body | Meaning |
+|-|-|-|-|
+| 0x8c | BEHIND | u64 goal, and a u8 for each section | Renew the sections that have a 1. Those with a 0 are right as they are, and take the goal as their revision. |
+
+The *goal* is the server's revision, and stays the same for the rest of the update. The dock renews one section at a time, and frees its old memory when it switches.
 
 - **CHECK_IN** for a section has that section's edition, revision and digest, and then a u8 with its number and a u64 with the goal. The free bytes are those beside all 16. CURRENT means that the section is intact and has reached the goal. An OFFER is of the goal or later, and never below the section's own revision. It gets AHEAD if either is above the server's.
 - **FETCH** and **CONFIRM** for a section end with a u8 with its number. A ticket is good only for the section that it was offered for.

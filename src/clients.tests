@@ -322,6 +322,29 @@ pub fn SectionDock.renew(edit self, section: u8, goal: u64) -> ignorable Offer {
   offer
 }
 
+pub fn SectionDock.survey(self) -> Answer? {
+  @client.call(0x06, @sections.flat_map(list => concat([list.numbers(), list.digest()])))
+}
+
+// Returns the goal and the sections that are behind it. The others take it as their revision.
+pub fn SectionDock.begin(edit self) -> (u64, List<u8>) {
+  answer = @survey() else panic("no reply")
+  expect answer.kind == 0x8c and answer.body.size == 24
+  goal = answer.body.be64(0) else panic("it has 24 bytes")
+  var behind = List<u8>()
+  for section, is_behind in answer.body[8..] {
+    if is_behind == 1 { behind.push(u8(section)) } else { @sections[section].revision = goal }
+  }
+
+  (goal, behind)
+}
+
+// Renews the sections that are behind, none of which may be refused, and returns their offers.
+pub fn SectionDock.update(edit self) -> ignorable List<Offer> {
+  (goal, behind) = @begin()
+  behind.map(section => @renew(section, goal))
+}
+
 pub fn SectionDock.knows(self, list: [(u64, u8)]) -> Bool {
   list.all(((pass, status)) => @sections[section_of(pass)].status_of(pass) == status)
 }

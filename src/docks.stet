@@ -199,7 +199,7 @@ pub fn check_in(state: State, dock: Dock, request: CheckIn) -> Reply
 }
 
 // A dock whose copy is damaged, or whose edition has been given up, counts as holding nothing.
-fn recognize(state: State, dock: Dock, version: Version, digest: Digest) -> Frozen<Contents>? {
+pub fn recognize(state: State, dock: Dock, version: Version, digest: Digest) -> Frozen<Contents>? {
   held = try cache.find(state, version, dock.number)
   if held.has_digest(digest) { held } else { none }
 }

@@ -740,6 +740,51 @@ test "a section isn't moved back, even if it's damaged or its goal is too low" {
   })
 }
 
+test "a survey names just the sections that have changed or are damaged" {
+  with_sections(city, 8192, holder => {
+    expect holder.begin() == (2500, [])
+
+    // Section 9 ends up as it was.
+    change(passes_in(5, 1, blocked) + passes_in(9, 1, blocked))
+    change(passes_in(9, 1, valid))
+    holder.sections[12].cascade[10] ^= 1
+    expect holder.update() is [changed, damaged]
+      and (changed.section, changed.cascade_size) == ([5], 0)
+      and damaged.section == [12]
+      and damaged.cascade_size > 0
+
+    expect holder.sections.all(list => list.revision == 2503) and holder.begin() == (2503, [])
+    expect holder.knows(passes_in(5, 1, blocked) + passes_in(9, 1, valid) + city[100..])
+  })
+}
+
+test "a dock is ahead if any one of its sections is" {
+  with_sections(city, 8192, holder => {
+    since = checkpoint()
+    holder.sections[each(0, 15)].revision = 2501
+    expect holder.survey() == ahead(2500)
+    expect since.log_lines() is [line] and line.contains("dock 7 is ahead: it has revision 2501,")
+  })
+}
+
+test "a dock in sections can update every second, though every section keeps changing" {
+  with_sections(passes(0, 1000, valid), 100_000, holder => {
+    one_of_each = List.filled_by(16, section => passes_in(u8(section), 1, valid)[0].0)
+    for second in 0..70 {
+      changes = one_of_each.map(pass => (pass, if second % 2 == 0 { blocked } else { valid }))
+      change(changes)
+      (goal, behind) = holder.begin()
+      for section in behind {
+        change([(u64(1000 + second), valid)])
+        holder.renew(section, goal)
+      }
+
+      expect behind.size == 16 and holder.knows(changes)
+      wait(1s)
+    }
+  })
+}
+
 // ## Keys
 
 test "a dock can't change a pass, even in the office's name" {
@@ -773,6 +818,7 @@ test "the secret is never logged or saved" {
 test "the office can't act as a dock" {
   with_simple_edition(() => {
     expect clients.Dock { ..dock(), client: office() }.check_in() == forbidden
+    expect clients.SectionDock { ..section_dock(), client: office() }.survey() == forbidden
   })
 }
 
@@ -783,7 +829,7 @@ test "any signed request gets a reply that's no longer than itself" (
   size: u8,
 ) {
   with_simple_edition(() => {
-    body = List.filled(each(size, 8, 16, 45, 52, 72), filler)
+    body = List.filled(each(Int(size), 8, 16, 45, 46, 52, 61, 72, 73, 768), filler)
     answer = client("anyone", sender).call(kind % 8, body) else panic("no reply")
     expect answer.body.size <= body.size
   })

@@ -2,7 +2,7 @@
 import cursor
 import ./editions { Digest, Version }
 import ./envelope { Turn }
-import ./passes { Change, Revision, Scope, Section, Status }
+import ./passes { Change, Revision, Scope, Section, Status, section_count }
 import ./tickets { Download, Ticket }
 
 // A request with this many fits the smallest packet that IPv6 allows.
@@ -10,6 +10,9 @@ const max_changes = 128
 
 // `goal` is the revision that a section has to reach. A whole list has none.
 pub data CheckIn { free_memory: u32, held: Version, digest: Digest, goal: Revision? }
+
+// What a dock says that it has of one section.
+pub data Holding { edition: Revision, revision: Revision, digest: Digest }
 
 // `exceptions_size` is that of the whole list, once it's patched.
 pub data Offer { ticket: Ticket, cascade_size: u32, patch_size: u32, exceptions_size: u32 }
@@ -22,6 +25,7 @@ pub type Request =
   | check_in(CheckIn)
   | fetch(Ticket, Part, index: u32)
   | confirm(Ticket, Digest)
+  | survey([Holding; section_count])
 
 pub type Reply =
   | saved(Revision)
@@ -35,6 +39,7 @@ pub type Reply =
   | activate(Version)
   | mismatch
   | gone
+  | behind(goal: Revision, sections: [Bool; section_count])
   | try_later
   | bad_request
   | forbidden
@@ -48,7 +53,7 @@ pub fn may_be_late(kind: u8) -> Bool { kind == 0x03 }
 pub fn parse(kind: u8, body: [u8]) -> Request? {
   // Each request is as long as its longest reply, apart from a block.
   claim if result is some(:set(_, _) | :raise(_, _)) { body.size >= 8 }
-  claim if result is some(:check_in(_) | :confirm(_, _)) { body.size >= 52 }
+  claim if result is some(:check_in(_) | :confirm(_, _) | :survey(_)) { body.size >= 52 }
 
   var fields = cursor.new(body)
   request = read_request(kind, edit fields) catch _ { return none }
@@ -71,6 +76,7 @@ fn read_request(kind: u8, edit fields: cursor.Cursor) -> Request {
       :confirm(ticket.with_scope(read_scope(edit fields)), digest)
     }
     0x05 => :raise(fields.be64(), fields.be64())
+    0x06 => :survey(read_holdings(edit fields))
     else => fail Malformed {}
   }
 }
@@ -93,6 +99,17 @@ fn read_check_in(edit fields: cursor.Cursor) -> CheckIn {
   scope = read_scope(edit fields)
   goal = if scope is :whole { none } else { some(fields.be64()) }
   CheckIn { free_memory, held: Version { ..version, scope }, digest, goal }
+}
+
+fn read_holdings(edit fields: cursor.Cursor) -> [Holding; section_count] {
+  var holdings = [Holding { edition: 0, revision: 0, digest: [0; 32] }; section_count]
+  for edit holding in holdings {
+    holding.edition = fields.be64()
+    holding.revision = fields.be64()
+    holding.digest = read_array(edit fields)
+  }
+
+  holdings
 }
 
 // A request for a section is one for the whole list, followed by the section's number.
@@ -139,6 +156,7 @@ pub fn Reply.kind(self) -> u8 {
     :mismatch => 0x89
     :gone => 0x8a
     :ahead(_) => 0x8b
+    :behind(_, _) => 0x8c
     :try_later => 0xf0
     :bad_request => 0xf1
     :forbidden => 0xf2
@@ -150,6 +168,7 @@ pub fn Reply.body(self) -> List<u8> {
   claim result.size <= match self {
     :block(bytes) => bytes.size
     :offer(_) => 52
+    :behind(_, _) => 24
     :activate(_) | :challenge(_) => 16
     :saved(_) | :conflict(_) | :ahead(_) | :no_room(_) => 8
     :full | :current | :mismatch | :gone | :try_later | :bad_request | :forbidden => 0
@@ -170,6 +189,12 @@ pub fn Reply.body(self) -> List<u8> {
     :activate(version) => {
       body.put_be64(version.edition)
       body.put_be64(version.revision)
+    }
+    :behind(goal, sections) => {
+      body.put_be64(goal)
+      for is_behind in sections {
+        body.push(if is_behind { 1 } else { 0 })
+      }
     }
     :challenge(turn) => {
       body.put_be64(turn.challenge)

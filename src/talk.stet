@@ -11,6 +11,7 @@ import ./office
 import ./passes { Revision }
 import ./protocol { Reply }
 import ./replays { Arrival, Turns }
+import ./sections
 import ./state { database }
 import ./tickets { Stamper }
 
@@ -144,7 +145,7 @@ fn respond(received: Envelope, stamper: Stamper) -> Reply {
     return match request {
       :set(seen, changes) => office.set(seen, changes)
       :raise(seen, wanted) => office.raise(seen, wanted)
-      :check_in(_) | :fetch(_, _, _) | :confirm(_, _) => :forbidden
+      :check_in(_) | :fetch(_, _, _) | :confirm(_, _) | :survey(_) => :forbidden
     }
   }
 
@@ -160,6 +161,14 @@ fn respond(received: Envelope, stamper: Stamper) -> Reply {
     }
     :fetch(ticket, part, index) => docks.fetch(database.state(), dock, ticket, part, index)
     :confirm(ticket, digest) => docks.confirm(database.state(), dock, ticket, digest)
+    :survey(holdings) => {
+      reply = sections.survey(database.state(), dock, holdings)
+      if reply is :ahead(revision) {
+        warn_of_lost_changes(dock, sections.highest_revision(holdings), revision)
+      }
+
+      reply
+    }
     :set(_, _) | :raise(_, _) => :forbidden
   }
 }
