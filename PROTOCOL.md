@@ -88,6 +88,17 @@ The *goal* is the server's revision, and stays the same for the rest of the upda
 
 After TRY_LATER or NO_ROOM, go on with the other sections, and then ask again with the same goal. However quickly the list changes, a section waits for no more than its next edition.
 
+### Changing sorts
+A dock that has no sections yet gives its whole list's revision for each in the SURVEY, and zeros for the rest. Then it sends **START (0x07),** which has a u32 that says how many bytes are free beside that list, the goal, and 820 zeros that make it as long as its reply. It may get AHEAD, or NO_ROOM with what all 16 take.
+
+| Kind | Reply | Body | Meaning |
+|-|-|-|-|
+| 0x8d | OFFERS | the body of an OFFER for each section, in order | These fresh cascades fit together. |
+
+The dock fetches and confirms each, and switches once it has all 16. If a ticket ends, it checks in for that section, with zeros for its list. Its free bytes are then those beside its whole list and the other 15 offers.
+
+To go back to a whole list, check in with the highest of the sections' revisions, zeros for the edition and the digest, and the bytes that are free beside all 16.
+
 ## A cascade
 A cascade is a status, which is that of the passes in its first layer, and then any number of layers. Each layer is:
 

@@ -339,6 +339,24 @@ pub fn SectionDock.begin(edit self) -> (u64, List<u8>) {
   (goal, behind)
 }
 
+pub fn SectionDock.ask_to_start(self, goal: u64) -> Answer? {
+  @client.call(0x07, concat([u32(@memory).be_bytes(), goal.be_bytes(), [u8(0); 820]]))
+}
+
+// Expects an offer for each section.
+pub fn SectionDock.get_offers(self, goal: u64) -> List<Offer> {
+  answer = @ask_to_start(goal) else panic("no reply")
+  expect answer.kind == 0x8d and answer.body.size == 16 * 52
+  List.filled_by(16, section => {
+    offer = read_offer(Answer { kind: 0x85, body: answer.body[52 * section..][..52] })
+    Offer { ..offer, section: [u8(section)] }
+  })
+}
+
+pub fn SectionDock.start(edit self) {
+  for offer in @get_offers(@begin().0) { @finish(offer) }
+}
+
 // Renews the sections that are behind, none of which may be refused, and returns their offers.
 pub fn SectionDock.update(edit self) -> ignorable List<Offer> {
   (goal, behind) = @begin()

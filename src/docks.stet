@@ -25,7 +25,7 @@ pub data Dock { number: Sender, stamper: Stamper }
 // ## Checking in
 
 // The memory that an offer takes, beside what the dock already holds.
-spec fn memory_for(offer: Offer) -> Int {
+pub spec fn memory_for(offer: Offer) -> Int {
   has_cascade = offer.ticket.download.held is none
   offer.exceptions_size + if has_cascade { offer.cascade_size } else { offer.patch_size }
 }
@@ -44,7 +44,7 @@ spec fn least_revision(state: State, request: CheckIn) -> Revision {
 
 // Whether this is the scope's newest edition, either up to date or just as it was built, and has
 // reached the goal.
-spec fn is_fresh(state: State, scope: Scope, goal: Revision, version: Version) -> Bool {
+pub spec fn is_fresh(state: State, scope: Scope, goal: Revision, version: Version) -> Bool {
   is_served(state, version)
     and state.newest_version(scope) == Version { ..version, revision: state.revision }
     and version.revision >= goal
@@ -63,7 +63,7 @@ spec fn suits(state: State, request: CheckIn, download: Download) -> Bool {
 }
 
 // Whether an offer gives the real sizes of its download.
-spec fn is_accurate(state: State, offer: Offer) -> Bool {
+pub spec fn is_accurate(state: State, offer: Offer) -> Bool {
   download = offer.ticket.download
   offer.cascade_size == bytes_of(state, download, :cascade).size
     and offer.patch_size == bytes_of(state, download, :patch).size
@@ -76,7 +76,7 @@ spec fn shares(scope: Scope) -> Int {
 }
 
 // Whether this much memory is what README.md asks for, with every cascade that the scope has.
-spec fn is_advised(state: State, scope: Scope, memory: Int) -> Bool {
+pub spec fn is_advised(state: State, scope: Scope, memory: Int) -> Bool {
   every version: Version {
     if version.scope == scope and state.edition_of(version) is some(edition) {
       size = edition.cascade.bytes.size
@@ -101,7 +101,7 @@ spec fn is_worth_waiting(state: State, free_memory: u32, version: Version) -> Bo
 
 // Whether the scope has no edition from the goal or later, and its newest can't be served or is
 // about to be replaced. So the next edition ends the wait, however the list changes.
-spec fn awaits_edition(state: State, scope: Scope, goal: Revision, free_memory: u32) -> Bool {
+pub spec fn awaits_edition(state: State, scope: Scope, goal: Revision, free_memory: u32) -> Bool {
   newest = state.newest_version(scope) else return true
   newest.edition < goal
     and (not is_served(state, newest) or is_worth_waiting(state, free_memory, newest))
@@ -205,7 +205,7 @@ pub fn recognize(state: State, dock: Dock, version: Version, digest: Digest) -> 
 }
 
 // The newest edition, at the goal or later. Returns none if the dock has to wait for the next.
-fn find_fresh(
+pub fn find_fresh(
   state: State,
   dock: Dock,
   scope: Scope,
@@ -229,7 +229,7 @@ fn find_fresh(
   if plan.should_wait(free_memory, fresh, scope.count()) { none } else { (version, fresh) }
 }
 
-fn offer_fresh(dock: Dock, version: Version, fresh: plan.Fresh) -> Offer {
+pub fn offer_fresh(dock: Dock, version: Version, fresh: plan.Fresh) -> Offer {
   Offer {
     ticket: dock.stamper.issue(Download { version, held: none }),
     cascade_size: fresh.cascade_size,

@@ -157,12 +157,11 @@ test "an edition that couldn't be saved is built again" {
 
 // ## Checking in
 
+fn revision_now() -> u64 { office().set(0, [])?.body.be64(0) else panic("no revision") }
+
 // Makes changes that are sure to be saved, whatever the revision is.
 fn change(changes: [(u64, u8)]) {
-  for batch in changes.chunks(128) {
-    seen = office().set(0, [])?.body.be64(0) else panic("no revision")
-    expect office().set(seen, batch)?.kind == 0x81
-  }
+  for batch in changes.chunks(128) { expect office().set(revision_now(), batch)?.kind == 0x81 }
 }
 
 // Passes 0 to 99 are valid in edition 100, whose cascade is the single byte 1.
@@ -661,8 +660,7 @@ fn with_sections(list: [(u64, u8)], memory: Int, scene: fn(edit clients.SectionD
     change(list)
     _ = publish()
     var holder = section_dock(7, memory)
-    for section in 0..16 { holder.renew(u8(section), u64(list.size)) }
-
+    holder.start()
     expect holder.knows(list)
     scene(edit holder)
   })
@@ -785,6 +783,96 @@ test "a dock in sections can update every second, though every section keeps cha
   })
 }
 
+test "a dock starts on sections only if all 16 fit, and gets them however the list then changes" {
+  with_server(() => {
+    expect section_dock().ask_to_start(0) == try_later
+    change(passes(0, 100, valid))
+    _ = publish()
+    change(passes(0, 2, blocked))
+    expect section_dock(memory: 31).ask_to_start(102) == no_room(32)
+    expect section_dock().ask_to_start(103) == ahead(102)
+
+    var holder = section_dock(memory: 32)
+    offers = holder.get_offers(102)
+    change(city)
+    _ = publish()
+    power_loss()
+    start([])
+    for offer in offers { holder.finish(offer) }
+
+    expect holder.knows(passes(0, 2, blocked) + passes(2, 98, valid))
+  })
+}
+
+type SectionStep =
+  | set(from: u8, count: u8, is_blocked: Bool)
+  | burst(section: u8, count: u8, is_blocked: Bool)
+  | raise(is_large: Bool)
+  | pause
+  | restart
+  | begin
+  | check_in
+  | finish
+
+// No section here has a cascade of over 200 bytes, so 8,000 bytes are as much as is advised.
+test "whatever happens, a dock's sections are right at their revisions, and never lack room" (
+  steps: List<SectionStep>,
+) {
+  with_sections(passes(0, 300, valid), 8000, holder => {
+    var list = Map.of_pairs(passes(0, 300, valid)), lists = Map.of_pairs([(u64(300), list)])
+    var goal: u64 = 300, behind = List<u8>(), pending: clients.Offer? = none
+    last_steps = [SectionStep.begin, :pause] + List.filled(16, SectionStep.finish)
+    for step in steps.first_items(12) + last_steps {
+      var changes = List<(u64, u8)>()
+      match step {
+        :set(from, count, is_blocked) => {
+          changes = passes(from, count, if is_blocked { blocked } else { valid })
+        }
+        :burst(section, count, is_blocked) => {
+          changes = passes_in(section % 16, count, if is_blocked { blocked } else { valid })
+        }
+        :raise(is_large) => {
+          seen = revision_now()
+          expect office().raise(seen, seen + if is_large { 300_000 } else { 5 })?.kind == 0x81
+        }
+        :pause => wait(6s)
+        :restart => restore(back_up())
+        :begin => {
+          (began, named) = holder.begin()
+          goal = began
+          behind = named
+          pending = none
+        }
+        :check_in | :finish => {
+          if pending is none and behind.last() is some(section) {
+            if holder.check_in(section, goal) == try_later { wait(6s) }
+            pending = holder.get_offer(section, goal)
+          }
+
+          if step is :finish and pending.take() is some(offer) {
+            if holder.part(offer.section[0]).confirm(offer, PassList {}) == gone { continue }
+            holder.finish(offer)
+            _ = behind.pop()
+          }
+        }
+      }
+
+      change(changes)
+      for (pass, status) in changes { list[pass] = status }
+
+      lists[revision_now()] = list
+      for section, held in holder.sections {
+        expect held.cascade.size <= 200 and (behind.has(u8(section)) or held.revision >= goal)
+        expect lists[held.revision].all(
+          (pass, status) => section_of(pass) != section or held.status_of(pass) == status
+        )
+      }
+    }
+
+    expect behind.is_empty() and holder.knows(list.map((pass, status) => (pass, status)))
+  })
+}
+
 // ## Keys
 
 test "a dock can't change a pass, even in the office's name" {
@@ -819,6 +907,7 @@ test "the office can't act as a dock" {
   with_simple_edition(() => {
     expect clients.Dock { ..dock(), client: office() }.check_in() == forbidden
     expect clients.SectionDock { ..section_dock(), client: office() }.survey() == forbidden
+    expect clients.SectionDock { ..section_dock(), client: office() }.ask_to_start(0) == forbidden
   })
 }
 
@@ -829,7 +918,7 @@ test "any signed request gets a reply that's no longer than itself" (
   size: u8,
 ) {
   with_simple_edition(() => {
-    body = List.filled(each(Int(size), 8, 16, 45, 46, 52, 61, 72, 73, 768), filler)
+    body = List.filled(each(Int(size), 8, 16, 45, 46, 52, 61, 72, 73, 768, 832), filler)
     answer = client("anyone", sender).call(kind % 8, body) else panic("no reply")
     expect answer.body.size <= body.size
   })

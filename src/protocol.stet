@@ -8,6 +8,9 @@ import ./tickets { Download, Ticket }
 // A request with this many fits the smallest packet that IPv6 allows.
 const max_changes = 128
 
+// This makes a START as long as its reply, which is 16 offers.
+const start_padding = 820
+
 // `goal` is the revision that a section has to reach. A whole list has none.
 pub data CheckIn { free_memory: u32, held: Version, digest: Digest, goal: Revision? }
 
@@ -26,6 +29,7 @@ pub type Request =
   | fetch(Ticket, Part, index: u32)
   | confirm(Ticket, Digest)
   | survey([Holding; section_count])
+  | start(free_memory: u32, goal: Revision)
 
 pub type Reply =
   | saved(Revision)
@@ -34,6 +38,7 @@ pub type Reply =
   | current
   | ahead(Revision)
   | offer(Offer)
+  | offers(List<Offer>)
   | no_room(needed: u32)
   | block(List<u8>)
   | activate(Version)
@@ -54,6 +59,7 @@ pub fn parse(kind: u8, body: [u8]) -> Request? {
   // Each request is as long as its longest reply, apart from a block.
   claim if result is some(:set(_, _) | :raise(_, _)) { body.size >= 8 }
   claim if result is some(:check_in(_) | :confirm(_, _) | :survey(_)) { body.size >= 52 }
+  claim if result is some(:start(_, _)) { body.size >= 16 * 52 }
 
   var fields = cursor.new(body)
   request = read_request(kind, edit fields) catch _ { return none }
@@ -77,6 +83,11 @@ fn read_request(kind: u8, edit fields: cursor.Cursor) -> Request {
     }
     0x05 => :raise(fields.be64(), fields.be64())
     0x06 => :survey(read_holdings(edit fields))
+    0x07 => {
+      request = Request.start(fields.be32(), fields.be64())
+      _ = fields.bytes(start_padding)
+      request
+    }
     else => fail Malformed {}
   }
 }
@@ -157,6 +168,7 @@ pub fn Reply.kind(self) -> u8 {
     :gone => 0x8a
     :ahead(_) => 0x8b
     :behind(_, _) => 0x8c
+    :offers(_) => 0x8d
     :try_later => 0xf0
     :bad_request => 0xf1
     :forbidden => 0xf2
@@ -164,10 +176,21 @@ pub fn Reply.kind(self) -> u8 {
   }
 }
 
+fn Offer.write(self, edit body: List<u8>) {
+  claim body.size == (old body).size + 52
+
+  body.extend(@ticket.download.encode())
+  body.extend(@ticket.stamp)
+  body.put_be32(@cascade_size)
+  body.put_be32(@patch_size)
+  body.put_be32(@exceptions_size)
+}
+
 pub fn Reply.body(self) -> List<u8> {
   claim result.size <= match self {
     :block(bytes) => bytes.size
     :offer(_) => 52
+    :offers(offers) => 52 * offers.size
     :behind(_, _) => 24
     :activate(_) | :challenge(_) => 16
     :saved(_) | :conflict(_) | :ahead(_) | :no_room(_) => 8
@@ -177,12 +200,9 @@ pub fn Reply.body(self) -> List<u8> {
   var body = List<u8>()
   match self {
     :saved(revision) | :conflict(revision) | :ahead(revision) => body.put_be64(revision)
-    :offer(offer) => {
-      body.extend(offer.ticket.download.encode())
-      body.extend(offer.ticket.stamp)
-      body.put_be32(offer.cascade_size)
-      body.put_be32(offer.patch_size)
-      body.put_be32(offer.exceptions_size)
+    :offer(offer) => offer.write(edit body)
+    :offers(offers) => {
+      for offer in offers { offer.write(edit body) }
     }
     :no_room(needed) => body.put_be32(needed)
     :block(bytes) => body.extend(bytes)

@@ -3,11 +3,11 @@
 import server/rate
 import ./cache
 import ./contents { is_digest_of }
-import ./docks { Dock }
-import ./downloads { is_served }
+import ./docks { Dock, awaits_edition, is_accurate, is_advised, is_fresh, memory_for }
+import ./downloads { is_served, size_of }
 import ./editions { Version }
 import ./passes { Revision, Section, section_count }
-import ./protocol { Holding, Reply }
+import ./protocol { Holding, Offer, Reply }
 import ./state { State }
 
 // ## Beginning an update
@@ -69,4 +69,31 @@ pub fn survey(state: State, dock: Dock, holdings: [Holding; section_count]) -> R
   }
 
   :behind(state.revision, sections)
+}
+
+// ## A dock that has no sections yet
+
+// Offers all 16 at once, so that changes to the list can't make them outgrow the memory partway.
+pub fn start(state: State, dock: Dock, free_memory: u32, goal: Revision) -> Reply
+    uses cache.Cache, rate.Rates, Log {
+  claim if succeeds { result is :ahead(_) | :offers(_) | :no_room(_) | :try_later }
+  claim (succeeds and result is :ahead(_)) == (goal > state.revision)
+
+  // **Memory.** They fit together.
+  claim if succeeds and result is :offers(offers) {
+    offers.size == 16 and offers.sum(offer => memory_for(offer)) <= free_memory
+  }
+
+  claim fails == (rate.spend returned false)
+
+  if goal > state.revision { return :ahead(state.revision) }
+  var offers = List<Offer>(), needed = 0
+  for section in 0..section_count {
+    (version, fresh) =
+      docks.find_fresh(state, dock, :section(u8(section)), goal, free_memory) else return :try_later
+    offers.push(docks.offer_fresh(dock, version, fresh))
+    needed += fresh.memory()
+  }
+
+  if needed <= free_memory { :offers(offers) } else { :no_room(u32(needed)) }
 }

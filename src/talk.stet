@@ -90,6 +90,7 @@ fn handle_datagram(socket: net.Socket, keyring: Keyring, datagram: Datagram) {
 
   // **Addresses.** Tickets are issued and checked with the key of that dock at that address.
   claim before docks.check_in(_, dock, _) { is_source(dock, keyring, datagram) }
+  claim before sections.start(_, dock, _, _) { is_source(dock, keyring, datagram) }
   claim before docks.fetch(_, dock, _, _, _) { is_source(dock, keyring, datagram) }
   claim before docks.confirm(_, dock, _, _) { is_source(dock, keyring, datagram) }
 
@@ -145,7 +146,7 @@ fn respond(received: Envelope, stamper: Stamper) -> Reply {
     return match request {
       :set(seen, changes) => office.set(seen, changes)
       :raise(seen, wanted) => office.raise(seen, wanted)
-      :check_in(_) | :fetch(_, _, _) | :confirm(_, _) | :survey(_) => :forbidden
+      :check_in(_) | :fetch(_, _, _) | :confirm(_, _) | :survey(_) | :start(_, _) => :forbidden
     }
   }
 
@@ -167,6 +168,11 @@ fn respond(received: Envelope, stamper: Stamper) -> Reply {
         warn_of_lost_changes(dock, sections.highest_revision(holdings), revision)
       }
 
+      reply
+    }
+    :start(free_memory, goal) => {
+      reply = sections.start(database.state(), dock, free_memory, goal)
+      if reply is :ahead(revision) { warn_of_lost_changes(dock, goal, revision) }
       reply
     }
     :set(_, _) | :raise(_, _) => :forbidden
