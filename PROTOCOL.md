@@ -75,7 +75,7 @@ A ticket stays good while the list changes, and if the server restarts. It ends 
 ## A dock in sections
 A dock may keep its list in 16 *sections*, so that it only needs room to replace one. A pass's section is `mix(pass) % 16`, with the `mix` that's given below, and it's looked up in that section alone. Each section is a list as above, with its own cascade, exceptions, edition, revision and digest. One with no passes has a cascade too.
 
-An update begins with **SURVEY (0x06),** which has each section's edition, revision and digest, in order. It gets AHEAD if any of those revisions is above the server's, and the dock then changes nothing.
+An update begins with **SURVEY (0x06),** which has each section's edition, revision and digest, in order. It gets AHEAD if any of those revisions is above the server's, and the dock then changes nothing. To save bytes, get the challenge first, by a SURVEY with no body.
 
 | Kind | Reply | Body | Meaning |
 |-|-|-|-|

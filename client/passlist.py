@@ -5,6 +5,7 @@
   passlist.py set HOST:PORT                       send lines such as "1234 blocked" from stdin
   passlist.py raise HOST:PORT REVISION            raise the list's revision, after a restore
   passlist.py update HOST:PORT DOCK MEMORY FILE   bring the list in FILE up to date
+              [--sections]                        and keep it in sections, not whole
   passlist.py lookup FILE PASS...                 answer from FILE, with no network
 
 `set`, `raise` and `update` need the sender's key in PASS_KEY. The office is sender 0.
@@ -19,14 +20,15 @@ import socket
 import struct
 import sys
 import time
-from dataclasses import dataclass
+from dataclasses import dataclass, replace
 
 STATUSES = ["valid", "blocked"]
-SET, CHECK_IN, FETCH, CONFIRM, RAISE = range(1, 6)
+SET, CHECK_IN, FETCH, CONFIRM, RAISE, SURVEY, START = range(1, 8)
 SAVED, CONFLICT, FULL, CURRENT, OFFER, NO_ROOM, BLOCK, ACTIVATE, MISMATCH, GONE = range(0x81, 0x8B)
-AHEAD = 0x8B
+AHEAD, BEHIND, OFFERS = range(0x8B, 0x8E)
 TRY_LATER, BAD_REQUEST, FORBIDDEN, CHALLENGE = range(0xF0, 0xF4)
 CASCADE, PATCH = 0, 1
+SECTIONS = range(16)
 
 
 class Refused(Exception):
@@ -34,6 +36,16 @@ class Refused(Exception):
 
 
 class Damaged(Refused):
+    pass
+
+
+class NoRoom(Refused):
+    def __init__(self, needed):
+        super().__init__(f"no room: it takes {needed} free bytes")
+        self.needed = needed
+
+
+class MustWait(Exception):
     pass
 
 
@@ -164,6 +176,23 @@ def read_passes(data):
     return frozenset(number for (number,) in struct.iter_unpack(">Q", data))
 
 
+def save_file(path, data, mark=b""):
+    """Renaming the file switches to a cascade and its exceptions in one step."""
+    with open(path + ".new", "wb") as file:
+        file.write(mark + hashlib.sha256(mark + data).digest() + data)
+        file.flush()
+        os.fsync(file.fileno())
+    os.replace(path + ".new", path)
+
+
+def load_file(path, mark=b""):
+    with open(path, "rb") as file:
+        head, data = file.read(len(mark) + 32), file.read()
+    if head != mark + hashlib.sha256(mark + data).digest():
+        raise Damaged(f"{path} is damaged")
+    return data
+
+
 @dataclass(frozen=True)
 class PassList:
     edition: int = 0
@@ -195,60 +224,102 @@ class PassList:
         is_held = (matches % 2 == 1) != (number in self.exceptions)
         return self.cascade[0] if is_held else 1 - self.cascade[0]
 
-    def save(self, path):
-        """Renaming the file switches to the cascade and its exceptions in one step."""
-        data = self.numbers() + struct.pack(">I", len(self.cascade))
-        data += self.cascade + self.exception_bytes()
-        with open(path + ".new", "wb") as file:
-            file.write(hashlib.sha256(data).digest() + data)
-            file.flush()
-            os.fsync(file.fileno())
-        os.replace(path + ".new", path)
+    def encode(self):
+        return self.numbers() + struct.pack(">I", len(self.cascade)) + self.cascade + self.exception_bytes()
 
     @staticmethod
-    def load(path):
-        with open(path, "rb") as file:
-            checksum, data = file.read(32), file.read()
-        if checksum != hashlib.sha256(data).digest():
-            raise Damaged(f"{path} is damaged")
+    def decode(data):
         edition, revision, size = struct.unpack_from(">QQI", data)
         return PassList(edition, revision, data[20 : 20 + size], read_passes(data[20 + size :]))
 
+    def save(self, path):
+        save_file(path, self.encode())
 
-def check_in(link, held, memory):
-    """Returns the offer, or None if the list is up to date."""
-    free = struct.pack(">I", max(memory - held.size(), 0))
-    request = free + held.numbers() + held.digest()
-    kind, body = link.call(CHECK_IN, request, CURRENT, OFFER, NO_ROOM, AHEAD)
-    if kind == NO_ROOM:
-        raise Refused(f"no room: it takes {int.from_bytes(body, 'big')} free bytes")
-    if kind == AHEAD:
-        revisions = f"it has revision {held.revision}, and the server has {int.from_bytes(body, 'big')}"
+    @staticmethod
+    def load(path):
+        return PassList.decode(load_file(path))
+
+
+@dataclass(frozen=True)
+class Sections:
+    lists: tuple  # a PassList for each section
+    MARK = b"sections"
+
+    def size(self):
+        return sum(held.size() for held in self.lists)
+
+    def revisions(self):
+        return [held.revision for held in self.lists]
+
+    def status_of(self, number):
+        return self.lists[mix(number) % 16].status_of(number)
+
+    def switched(self, section, new):
+        return Sections(self.lists[:section] + (new,) + self.lists[section + 1 :])
+
+    def save(self, path):
+        parts = [held.encode() for held in self.lists]
+        save_file(path, struct.pack(">16I", *map(len, parts)) + b"".join(parts), Sections.MARK)
+
+    @staticmethod
+    def load(path):
+        data = load_file(path, Sections.MARK)
+        ends = itertools.accumulate(struct.unpack_from(">16I", data), initial=64)
+        return Sections(tuple(PassList.decode(data[a:b]) for a, b in itertools.pairwise(ends)))
+
+
+def load(path):
+    """Reads either sort of list."""
+    try:
+        return Sections.load(path)
+    except Damaged:
+        return PassList.load(path)
+
+
+def ask(link, kind, request, revision, *expected):
+    """Calls the server, and raises any refusal. `revision` is the highest that the request names."""
+    answer, body = link.call(kind, request, NO_ROOM, AHEAD, *expected)
+    if answer == NO_ROOM:
+        raise NoRoom(int.from_bytes(body, "big"))
+    if answer == AHEAD:
+        revisions = f"it has revision {revision}, and the server has {int.from_bytes(body, 'big')}"
         raise Refused(f"the dock is ahead of the server: {revisions}")
-    return body if kind == OFFER else None
+    if answer == TRY_LATER:
+        raise MustWait
+    return body
 
 
-def fetch(link, ticket, part, size, blocks):
+def check_in(link, held, memory, section=None, goal=0, waits=True):
+    """Returns the offer, which is empty if the list is up to date."""
+    request = struct.pack(">I", max(memory - held.size(), 0)) + held.numbers() + held.digest()
+    if section is not None:
+        request += struct.pack(">BQ", section, goal)
+    expected = (CURRENT, OFFER) if waits else (CURRENT, OFFER, TRY_LATER)
+    return ask(link, CHECK_IN, request, max(held.revision, goal), *expected)
+
+
+def fetch(link, ticket, part, size, blocks, suffix):
     """Adds the blocks that are missing from the end of `blocks`, and returns the whole part."""
     while 512 * len(blocks) < size:
-        blocks.append(link.call(FETCH, ticket + struct.pack(">BI", part, len(blocks)), BLOCK)[1])
+        blocks.append(link.call(FETCH, ticket + struct.pack(">BI", part, len(blocks)) + suffix, BLOCK)[1])
     return b"".join(blocks)
 
 
-def update(link, held, memory):
-    """Returns the list to activate, and the size of its download."""
+def download(link, held, next_offer, section=None):
+    """Returns the list or section to activate, and the size of its download."""
+    suffix = b"" if section is None else bytes([section])
     blocks_of, blocks, has_discarded = None, [], False
-    while offer := check_in(link, held, memory):
+    while offer := next_offer():
         ticket = offer[:40]
         edition, revision, cascade_size, patch_size, _ = struct.unpack(">QQ24xIII", offer)
         if blocks_of != (edition, cascade_size):
             blocks_of, blocks = (edition, cascade_size), []
         try:
-            cascade = fetch(link, ticket, CASCADE, cascade_size, blocks)
+            cascade = fetch(link, ticket, CASCADE, cascade_size, blocks, suffix)
             base = PassList(cascade=cascade) if cascade_size else held
-            exceptions = base.exceptions ^ read_passes(fetch(link, ticket, PATCH, patch_size, []))
+            exceptions = base.exceptions ^ read_passes(fetch(link, ticket, PATCH, patch_size, [], suffix))
             staged = PassList(edition, revision, base.cascade, exceptions)
-            link.call(CONFIRM, ticket + staged.digest(), ACTIVATE)
+            link.call(CONFIRM, ticket + staged.digest() + suffix, ACTIVATE)
             return staged, cascade_size + patch_size
         except Unexpected as reply:
             # After a restore, the same ticket may be for other bytes, or fewer.
@@ -259,9 +330,98 @@ def update(link, held, memory):
     return held, 0
 
 
+def update(link, held, memory):
+    """Returns the whole list to activate, and the size of its download."""
+    if isinstance(held, Sections):
+        held, memory = PassList(revision=max(held.revisions())), memory - held.size()
+    return download(link, held, lambda: check_in(link, held, memory))
+
+
+def survey(link, lists):
+    """Returns the update's goal, and the sections that are behind it."""
+    if not link.challenge:
+        link.ask_once(SURVEY, b"")  # This gets the challenge in fewer bytes.
+    request = b"".join(held.numbers() + held.digest() for held in lists)
+    body = ask(link, SURVEY, request, max(held.revision for held in lists), BEHIND)
+    return int.from_bytes(body[:8], "big"), [section for section in SECTIONS if body[8 + section]]
+
+
+def start_sections(link, held, memory):
+    """Returns all 16 sections, to activate in place of a whole list, and their downloads' size."""
+    goal, _ = survey(link, [PassList(revision=held.revision)] * 16)
+    free = max(memory - held.size(), 0)
+    try:
+        body = ask(link, START, struct.pack(">IQ820x", free, goal), goal, OFFERS)
+    except NoRoom as refusal:
+        raise Refused(f"no room: sections 0 to 15 take {refusal.needed} free bytes") from None
+
+    offers = [body[52 * section :][:52] for section in SECTIONS]
+    sizes = [sum(struct.unpack(">40xI4xI", offer)) for offer in offers]
+    lists, fetched = [], 0
+    for section in SECTIONS:
+        # If its ticket ends, a section mustn't take the room that's kept for the others.
+        others, first = sum(sizes) - sizes[section], [offers[section]]
+
+        def next_offer():
+            return first.pop() if first else check_in(link, PassList(), free - others, section, goal)
+
+        try:
+            new, size = download(link, PassList(), next_offer, section)
+        except NoRoom as refusal:
+            raise Refused(f"no room: sections 0 to 15 take {others + refusal.needed} free bytes") from None
+        lists.append(new)
+        sizes[section], fetched = new.size(), fetched + size
+    return Sections(tuple(lists)), fetched
+
+
+def update_sections(link, held, memory, save):
+    """Calls `save` with the sections after each switch. Returns them, their downloads' size, and the
+    free bytes that are needed by each one that had no room."""
+    if isinstance(held, PassList):
+        return *start_sections(link, held, memory), {}
+
+    goal, behind = survey(link, held.lists)
+    for section in set(SECTIONS) - set(behind):
+        held = held.switched(section, replace(held.lists[section], revision=goal))
+
+    fetched, lacking, waits = 0, {}, 0
+    while behind:
+        waiting = []
+        for section in behind:
+            old = held.lists[section]
+            room = memory - held.size() + old.size()
+            try:
+                new, size = download(link, old, lambda: check_in(link, old, room, section, goal, False), section)
+            except MustWait:
+                waiting.append(section)
+            except NoRoom as refusal:
+                lacking[section] = refusal.needed
+            else:
+                held, fetched = held.switched(section, new), fetched + size
+                save(held)
+
+        if waiting:
+            waits += 1
+            if waits == 60:
+                raise Refused("the server didn't answer")
+            time.sleep(link.timeout)
+
+        # A section that has shrunk may have made room for another.
+        fitting = [section for section, needed in lacking.items() if needed <= memory - held.size()]
+        lacking = {section: needed for section, needed in lacking.items() if section not in fitting}
+        behind = waiting + fitting
+    return held, fetched, lacking
+
+
 def main(args):
     def link_as(address, sender):
         return Link(address, sender, bytes.fromhex(os.environ["PASS_KEY"]))
+
+    def load_or_empty(path):
+        try:
+            return load(path)
+        except (FileNotFoundError, Damaged):
+            return PassList()
 
     match args:
         case ["key", sender]:
@@ -273,15 +433,21 @@ def main(args):
         case ["raise", address, revision]:
             print("revision", raise_revision(link_as(address, 0), read_number(revision, 64)))
         case ["update", address, dock, memory, path]:
-            try:
-                held = PassList.load(path)
-            except (FileNotFoundError, Damaged):
-                held = PassList()
+            held = load_or_empty(path)
             new, fetched = update(link_as(address, read_number(dock, 32)), held, read_number(memory, 32))
             new.save(path)
             print(f"edition {new.edition}, revision {new.revision}, fetched {fetched} bytes")
+        case ["update", address, dock, memory, path, "--sections"]:
+            held = load_or_empty(path)
+            link, memory = link_as(address, read_number(dock, 32)), read_number(memory, 32)
+            new, fetched, lacking = update_sections(link, held, memory, lambda new: new.save(path))
+            new.save(path)
+            print(f"revision {min(new.revisions())}, fetched {fetched} bytes")
+            if lacking:
+                needs = (f"section {section} takes {lacking[section]} free bytes" for section in sorted(lacking))
+                raise Refused("no room: " + ", ".join(needs))
         case ["lookup", path, *numbers]:
-            held = PassList.load(path)
+            held = load(path)
             statuses = [held.status_of(read_number(number, 64)) for number in numbers]
             for number, status in zip(numbers, statuses):
                 print(number, STATUSES[status])

@@ -5,25 +5,31 @@ import sys
 
 sys.dont_write_bytecode = True
 sys.path.insert(0, os.path.join(os.path.dirname(__file__), "..", "client"))
-from passlist import PassList, Refused
+from passlist import PassList, Refused, Sections, load
 
-saved = PassList(edition=3, revision=5, cascade=bytes(range(1, 19)), exceptions=frozenset([7, 1002]))
-saved.save("list")
-assert PassList.load("list") == saved
-with open("list", "rb") as file:
-    whole = file.read()
 
-cut = [whole[:size] for size in range(len(whole))]
-grown = [whole + bytes(count) for count in range(1, 17)]
-flipped = [
-    whole[:at] + bytes([whole[at] ^ 1 << bit]) + whole[at + 1 :]
-    for at in range(len(whole))
-    for bit in range(8)
-]
-for damaged in reversed(cut + grown + flipped):
-    with open("list", "wb") as file:
-        file.write(damaged)
-    try:
-        raise AssertionError(f"it took {PassList.load('list')}")
-    except Refused:
-        pass
+def check(saved):
+    saved.save("list")
+    assert load("list") == saved
+    with open("list", "rb") as file:
+        whole = file.read()
+
+    cut = [whole[:size] for size in range(len(whole))]
+    grown = [whole + bytes(count) for count in range(1, 17)]
+    flipped = [
+        whole[:at] + bytes([whole[at] ^ 1 << bit]) + whole[at + 1 :]
+        for at in range(len(whole))
+        for bit in range(8)
+    ]
+    for damaged in reversed(cut + grown + flipped):
+        with open("list", "wb") as file:
+            file.write(damaged)
+        try:
+            raise AssertionError(f"it took {load('list')}")
+        except Refused:
+            pass
+
+
+sample = PassList(edition=3, revision=5, cascade=bytes(range(1, 19)), exceptions=frozenset([7, 1002]))
+check(sample)
+check(Sections((PassList(2, 5, b"\1"),) * 16).switched(3, sample))

@@ -61,6 +61,7 @@ with server():
             ["raise", ADDRESS, word],
             ["update", ADDRESS, word, 4096, "list"],
             ["update", ADDRESS, 7, word, "list"],
+            ["update", ADDRESS, 7, word, "list", "--sections"],
             ["lookup", "list", 1, word],
         ):
             code, text = run(0, *args)
