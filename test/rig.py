@@ -22,7 +22,7 @@ def server():
         process = subprocess.Popen(command, env=settings, stdout=subprocess.PIPE, stderr=log)
     try:
         assert process.stdout.readline().startswith(b"listening")
-        yield
+        yield process
     finally:
         process.kill()
         process.wait()
