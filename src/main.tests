@@ -1110,6 +1110,42 @@ test "whatever happens in between, no request is acted on twice" (events: List<E
   })
 }
 
+test "docks in sections update while the list changes, and their requests can't be played again" {
+  set_time_limit(120s)
+  list = List.filled_by(200_000, i => (u64(i + 1), if (i + 1) % 20 == 0 { blocked } else { valid }))
+  with_sections(list, 100_000, first => {
+    var holders = [first, section_dock(8)]
+    holders[1].start()
+    drawn = List.filled_by(600, i => list[i * 331])
+    changes = drawn.map(((pass, status)) => (pass, 1 - status))
+    began = Clock.monotonic()
+    tasks.all(
+      () => tasks.each(edit holders, (_, holder) => {
+        for i in 1..=20 {
+          wait(began + 3s * i - Clock.monotonic())
+          holder.update()
+          reached = holder.sections.map(held => held.revision).min() else panic("there are 16")
+          expect holder.knows(changes[..Int(reached) - 200_000]) and reached >= 200_000 + 29 * i
+        }
+      }),
+      () => {
+        for i, made in changes {
+          expect office().set(200_000 + u64(i), [made]) == saved(200_001 + u64(i))
+          wait(began + 100ms * (i + 1) - Clock.monotonic())
+        }
+      },
+    )
+
+    for _ in 0..2 {
+      for request in Tap.all() {
+        if request.source == "dock-7" { expect request.play().size <= 46 }
+      }
+
+      restore(back_up())
+    }
+  })
+}
+
 // ## Starting and stopping
 
 test "the server doesn't start with a short secret" {

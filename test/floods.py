@@ -9,7 +9,7 @@ import sys
 sys.dont_write_bytecode = True
 sys.path.insert(0, os.path.join(os.path.dirname(__file__), "..", "client"))
 import passlist
-from passlist import BLOCK, CASCADE, CHALLENGE, CHECK_IN, CONFIRM, FETCH, GONE, OFFER
+from passlist import BLOCK, CASCADE, CHALLENGE, CHECK_IN, CONFIRM, FETCH, GONE, OFFER, OFFERS, START
 
 PORT = int(os.environ["PORT"])
 ADDRESS = f"127.0.0.1:{PORT}"
@@ -63,5 +63,12 @@ try:
     elsewhere.call(FETCH, offer[:40] + struct.pack(">BI", CASCADE, 0), GONE)
     elsewhere.call(CONFIRM, offer[:40] + held.digest(), GONE)
     assert passlist.update(elsewhere, passlist.PassList(), MEMORY)[0].revision == held.revision
+
+    # Nor is a section's, and nor is it good for another dock.
+    _, offers = dock.call(START, struct.pack(">IQ820x", MEMORY, held.revision), OFFERS)
+    first_block = offers[:40] + struct.pack(">BIB", CASCADE, 0, 0)
+    dock.call(FETCH, first_block, BLOCK)
+    elsewhere.call(FETCH, first_block, GONE)
+    passlist.Link(ADDRESS, 8, passlist.derive_key(SECRET, 8)).call(FETCH, first_block, GONE)
 finally:
     server.kill()

@@ -84,6 +84,18 @@ class LosesEveryOtherReply(Tap):
         return reply if len(self.received) % 2 == 0 else b""
 
 
+class MovesAfterFive(Tap):
+    """Takes another address once five sections are confirmed."""
+
+    has_moved = False
+
+    def send(self, data):
+        if sum(reply[1] == passlist.ACTIVATE for reply in self.received) == 5 and not self.has_moved:
+            move(self)
+            self.has_moved = True
+        super().send(data)
+
+
 class KeepsRequests(Tap):
     """Lets the dock get its challenge, and keeps all else from the server."""
 
@@ -111,6 +123,13 @@ with running:
     dock.socket = LosesEveryOtherReply(dock.socket)
     dock.socket.inner.settimeout(0.02)
     assert passlist.update(dock, PassList(), MEMORY)[0] == rebuilt
+
+    # A dock that's starting on sections needs no more memory for having lost its tickets.
+    sections, _ = passlist.start_sections(link(7), PassList(), 2 * len(rebuilt.cascade))
+    dock = link(7)
+    dock.socket = MovesAfterFive(dock.socket)
+    assert passlist.start_sections(dock, PassList(), sections.size()) == (sections, sections.size())
+    assert dock.socket.has_moved
 
     # Check-ins that never arrived are played later, each after a change, to use up its limit of work.
     dock = link(8)
