@@ -93,7 +93,7 @@ spec fn is_well_off(state: State, request: CheckIn, memory: Int) -> Bool {
 
 // Whether the version's exceptions call for a new edition, and the dock has room for a cascade but
 // not for that version in every share.
-spec fn is_worth_waiting(state: State, free_memory: u32, version: Version) -> Bool {
+pub spec fn is_worth_waiting(state: State, free_memory: u32, version: Version) -> Bool {
   edition = state.edition_of(version) else return false
   not edition.is_short(version.scope, state.exceptions_in(version).size)
     and edition.cascade.bytes.size <= free_memory < shares(version.scope) * size_of(state, version)
@@ -103,7 +103,7 @@ spec fn is_worth_waiting(state: State, free_memory: u32, version: Version) -> Bo
 // about to be replaced. So the next edition ends the wait, however the list changes.
 pub spec fn awaits_edition(state: State, scope: Scope, goal: Revision, free_memory: u32) -> Bool {
   newest = state.newest_version(scope) else return true
-  newest.edition < goal
+  not (goal <= newest.edition <= state.revision)
     and (not is_served(state, newest) or is_worth_waiting(state, free_memory, newest))
 }
 
@@ -200,8 +200,31 @@ pub fn check_in(state: State, dock: Dock, request: CheckIn) -> Reply
 
 // A dock whose copy is damaged, or whose edition has been given up, counts as holding nothing.
 pub fn recognize(state: State, dock: Dock, version: Version, digest: Digest) -> Frozen<Contents>? {
+  claim if succeeds and result is some(found) {
+    found.version == version and is_served(state, version)
+  }
+
+  claim if succeeds and cache.is_no_newer_than(state) {
+    (result is not none) == is_digest_of(state, version, digest)
+      and if result is some(found) { found.are_in(state) }
+  }
+
+  claim fails == (rate.spend returned false)
+
   held = try cache.find(state, version, dock.number)
   if held.has_digest(digest) { held } else { none }
+}
+
+// Whether no other version of that edition that has reached the goal is smaller.
+pub spec fn is_best(state: State, goal: Revision, version: Version) -> Bool {
+  version.edition < goal or state.exceptions_in(version).size == 0
+}
+
+pub spec fn describes(state: State, version: Version, fresh: plan.Fresh) -> Bool {
+  edition = state.edition_of(version) else return false
+  fresh.cascade_size == edition.cascade.bytes.size
+    and fresh.exceptions_size == 8 * state.exceptions_in(version).size
+    and fresh.is_short == edition.is_short(version.scope, state.exceptions_in(version).size)
 }
 
 // The newest edition, at the goal or later. Returns none if the dock has to wait for the next.
@@ -212,12 +235,29 @@ pub fn find_fresh(
   goal: Revision,
   free_memory: u32,
 ) -> (Version, plan.Fresh)? {
+  proved require goal <= state.revision
+  claim if succeeds and result is some((version, _)) {
+    version.scope == scope and is_fresh(state, scope, goal, version)
+  }
+
+  claim if succeeds and cache.is_no_newer_than(state) {
+    match result {
+      none => awaits_edition(state, scope, goal, free_memory)
+      some((version, fresh)) => is_best(state, goal, version)
+        and describes(state, version, fresh)
+        and not is_worth_waiting(state, free_memory, version)
+    }
+  }
+
+  claim fails == (rate.spend returned false)
+
   // There's no version to offer until the first edition is built, or just after a flood of changes.
   var version = try state.newest_version(scope)
 
   // Otherwise a list that changes quickly could make every edition's exceptions long in turn.
   if version.edition >= goal { version.revision = version.edition }
 
+  proof downloads.editions_begin_without_exceptions(state, version)
   newest = try cache.find(state, version, dock.number)
   edition = state.edition_of(version) else panic("that version was just found")
   fresh = plan.Fresh {

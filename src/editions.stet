@@ -33,5 +33,8 @@ pub fn Edition.is_short(self, scope: Scope, exception_count: Size) -> Bool {
   }
 }
 
+// An edition that's yet to be saved.
+pub data Built { scope: Scope, edition: Frozen<Edition> }
+
 // What a dock can hold: an edition, and the exceptions that bring it up to a revision.
 pub data Version { scope: Scope = :whole, edition: Revision, revision: Revision }

@@ -87,6 +87,17 @@ pub spec fn differences(held: [Pass], wanted: [Pass]) -> [Pass] {
   passes_below(1 << 64, pass => held.has(pass) != wanted.has(pass))
 }
 
+pub proof fn no_differences(held: [Pass], wanted: [Pass]) {
+  require is_rising(held), is_rising(wanted)
+  claim (differences(held, wanted).size == 0) == (held == wanted)
+
+  if differences(held, wanted).first() is some(pass) {
+    prove held.has(pass) != wanted.has(pass)
+  } else {
+    same_members(held, wanted)
+  }
+}
+
 // The passes that are in one list but not the other. A dock that has `held` gets `wanted` by adding
 // each of them that it lacks, and removing each that it has.
 pub fn patch(held: [Pass], wanted: [Pass]) -> List<Pass> {

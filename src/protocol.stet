@@ -113,11 +113,17 @@ fn read_check_in(edit fields: cursor.Cursor) -> CheckIn {
 }
 
 fn read_holdings(edit fields: cursor.Cursor) -> [Holding; section_count] {
+  claim if succeeds { fields.rest.size == (old fields.rest).size - 16 * 48 }
+
   var holdings = [Holding { edition: 0, revision: 0, digest: [0; 32] }; section_count]
-  for edit holding in holdings {
-    holding.edition = fields.be64()
-    holding.revision = fields.be64()
-    holding.digest = read_array(edit fields)
+  for at in 0..section_count {
+    invariant fields.rest.size == (old fields.rest).size - at * 48
+
+    holdings[at] = Holding {
+      edition: fields.be64(),
+      revision: fields.be64(),
+      digest: read_array(edit fields),
+    }
   }
 
   holdings
@@ -148,8 +154,10 @@ fn read_part(edit fields: cursor.Cursor) -> Part {
 }
 
 fn read_array<n>(edit fields: cursor.Cursor) -> [u8; n] {
+  claim if succeeds { fields.rest.size == (old fields.rest).size - n }
+
   var bytes = [u8(0); n]
-  for edit byte in bytes { byte = fields.u8() }
+  for at in 0..n { bytes[at] = fields.u8() }
 
   bytes
 }

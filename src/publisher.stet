@@ -5,15 +5,13 @@ import tasks
 import server/rules
 import server/saved_state
 import ./cascade
-import ./editions { Edition }
+import ./editions { Built, Edition }
 import ./passes { Pass, Revision, Scope, all_scopes }
 import ./state { State, database, max_backlog }
 
 const check_interval = 5s
 
 data Snapshot { revision: Revision, due: List<Scope>, valid: List<Pass>, blocked: List<Pass> }
-
-data Built { scope: Scope, edition: Frozen<Edition> }
 
 // Runs until it's canceled.
 pub fn run() {
@@ -76,9 +74,7 @@ fn publish_if_due() {
   }
 
   (built_at, editions) = build_if_due(database.state(), u32(Random.below(1 << 32))) else return
-  database.change(rules.no_caller(), (state, _) => {
-    for built in editions { state.publish(built.scope, built_at, built.edition) }
-  })
+  database.change(rules.no_caller(), (state, _) => state.publish_all(built_at, editions))
 
   for built in editions {
     size = built.edition.cascade.bytes.size

@@ -19,7 +19,6 @@ test "a list that has only a whole edition gets its sections at the same revisio
 
   (built_at, editions) = build_if_due(state, 0) else panic("the sections are due")
   expect built_at == 1 and editions.map(built => built.scope) == all_scopes()[1..]
-  for built in editions { state.publish(built.scope, built_at, built.edition) }
-
+  state.publish_all(built_at, editions)
   expect build_if_due(state, 0) is none
 }

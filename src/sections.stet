@@ -6,6 +6,7 @@ import ./contents { is_digest_of }
 import ./docks { Dock, awaits_edition, is_accurate, is_advised, is_fresh, memory_for }
 import ./downloads { is_served, size_of }
 import ./editions { Version }
+import ./exceptions
 import ./passes { Revision, Section, section_count }
 import ./protocol { Holding, Offer, Reply }
 import ./state { State }
@@ -39,6 +40,7 @@ fn is_behind(state: State, dock: Dock, section: Section, holding: Holding) -> Bo
   if docks.recognize(state, dock, held, holding.digest) is none { return true }
   now = Version { ..held, revision: state.revision }
   patch = cache.find_patch(state, held, now, dock.number) else return true
+  proof exceptions.no_differences(state.exceptions_in(held), state.exceptions_in(now))
   not patch.bytes.is_empty()
 }
 
@@ -52,8 +54,7 @@ pub fn survey(state: State, dock: Dock, holdings: [Holding; section_count]) -> R
     result is :ahead(revision) | :behind(revision, _) and revision == state.revision
   }
 
-  // **Left alone.** A section takes the goal as its revision exactly when it's already right for
-  // it.
+  // **Left alone.** A section is told to take the goal as its revision exactly when that's true.
   claim if succeeds and cache.is_no_newer_than(state) and result is :behind(_, sections) {
     every section: Section {
       sections[section] != is_up_to_date(state, section, holdings[section])

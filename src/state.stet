@@ -3,7 +3,7 @@ part history
 
 import server/saved_state
 import server/store
-import ./editions { Edition, Version }
+import ./editions { Built, Edition, Version }
 import ./exceptions { corrected_status, latest_status }
 import ./passes { Change, Pass, Revision, Scope, Section, Status }
 
@@ -230,7 +230,10 @@ fn State.put_edition(edit self, scope: Scope, built_at: Revision, take edition: 
 fn State.all_editions(self) -> List<Revision> {
   claim every built_at: Revision { result.has(built_at) == @has_any_edition(built_at) }
 
-  @editions.all().keys() + @section_editions.all().keys().map(key => key.1)
+  keys = @section_editions.all().keys()
+  prove every key in keys { @has_edition(:section(key.0), key.1) }
+  prove every built_at in @editions.all().keys() { @has_edition(:whole, built_at) }
+  @editions.all().keys() + keys.map(key => key.1)
 }
 
 // `edition` was built from the list at `built_at`, which may have changed since.
@@ -276,6 +279,20 @@ pub fn State.publish(edit self, scope: Scope, built_at: Revision, take edition: 
   // The passes are as they were, so it's the editions and the journal that have to follow.
   prove @keeps_editions_of(old self)
   prove @keeps_journal_of(old self)
+}
+
+pub fn State.publish_all(edit self, built_at: Revision, editions: [Built]) {
+  claim if (old self).is_valid() { @is_valid() and @follows(old self) }
+
+  for built in editions {
+    invariant if (old self).is_valid() { @is_valid() and @follows(old self) }
+
+    spec before = self
+    @publish(built.scope, built_at, built.edition)
+    prove if (old self).is_valid() { @follows(old self) } by {
+      following_carries_on(old self, before, self)
+    }
+  }
 }
 
 // The scope's newest edition, brought up to date.
