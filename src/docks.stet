@@ -91,11 +91,23 @@ spec fn is_well_off(state: State, request: CheckIn, memory: Int) -> Bool {
     and is_advised(state, request.held.scope, memory)
 }
 
+// NOTES.md's rule for when exceptions are long.
+spec fn has_long_exceptions(state: State, version: Version) -> Bool {
+  edition = state.edition_of(version) else return false
+  count = state.exceptions_in(version).size
+  size = edition.cascade.bytes.size
+  if version.scope is :whole {
+    count > 64 and 32 * count > size
+  } else {
+    6 * (8 * count - 224) > size
+  }
+}
+
 // Whether the version's exceptions call for a new edition, and the dock has room for a cascade but
 // not for that version in every share.
 pub spec fn is_worth_waiting(state: State, free_memory: u32, version: Version) -> Bool {
   edition = state.edition_of(version) else return false
-  not edition.is_short(version.scope, state.exceptions_in(version).size)
+  has_long_exceptions(state, version)
     and edition.cascade.bytes.size <= free_memory < shares(version.scope) * size_of(state, version)
 }
 
@@ -224,7 +236,7 @@ pub spec fn describes(state: State, version: Version, fresh: plan.Fresh) -> Bool
   edition = state.edition_of(version) else return false
   fresh.cascade_size == edition.cascade.bytes.size
     and fresh.exceptions_size == 8 * state.exceptions_in(version).size
-    and fresh.is_short == edition.is_short(version.scope, state.exceptions_in(version).size)
+    and fresh.is_short != has_long_exceptions(state, version)
 }
 
 // The newest edition, at the goal or later. Returns none if the dock has to wait for the next.

@@ -74,6 +74,70 @@ pub fn survey(state: State, dock: Dock, holdings: [Holding; section_count]) -> R
 
 // ## A dock that has no sections yet
 
+// Whether the offer is of the section's newest edition, gives its real sizes, and has a good
+// ticket.
+spec fn is_first_offer(
+  state: State,
+  dock: Dock,
+  section: Section,
+  goal: Revision,
+  offer: Offer,
+) -> Bool {
+  offer.ticket.download.held is none
+    and is_fresh(state, :section(section), goal, offer.ticket.download.version)
+    and is_accurate(state, offer)
+    and dock.stamper.has_stamped(offer.ticket)
+}
+
+spec fn are_fresh(state: State, goal: Revision, versions: [Version; 16]) -> Bool {
+  every section: Section { is_fresh(state, :section(section), goal, versions[section]) }
+}
+
+spec fn is_advised_for_all(state: State, memory: Int) -> Bool {
+  every section: Section { is_advised(state, :section(section), memory) }
+}
+
+// Returns none if the dock has to wait for the section's next edition.
+fn first_offer(
+  state: State,
+  dock: Dock,
+  section: Section,
+  goal: Revision,
+  free_memory: u32,
+) -> Offer? {
+  proved require goal <= state.revision
+  claim if succeeds and result is some(offer) { offer.ticket.download.held is none }
+  claim if succeeds and cache.is_no_newer_than(state) {
+    match result {
+      none => awaits_edition(state, :section(section), goal, free_memory)
+      some(offer) => is_first_offer(state, dock, section, goal, offer)
+    }
+  }
+
+  // No other version that would do is smaller.
+  claim if succeeds and cache.is_no_newer_than(state) and result is some(offer) {
+    every version: Version {
+      if is_fresh(state, :section(section), goal, version) {
+        memory_for(offer) <= size_of(state, version)
+      }
+    }
+  }
+
+  claim if succeeds and cache.is_no_newer_than(state) and result is some(offer) {
+    every memory: Int {
+      if is_advised_for_all(state, memory)
+          and (memory == free_memory or memory_for(offer) <= free_memory <= memory) {
+        17 * memory_for(offer) <= memory
+      }
+    }
+  }
+
+  claim fails == (rate.spend returned false)
+
+  (version, fresh) = try docks.find_fresh(state, dock, :section(section), goal, free_memory)
+  docks.offer_fresh(dock, version, fresh)
+}
+
 // Offers all 16 at once, so that changes to the list can't make them outgrow the memory partway.
 pub fn start(state: State, dock: Dock, free_memory: u32, goal: Revision) -> Reply
     uses cache.Cache, rate.Rates, Log {
@@ -85,16 +149,65 @@ pub fn start(state: State, dock: Dock, free_memory: u32, goal: Revision) -> Repl
     offers.size == 16 and offers.sum(offer => memory_for(offer)) <= free_memory
   }
 
+  claim if succeeds and cache.is_no_newer_than(state) and result is :offers(offers) {
+    every section: Section { is_first_offer(state, dock, section, goal, offers[section]) }
+  }
+
+  // **No dead ends.** An empty dock with the memory that's advised isn't refused, and none of the
+  // sections that such a dock is offered takes more than a 17th.
+  claim if succeeds and cache.is_no_newer_than(state) and is_advised_for_all(state, free_memory) {
+    result is not :no_room(_)
+  }
+
+  claim if succeeds and cache.is_no_newer_than(state) and result is :offers(offers) {
+    every memory: Int {
+      if memory >= free_memory and is_advised_for_all(state, memory) {
+        every offer in offers { 17 * memory_for(offer) <= memory }
+      }
+    }
+  }
+
+  // **Refusals.** It's turned away only if no 16 would fit, or a section awaits its next edition.
+  claim if succeeds and cache.is_no_newer_than(state) and result is :no_room(_) {
+    every versions: [Version; 16] {
+      if are_fresh(state, goal, versions) {
+        versions.sum(version => size_of(state, version)) > free_memory
+      }
+    }
+  }
+
+  claim if succeeds and cache.is_no_newer_than(state) and result is :try_later {
+    any section: Section { awaits_edition(state, :section(section), goal, free_memory) }
+  }
+
   claim fails == (rate.spend returned false)
 
   if goal > state.revision { return :ahead(state.revision) }
   var offers = List<Offer>(), needed = 0
   for section in 0..section_count {
-    (version, fresh) =
-      docks.find_fresh(state, dock, :section(u8(section)), goal, free_memory) else return :try_later
-    offers.push(docks.offer_fresh(dock, version, fresh))
-    needed += fresh.memory()
+    invariant if cache.is_no_newer_than(state) and is_advised_for_all(state, free_memory) {
+      17 * needed <= section * free_memory
+    }
+
+    invariant if cache.is_no_newer_than(state) {
+      every versions: [Version; 16] {
+        if are_fresh(state, goal, versions) {
+          needed <= versions[..section].sum(version => size_of(state, version))
+        }
+      }
+    }
+
+    offer = first_offer(state, dock, u8(section), goal, free_memory) else return :try_later
+    needed += Int(offer.cascade_size) + offer.exceptions_size
+    offers.push(offer)
   }
 
   if needed <= free_memory { :offers(offers) } else { :no_room(u32(needed)) }
+}
+
+// **Rule 12.** `start` and `check_in` keep each section within a 17th of the memory that's advised.
+// So a 17th is always free, which is what `check_in` needs in order never to say NO_ROOM.
+pub proof fn a_share_stays_free(sizes: [Int], memory: Int) {
+  require sizes.size == 16, every size in sizes { 17 * size <= memory }
+  claim memory <= 17 * (memory - sizes.sum())
 }
