@@ -70,7 +70,7 @@ pub spec fn is_accurate(state: State, offer: Offer) -> Bool {
     and offer.exceptions_size == 8 * state.exceptions_in(download.version).size
 }
 
-// A dock needs room for the lists that it holds, and for one more.
+// A dock's memory has a share for each list that it holds, and one for a download.
 spec fn shares(scope: Scope) -> Int {
   if scope is :whole { 2 } else { 17 }
 }
@@ -227,8 +227,8 @@ pub fn recognize(state: State, dock: Dock, version: Version, digest: Digest) -> 
   if held.has_digest(digest) { held } else { none }
 }
 
-// Whether no other version of that edition that has reached the goal is smaller.
-pub spec fn is_best(state: State, goal: Revision, version: Version) -> Bool {
+// Whether it's the smallest version of its edition that has reached the goal.
+pub spec fn is_smallest(state: State, goal: Revision, version: Version) -> Bool {
   version.edition < goal or state.exceptions_in(version).size == 0
 }
 
@@ -255,7 +255,7 @@ pub fn find_fresh(
   claim if succeeds and cache.is_no_newer_than(state) {
     match result {
       none => awaits_edition(state, scope, goal, free_memory)
-      some((version, fresh)) => is_best(state, goal, version)
+      some((version, fresh)) => is_smallest(state, goal, version)
         and describes(state, version, fresh)
         and not is_worth_waiting(state, free_memory, version)
     }

@@ -91,11 +91,7 @@ pub proof fn no_differences(held: [Pass], wanted: [Pass]) {
   require is_rising(held), is_rising(wanted)
   claim (differences(held, wanted).size == 0) == (held == wanted)
 
-  if differences(held, wanted).first() is some(pass) {
-    prove held.has(pass) != wanted.has(pass)
-  } else {
-    same_members(held, wanted)
-  }
+  if differences(held, wanted).first() is none { same_members(held, wanted) }
 }
 
 // The passes that are in one list but not the other. A dock that has `held` gets `wanted` by adding
