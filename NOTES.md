@@ -45,10 +45,11 @@ None.
 ### Sections
 The rules above hold for each section as they do for the whole list, apart from these.
 - The *memory advised* is 20 times the largest cascade of any section that the dock holds or may be offered, plus 4,000 bytes.
-- Each section has its own editions, so changes in one don't make docks fetch the others again. The whole list's are built no sooner for them.
+- Each section has its own editions, so changes in one don't make docks fetch the others again. The whole list's are built no sooner for them, and all that are due are built together.
 - A section's exceptions are *long* once they take more than 224 bytes plus a sixth of its cascade. It gets a new edition when they're halfway there, so docks seldom have to wait.
 - While the newest edition's exceptions are long, a dock needn't wait if it has 17 times that cascade and those exceptions free.
 - An update's *goal* is the list's revision when it began. An edition that was built at the goal or later is offered with no exceptions, so a dock waits for at most one edition of each section.
 - A section whose exceptions are the same at the goal takes that revision with no download.
 - The sample dock goes on with the other sections while one has to wait or has no room. It asks again for one that had no room if another has since freed some memory.
+- If a section had no room, the sample dock still prints the lowest of its sections' revisions, and then names that section.
 - The sample dock's file has one checksum, so damage to it costs all 16 sections.

@@ -22,7 +22,39 @@ When a pass is blocked, the dock fetches just 8 bytes.
     PASS_KEY=$dock_key client/passlist.py update 127.0.0.1:7000 7 4096 tmp/dock.list
     client/passlist.py lookup tmp/dock.list 1001 1002 1003
 
-Give a dock two and a half times the size of the largest cascade that you expect, plus 1 KB, so that it can fetch a new one while it uses the old. With ten million passes, the server took about 300 MB, and 8 seconds to start. Allow it 100 bytes more for each dock.
+With `--sections`, the dock keeps its list in 16 sections, and renews one at a time. Without it, the list is whole again.
+
+    PASS_KEY=$dock_key client/passlist.py update 127.0.0.1:7000 7 4096 tmp/dock.list --sections
+
+With ten million passes, the server took about 300 MB, and 8 seconds to start. Allow it 100 bytes more for each dock.
+
+A data folder from before there were sections gets them within seconds of the start. The older program won't open it after that, so make a backup first.
+
+## Whole, or in sections?
+**Sections need about half the memory, and a whole list about half the traffic.** A dock answers from its old list while it fetches a new one, so it needs room for all of itself again, or for one section again. Go by the largest cascade that you ever expect:
+
+- **Whole:** two and a half times the cascade, plus 1 KB.
+- **In sections:** 20 times the largest section's cascade, plus 4 KB. The server's log gives each one's size.
+
+These were measured with the sample dock, and one pass in 20 blocked. Sizes are in bytes, and traffic is that of both ways, without the UDP and IP headers or requests that were told to try later.
+
+| | A million passes, whole | In sections | Ten million, whole | In sections |
+|-|-:|-:|-:|-:|
+| The list, at first | 65,100 | 67,300 | 648,000 | 651,400 |
+| Largest cascade, by the last day | 74,500 | 4,900 | 678,400 | 42,800 |
+| **Memory advised** for that | **187,000** | **102,000** | **1,697,000** | **860,000** |
+| Most memory that was needed | 165,200 | 95,500 | 1,512,800 | 819,200 |
+| First download | 81,100 | 90,200 | 801,700 | 812,900 |
+| An update with no change | 272 | 960 | 272 | 960 |
+| An update with one change | 617 | 1,444 | 617 | 1,444 |
+| **A day's update,** on average | **8,700** | **19,900** | **78,500** | **132,000** |
+| Its exchanges | 16 | 66 | 127 | 237 |
+
+The million had 120 days, each of which blocked 125 passes, unblocked 50 and issued 250. The ten million had 40, each of which blocked 1,250 and unblocked 500.
+
+Choose a whole list if the dock has the memory, or if the list is short, since sections save nothing until its cascade is over about 4 KB. They also cost the server more: 48 ms against 6 ms for an update that found nothing in its cache, 60,000 single changes after an edition.
+
+Changing sorts takes room for both lists at once. A dock that lacks it keeps what it has, and can only change by deleting its list and starting empty.
 
 ## Restoring a backup
 To make a backup, stop the server and copy its data folder. A server that's restored from one has lost the later changes. A dock that has a higher revision than the server is told that it's ahead, and keeps its list. The log names one such dock a minute.
@@ -41,18 +73,19 @@ To make a backup, stop the server and copy its data folder. A server that's rest
 If there's no backup, start on an empty folder without DATA_THERE=1, and send the whole list in step 3. A restore needs no new secret, since requests from before a start no longer work.
 
 ## What's proved
-The numbers are those of the rules in NOTES.md. Each proof is about calls that return, and none is about the layout of the datagrams' bodies, which is only tested.
+The numbers are those of the rules in NOTES.md. Each proof is about calls that return, and none is about the layout of the datagrams' bodies, which is only tested. What's said of a list holds for each section too, and for the passes in it. Which section a pass is in, and all that the sample dock does, are only tested.
 
 - **An edition has no mistakes (1).** It's saved under the revision that it was built from, and its bytes give the right answer for every pass that had been issued then. That a build succeeds, that one is begun when it's due, and that PROTOCOL.md's lookup agrees with the server's, are only tested.
-- **With its exceptions, it's right for every pass at their revision (2),** whatever has changed or been published since. The office's changes give the passes their statuses, the journal records the same ones, and the exceptions come from just those. A patch turns one list of exceptions into exactly the other.
-- **A dock is told to activate exactly when it shows a good ticket and the digest of that ticket's version (3).** It's told CURRENT exactly when it shows the digest of a version at the present revision. A digest covers every byte of the cascade and the exceptions. That no other list has the same one relies on SHA-256.
-- **An offer fits (4).** Its sizes are those of the real download, which needs no more memory than the dock said was free. Its ticket gets exactly that download's blocks, and those don't change for as long as its edition is kept.
-- **A dock with the memory advised above never runs out.** While at least half of it is free, the dock isn't told NO_ROOM, and any list that it's offered leaves half free again. It may be told to wait for the next edition.
-- **A dock is turned away only for a reason.** It gets NO_ROOM only if neither the newest edition nor a patch would fit. A check-in gets TRY_LATER only if there's no edition that's recent enough, the dock is over its limit of work, or it's to wait for the next edition as NOTES.md says. The choice between two downloads that both fit, when exceptions count as long, and how long an edition is kept, are only tested.
+- **With its exceptions, it's right for every pass at their revision (2, 10),** whatever has changed or been published since. The office's changes give the passes their statuses, the journal records the same ones, and the exceptions come from just those. A patch turns one list of exceptions into exactly the other.
+- **A dock is told to activate exactly when it shows a good ticket and the digest of that ticket's version (3).** It's told CURRENT exactly when it shows the digest of a version at the present revision, or for a section, at its goal or later. A digest covers every byte of the cascade and the exceptions. That no other list has the same one relies on SHA-256.
+- **A section is left alone only if it's right (10).** A survey passes it exactly when its digest is right, and its edition needs the same exceptions at the goal. Any offer for it is of the goal or later.
+- **An offer fits (4, 11).** Its sizes are those of the real download, which needs no more memory than the dock said was free. A dock's first 16 sections fit together. Its ticket gets exactly that download's blocks, and those don't change for as long as its edition is kept.
+- **A dock with the memory advised above never runs out (12).** While at least half of it is free, a dock with a whole list isn't told NO_ROOM, and any list that it's offered leaves half free again. For sections, it's a 17th that has to be free. None that it's offered takes more than a 17th, so that much stays free, and an empty dock can always start. Either may be told to wait for the next edition.
+- **A dock is turned away only for a reason.** It gets NO_ROOM only if neither the newest edition nor a patch would fit, or for START, the 16 newest editions. A check-in or START gets TRY_LATER only if there's no edition that's recent enough, the dock is over its limit of work, or it's to wait for the next edition as NOTES.md says. It never waits for an edition once there's one from its goal or later. That an update therefore finishes, how many exchanges it takes, the choice between two downloads that both fit, and how long an edition is kept, are only tested.
 - **SAVED means that the request's changes were applied, and that the store reported them synced (5).** A request that names any revision but the present one changes nothing, and each one with changes that is applied raises the revision. That the store keeps them through a crash is only tested here.
 - **The list is changed only for a datagram that's signed with the office's key (6),** and one that isn't signed with its sender's key gets no reply. That nobody can sign without the key relies on HMAC.
 - **A request gets at most one reply, which goes to its source, and is no longer than itself unless it's a block (6).** A block takes a ticket that was stamped with the key for that dock at that IP address.
-- **A dock isn't moved back (7).** It's told AHEAD exactly when its revision is higher than the server's, and no offer is of a lower revision than the one that it stated. The log line is only tested.
+- **A dock isn't moved back (7).** It's told AHEAD exactly when a revision or a goal in its request is higher than the server's, and no offer is of a lower revision than it stated. A survey's goal is at least as high as every section. The log line is only tested.
 - **A raise changes nothing but the revision (8),** so rule 2 holds across it. It gets BAD_REQUEST exactly when PROTOCOL.md says, and SAVED only for the revision that was asked for, once that's synced. That an empty list still gets no edition is only tested.
 - **A request is acted on at most once (9).** Before it can draw a block, change the list or use a dock's allowance, it needs this run's challenge for its address and port, and a count that its sender hasn't used. Unless it's a FETCH, that count is above all the earlier ones. That another run, address or port has another challenge relies on a random seed and SHA-256, and is only tested.
 - **Neither copies nor other docks can take a sender's turn (9).** Only its own new requests move its count on. One with the right challenge and the next count is taken as new, unless its tag begins with the same 8 bytes as the last one's. That a FETCH may be late, and that a count may skip, are only tested.
@@ -67,6 +100,6 @@ The numbers are those of the rules in NOTES.md. Each proof is about calls that r
 ## What's checked or tested
 Every change is also checked before it's saved, so that the revision never goes back and an edition is never altered. A new edition is checked to be newer than the rest, and one that's read from the disk is checked against its hash.
 
-The rest is tested. src/main.tests runs the real server on a simulated network and disk, with crashes, power failures, restores, recorded requests and several clients at once. It also looks for the secret in the replies, the log and the disk. The scripts in test/ run the built server against the Python client, with a million passes, a lossy link, too little memory, a damaged list, mistyped input, a second address, a restore, interrupted downloads and 210,000 recorded requests. Those in slow/ do so with ten million passes, and with many more changes.
+The rest is tested. src/main.tests runs the real server on a simulated network and disk, with crashes, power failures, restores, recorded requests and several clients at once. It also looks for the secret in the replies, the log and the disk. The scripts in test/ run the built server against the Python client, with a million passes, a lossy link, too little memory, a damaged list, mistyped input, a second address, a restore, interrupted downloads, both sorts of list, an older data folder and 210,000 recorded requests. Those in slow/ do so with ten million passes, and with many more changes.
 
 Stet marks its SHA-256 as experimental, since no cryptographer has reviewed it. The Python client checks it against another implementation.

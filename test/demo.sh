@@ -14,13 +14,15 @@ server=$!
 trap 'kill $server' EXIT
 
 office() { PASS_KEY=$("$client" key 0) "$client" set "$address"; }
-dock() { PASS_KEY=$("$client" key 7) "$client" update "$address" 7 "$1" dock.list; }
+dock() { PASS_KEY=$("$client" key 7) "$client" update "$address" 7 "$1" dock.list $2; }
 
 expect "$(printf '1001 valid\n1002 valid\n1003 blocked\n' | office)" "revision 3"
 expect "$(dock 10 2>&1 | cut -d: -f1)" "no room"
 expect "$(dock 4096 | cut -d, -f1-2)" "edition 3, revision 3"
 expect "$(echo '1002 blocked' | office)" "revision 4"
 expect "$(dock 4096)" "edition 3, revision 4, fetched 8 bytes"
+expect "$("$client" lookup dock.list 1001 1002 1003 | paste -sd " ")" "1001 valid 1002 blocked 1003 blocked"
+expect "$(dock 4096 --sections | cut -d, -f1)" "revision 4"
 expect "$("$client" lookup dock.list 1001 1002 1003 | paste -sd " ")" "1001 valid 1002 blocked 1003 blocked"
 
 # A list that has lost its last exception, or everything, gives no answer and is fetched again.
