@@ -31,7 +31,7 @@ With ten million passes, the server took about 300 MB, and 8 seconds to start. A
 A data folder from before there were sections gets them within seconds of the start. The older program won't open it after that, so make a backup first.
 
 ## Whole, or in sections?
-**Sections need about half the memory, and a whole list about half the traffic.** A dock answers from its old list while it fetches a new one, so it needs room for all of itself again, or for one section again. Go by the largest cascade that you ever expect:
+**Sections need about half the memory, and a whole list about half the traffic.** A dock answers from its old list while it fetches a new one, so it needs room for a second whole list, or for just a 17th section. Go by the largest cascade that you ever expect:
 
 - **Whole:** two and a half times the cascade, plus 1 KB.
 - **In sections:** 20 times the largest section's cascade, plus 4 KB. The server's log gives each one's size.
