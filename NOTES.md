@@ -1,7 +1,7 @@
 # Notes
 
 ## Open questions
-None.
+- **Should a suspension be able to lift a block that had no end?** For now the office's last line for a pass wins. So `7 blocked` followed by `7 blocked until T` makes 7 valid at T, even if it was blocked for being stolen. The other way round, 7 stays blocked for good.
 
 ## What must always hold
 1. A complete edition gives the right answer for every pass that had been issued when it was built.
@@ -9,13 +9,15 @@ None.
 3. A dock is never told to activate mixed or incomplete layers.
 4. A download that won't fit the dock's stated memory is never started.
 5. A change that the office was told is saved is never lost, and a late or repeated datagram never undoes it.
-6. Only the office can change a pass, and nobody can use the server to flood someone else.
+6. Only the office can change a pass or set a time for it to change, and nobody can use the server to flood someone else.
 7. A dock is never offered, or told to activate, a lower revision than it has said it holds in that update.
 8. Raising the revision changes no pass's answer.
 9. Someone with no key can't use recorded requests, however many, to flood anyone, hold up a dock or undo a restore.
 10. Wherever an update stops, each section that a dock answers from is right for all of its passes at that section's revision.
 11. A dock never needs more memory than it stated, even in the middle of an update.
 12. A dock with the memory advised for sections is never stuck for lack of room.
+13. A suspension never ends before its time, unless the office ends it.
+14. Clients, docks' files and data folders from before there were suspensions go on working.
 
 ## Other rules
 - A dock's *stated memory* is what it has free beside the list that it's using, since it has to go on answering until it switches. A dock that can hold one cascade but not two is told how much it lacks. Whether to drop its list and start empty is left to the dock.
@@ -39,8 +41,15 @@ None.
 - There's no limit on the number of docks. The server keeps about 55 bytes for each that it has heard from since it started, since forgetting one could let busy docks crowd out a slow one. Only a dock's key can add it. A full server with 64 MB coped with 400,000 docks, but with 700,000 it could save no changes.
 - PASS_SECRET has to be at least 32 bytes long.
 - When its ticket ends, the sample dock checks in again by itself, and keeps its blocks if the edition is the same. It starts afresh after one download that doesn't match, and gives up after a second.
-- The sample office reads all of its input first. If a line isn't blank, or a pass in plain digits and a status, it names the first such line, sends nothing and exits with 1.
+- The sample office reads all of its input first. If a line isn't blank, `PASS valid`, `PASS blocked` or `PASS blocked until TIME`, with its numbers in plain digits, it names the first such line, sends nothing and exits with 1.
 - The sample dock doesn't answer from a file that's damaged, and its next update fetches the whole list.
+
+### Suspensions
+- A suspension blocks its pass at once, and issues it if it's new. The pass becomes valid within ten seconds of the server's clock reaching its time, or of the server's start if that's later.
+- A time that has already passed is accepted. The pass is still blocked first, so a dock may see that.
+- Any later line for a suspended pass replaces the suspension. After `valid` or a plain `blocked`, nothing happens at its time.
+- Each pass that becomes valid raises the revision by one. A line that only sets, moves or removes a blocked pass's time adds nothing to it, though a request still adds at least one.
+- A suspension that has ended stays so, even if the clock is then set back.
 
 ### Sections
 The rules above hold for each section as they do for the whole list, apart from these.
