@@ -29,7 +29,12 @@ The server acts on a request at most once, so recording one gains nothing. A cli
 - An exact copy of the sender's latest request to be acted on gets no reply. A copy of any other gets CHALLENGE.
 
 ## The office
-**SET (0x01)** has the revision that the office last saw, and then up to 128 changes, each a pass and a status. They're made in order, all or none, and a pass that's new is issued. The revision goes up by the number of them that made a difference, and by at least one. A SET with no changes just asks for the revision.
+**SET (0x01)** has the revision that the office last saw, and then up to 128 changes, each in one of these forms. They're made in order, all or none, and a pass that's new is issued. The revision goes up by the number of them that issued a pass or changed its status, and by at least one. A SET with no changes just asks for the revision.
+
+    u64 pass | u8 status
+    u64 pass | u8 2 | u32 time
+
+The second is a *suspension*, which blocks the pass until that time, in seconds since 1970 UTC. Any later change to the pass replaces it, so after a plain status nothing happens at that time. A datagram can be at most 1,232 bytes, which leaves 1,178 for the changes. That's enough for 90 suspensions.
 
 | Kind | Reply | Body | Meaning |
 |-|-|-|-|

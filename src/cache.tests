@@ -1,16 +1,16 @@
 import ./cascade
 import ./editions { Edition }
-import ./passes { Change }
+import ./passes { Order }
 
 with Cache = new()
 
 // Passes 2 to 31 are each issued as blocked, at the revision of the same number.
 fn sample() -> State {
   var state = State()
-  expect state.apply(0, [Change { pass: 1, status: :valid }])
+  expect state.apply(0, [Order { pass: 1, status: :valid }])
   state.publish(:whole, 1, Frozen.of(Edition(cascade.build([1], [], 0))))
   for pass in 2..32 {
-    expect state.apply(state.revision, [Change { pass: u64(pass), status: :blocked }])
+    expect state.apply(state.revision, [Order { pass: u64(pass), status: :blocked }])
   }
 
   state

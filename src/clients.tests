@@ -112,6 +112,12 @@ pub fn Client.set(self, seen: u64, changes: [(u64, u8)]) -> Answer? {
   @call(0x01, body)
 }
 
+// Each pass comes with the time when its suspension ends.
+pub fn Client.suspend(self, seen: u64, suspensions: [(u64, u32)]) -> Answer? {
+  entries = suspensions.flat_map(((pass, time)) => concat([pass.be_bytes(), [2], time.be_bytes()]))
+  @call(0x01, concat([seen.be_bytes(), entries]))
+}
+
 pub fn Client.raise(self, seen: u64, wanted: u64) -> Answer? {
   @call(0x05, concat([seen.be_bytes(), wanted.be_bytes()]))
 }

@@ -1,14 +1,14 @@
 import ./cascade
 import ./editions { Edition }
-import ./passes { Change }
+import ./passes { Order }
 
 // Passes 1 to 3 are valid in edition 3. Then 2 is blocked, 1 is blocked, and 2 is unblocked.
 fn sample() -> State {
   var state = State()
-  expect state.apply(0, List.filled_by(3, i => Change { pass: u64(1 + i), status: :valid }))
+  expect state.apply(0, List.filled_by(3, i => Order { pass: u64(1 + i), status: :valid }))
   state.publish(:whole, 3, Frozen.of(Edition(cascade.build([1, 2, 3], [], 0))))
-  expect state.apply(3, [Change { pass: 2, status: :blocked }])
-  expect state.apply(4, [Change { pass: 1, status: :blocked }, Change { pass: 2, status: :valid }])
+  expect state.apply(3, [Order { pass: 2, status: :blocked }])
+  expect state.apply(4, [Order { pass: 1, status: :blocked }, Order { pass: 2, status: :valid }])
   state
 }
 

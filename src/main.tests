@@ -873,6 +873,38 @@ test "whatever happens, a dock's sections are right at their revisions, and neve
   })
 }
 
+// ## Suspensions
+
+// The time on the server's clock, that many seconds from now.
+fn in_seconds(count: Int) -> u32 { u32(Clock.now().seconds() + count) }
+
+test "a suspension blocks a pass at once, and issues it if it's new" {
+  with_simple_edition(() => {
+    expect office().suspend(100, [(7, in_seconds(60)), (500, u32.max_value())]) == saved(102)
+    var holder = dock()
+    holder.update()
+    expect holder.knows([(7, blocked), (500, blocked), (8, valid)])
+
+    // New times change nothing for a dock, but still shut out a request that was held up.
+    expect office().suspend(102, [(7, in_seconds(90)), (500, in_seconds(90))]) == saved(103)
+    expect office().suspend(102, [(7, 0)]) == conflict(103)
+    expect holder.update().patch_size == 0
+  })
+}
+
+test "a suspension has to be whole, and to come from the office" {
+  with_server(() => {
+    for size in 0..4 {
+      body = concat([[u8(0); 8], u64(9).be_bytes(), [2], List.filled(size, u8(0))])
+      expect office().call(0x01, body) == bad_request
+    }
+
+    expect office().set(0, [(9, 3)]) == bad_request
+    expect dock(7).client.suspend(0, [(9, in_seconds(60))]) == forbidden
+    expect office().suspend(0, List.filled_by(90, i => (u64(i), in_seconds(60)))) == saved(90)
+  })
+}
+
 // ## Keys
 
 test "a dock can't change a pass, even in the office's name" {

@@ -1,10 +1,10 @@
-// Answers the pass office, which issues, blocks and unblocks passes.
+// Answers the pass office, which issues, blocks, suspends and unblocks passes.
 import error
 import server/config
 import server/rules
 import server/saved_state
 import ./cache
-import ./passes { Change, Revision }
+import ./passes { Order, Revision }
 import ./protocol { Reply }
 import ./state { State, database }
 
@@ -17,25 +17,25 @@ const raise_limit: Revision = 1 << 62
 
 // New passes are refused while an edition can still be built, and a pass can still be blocked,
 // even once the cache has filled.
-fn has_room_for(state: State, changes: [Change]) -> Bool {
-  changes.all(change => state.is_issued(change.pass))
+fn has_room_for(state: State, orders: [Order]) -> Bool {
+  orders.all(order => state.is_issued(order.pass))
     or config.has_memory_for_growth(state.pass_count() * build_bytes_per_pass + cache.max_bytes())
 }
 
 // Replies `saved` only once the changes are on disk.
-pub fn set(seen: Revision, changes: [Change]) -> Reply {
+pub fn set(seen: Revision, orders: [Order]) -> Reply {
   claim result is :saved(_) | :conflict(_) | :full | :try_later
 
-  // **Saving.** SAVED means that these changes were applied, in a change that the store has synced.
-  claim before State.apply(_, at, applied) { at == seen and applied == changes }
+  // **Saving.** SAVED means that these orders were applied, in a change that the store has synced.
+  claim before State.apply(_, at, applied) { at == seen and applied == orders }
   claim if result is :saved(_) {
     State.apply returned true
       and any saved_state.Database<State>.change<Reply>(_, _, _) returned reply { reply == result }
   }
 
-  if not has_room_for(database.state(), changes) { return :full }
+  if not has_room_for(database.state(), orders) { return :full }
   database.change(rules.no_caller(), (state, _) => {
-    was_applied = state.apply(seen, changes)
+    was_applied = state.apply(seen, orders)
     if was_applied { Reply.saved(state.revision) } else { Reply.conflict(state.revision) }
   }) catch e {
     report_unsaved(e)

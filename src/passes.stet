@@ -12,11 +12,25 @@ pub table Status | code: u8 {
 
 pub fn Status.of_code(code: u8) -> Status? { Status.all.first_where(status => status.code == code) }
 
-// Gives a pass a status, and issues the pass if it's new.
+// In whole seconds since 1970 UTC.
+pub type Time = u32
+
+// Gives a pass a status, and issues the pass if it's new. With `until`, it's a suspension, which is
+// a block that ends at that time. Either way, it replaces any suspension that the pass had.
+pub data Order { pass: Pass, status: Status, until: Time? = none }
+  where until is none or status is :blocked
+
+// The last of the orders for a pass, or none if they don't touch it.
+pub spec fn latest_order(orders: [Order], pass: Pass) -> Order? {
+  last = orders.last() else return none
+  if last.pass == pass { last } else { latest_order(orders[..orders.size - 1], pass) }
+}
+
+// A pass's new status, which is all that docks have to learn of an order.
 pub data Change { pass: Pass, status: Status }
 
-// Names the list as it was at one time. It goes up by one for each change that makes a difference,
-// and by one for a request whose changes make none. The office can also raise it.
+// Names the list as it was at one time. It goes up by one for each change of a pass's status, and
+// by one for a request whose orders make none. The office can also raise it.
 pub type Revision = u64
 
 pub const section_count = 16

@@ -2,11 +2,14 @@
 import cursor
 import ./editions { Digest, Version }
 import ./envelope { Turn }
-import ./passes { Change, Revision, Scope, Section, Status, section_count }
+import ./passes { Order, Revision, Scope, Section, Status, section_count }
 import ./tickets { Download, Ticket }
 
-// A request with this many fits the smallest packet that IPv6 allows.
-const max_changes = 128
+// A request with this many fits the smallest packet that IPv6 allows, if few are suspensions.
+const max_orders = 128
+
+// In a SET, this takes the place of a status, and a time follows it.
+const suspension_code = 2
 
 // This makes a START as long as its reply, which is 16 offers.
 const start_padding = 820
@@ -23,7 +26,7 @@ pub data Offer { ticket: Ticket, cascade_size: u32, patch_size: u32, exceptions_
 pub type Part = cascade | patch
 
 pub type Request =
-  | set(seen: Revision, changes: List<Change>)
+  | set(seen: Revision, orders: List<Order>)
   | raise(seen: Revision, wanted: Revision)
   | check_in(CheckIn)
   | fetch(Ticket, Part, index: u32)
@@ -68,7 +71,7 @@ pub fn parse(kind: u8, body: [u8]) -> Request? {
 
 fn read_request(kind: u8, edit fields: cursor.Cursor) -> Request {
   match kind {
-    0x01 => :set(fields.be64(), read_changes(edit fields))
+    0x01 => :set(fields.be64(), read_orders(edit fields))
     0x02 => :check_in(read_check_in(edit fields))
     0x03 => {
       ticket = read_ticket(edit fields)
@@ -92,15 +95,21 @@ fn read_request(kind: u8, edit fields: cursor.Cursor) -> Request {
   }
 }
 
-fn read_changes(edit fields: cursor.Cursor) -> List<Change> {
-  var changes = List<Change>()
-  while not fields.is_at_end() and changes.size < max_changes {
-    pass = fields.be64()
-    status = Status.of_code(fields.u8()) else fail Malformed {}
-    changes.push(Change { pass, status })
+fn read_orders(edit fields: cursor.Cursor) -> List<Order> {
+  var orders = List<Order>()
+  while not fields.is_at_end() and orders.size < max_orders { orders.push(read_order(edit fields)) }
+
+  orders
+}
+
+fn read_order(edit fields: cursor.Cursor) -> Order {
+  pass = fields.be64()
+  code = fields.u8()
+  if code == suspension_code {
+    return Order { pass, status: :blocked, until: fields.be32() }
   }
 
-  changes
+  Order { pass, status: Status.of_code(code) else fail Malformed {} }
 }
 
 fn read_check_in(edit fields: cursor.Cursor) -> CheckIn {

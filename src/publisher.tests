@@ -1,20 +1,19 @@
-import ./passes { Change }
+import ./passes { Order }
 
 test "many changes call for a new edition, even if they make no exceptions" {
   var state = State()
-  expect state.apply(0, [Change { pass: 0, status: :valid }])
+  expect state.apply(0, [Order { pass: 0, status: :valid }])
   scope = each(Scope.whole, Scope.section(3))
   state.publish(scope, 1, Frozen.of(Edition(cascade.build([0], [], 0))))
 
-  changes = List.filled_by(max_backlog / 2, i => Change { pass: u64(1 + i), status: :valid })
-  expect state.apply(1, changes) and not is_due(state, scope)
-  expect state.apply(state.revision, [Change { pass: 0, status: :blocked }])
-    and is_due(state, scope)
+  orders = List.filled_by(max_backlog / 2, i => Order { pass: u64(1 + i), status: :valid })
+  expect state.apply(1, orders) and not is_due(state, scope)
+  expect state.apply(state.revision, [Order { pass: 0, status: :blocked }]) and is_due(state, scope)
 }
 
 test "a list that has only a whole edition gets its sections at the same revision" {
   var state = State()
-  expect state.apply(0, [Change { pass: 0, status: :valid }])
+  expect state.apply(0, [Order { pass: 0, status: :valid }])
   state.publish(:whole, 1, Frozen.of(Edition(cascade.build([0], [], 0))))
 
   (built_at, editions) = build_if_due(state, 0) else panic("the sections are due")

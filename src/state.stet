@@ -5,7 +5,7 @@ import server/saved_state
 import server/store
 import ./editions { Built, Edition, Version }
 import ./exceptions { corrected_status, latest_status }
-import ./passes { Change, Pass, Revision, Scope, Section, Status }
+import ./passes { Change, Order, Pass, Revision, Scope, Section, Status, Time, latest_order }
 
 const max_passes = 10_000_000
 
@@ -21,6 +21,10 @@ data Batch { changes: List<Change> }
 pub type State {
   pub readonly revision: Revision = 0,
   passes: store.Table<Pass, Status> = store.Table(max_rows: max_passes),
+
+  // When each suspended pass is to become valid. Until then, it's blocked like any other.
+  suspensions: store.Table<Pass, Time> = store.Table(),
+
   editions: store.Table<Revision, Frozen<Edition>> = store.Table(),
   section_editions: store.Table<(Section, Revision), Frozen<Edition>> = store.Table(),
 
@@ -88,21 +92,34 @@ pub fn State.pass_count(self) -> Size { @passes.size() }
 
 pub fn State.is_issued(self, pass: Pass) -> Bool { @passes.has(pass) }
 
-// Makes the changes in order, unless the list is no longer at the revision that the office saw.
+// A pass's status, and the time when it's to become valid if it's suspended.
+spec fn State.standing_of(self, pass: Pass) -> (Status?, Time?) {
+  (@passes.row(pass), @suspensions.row(pass))
+}
+
+spec fn State.carries_out(self, orders: [Order], earlier: State) -> Bool {
+  every pass: Pass {
+    @standing_of(pass)
+      == if latest_order(orders, pass) is some(order) {
+        (some(order.status), order.until)
+      } else {
+        earlier.standing_of(pass)
+      }
+  }
+}
+
+// Carries out the orders in turn, unless the list is no longer at the revision that the office saw.
 // That stops a late copy of an old datagram from undoing a newer one.
-pub fn State.apply(edit self, seen: Revision, changes: [Change]) -> Bool {
+pub fn State.apply(edit self, seen: Revision, orders: [Order]) -> Bool {
   claim result == (seen == old @revision)
   claim if not result { identical(self, old self) }
 
   // So once a change is confirmed, no request that was sent before it can be applied.
-  claim if result and not changes.is_empty() { @revision > seen }
+  claim if result and not orders.is_empty() { @revision > seen }
 
-  // **Changes.** Each pass gets the last status that the request gave it, and the rest keep theirs.
-  claim if result {
-    every pass: Pass {
-      @passes.row(pass) == (latest_status(changes, pass) else (old @passes).row(pass))
-    }
-  }
+  // **Changes.** Each pass gets the status and the time of its last order, and the rest keep
+  // theirs.
+  claim if result { @carries_out(orders, old self) }
 
   // The journal gets a batch that does the same, and nothing else changes.
   claim if @revision > seen and result and (old @journal).row(@revision) is none {
@@ -114,22 +131,28 @@ pub fn State.apply(edit self, seen: Revision, changes: [Change]) -> Bool {
 
   claim @journal.differs_only_at(old @journal, @revision) and identical(@editions, old @editions)
   claim identical(@section_editions, old @section_editions)
-  claim if changes.is_empty() { identical(self, old self) }
+  claim if orders.is_empty() { identical(self, old self) }
 
   claim if (old self).is_valid() { @is_valid() and @follows(old self) }
 
   if seen != @revision { return false }
-  if changes.is_empty() { return true }
+  if orders.is_empty() { return true }
 
   var made = List<Change>()
-  for change in changes {
+  for done, order in orders {
+    invariant @carries_out(orders[..done], old self)
     invariant every pass: Pass {
       @passes.row(pass) == (latest_status(made, pass) else (old @passes).row(pass))
     }
 
-    if @passes.get(change.pass) == change.status { continue }
-    @passes.put(change.pass, change.status)
-    made.push(change)
+    match order.until {
+      some(time) => @suspensions.put(order.pass, time)
+      none => @suspensions.remove(order.pass)
+    }
+
+    if @passes.get(order.pass) == order.status { continue }
+    @passes.put(order.pass, order.status)
+    made.push(Change { pass: order.pass, status: order.status })
   }
 
   @revision += u64(max(made.size, 1))

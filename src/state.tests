@@ -1,10 +1,10 @@
 import ./cascade
 import ./passes { all_scopes }
 
-fn State.set(edit self, changes: [Change]) { expect @apply(@revision, changes) }
+fn State.set(edit self, orders: [Order]) { expect @apply(@revision, orders) }
 
 fn State.issue(edit self, count: Size) {
-  @set(List.filled_by(count, i => Change { pass: @revision + u64(i), status: :valid }))
+  @set(List.filled_by(count, i => Order { pass: @revision + u64(i), status: :valid }))
 }
 
 fn State.build(self, scope: Scope) -> Frozen<Edition> {
@@ -38,7 +38,7 @@ test "every version that's served is right for every pass at its revision" (step
   for step in steps {
     match step {
       :set(pairs) => {
-        state.set(pairs.map(((pass, status)) => Change { pass, status }))
+        state.set(pairs.map(((pass, status)) => Order { pass, status }))
         for (pass, status) in pairs { list[pass] = status }
 
         history[state.revision] = list
@@ -123,6 +123,17 @@ test "a version that never existed isn't served" {
   state.issue(1)
   (edition, revision) = each((0, 0), (1, 3), (2, 1), (2, 4), (3, 3))
   expect state.exceptions_of(Version { edition: u64(edition), revision: u64(revision) }) is none
+}
+
+fn suspension(pass: Pass, until: Time) -> Order { Order { pass, status: :blocked, until } }
+
+test "a suspension is kept until a later order for its pass replaces it" {
+  var state = State {}
+  state.set([suspension(1, 50), suspension(2, 50), suspension(3, 50), suspension(4, 50)])
+  state.set([suspension(1, 40), Order { pass: 2, status: :valid }])
+  state.set([suspension(3, 60), Order { pass: 3, status: :blocked }])
+  expect state.suspensions.all().to_list() == [(1, 40), (4, 50)]
+  expect state.passes_by_status() == ([2], [1, 3, 4])
 }
 
 fn is_allowed(make_edit: fn(edit State)) -> Bool {

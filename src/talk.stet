@@ -144,7 +144,7 @@ fn respond(received: Envelope, stamper: Stamper) -> Reply {
   request = protocol.parse(received.kind, received.body) else return :bad_request
   if received.sender == office_sender {
     return match request {
-      :set(seen, changes) => office.set(seen, changes)
+      :set(seen, orders) => office.set(seen, orders)
       :raise(seen, wanted) => office.raise(seen, wanted)
       :check_in(_) | :fetch(_, _, _) | :confirm(_, _) | :survey(_) | :start(_, _) => :forbidden
     }
