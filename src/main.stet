@@ -14,14 +14,16 @@ import ./envelope { Keyring }
 import ./publisher
 import ./replays { Turns }
 import ./state { database }
+import ./suspensions
 import ./talk
 import ./office
 
 // There's no other way to send a datagram or to change the list, so the claims on `handle_datagram`
-// cover the whole server.
+// and `end_batch` cover the whole server.
 claim never uses Udp except [net.listen_udp, Udp.receive, Udp.close, talk.handle_datagram]
 claim never uses office.set except [talk.handle_datagram]
-claim never uses state.State.apply except [office.set]
+claim never uses state.State.apply except [office.set, state.State.end_suspensions]
+claim never uses state.State.end_suspensions except [suspensions.end_batch]
 claim never uses office.raise except [talk.handle_datagram]
 claim never uses state.State.raise except [office.raise]
 
@@ -30,6 +32,7 @@ claim never uses saved_state.Database.change except [
   office.set,
   office.raise,
   publisher.publish_if_due,
+  suspensions.end_batch,
 ]
 
 claim never uses state.State.publish except [publisher.publish_if_due]
@@ -55,7 +58,10 @@ fn run(address: net.Address, keyring: Keyring) {
   Console.line("listening on {address}")
   was_told_to_stop = tasks.cancel_when(
     () => {
-      tasks.cancel_when(() => talk.serve(socket, keyring), publisher.run)
+      tasks.cancel_when(
+        () => talk.serve(socket, keyring),
+        () => tasks.all(publisher.run, suspensions.run),
+      )
       tasks.is_canceled()
     },
     () => { _ = Signal.wait_for_term() },

@@ -878,6 +878,15 @@ test "whatever happens, a dock's sections are right at their revisions, and neve
 // The time on the server's clock, that many seconds from now.
 fn in_seconds(count: Int) -> u32 { u32(Clock.now().seconds() + count) }
 
+fn wait_until(time: u32) { wait(Moment.from_seconds(time) - Clock.now()) }
+
+// Whether a new dock is given that revision, and those answers.
+fn list_is(revision: u64, list: [(u64, u8)]) -> Bool {
+  var holder = dock(99)
+  catch_up(edit holder)
+  holder.active.revision == revision and holder.knows(list)
+}
+
 test "a suspension blocks a pass at once, and issues it if it's new" {
   with_simple_edition(() => {
     expect office().suspend(100, [(7, in_seconds(60)), (500, u32.max_value())]) == saved(102)
@@ -902,6 +911,82 @@ test "a suspension has to be whole, and to come from the office" {
     expect office().set(0, [(9, 3)]) == bad_request
     expect dock(7).client.suspend(0, [(9, in_seconds(60))]) == forbidden
     expect office().suspend(0, List.filled_by(90, i => (u64(i), in_seconds(60)))) == saved(90)
+  })
+}
+
+test "docks of both sorts learn of a suspension and of its end, like any other change" {
+  with_sections([(1001, valid), (1002, valid), (1003, blocked)], 8192, sectioned => {
+    var whole = dock(8, memory: 8192)
+    whole.update()
+    end = in_seconds(60)
+    expect office().suspend(3, [(1002, end)]) == saved(4)
+    expect whole.update() is clients.Offer { cascade_size: 0, patch_size: 8, .. }
+    expect sectioned.update() is [clients.Offer { cascade_size: 0, patch_size: 8, .. }]
+    expect whole.knows([(1002, blocked)]) and sectioned.knows([(1002, blocked)])
+
+    wait_until(end - 1)
+    expect revision_now() == 4
+    wait_until(end + 10)
+    expect whole.update().revision == 5 and sectioned.update() is [offer] and offer.revision == 5
+    list: [(u64, u8)] = [(1001, valid), (1002, valid), (1003, blocked)]
+    expect whole.knows(list) and sectioned.knows(list)
+  })
+}
+
+test "suspending a pass again moves its time either way" {
+  with_server(() => {
+    change(passes(1, 2, valid))
+    end = in_seconds(30)
+    expect office().suspend(2, [(1, end), (2, end + 60)]) == saved(4)
+    expect office().suspend(4, [(1, end + 30), (2, end)]) == saved(5)
+    wait_until(end + 10)
+    expect list_is(6, [(1, blocked), (2, valid)])
+    wait_until(end + 40)
+    expect list_is(7, passes(1, 2, valid))
+    wait_until(end + 70)
+    expect revision_now() == 7
+  })
+}
+
+test "nothing happens at a suspension's time once the office has given the pass a plain status" {
+  with_server(() => {
+    change([(1, valid)])
+    end = in_seconds(30)
+    status = each(valid, blocked)
+    expect office().suspend(1, [(1, end)]) == saved(2)
+    expect office().set(2, [(1, status)]) == saved(3)
+    expect list_is(3, [(1, status)])
+    wait_until(end + 10)
+    expect list_is(3, [(1, status)])
+  })
+}
+
+test "suspensions last through a restart, and those that fell due meanwhile end once" {
+  with_server(() => {
+    change(passes(1, 2, valid))
+    end = in_seconds(30)
+    expect office().suspend(2, [(1, end), (2, end + 3600)]) == saved(4)
+    scenarios.kill()
+    wait_until(end + 5)
+    for _ in 0..2 {
+      start([])
+      wait(10s)
+      expect list_is(5, [(1, valid), (2, blocked)])
+      power_loss()
+    }
+
+    start([])
+    wait_until(end + 3610)
+    expect list_is(6, passes(1, 2, valid))
+  })
+}
+
+test "a time that has passed is due at once" {
+  with_server(() => {
+    change([(9, valid)])
+    expect office().suspend(1, [(9, each(0, in_seconds(-1)))]) == saved(2)
+    wait(10s)
+    expect list_is(3, [(9, valid)])
   })
 }
 

@@ -18,12 +18,18 @@ pub const max_backlog = 250_000
 // The changes that one request made.
 data Batch { changes: List<Change> }
 
+data SuspensionIndexes { end: store.Index<Time> }
+
+SuspensionIndexes is store.Indexes<Pass, Time> {
+  fn add_keys(edit self, _pass: Pass, until: Time) { @end.add(until) }
+}
+
 pub type State {
   pub readonly revision: Revision = 0,
   passes: store.Table<Pass, Status> = store.Table(max_rows: max_passes),
 
   // When each suspended pass is to become valid. Until then, it's blocked like any other.
-  suspensions: store.Table<Pass, Time> = store.Table(),
+  suspensions: store.Table<Pass, Time, store.InMemory, SuspensionIndexes> = store.Table(),
 
   editions: store.Table<Revision, Frozen<Edition>> = store.Table(),
   section_editions: store.Table<(Section, Revision), Frozen<Edition>> = store.Table(),
@@ -196,6 +202,24 @@ pub fn State.passes_by_status(self) -> (List<Pass>, List<Pass>) {
   }
 
   (valid, blocked)
+}
+
+// ## Suspensions
+
+// The suspended passes whose time has come, earliest first.
+pub fn State.due_passes(self, now: Moment, limit: Size) -> List<Pass> {
+  if now < Moment.epoch() { return [] }
+
+  // A clock that's beyond the last Time has reached them all.
+  reached = Time.of(now.seconds()) else Time.max_value()
+  @suspensions.all_by(it => it.end).through(reached).limit(limit).keys()
+}
+
+// Makes those passes valid, and returns how many there were.
+pub fn State.end_suspensions(edit self, now: Moment, limit: Size) -> Size {
+  due = @due_passes(now, limit)
+  _ = @apply(@revision, due.map(pass => Order { pass, status: :valid }))
+  due.size
 }
 
 // ## Editions

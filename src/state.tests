@@ -136,6 +136,24 @@ test "a suspension is kept until a later order for its pass replaces it" {
   expect state.passes_by_status() == ([2], [1, 3, 4])
 }
 
+test "suspensions end earliest first, and not a microsecond early" {
+  var state = State {}
+  state.set([
+    suspension(1, 50),
+    suspension(2, 0),
+    suspension(3, 50),
+    suspension(4, u32.max_value()),
+  ])
+  expect state.due_passes(Moment.epoch() - 1us, 9).is_empty()
+  expect state.due_passes(Moment.from_seconds(50) - 1us, 9) == [2]
+  expect state.due_passes(Moment.from_seconds(1 << 32), 9) == [2, 1, 3, 4]
+
+  expect state.end_suspensions(Moment.from_seconds(50), 2) == 2 and state.revision == 6
+  expect state.end_suspensions(Moment.from_seconds(50), 2) == 1 and state.revision == 7
+  expect state.end_suspensions(Moment.from_seconds(50), 2) == 0 and state.revision == 7
+  expect state.passes_by_status() == ([1, 2, 3], [4])
+}
+
 fn is_allowed(make_edit: fn(edit State)) -> Bool {
   var before = State {}
   before.issue(1)
