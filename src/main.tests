@@ -990,6 +990,132 @@ test "a time that has passed is due at once" {
   })
 }
 
+test "a suspension follows the clock when that's set back or forward" {
+  with_server(() => {
+    change([(1, valid)])
+    scenarios.move_clock(-50s)
+    expect office().suspend(1, [(1, in_seconds(30)), (2, in_seconds(0))]) == saved(3)
+    expect office().suspend(3, [(3, in_seconds(86_400))]) == saved(4)
+    wait(28s)
+    expect list_is(5, [(1, blocked), (2, valid), (3, blocked)])
+
+    scenarios.move_clock(24h)
+    wait(10s)
+    expect list_is(7, passes(1, 3, valid))
+    scenarios.move_clock(-48h)
+    wait(10s)
+    expect list_is(7, passes(1, 3, valid))
+  })
+}
+
+test "an ending that couldn't be saved is tried again" {
+  with_simple_edition(() => {
+    expect office().suspend(100, [(7, in_seconds(5))]) == saved(101)
+    set_disk_fault(:full)
+    wait(20s)
+    expect list_is(101, [(7, blocked)])
+    set_disk_fault(:ok)
+    wait(10s)
+    expect list_is(102, [(7, valid)])
+  })
+}
+
+test "whatever fails, a suspension that's due ends once, and no other does" {
+  with_simple_edition(() => {
+    expect office().suspend(100, [(7, in_seconds(2)), (8, in_seconds(86_400))]) == saved(102)
+    simulate(() => wait(4s))
+    power_loss()
+    start([])
+    wait(10s)
+    expect list_is(103, [(7, valid), (8, blocked)])
+  })
+}
+
+test "a block that's on its way to the disk isn't undone by the suspension that it replaces" {
+  with_simple_edition(() => {
+    end = in_seconds(10)
+    expect office().suspend(100, [(7, end)]) == saved(101)
+    wait_until(end - 1)
+    set_disk_fault(:slow(5s))
+    _ = if each(false, true) {
+      office().set(101, [(7, blocked)])
+    } else {
+      office().suspend(101, [(7, end + 3600)])
+    }
+
+    set_disk_fault(:ok)
+    wait(20s)
+    expect list_is(102, [(7, blocked)])
+  })
+}
+
+test "clerks and docks carry on while suspensions end every second" {
+  with_simple_edition(() => {
+    expect office().suspend(100, List.filled_by(6, i => (u64(i), in_seconds(i)))) == saved(106)
+    simulate(only: [], () => tasks.map_index(2, clerk => {
+      var seen: u64 = 106, holder = dock(u32(1 + clerk))
+      for turn in 0..3 {
+        order = [(u64(2 * turn + clerk), blocked)]
+        loop {
+          answer = office("clerk-{clerk}").set(seen, order) else panic("no reply")
+          seen = answer.body.be64(0) else panic("no revision")
+          if answer == saved(seen) { break }
+        }
+
+        holder.update()
+        expect holder.knows(order)
+        wait(2s)
+      }
+    }))
+
+    wait(10s)
+    expect list_is(revision_now(), passes(0, 6, blocked) + passes(6, 94, valid))
+  })
+}
+
+type OfficeStep = set(pass: u8, is_blocked: Bool) | suspend(pass: u8, turns: u8) | restart | pause
+
+// Each step takes a turn of 20 seconds, and suspensions end in the middle of one.
+test "whatever the office does, the list is what it would be if the office kept a diary" (
+  steps: List<OfficeStep>,
+) {
+  with_simple_edition(() => {
+    var list = passes(0, 4, valid), diary = Map<u64, u32>(), revision: u64 = 100
+    for step in steps.first_items(10) {
+      turn_end = in_seconds(20)
+      match step {
+        :set(number, is_blocked) => {
+          (pass, status) = (u64(number % 4), if is_blocked { blocked } else { valid })
+          revision += 1
+          expect office().set(revision - 1, [(pass, status)]) == saved(revision)
+          list[number % 4].1 = status
+          diary.swap_remove(pass)
+        }
+        :suspend(number, turns) => {
+          (pass, end) = (u64(number % 4), in_seconds(20 * (turns % 5) - 10))
+          revision += 1
+          expect office().suspend(revision - 1, [(pass, end)]) == saved(revision)
+          list[number % 4].1 = blocked
+          diary[pass] = end
+        }
+        :restart => restore(back_up())
+        :pause => {}
+      }
+
+      wait_until(turn_end)
+      for edit entry in list {
+        if diary.get(entry.0) is some(end) and end <= turn_end {
+          diary.swap_remove(entry.0)
+          entry.1 = valid
+          revision += 1
+        }
+      }
+
+      expect list_is(revision, list)
+    }
+  })
+}
+
 // ## Keys
 
 test "a dock can't change a pass, even in the office's name" {
