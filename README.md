@@ -22,6 +22,12 @@ When a pass is blocked, the dock fetches just 8 bytes.
     PASS_KEY=$dock_key client/passlist.py update 127.0.0.1:7000 7 4096 tmp/dock.list
     client/passlist.py lookup tmp/dock.list 1001 1002 1003
 
+A pass can be suspended until a time, in seconds since 1970 UTC. This one is blocked at once, and the server makes it valid in a day. Docks learn of both in their next updates.
+
+    echo "1001 blocked until $(($(date +%s) + 86400))" | PASS_KEY=$office_key client/passlist.py set 127.0.0.1:7000
+
+The office's last line for a pass wins. So `1001 valid` ends that suspension early, another time replaces its time, and `1001 blocked` blocks the pass for good.
+
 With `--sections`, the dock keeps its list in 16 sections, and renews one at a time. Without it, the list is whole again.
 
     PASS_KEY=$dock_key client/passlist.py update 127.0.0.1:7000 7 4096 tmp/dock.list --sections

@@ -2,7 +2,8 @@
 """A sample office and dock, written from PROTOCOL.md.
 
   passlist.py key SENDER                          print a sender's key, from PASS_SECRET
-  passlist.py set HOST:PORT                       send lines such as "1234 blocked" from stdin
+  passlist.py set HOST:PORT                       send lines from stdin, such as "1234 valid",
+                                                  "1234 blocked" or "1234 blocked until 1800000000"
   passlist.py raise HOST:PORT REVISION            raise the list's revision, after a restore
   passlist.py update HOST:PORT DOCK MEMORY FILE   bring the list in FILE up to date
               [--sections]                        and keep it in sections, not whole
@@ -23,6 +24,7 @@ import time
 from dataclasses import dataclass, replace
 
 STATUSES = ["valid", "blocked"]
+SUSPENDED = 2  # In a change, this takes the place of a status.
 SET, CHECK_IN, FETCH, CONFIRM, RAISE, SURVEY, START = range(1, 8)
 SAVED, CONFLICT, FULL, CURRENT, OFFER, NO_ROOM, BLOCK, ACTIVATE, MISMATCH, GONE = range(0x81, 0x8B)
 AHEAD, BEHIND, OFFERS = range(0x8B, 0x8E)
@@ -127,30 +129,48 @@ def read_number(word, bits):
 
 
 def read_changes(lines):
-    """Checks every line before it returns any (pass, status) pairs. Each takes 9 bytes until then."""
-    numbers, statuses = array.array("Q"), bytearray()
+    """Checks every line before it returns any changes. Each takes 9 or 13 bytes until then."""
+    numbers, statuses, times = array.array("Q"), bytearray(), array.array("I")
     for line_number, line in enumerate(lines, 1):
         if not line.strip():
             continue
         try:
-            number, status = line.split()
+            match line.split():
+                case [number, status]:
+                    statuses.append(STATUSES.index(status))
+                case [number, "blocked", "until", until]:
+                    statuses.append(SUSPENDED)
+                    times.append(read_number(until, 32))
+                case _:
+                    raise ValueError
             numbers.append(read_number(number, 64))
-            statuses.append(STATUSES.index(status))
         except (ValueError, Refused):
             raise Refused(f"line {line_number} isn't a pass and a status") from None
-    return zip(numbers, statuses)
+    times = iter(times)
+    return ((*change, next(times)) if change[1] == SUSPENDED else change for change in zip(numbers, statuses))
+
+
+def batches(changes):
+    """Yields the changes' bytes, with as many at a time as a SET can take."""
+    batch, count = b"", 0
+    for change in changes:
+        packed = struct.pack(">QBI" if change[1] == SUSPENDED else ">QB", *change)
+        if count == 128 or len(batch) + len(packed) > 1178:
+            yield batch
+            batch, count = b"", 0
+        batch, count = batch + packed, count + 1
+    if batch:
+        yield batch
 
 
 def send_changes(link, changes):
-    """Sends (pass, status) pairs, and returns the list's revision."""
-    changes, revision = iter(changes), bytes(8)
-    while True:
-        batch = b"".join(struct.pack(">QB", *change) for change in itertools.islice(changes, 128))
+    """Sends each (pass, status) or (pass, SUSPENDED, time), and returns the list's revision."""
+    revision = bytes(8)
+    for batch in itertools.chain(batches(changes), [b""]):
         kind = CONFLICT
         while kind == CONFLICT:
             kind, revision = link.call(SET, revision + batch, SAVED, CONFLICT)
-        if not batch:
-            return int.from_bytes(revision, "big")
+    return int.from_bytes(revision, "big")
 
 
 def raise_revision(link, wanted):

@@ -33,6 +33,14 @@ for size in -8 0; do
   expect "$("$client" lookup dock.list 1002)" "1002 blocked"
 done
 
+# This suspension is shorter than README.md's.
+expect "$(echo "1001 blocked until $(($(date +%s) + 8))" | office)" "revision 5"
+expect "$(dock 4096)" "edition 3, revision 5, fetched 8 bytes"
+expect "$("$client" lookup dock.list 1001)" "1001 blocked"
+sleep 18
+expect "$(dock 4096)" "edition 3, revision 6, fetched 8 bytes"
+expect "$("$client" lookup dock.list 1001)" "1001 valid"
+
 trap - EXIT
 kill $server
 wait $server

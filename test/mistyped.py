@@ -22,6 +22,8 @@ def expect_refusal(lines, number):
 
 def is_change(line):
     words = line.split()
+    if len(words) == 4 and words[1:3] == [b"blocked", b"until"]:
+        return words[3].isdigit() and int(words[3]) < 2**32 and is_change(words[0] + b" blocked")
     is_pair = len(words) == 2 and words[1] in (b"valid", b"blocked")
     return is_pair and words[0].isdigit() and int(words[0]) < 2**64
 
@@ -47,6 +49,26 @@ with server():
             assert run(0, "set", ADDRESS, stdin=lines)[0] == 0 and revision() > before, line
         else:
             expect_refusal(lines + b"8 valid\nnonsense\n", good + 1)
+
+    for line in (
+        b"9 valid until 5",
+        b"9 blocked until",
+        b"9 blocked until -1",
+        b"9 blocked until tomorrow",
+        b"9 blocked until 4294967296",
+        b"9 blocked until 5 5",
+        b"9 until 5",
+        b"9 until",
+    ):
+        expect_refusal(b"8 blocked\n" + line + b"\n", 2)
+
+    # A slip that leaves a suspension is ended in the same request, so that none is left to fall due.
+    for _ in range(40):
+        line = mistype(b"9 blocked until 4294967295", draw)
+        if not is_change(line):
+            expect_refusal(b"8 blocked until 4294967295\n" + line + b"\n", 2)
+        else:
+            assert run(0, "set", ADDRESS, stdin=b"%s\n%s valid\n" % (line, line.split()[0]))[0] == 0, line
 
     # A blank line is skipped, and still has a number.
     expect_refusal(b"1 valid\r\n\n \n" + b"9" * 5000 + b" valid", 4)
