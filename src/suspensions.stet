@@ -6,8 +6,8 @@ import ./state { State, database }
 // Each ending moves the revision on, so this leaves the office time to get its own requests in.
 const check_interval = 2s
 
-// Docks are answered between one batch and the next.
-const batch_size = 5000
+// An ending edits three rows, and the store wants a change to keep under 10,000.
+const batch_size = 3000
 
 // Runs until it's canceled. It begins with those that fell due while the server was stopped.
 pub fn run() {
