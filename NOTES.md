@@ -25,7 +25,7 @@
 - Every datagram is signed with its sender's key. Nothing is encrypted, and one dock's key can't be revoked without changing the secret. A stolen key can read the list, but can't change it or fool another dock.
 - A *flood* is getting the server to send someone more bytes than it would have cost to send them directly. A recorded request with a forged source still draws one reply that's no longer than itself. Only a block is longer, and someone who has a key can fetch any number to an address at which they can read a ticket.
 - A pass can be blocked and unblocked, but never removed.
-- The list takes 10 million passes. New ones are refused sooner if the server would be left without the memory to build an edition. Issued ones can still be changed then.
+- The list takes 10 million passes. New ones are refused sooner if the server would be left without the memory to build an edition. Issued ones can still be blocked and unblocked then.
 - An empty list has no edition, even if its revision is raised, so docks are told to try later and keep what they have.
 - Exceptions are *long* once there are more than 64, and they take more than a quarter as much memory as their cascade.
 - Every five seconds, a new edition is built if the newest one's exceptions are long, or it's over 125,000 changes behind.
@@ -49,6 +49,7 @@
 - A time that has already passed is accepted. The pass is still blocked first, so a dock may see that.
 - Any later line for a suspended pass replaces the suspension. After `valid` or a plain `blocked`, nothing happens at its time.
 - Each pass that becomes valid raises the revision by one. A line that only sets, moves or removes a blocked pass's time adds nothing to it, though a request still adds at least one.
+- A server that has no memory for new passes still takes suspensions until a tenth of its passes are suspended. It refuses more, since they'd leave it unable to build an edition. Those that it has can still be moved or ended.
 - A suspension that has ended stays so, even if the clock is then set back.
 
 ### Sections

@@ -40,7 +40,7 @@ The second is a *suspension*, which blocks the pass until that time, in seconds 
 |-|-|-|-|
 | 0x81 | SAVED | the new revision | The changes are on disk. |
 | 0x82 | CONFLICT | the list's revision | The list isn't at the revision given, so nothing was changed. |
-| 0x83 | FULL | | The server has no room for more passes, so nothing was changed. |
+| 0x83 | FULL | | The server has no room for more passes or suspensions, so nothing was changed. |
 
 After CONFLICT, send the same changes with the revision that it gave. After TRY_LATER, CHALLENGE or no reply, the changes may have been saved, and it's safe to send them again before any later ones.
 

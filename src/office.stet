@@ -12,13 +12,23 @@ import ./state { State, database }
 // another thread. The rest is for the layers and their mistakes.
 const build_bytes_per_pass = 32
 
+// A suspension takes about 60 bytes. One for this many passes fits in what a build has to spare.
+const passes_per_spare_suspension = 10
+
 // A raise stays below this, which leaves room for all the changes that could ever follow it.
 const raise_limit: Revision = 1 << 62
 
-// New passes are refused while an edition can still be built, and a pass can still be blocked,
-// even once the cache has filled.
+fn needs_room(state: State, order: Order) -> Bool {
+  if not state.is_issued(order.pass) { return true }
+  order.until is not none
+    and not state.is_suspended(order.pass)
+    and state.suspension_count() >= state.pass_count() / passes_per_spare_suspension
+}
+
+// New passes and suspensions are refused while an edition can still be built, and a pass can still
+// be blocked, even once the cache has filled.
 fn has_room_for(state: State, orders: [Order]) -> Bool {
-  orders.all(order => state.is_issued(order.pass))
+  not orders.any(order => needs_room(state, order))
     or config.has_memory_for_growth(state.pass_count() * build_bytes_per_pass + cache.max_bytes())
 }
 

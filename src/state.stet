@@ -206,6 +206,10 @@ pub fn State.passes_by_status(self) -> (List<Pass>, List<Pass>) {
 
 // ## Suspensions
 
+pub fn State.suspension_count(self) -> Size { @suspensions.size() }
+
+pub fn State.is_suspended(self, pass: Pass) -> Bool { @suspensions.has(pass) }
+
 // The suspended passes whose time has come, earliest first.
 pub fn State.due_passes(self, now: Moment, limit: Size) -> List<Pass> {
   if now < Moment.epoch() { return [] }

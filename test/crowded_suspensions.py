@@ -1,0 +1,51 @@
+#!/usr/bin/env python3
+"""A server that has no memory for more passes still takes suspensions, but not so many that it can't
+block a pass, build an edition or end them."""
+import os
+import sys
+import time
+
+sys.dont_write_bytecode = True
+from rig import link, passlist, server
+from passlist import FULL, SUSPENDED, PassList, mix
+
+VALID, BLOCKED = 0, 1
+FAR = 2**32 - 1
+
+
+def send(indexes, *change):
+    """Scattered passes take more memory than those in a row."""
+    return passlist.send_changes(link(0), ((mix(index), *change) for index in indexes))
+
+
+def send_until_full(indexes, *change):
+    """Returns how many were taken."""
+    before = send([])
+    try:
+        send(indexes, *change)
+        raise AssertionError("the memory never filled")
+    except passlist.Unexpected as reply:
+        assert reply.kind == FULL
+    return send([]) - before
+
+
+def statuses(*indexes):
+    held, _ = passlist.update(link(7), PassList(), 16 << 20)
+    assert held.revision == send([])
+    return [held.status_of(mix(index)) for index in indexes]
+
+
+os.environ["STET_MEMORY"] = str(64 << 20)
+with server():
+    count = send_until_full(range(10_000_000), VALID)
+    suspended = send_until_full(range(count), SUSPENDED, FAR)
+    assert suspended >= count // 10
+
+    # These are too many for the last edition's exceptions, so a dock needs a new one.
+    revision = send(range(count - 250_001, count), BLOCKED)
+    assert revision == count + suspended + 250_001
+    assert statuses(suspended - 1, suspended, count - 1) == [BLOCKED, VALID, BLOCKED]
+
+    send(range(suspended), SUSPENDED, 0)
+    time.sleep(10)
+    assert statuses(0, suspended - 1, count - 1) == [VALID, VALID, BLOCKED]
