@@ -19,11 +19,11 @@ import ./talk
 import ./office
 
 // There's no other way to send a datagram or to change the list, so the claims on `handle_datagram`
-// and `end_batch` cover the whole server.
+// and `end_by_clock` cover the whole server.
 claim never uses Udp except [net.listen_udp, Udp.receive, Udp.close, talk.handle_datagram]
 claim never uses office.set except [talk.handle_datagram]
 claim never uses state.State.apply except [office.set, state.State.end_suspensions]
-claim never uses state.State.end_suspensions except [suspensions.end_batch]
+claim never uses state.State.end_suspensions except [suspensions.end_by_clock]
 claim never uses office.raise except [talk.handle_datagram]
 claim never uses state.State.raise except [office.raise]
 

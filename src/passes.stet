@@ -22,6 +22,9 @@ pub data Order { pass: Pass, status: Status, until: Time? = none }
 
 // The last of the orders for a pass, or none if they don't touch it.
 pub spec fn latest_order(orders: [Order], pass: Pass) -> Order? {
+  claim (result is none) == every order in orders { order.pass != pass }
+  claim if result is some(order) { order.pass == pass and orders.has(order) }
+
   last = orders.last() else return none
   if last.pass == pass { last } else { latest_order(orders[..orders.size - 1], pass) }
 }

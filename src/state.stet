@@ -61,6 +61,7 @@ pub State is saved_state.Stored {
     // **History.** This is proved of every change, even one that's added later.
     if not tx.skips_proof {
       proved require if before.is_valid() { after.is_valid() and after.follows(before) }
+      proved require if before.blocks_the_suspended() { after.blocks_the_suspended() }
     }
   }
 }
@@ -210,8 +211,27 @@ pub fn State.suspension_count(self) -> Size { @suspensions.size() }
 
 pub fn State.is_suspended(self, pass: Pass) -> Bool { @suspensions.has(pass) }
 
+spec fn State.blocks_the_suspended(self) -> Bool {
+  every pass: Pass {
+    if @suspensions.row(pass) is not none { @passes.row(pass) == Status.blocked }
+  }
+}
+
+pub proof fn a_new_state_blocks_the_suspended() { claim State {}.blocks_the_suspended() }
+
+spec fn State.is_due(self, pass: Pass, now: Moment) -> Bool {
+  @suspensions.row(pass) is some(until) and Int(until) * 1_000_000 <= now.micros()
+}
+
 // The suspended passes whose time has come, earliest first.
 pub fn State.due_passes(self, now: Moment, limit: Size) -> List<Pass> {
+  claim every pass in result { @is_due(pass, now) }
+  claim if result.size < limit {
+    every pass: Pass {
+      if @is_due(pass, now) { result.has(pass) }
+    }
+  }
+
   if now < Moment.epoch() { return [] }
 
   // A clock that's beyond the last Time has reached them all.
@@ -221,6 +241,19 @@ pub fn State.due_passes(self, now: Moment, limit: Size) -> List<Pass> {
 
 // Makes those passes valid, and returns how many there were.
 pub fn State.end_suspensions(edit self, now: Moment, limit: Size) -> Size {
+  // **Suspensions.** A pass is left as it was, unless its time has come. Then it may become valid.
+  claim every pass: Pass {
+    @standing_of(pass) == (old self).standing_of(pass)
+      or ((old self).is_due(pass, now) and @standing_of(pass) is (some(:valid), none))
+  }
+
+  // And no rider is left waiting, unless the limit was reached.
+  claim if result < limit {
+    every pass: Pass { not @is_due(pass, now) }
+  }
+
+  claim if (old self).is_valid() { @is_valid() and @follows(old self) }
+
   due = @due_passes(now, limit)
   _ = @apply(@revision, due.map(pass => Order { pass, status: :valid }))
   due.size
@@ -267,7 +300,7 @@ fn State.put_edition(edit self, scope: Scope, built_at: Revision, take edition: 
   }
 
   claim @revision == old @revision and identical(@passes, old @passes)
-  claim identical(@journal, old @journal)
+  claim identical(@journal, old @journal) and identical(@suspensions, old @suspensions)
 
   match (scope, edition) {
     (:whole, some(added)) => @editions.insert(built_at, added)
@@ -301,6 +334,7 @@ pub fn State.publish(edit self, scope: Scope, built_at: Revision, take edition: 
   }
 
   claim @revision == old @revision and identical(@passes, old @passes)
+  claim identical(@suspensions, old @suspensions)
   claim if (old self).is_valid() { @is_valid() and @follows(old self) }
 
   earlier = @editions_in(scope)
@@ -333,6 +367,7 @@ pub fn State.publish(edit self, scope: Scope, built_at: Revision, take edition: 
 }
 
 pub fn State.publish_all(edit self, built_at: Revision, editions: [Built]) {
+  claim identical(@passes, old @passes) and identical(@suspensions, old @suspensions)
   claim if (old self).is_valid() { @is_valid() and @follows(old self) }
 
   for built in editions {

@@ -24,7 +24,12 @@ fn end_all_due() {
 // Returns how many it ended.
 fn end_batch() -> Size {
   if database.state().due_passes(Clock.now(), 1).is_empty() { return 0 }
+  database.change(rules.no_caller(), (state, _) => end_by_clock(edit state))
+}
 
-  // `tx.now` won't do, since it can be ahead of a clock that has been set back.
-  database.change(rules.no_caller(), (state, _) => state.end_suspensions(Clock.now(), batch_size))
+// A change's `tx.now` won't do, since it can be ahead of a clock that has been set back.
+fn end_by_clock(edit state: State) -> Size {
+  claim before State.end_suspensions(_, now, _) { last Clock.now returned now }
+
+  state.end_suspensions(Clock.now(), batch_size)
 }
