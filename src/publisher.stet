@@ -42,6 +42,14 @@ fn snapshot_if_due(state: State) -> Frozen<Snapshot>? {
 }
 
 fn Snapshot.build(self, scope: Scope, seed: u32) -> Built {
+  claim if succeeds {
+    result.scope == scope and every pass: Pass {
+      if scope.has(pass) and @valid.has(pass) != @blocked.has(pass) {
+        (result.edition.cascade.status_of(pass) is :valid) == @valid.has(pass)
+      }
+    }
+  }
+
   // The whole list is too long to copy again.
   built = if scope is :whole {
     cascade.build(@valid, @blocked, seed)
@@ -60,6 +68,9 @@ fn build_if_due(state: State, seed: u32) -> (Revision, List<Built>)? {
   }
 
   snapshot = try try cores.compute(() => snapshot_if_due(state))
+  prove snapshot.revision == state.revision
+  prove (snapshot.valid, snapshot.blocked) == state.passes_by_status()
+
   editions = try cores.compute(() => snapshot.due.map(scope => snapshot.build(scope, seed)))
   (snapshot.revision, editions)
 }

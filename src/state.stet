@@ -247,7 +247,11 @@ pub fn State.end_suspensions(edit self, now: Moment, limit: Size) -> Size {
       or ((old self).is_due(pass, now) and @standing_of(pass) is (some(:valid), none))
   }
 
-  // And no rider is left waiting, unless the limit was reached.
+  // And no rider is left waiting, unless the limit was reached by ending others' suspensions.
+  claim if result > 0 {
+    any pass: Pass { (old self).is_due(pass, now) and not @is_due(pass, now) }
+  }
+
   claim if result < limit {
     every pass: Pass { not @is_due(pass, now) }
   }
