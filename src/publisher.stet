@@ -68,6 +68,8 @@ fn build_if_due(state: State, seed: u32) -> (Revision, List<Built>)? {
   }
 
   snapshot = try try cores.compute(() => snapshot_if_due(state))
+
+  // The revision and the passes are from the same state, however long the build then takes.
   prove snapshot.revision == state.revision
   prove (snapshot.valid, snapshot.blocked) == state.passes_by_status()
 
