@@ -32,9 +32,9 @@ With `--sections`, the dock keeps its list in 16 sections, and renews one at a t
 
     PASS_KEY=$dock_key client/passlist.py update 127.0.0.1:7000 7 4096 tmp/dock.list --sections
 
-With ten million passes, the server took about 300 MB, and 8 seconds to start. Allow it 100 bytes more for each dock.
+With ten million passes, the server took about 300 MB, and 8 seconds to start. Allow it 100 bytes more for each dock, and for each suspension. It ended about 250,000 suspensions a second, so if well over a million fall due together, the last may take more than ten seconds. The office's requests wait meanwhile.
 
-A data folder from before there were sections gets them within seconds of the start. The older program won't open it after that, so make a backup first.
+A data folder from before there were sections gets them within seconds of the start. The older program won't open it after that, so make a backup first. Likewise, a program from before there were suspensions won't open a folder that has any.
 
 ## Whole, or in sections?
 **Sections need about half the memory, and a whole list about half the traffic.** A dock answers from its old list while it fetches a new one, so it needs room for a second whole list, or for just a 17th section. Go by the largest cascade that you ever expect:
@@ -65,12 +65,12 @@ Changing sorts takes room for both lists at once. A dock that lacks it keeps wha
 ## Restoring a backup
 To make a backup, stop the server and copy its data folder. A server that's restored from one has lost the later changes. A dock that has a higher revision than the server is told that it's ahead, and keeps its list. The log names one such dock a minute.
 
-**A dock that's ahead learns of no new blocks,** so finish a restore promptly. **And it's protected only until the server's revision reaches its own.** From then on the server's list wins, even if changes are still missing. So go in this order:
+**A dock that's ahead learns of no new blocks,** so finish a restore promptly. **And it's protected only until the server's revision reaches its own.** From then on the server's list wins, even if changes are still missing. The server also ends the backup's suspensions that have fallen due, even those that the office had since replaced, and each raises its revision. So go in this order:
 
 1. Stop the server, and replace its data folder with a copy of the backup.
 2. Start it where the office can reach it and the docks can't, such as on another port.
 3. Send all the changes since the backup again, in order, with `set`.
-4. Raise the revision above any that a dock may have. Sending the changes again may not get there. Other docks may be further ahead than those in the log, so leave a wide margin above the last revision that the office saw.
+4. Raise the revision above any that a dock may have. Sending the changes again may not get there. Other docks may be further ahead than those in the log, so leave a wide margin above the last revision that the office saw, plus one for each suspension that may have ended since.
 
        PASS_KEY=$office_key client/passlist.py raise 127.0.0.1:7001 1000000
 
@@ -82,14 +82,15 @@ If there's no backup, start on an empty folder without DATA_THERE=1, and send th
 The numbers are those of the rules in NOTES.md. Each proof is about calls that return, and none is about the layout of the datagrams' bodies, which is only tested. What's said of a list holds for each section too, and for the passes in it. Which section a pass is in, and all that the sample dock does, are only tested.
 
 - **An edition has no mistakes (1).** It's saved under the revision that it was built from, and its bytes give the right answer for every pass that had been issued then. That a build succeeds, that one is begun when it's due, and that PROTOCOL.md's lookup agrees with the server's, are only tested.
-- **With its exceptions, it's right for every pass at their revision (2, 10),** whatever has changed or been published since. The office's changes give the passes their statuses, the journal records the same ones, and the exceptions come from just those. A patch turns one list of exceptions into exactly the other.
+- **With its exceptions, it's right for every pass at their revision (2, 10),** whatever has changed or been published since. The office's changes and the ends of suspensions give the passes their statuses, the journal records the same ones, and the exceptions come from just those. A patch turns one list of exceptions into exactly the other.
 - **A dock is told to activate exactly when it shows a good ticket and the digest of that ticket's version (3).** It's told CURRENT exactly when it shows the digest of a version at the present revision, or for a section, at its goal or later. A digest covers every byte of the cascade and the exceptions. That no other list has the same one relies on SHA-256.
 - **A section is left alone only if it's right (10).** A survey passes it exactly when its digest is right, and its edition needs the same exceptions at the goal. Any offer for it is of the goal or later.
 - **An offer fits (4, 11).** Its sizes are those of the real download, which needs no more memory than the dock said was free. A dock's first 16 sections fit together. Its ticket gets exactly that download's blocks, and those don't change for as long as its edition is kept.
 - **A dock with the memory advised above never runs out (12).** While at least half of it is free, a dock with a whole list isn't told NO_ROOM, and any list that it's offered leaves half free again. For sections, it's a 17th that has to be free. None that it's offered takes more than a 17th, so that much stays free, and an empty dock can always start. Either may be told to wait for the next edition.
 - **A dock is turned away only for a reason.** It gets NO_ROOM only if neither the newest edition nor a patch would fit, or for START, the 16 newest editions. A check-in or START gets TRY_LATER only if there's no edition that's recent enough, the dock is over its limit of work, or it's to wait for the next edition as NOTES.md says. It never waits for an edition once there's one from its goal or later. That an update therefore finishes, how many exchanges it takes, the choice between two downloads that both fit, and how long an edition is kept, are only tested.
 - **SAVED means that the request's changes were applied, and that the store reported them synced (5).** A request that names any revision but the present one changes nothing, and each one with changes that is applied raises the revision. That the store keeps them through a crash is only tested here.
-- **The list is changed only for a datagram that's signed with the office's key (6),** and one that isn't signed with its sender's key gets no reply. That nobody can sign without the key relies on HMAC.
+- **The list is changed only for a datagram that's signed with the office's key, or to end a suspension (6).** A datagram that isn't signed with its sender's key gets no reply. That nobody can sign without the key relies on HMAC.
+- **A suspension never ends before its time, unless the office ends it (13).** A pass has the status and the time of the office's last change to it, and is blocked for as long as it's suspended. The server makes it valid only once the clock has given that time or a later one, and leaves every other pass alone. A round of endings that isn't full leaves none that's due. That this happens within ten seconds, that each raises the revision by exactly one, and that older clients and files still work (14), are only tested.
 - **A request gets at most one reply, which goes to its source, and is no longer than itself unless it's a block (6).** A block takes a ticket that was stamped with the key for that dock at that IP address.
 - **A dock isn't moved back (7).** It's told AHEAD exactly when a revision or a goal in its request is higher than the server's, and no offer is of a lower revision than it stated. A survey's goal is at least as high as every section. The log line is only tested.
 - **A raise changes nothing but the revision (8),** so rule 2 holds across it. It gets BAD_REQUEST exactly when PROTOCOL.md says, and SAVED only for the revision that was asked for, once that's synced. That an empty list still gets no edition is only tested.
@@ -98,7 +99,7 @@ The numbers are those of the rules in NOTES.md. Each proof is about calls that r
 - **A request works out exceptions or a patch only if a limit on work allows it.** That each dock has its own limits, their sizes, and that a repeated request is quick, are only tested.
 
 ### Where those proofs stop
-- They take the store's word for its tables, that each change starts from the last, and that a restart brings back what was saved. So rules 1, 2 and 5 aren't covered across a restore from a backup. src/history.stet works out rules 1 and 2 for any run of states in which each follows the last. Every change is proved to do that, but joining those steps into a run is left to the reader.
+- They take the store's word for its tables, that each change starts from the last, and that a restart brings back what was saved. So rules 1, 2, 5 and 13 aren't covered across a restore from a backup. src/history.stet works out rules 1 and 2 for any run of states in which each follows the last. Every change is proved to do that, but joining those steps into a run is left to the reader.
 - What's said above of a reply is for a request that's taken as new. Any other gets CHALLENGE, or nothing.
 - A dock that's over its limit of work may get TRY_LATER in place of any answer above but AHEAD.
 - What's said of digests, downloads and NO_ROOM supposes that the cache has nothing from a later state than the one that a request is using. That's so because the docks' handlers can't wait, which the compiler checks.
@@ -106,6 +107,6 @@ The numbers are those of the rules in NOTES.md. Each proof is about calls that r
 ## What's checked or tested
 Every change is also checked before it's saved, so that the revision never goes back and an edition is never altered. A new edition is checked to be newer than the rest, and one that's read from the disk is checked against its hash.
 
-The rest is tested. src/main.tests runs the real server on a simulated network and disk, with crashes, power failures, restores, recorded requests and several clients at once. It also looks for the secret in the replies, the log and the disk. The scripts in test/ run the built server against the Python client, with a million passes, a lossy link, too little memory, a damaged list, mistyped input, a second address, a restore, interrupted downloads, both sorts of list, an older data folder and 210,000 recorded requests. Those in slow/ do so with ten million passes, and with many more changes.
+The rest is tested. src/main.tests runs the real server on a simulated network and disk, with crashes, power failures, restores, a clock that's reset, recorded requests and several clients at once. It also looks for the secret in the replies, the log and the disk. The scripts in test/ run the built server against the Python client, with a million passes, a lossy link, too little memory, a damaged list, mistyped input, a second address, a restore, interrupted downloads, both sorts of list, older data folders, 50,000 suspensions that end at once and 210,000 recorded requests. Those in slow/ do so with ten million passes, and with many more changes.
 
 Stet marks its SHA-256 as experimental, since no cryptographer has reviewed it. The Python client checks it against another implementation.
