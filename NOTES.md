@@ -2,6 +2,7 @@
 
 ## Open questions
 - **Should a suspension be able to lift a block that had no end?** For now the office's last line for a pass wins. So `7 blocked` followed by `7 blocked until T` makes 7 valid at T, even if it was blocked for being stolen. The other way round, 7 stays blocked for good.
+- **Will millions of suspensions ever end at the same time?** They're ended one by one, and the ten seconds can't be kept for that many. A million took about 5 seconds, and three million took 15.
 
 ## What must always hold
 1. A complete edition gives the right answer for every pass that had been issued when it was built.

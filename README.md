@@ -90,7 +90,7 @@ The numbers are those of the rules in NOTES.md. Each proof is about calls that r
 - **A dock is turned away only for a reason.** It gets NO_ROOM only if neither the newest edition nor a patch would fit, or for START, the 16 newest editions. A check-in or START gets TRY_LATER only if there's no edition that's recent enough, the dock is over its limit of work, or it's to wait for the next edition as NOTES.md says. It never waits for an edition once there's one from its goal or later. That an update therefore finishes, how many exchanges it takes, the choice between two downloads that both fit, and how long an edition is kept, are only tested.
 - **SAVED means that the request's changes were applied, and that the store reported them synced (5).** A request that names any revision but the present one changes nothing, and each one with changes that is applied raises the revision. That the store keeps them through a crash is only tested here.
 - **The list is changed only for a datagram that's signed with the office's key, or to end a suspension (6).** A datagram that isn't signed with its sender's key gets no reply. That nobody can sign without the key relies on HMAC.
-- **A suspension never ends before its time, unless the office ends it (13).** A pass has the status and the time of the office's last change to it, and is blocked for as long as it's suspended. The server makes it valid only once the clock has given that time or a later one, and leaves every other pass alone. A round of endings that isn't full leaves none that's due. That this happens within ten seconds, that each raises the revision by exactly one, and that older clients and files still work (14), are only tested.
+- **A suspension never ends before its time, unless the office ends it (13).** Each of the office's changes replaces both a pass's status and its time, and a pass is blocked for as long as it's suspended. The server makes it valid only once the clock has given that time or a later one, and leaves every other pass alone. It ends them in batches, and only a full batch leaves any that are due. That they end within ten seconds, that each raises the revision by exactly one, and that older clients and files still work (14), are only tested.
 - **A request gets at most one reply, which goes to its source, and is no longer than itself unless it's a block (6).** A block takes a ticket that was stamped with the key for that dock at that IP address.
 - **A dock isn't moved back (7).** It's told AHEAD exactly when a revision or a goal in its request is higher than the server's, and no offer is of a lower revision than it stated. A survey's goal is at least as high as every section. The log line is only tested.
 - **A raise changes nothing but the revision (8),** so rule 2 holds across it. It gets BAD_REQUEST exactly when PROTOCOL.md says, and SAVED only for the revision that was asked for, once that's synced. That an empty list still gets no edition is only tested.
