@@ -79,22 +79,24 @@ To make a backup, stop the server and copy its data folder. A server that's rest
 If there's no backup, start on an empty folder without DATA_THERE=1, and send the whole list in step 3. A restore needs no new secret, since requests from before a start no longer work.
 
 ## What's proved
-The numbers are those of the rules in NOTES.md. Each proof is about calls that return, and none is about the layout of the datagrams' bodies, which is only tested. What's said of a list holds for each section too, and for the passes in it. Which section a pass is in, and all that the sample dock does, are only tested.
+The numbers are those of the rules in NOTES.md, and the words in capitals are PROTOCOL.md's requests and replies. What's said of a list holds for each section too, and for the passes in it. A dock's *goal* is the revision that it has to reach. In sections, that's fixed when the update begins. For a whole list, it's always the present revision.
+
+The proofs are about what the server decides, if it answers at all. **The code on either side of a decision is only tested.** That code reads a request's body, such as its passes and times, hands it to the proved code, and turns the answer into a reply. Which section a pass is in, and all that the sample office and dock do, are only tested too.
 
 - **An edition has no mistakes (1).** It's saved under the revision that it was built from, and its bytes give the right answer for every pass that had been issued then. That a build succeeds, that one is begun when it's due, and that PROTOCOL.md's lookup agrees with the server's, are only tested.
-- **With its exceptions, it's right for every pass at their revision (2, 10),** whatever has changed or been published since. The office's changes and the ends of suspensions give the passes their statuses, the journal records the same ones, and the exceptions come from just those. A patch turns one list of exceptions into exactly the other.
-- **A dock is told to activate exactly when it shows a good ticket and the digest of that ticket's version (3).** It's told CURRENT exactly when it shows the digest of a version at the present revision, or for a section, at its goal or later. A digest covers every byte of the cascade and the exceptions. That no other list has the same one relies on SHA-256.
-- **A section is left alone only if it's right (10).** A survey passes it exactly when its digest is right, and its edition needs the same exceptions at the goal. Any offer for it is of the goal or later.
+- **With its exceptions, it's right for every pass at their revision (2, 10),** whatever has changed or been published since. That includes the ends of suspensions, as well as the office's changes. A patch turns one list of exceptions into exactly the other.
+- **A dock is told to activate exactly when it shows a good ticket and the digest of that ticket's version (3).** It's told CURRENT exactly when it shows the digest of a version that has reached its goal. A *version* is an edition with its exceptions at one revision. A digest covers every byte of the cascade and the exceptions. That no other list has the same one relies on SHA-256.
+- **A section is left alone only if it's right (10).** A SURVEY passes it exactly when its digest is right, and its edition needs the same exceptions at the goal. Any offer for it is of the goal or later.
 - **An offer fits (4, 11).** Its sizes are those of the real download, which needs no more memory than the dock said was free. A dock's first 16 sections fit together. Its ticket gets exactly that download's blocks, and those don't change for as long as its edition is kept.
-- **A dock with the memory advised above never runs out (12).** While at least half of it is free, a dock with a whole list isn't told NO_ROOM, and any list that it's offered leaves half free again. For sections, it's a 17th that has to be free. None that it's offered takes more than a 17th, so that much stays free, and an empty dock can always start. Either may be told to wait for the next edition.
-- **A dock is turned away only for a reason.** It gets NO_ROOM only if neither the newest edition nor a patch would fit, or for START, the 16 newest editions. A check-in or START gets TRY_LATER only if there's no edition that's recent enough, the dock is over its limit of work, or it's to wait for the next edition as NOTES.md says. It never waits for an edition once there's one from its goal or later. That an update therefore finishes, how many exchanges it takes, the choice between two downloads that both fit, and how long an edition is kept, are only tested.
-- **SAVED means that the request's changes were applied, and that the store reported them synced (5).** A request that names any revision but the present one changes nothing, and each one with changes that is applied raises the revision. That the store keeps them through a crash is only tested here.
+- **A dock with the memory advised above never runs out (12).** If it starts empty, no whole list that it's offered takes more than half of that memory, and no section more than a 17th. So there's always room for the next, and it's never told NO_ROOM. It may be told to wait for the next edition. This doesn't cover changing sorts, which takes room for both lists.
+- **A dock is turned away only for a reason.** It gets NO_ROOM only if neither the newest edition nor a patch would fit. For START, that means the 16 newest editions together. A check-in or START gets TRY_LATER only if there's no edition that's recent enough, the dock is over its limit of work, or it's to wait for the next edition as NOTES.md says. A section never waits for an edition once there's one from its goal or later. A whole list's goal moves with every change, so it can go on waiting for as long as the list changes quickly. That an update finishes, how many exchanges it takes, the choice between two downloads that both fit, and how long an edition is kept, are only tested.
+- **SAVED means that the request's changes were applied, and that the store reported them synced (5).** A request that names any revision but the present one changes nothing, and each one with changes that is applied raises the revision. That the store keeps them through a crash, and when the office gets FULL or TRY_LATER instead, are only tested.
 - **The list is changed only for a datagram that's signed with the office's key, or to end a suspension (6).** A datagram that isn't signed with its sender's key gets no reply. That nobody can sign without the key relies on HMAC.
-- **A suspension never ends before its time, unless the office ends it (13).** Each of the office's changes replaces both a pass's status and its time, and a pass is blocked for as long as it's suspended. The server makes it valid only once the clock has given that time or a later one, and leaves every other pass alone. It ends them in batches, and only a full batch leaves any that are due. That they end within ten seconds, that each raises the revision by exactly one, and that older clients and files still work (14), are only tested.
+- **A suspension never ends before its time, unless the office ends it (13).** A pass is blocked for as long as it's suspended, and any later change from the office replaces its suspension. The server makes it valid only once its own clock has reached that time, so a clock that's set too far ahead ends it early. Ending suspensions changes no other pass. That a suspension ends within ten seconds, that each ending raises the revision by exactly one, and that older clients and files still work (14), are only tested.
 - **A request gets at most one reply, which goes to its source, and is no longer than itself unless it's a block (6).** A block takes a ticket that was stamped with the key for that dock at that IP address.
-- **A dock isn't moved back (7).** It's told AHEAD exactly when a revision or a goal in its request is higher than the server's, and no offer is of a lower revision than it stated. A survey's goal is at least as high as every section. The log line is only tested.
+- **A dock isn't moved back to a lower revision (7).** A check-in, SURVEY or START gets AHEAD exactly when a revision or a goal in it is higher than the server's, and no offer is of a lower revision than it stated. A SURVEY's goal is at least as high as every section. After a restore, a higher revision can still lack changes that the dock had. The log line is only tested.
 - **A raise changes nothing but the revision (8),** so rule 2 holds across it. It gets BAD_REQUEST exactly when PROTOCOL.md says, and SAVED only for the revision that was asked for, once that's synced. That an empty list still gets no edition is only tested.
-- **A request is acted on at most once (9).** Before it can draw a block, change the list or use a dock's allowance, it needs this run's challenge for its address and port, and a count that its sender hasn't used. Unless it's a FETCH, that count is above all the earlier ones. That another run, address or port has another challenge relies on a random seed and SHA-256, and is only tested.
+- **A request is acted on at most once (9).** Before it can draw a block, change the list or use a dock's allowance, it needs this run's challenge for its address and port, and a count that its sender hasn't used. Unless it's a FETCH, that count is above all the earlier ones. A client that asks again after a lost reply makes a new request, so one clerk's changes can be made twice, and override another's in between. That another run, address or port has another challenge relies on a random seed and SHA-256, and is only tested.
 - **Neither copies nor other docks can take a sender's turn (9).** Only its own new requests move its count on. One with the right challenge and the next count is taken as new, unless its tag begins with the same 8 bytes as the last one's. That a FETCH may be late, and that a count may skip, are only tested.
 - **A request works out exceptions or a patch only if a limit on work allows it.** That each dock has its own limits, their sizes, and that a repeated request is quick, are only tested.
 
