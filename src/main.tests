@@ -961,6 +961,24 @@ test "nothing happens at a suspension's time once the office has given the pass 
   })
 }
 
+test "a suspension doesn't lift a block that has no end" {
+  restart_at = each("never", "before", "after")
+  with_sections([(1, valid), (7, blocked)], 8192, sectioned => {
+    end = in_seconds(30)
+    if restart_at == "before" { restore(back_up()) }
+    expect office().suspend(2, [(7, end)]) == saved(3)
+    if restart_at == "after" { restore(back_up()) }
+
+    wait_until(end + 10)
+    sectioned.update()
+    expect list_is(3, [(7, blocked)]) and sectioned.knows([(7, blocked)])
+
+    expect office().set(3, [(7, valid)]) == saved(4)
+    sectioned.update()
+    expect list_is(4, [(7, valid)]) and sectioned.knows([(7, valid)])
+  })
+}
+
 test "suspensions last through a restart, and those that fell due meanwhile end once" {
   with_server(() => {
     change(passes(1, 2, valid))
