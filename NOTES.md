@@ -1,8 +1,7 @@
 # Notes
 
 ## Open questions
-- **Should a suspension be able to lift a block that had no end?** For now the office's last line for a pass wins. So `7 blocked` followed by `7 blocked until T` makes 7 valid at T, even if it was blocked for being stolen. The other way round, 7 stays blocked for good.
-- **Will millions of suspensions ever end at the same time?** They're ended one by one, and the ten seconds can't be kept for that many. A million took about 5 seconds, and three million took 15.
+There are none.
 
 ## What must always hold
 1. A complete edition gives the right answer for every pass that had been issued when it was built.
@@ -19,6 +18,7 @@
 12. A dock with the memory advised for sections is never stuck for lack of room.
 13. A suspension never ends before its time, unless the office ends it.
 14. Clients, docks' files and data folders from before there were suspensions go on working.
+15. A pass that's blocked with no end stays blocked until the office sends `valid` for it.
 
 ## Other rules
 - A dock's *stated memory* is what it has free beside the list that it's using, since it has to go on answering until it switches. A dock that can hold one cascade but not two is told how much it lacks. Whether to drop its list and start empty is left to the dock.
@@ -46,7 +46,8 @@
 - The sample dock doesn't answer from a file that's damaged, and its next update fetches the whole list.
 
 ### Suspensions
-- A suspension blocks its pass at once, and issues it if it's new. The pass becomes valid within ten seconds of the server's clock reaching its time, or of the server's start if that's later.
+- A suspension blocks its pass at once, and issues it if it's new. The pass becomes valid within ten seconds of the server's clock reaching its time, or of when the server begins to listen if that's later. That's promised for up to half a million that fall due together.
+- A suspension of a pass that's blocked with no end is accepted and changes nothing, even on a server that has no memory for suspensions.
 - A time that has already passed is accepted. The pass is still blocked first, so a dock may see that.
 - Any later line for a suspended pass replaces the suspension. After `valid` or a plain `blocked`, nothing happens at its time.
 - Each pass that becomes valid raises the revision by one. A line that only sets, moves or removes a blocked pass's time adds nothing to it, though a request still adds at least one.

@@ -1099,7 +1099,8 @@ test "whatever the office does, the list is what it would be if the office kept 
 ) {
   with_simple_edition(() => {
     var list = passes(0, 4, valid), diary = Map<u64, u32>(), revision: u64 = 100
-    for step in steps.first_items(10) {
+    stolen = OfficeStep.set(0, is_blocked: true)
+    for step in [stolen] + steps.first_items(10) {
       turn_end = in_seconds(20)
       match step {
         :set(number, is_blocked) => {
@@ -1113,8 +1114,8 @@ test "whatever the office does, the list is what it would be if the office kept 
           (pass, end) = (u64(number % 4), in_seconds(20 * (turns % 5) - 10))
           revision += 1
           expect office().suspend(revision - 1, [(pass, end)]) == saved(revision)
+          if list[number % 4].1 == valid or diary.has(pass) { diary[pass] = end }
           list[number % 4].1 = blocked
-          diary[pass] = end
         }
         :restart => restore(back_up())
         :pause => {}

@@ -104,6 +104,13 @@ spec fn State.standing_of(self, pass: Pass) -> (Status?, Time?) {
   (@passes.row(pass), @suspensions.row(pass))
 }
 
+// Whether the pass has a block with no end, as a stolen one does.
+pub fn State.is_blocked_for_good(self, pass: Pass) -> Bool {
+  claim result == (@standing_of(pass) is (some(:blocked), none))
+
+  @passes.get(pass) == Status.blocked and not @suspensions.has(pass)
+}
+
 spec fn State.carries_out(self, orders: [Order], earlier: State) -> Bool {
   every pass: Pass {
     @standing_of(pass)
@@ -127,6 +134,13 @@ pub fn State.apply(edit self, seen: Revision, orders: [Order]) -> Bool {
   // **Changes.** Each pass gets the status and the time of its last order, and the rest keep
   // theirs.
   claim if result { @carries_out(orders, old self) }
+
+  // **Stolen passes.** Nothing but `valid` lifts a block that has no end, or gives it one.
+  claim every pass: Pass {
+    if (old self).is_blocked_for_good(pass) and not @is_blocked_for_good(pass) {
+      any order in orders { order.pass == pass and order.status is :valid }
+    }
+  }
 
   // The journal gets a batch that does the same, and nothing else changes.
   claim if @revision > seen and result and (old @journal).row(@revision) is none {
@@ -245,6 +259,10 @@ pub fn State.end_suspensions(edit self, now: Moment, limit: Size) -> Size {
   claim every pass: Pass {
     @standing_of(pass) == (old self).standing_of(pass)
       or ((old self).is_due(pass, now) and @standing_of(pass) is (some(:valid), none))
+  }
+
+  claim every pass: Pass {
+    if (old self).is_blocked_for_good(pass) { @is_blocked_for_good(pass) }
   }
 
   // And no rider is left waiting, unless the limit was reached by ending others' suspensions.
