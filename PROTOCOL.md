@@ -34,7 +34,7 @@ The server acts on a request at most once, so recording one gains nothing. A cli
     u64 pass | u8 status
     u64 pass | u8 2 | u32 time
 
-The second is a *suspension*, which blocks the pass until that time, in seconds since 1970 UTC. Within ten seconds of its clock reaching the time, the server makes the pass valid and raises the revision by one, so the office's next request may get CONFLICT. Any later change to the pass replaces it, so after a plain status nothing happens at that time. A datagram can be at most 1,232 bytes, which leaves 1,178 for the changes. That's enough for 90 suspensions.
+The second is a *suspension*, which blocks the pass until that time, in seconds since 1970 UTC. Within ten seconds of its clock reaching the time, the server makes the pass valid and raises the revision by one, so the office's next request may get CONFLICT. Any later change to the pass replaces it, so after a plain status nothing happens at that time. A suspension of a pass that's blocked with no end is accepted, and changes nothing. A datagram can be at most 1,232 bytes, which leaves 1,178 for the changes. That's enough for 90 suspensions.
 
 | Kind | Reply | Body | Meaning |
 |-|-|-|-|

@@ -26,7 +26,7 @@ A pass can be suspended until a time, in seconds since 1970 UTC. This one is blo
 
     echo "1001 blocked until $(($(date +%s) + 86400))" | PASS_KEY=$office_key client/passlist.py set 127.0.0.1:7000
 
-The office's last line for a pass wins. So `1001 valid` ends that suspension early, another time replaces its time, and `1001 blocked` blocks the pass for good.
+Then `1001 valid` ends that suspension early, another time replaces its time, and `1001 blocked` blocks the pass with no end. Only `valid` lifts such a block, so a suspension of that pass changes nothing.
 
 With `--sections`, the dock keeps its list in 16 sections, and renews one at a time. Without it, the list is whole again.
 
@@ -93,6 +93,7 @@ The proofs are about what the server decides, if it answers at all. **The code o
 - **SAVED means that the request's changes were applied, and that the store reported them synced (5).** A request that names any revision but the present one changes nothing, and each one with changes that is applied raises the revision. That the store keeps them through a crash, and when the office gets FULL or TRY_LATER instead, are only tested.
 - **The list is changed only for a datagram that's signed with the office's key, or to end a suspension (6).** A datagram that isn't signed with its sender's key gets no reply. That nobody can sign without the key relies on HMAC.
 - **A suspension never ends before its time, unless the office ends it (13).** A pass is blocked for as long as it's suspended, and any later change from the office replaces its suspension. The server makes it valid only once its own clock has reached that time, so a clock that's set too far ahead ends it early. Ending suspensions changes no other pass. That a suspension ends within ten seconds, that each ending raises the revision by exactly one, and that older clients and files still work (14), are only tested.
+- **A pass that's blocked with no end stays so until the office sends `valid` for it (15).** No suspension gives it an end, and no ending changes it.
 - **A request gets at most one reply, which goes to its source, and is no longer than itself unless it's a block (6).** A block takes a ticket that was stamped with the key for that dock at that IP address.
 - **A dock isn't moved back to a lower revision (7).** A check-in, SURVEY or START gets AHEAD exactly when a revision or a goal in it is higher than the server's, and no offer is of a lower revision than it stated. A SURVEY's goal is at least as high as every section. After a restore, a higher revision can still lack changes that the dock had. The log line is only tested.
 - **A raise changes nothing but the revision (8),** so rule 2 holds across it. It gets BAD_REQUEST exactly when PROTOCOL.md says, and SAVED only for the revision that was asked for, once that's synced. That an empty list still gets no edition is only tested.
@@ -101,7 +102,7 @@ The proofs are about what the server decides, if it answers at all. **The code o
 - **A request works out exceptions or a patch only if a limit on work allows it.** That each dock has its own limits, their sizes, and that a repeated request is quick, are only tested.
 
 ### Where those proofs stop
-- They take the store's word for its tables, that each change starts from the last, and that a restart brings back what was saved. So rules 1, 2, 5 and 13 aren't covered across a restore from a backup. src/history.stet works out rules 1 and 2 for any run of states in which each follows the last. Every change is proved to do that, but joining those steps into a run is left to the reader.
+- They take the store's word for its tables, that each change starts from the last, and that a restart brings back what was saved. So rules 1, 2, 5, 13 and 15 aren't covered across a restore from a backup. src/history.stet works out rules 1 and 2 for any run of states in which each follows the last. Every change is proved to do that, but joining those steps into a run is left to the reader.
 - What's said above of a reply is for a request that's taken as new. Any other gets CHALLENGE, or nothing.
 - A dock that's over its limit of work may get TRY_LATER in place of any answer above but AHEAD.
 - What's said of digests, downloads and NO_ROOM supposes that the cache has nothing from a later state than the one that a request is using. That's so because the docks' handlers can't wait, which the compiler checks.

@@ -4,7 +4,7 @@ import server/config
 import server/rules
 import server/saved_state
 import ./cache
-import ./passes { Order, Revision }
+import ./passes { Order, Pass, Revision }
 import ./protocol { Reply }
 import ./state { State, database }
 
@@ -18,17 +18,24 @@ const passes_per_spare_suspension = 10
 // A raise stays below this, which leaves room for all the changes that could ever follow it.
 const raise_limit: Revision = 1 << 62
 
-fn needs_room(state: State, order: Order) -> Bool {
+// Whether a suspension of the pass would be ignored, once the earlier orders had been carried out.
+fn is_blocked_for_good(state: State, earlier: [Order], pass: Pass) -> Bool {
+  plain = earlier.last_where(order => order.pass == pass and order.until is none)
+  if plain is some(order) { order.status is :blocked } else { state.is_blocked_for_good(pass) }
+}
+
+fn needs_room(state: State, earlier: [Order], order: Order) -> Bool {
   if not state.is_issued(order.pass) { return true }
   order.until is not none
     and not state.is_suspended(order.pass)
     and state.suspension_count() >= state.pass_count() / passes_per_spare_suspension
+    and not is_blocked_for_good(state, earlier, order.pass)
 }
 
 // New passes and suspensions are refused while an edition can still be built, and a pass can still
 // be blocked, even once the cache has filled.
 fn has_room_for(state: State, orders: [Order]) -> Bool {
-  not orders.any(order => needs_room(state, order))
+  (every at in 0..orders.size { not needs_room(state, orders[..at], orders[at]) })
     or config.has_memory_for_growth(state.pass_count() * build_bytes_per_pass + cache.max_bytes())
 }
 

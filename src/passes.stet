@@ -16,17 +16,25 @@ pub fn Status.of_code(code: u8) -> Status? { Status.all.first_where(status => st
 pub type Time = u32
 
 // Gives a pass a status, and issues the pass if it's new. With `until`, it's a suspension, which is
-// a block that ends at that time. Either way, it replaces any suspension that the pass had.
+// a block that ends at that time. Either way, it replaces any suspension that the pass had. But a
+// suspension leaves a block that has no end as it is.
 pub data Order { pass: Pass, status: Status, until: Time? = none }
   where until is none or status is :blocked
 
-// The last of the orders for a pass, or none if they don't touch it.
-pub spec fn latest_order(orders: [Order], pass: Pass) -> Order? {
-  claim (result is none) == every order in orders { order.pass != pass }
-  claim if result is some(order) { order.pass == pass and orders.has(order) }
+// What a pass's status and time become, once the orders have been carried out in turn.
+pub spec fn standing_after(
+  orders: [Order],
+  pass: Pass,
+  before: (Status?, Time?),
+) -> (Status?, Time?) {
+  claim result == before or any order in orders {
+    order.pass == pass and result == (some(order.status), order.until)
+  }
 
-  last = orders.last() else return none
-  if last.pass == pass { last } else { latest_order(orders[..orders.size - 1], pass) }
+  last = orders.last() else return before
+  earlier = standing_after(orders[..orders.size - 1], pass, before)
+  is_ignored = last.until is not none and earlier is (some(:blocked), none)
+  if last.pass != pass or is_ignored { earlier } else { (some(last.status), last.until) }
 }
 
 // A pass's new status, which is all that docks have to learn of an order.

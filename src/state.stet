@@ -5,7 +5,7 @@ import server/saved_state
 import server/store
 import ./editions { Built, Edition, Version }
 import ./exceptions { corrected_status, latest_status }
-import ./passes { Change, Order, Pass, Revision, Scope, Section, Status, Time, latest_order }
+import ./passes { Change, Order, Pass, Revision, Scope, Section, Status, Time, standing_after }
 
 const max_passes = 10_000_000
 
@@ -113,12 +113,7 @@ pub fn State.is_blocked_for_good(self, pass: Pass) -> Bool {
 
 spec fn State.carries_out(self, orders: [Order], earlier: State) -> Bool {
   every pass: Pass {
-    @standing_of(pass)
-      == if latest_order(orders, pass) is some(order) {
-        (some(order.status), order.until)
-      } else {
-        earlier.standing_of(pass)
-      }
+    @standing_of(pass) == standing_after(orders, pass, earlier.standing_of(pass))
   }
 }
 
@@ -131,8 +126,8 @@ pub fn State.apply(edit self, seen: Revision, orders: [Order]) -> Bool {
   // So once a change is confirmed, no request that was sent before it can be applied.
   claim if result and not orders.is_empty() { @revision > seen }
 
-  // **Changes.** Each pass gets the status and the time of its last order, and the rest keep
-  // theirs.
+  // **Changes.** Each pass gets the status and the time of its last order that isn't ignored, and
+  // the rest keep theirs.
   claim if result { @carries_out(orders, old self) }
 
   // **Stolen passes.** Nothing but `valid` lifts a block that has no end, or gives it one.
@@ -167,6 +162,7 @@ pub fn State.apply(edit self, seen: Revision, orders: [Order]) -> Bool {
     }
 
     match order.until {
+      some(_) if @is_blocked_for_good(order.pass) => continue
       some(time) => @suspensions.put(order.pass, time)
       none => @suspensions.remove(order.pass)
     }

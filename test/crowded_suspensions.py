@@ -46,6 +46,11 @@ with server():
     assert revision == count + suspended + 250_001
     assert statuses(suspended - 1, suspended, count - 1) == [BLOCKED, VALID, BLOCKED]
 
+    # A suspension takes no memory if its pass is blocked with no end, even by the line before it.
+    stolen, late = mix(count - 1), mix(suspended)
+    changes = [(stolen, SUSPENDED, 0), (late, BLOCKED), (late, SUSPENDED, 0)]
+    assert passlist.send_changes(link(0), changes) == revision + 1
+
     send(range(suspended), SUSPENDED, 0)
     time.sleep(10)
-    assert statuses(0, suspended - 1, count - 1) == [VALID, VALID, BLOCKED]
+    assert statuses(0, suspended - 1, suspended, count - 1) == [VALID, VALID, BLOCKED, BLOCKED]
