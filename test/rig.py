@@ -1,6 +1,7 @@
 """What the scripts need to run the built server and the sample client's commands."""
 import contextlib
 import os
+import struct
 import subprocess
 import sys
 
@@ -39,6 +40,15 @@ def run(sender, *args, stdin=b""):
     settings = {**os.environ, "PASS_SECRET": SECRET, "PASS_KEY": key}
     ended = subprocess.run(command, env=settings, input=stdin, capture_output=True)
     return ended.returncode, (ended.stdout + ended.stderr).decode().strip()
+
+
+def send_single_changes(office, turns):
+    """Each is a request of its own. They block mix(1), unblock it, and do the same for mix(3) and so on."""
+    revision = struct.pack(">Q", passlist.send_changes(office, []))
+    for turn in turns:
+        kind, change = None, struct.pack(">QB", passlist.mix(turn | 1), 1 - turn % 2)
+        while kind != passlist.SAVED:
+            kind, revision = office.call(passlist.SET, revision + change, passlist.SAVED, passlist.CONFLICT)
 
 
 class Tap:
