@@ -19,6 +19,7 @@ There are none.
 13. A suspension never ends before its time, unless the office ends it.
 14. Clients, docks' files and data folders from before there were suspensions go on working.
 15. A pass that's blocked with no end stays blocked until the office sends `valid` for it.
+16. No run of changes to issued passes leaves the server unable to bring docks up to date.
 
 ## Other rules
 - A dock's *stated memory* is what it has free beside the list that it's using, since it has to go on answering until it switches. A dock that can hold one cascade but not two is told how much it lacks. Whether to drop its list and start empty is left to the dock.
@@ -35,6 +36,8 @@ There are none.
 - A dock that's ahead of the server is told so even if there's no edition, or its digest is wrong. The server logs the dock and both revisions, at most once a minute in all.
 - A dock that's up to date is left alone, even if there's a newer edition.
 - The newest 16 editions are kept. One that's over 250,000 changes behind gets no more exceptions, and is given up when the next is built. If that's so of the newest, docks are told to try later.
+- The server remembers at most one change for each 1,024 bytes of its memory limit, which is about 49,000 with 48 MB. Beyond that, it gives up all but the newest editions at once, and builds new ones if that's not enough. Docks with older ones then fetch a fresh cascade.
+- If memory is nearly full, the office's changes wait for that, and get TRY_LATER after half a second. If there's no room to build on another thread, every request waits for the build.
 - The revisions that a raise skips count as changes in those limits. So after a large one, docks wait for the next edition and fetch its cascade.
 - The cache takes at most a sixteenth of the server's memory limit, and at most 128 MB.
 - The server works out at most 60 lists of exceptions and 600 patches a minute for one dock, not counting those that it has cached. One for a section counts as a 32nd. Beyond that, the dock is told to try later.

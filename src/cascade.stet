@@ -36,14 +36,15 @@ pub fn Cascade.status_of(self, pass: Pass) -> Status {
 }
 
 // Fails if a pass is in both lists, or by a chance too small to meet, which another seed would
-// mend.
-pub fn build(valid: [Pass], blocked: [Pass], seed: u32) -> Cascade fails TooManyLayers {
+// mend. It works in those two lists, and needs hardly any other memory.
+pub fn build(take valid: List<Pass>, take blocked: List<Pass>, seed: u32) -> Cascade
+    fails TooManyLayers {
   claim if succeeds {
-    every pass in valid { result.status_of(pass) is :valid }
+    every pass in old valid { result.status_of(pass) is :valid }
   }
 
   claim if succeeds {
-    every pass in blocked { result.status_of(pass) is :blocked }
+    every pass in old blocked { result.status_of(pass) is :blocked }
   }
 
   // It's smaller to begin with the shorter list.
@@ -56,14 +57,18 @@ pub fn build(valid: [Pass], blocked: [Pass], seed: u32) -> Cascade fails TooMany
   Cascade { bytes }
 }
 
-fn build_layers(members: [Pass], outsiders: [Pass], salt: u32, layers_left: Size) -> List<u8>
-    fails TooManyLayers {
+fn build_layers(
+  take members: List<Pass>,
+  take outsiders: List<Pass>,
+  salt: u32,
+  layers_left: Size,
+) -> List<u8> fails TooManyLayers {
   claim if succeeds {
-    every pass in members { is_held(result, pass) }
+    every pass in old members { is_held(result, pass) }
   }
 
   claim if succeeds {
-    every pass in outsiders { not is_held(result, pass) }
+    every pass in old outsiders { not is_held(result, pass) }
   }
 
   claim terminates
@@ -71,7 +76,7 @@ fn build_layers(members: [Pass], outsiders: [Pass], salt: u32, layers_left: Size
   if members.is_empty() { return [] }
   if layers_left == 0 { fail TooManyLayers {} }
   filter = bloom.build(members, outsiders.size, salt)
-  mistakes = outsiders.filter(pass => bloom.matches(filter, pass))
+  mistakes = outsiders.into_filtered(pass => bloom.matches(filter, pass))
 
   // allow(deep-input): `layers_left` counts down from `max_layers`.
   later_layers = build_layers(mistakes, members, salt +% 1, layers_left - 1)

@@ -32,6 +32,8 @@ claim never uses saved_state.Database.change except [
   office.set,
   office.raise,
   publisher.publish_if_due,
+  publisher.give_up_older_editions,
+  publisher.trim_journal,
   suspensions.end_batch,
 ]
 

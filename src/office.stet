@@ -3,14 +3,14 @@ import error
 import server/config
 import server/rules
 import server/saved_state
-import ./cache
+import server/store
 import ./passes { Order, Pass, Revision }
 import ./protocol { Reply }
+import ./publisher
 import ./state { State, database }
 
-// A build puts every pass in a list, which may have as much again to spare, and then copies it for
-// another thread. The rest is for the layers and their mistakes.
-const build_bytes_per_pass = 32
+// The sample office asks again after a second.
+const max_wait = 500ms
 
 // A suspension takes about 60 bytes. One for this many passes fits in what a build has to spare.
 const passes_per_spare_suspension = 10
@@ -36,7 +36,12 @@ fn needs_room(state: State, earlier: [Order], order: Order) -> Bool {
 // be blocked, even once the cache has filled.
 fn has_room_for(state: State, orders: [Order]) -> Bool {
   (every at in 0..orders.size { not needs_room(state, orders[..at], orders[at]) })
-    or config.has_memory_for_growth(state.pass_count() * build_bytes_per_pass + cache.max_bytes())
+    or config.has_memory_for_growth(publisher.reserve(state))
+}
+
+// Waits while the publisher frees memory, and returns false if that takes too long.
+fn wait_for_publisher() -> Bool {
+  store.on_sync.wait_until(max_wait, () => not publisher.needs_quiet(database.state()))
 }
 
 // Replies `saved` only once the changes are on disk.
@@ -50,6 +55,7 @@ pub fn set(seen: Revision, orders: [Order]) -> Reply {
       and any saved_state.Database<State>.change<Reply>(_, _, _) returned reply { reply == result }
   }
 
+  if not orders.is_empty() and not wait_for_publisher() { return :try_later }
   if not has_room_for(database.state(), orders) { return :full }
   database.change(rules.no_caller(), (state, _) => {
     was_applied = state.apply(seen, orders)

@@ -1,9 +1,13 @@
 // Builds a new edition of the list or a section in the background, whenever its newest one has
-// fallen too far behind.
+// fallen too far behind, and keeps the journal within its share of the memory.
 import cores
+import runtime
 import tasks
+import server/config
 import server/rules
 import server/saved_state
+import server/store
+import ./cache
 import ./cascade
 import ./editions { Built, Edition }
 import ./passes { Pass, Revision, Scope, all_scopes }
@@ -11,19 +15,109 @@ import ./state { State, database, max_backlog }
 
 const check_interval = 5s
 
-data Snapshot { revision: Revision, due: List<Scope>, valid: List<Pass>, blocked: List<Pass> }
+// Until it's saved, removing a batch takes several times the memory that it frees.
+const trim_size = 2000
+
+data Snapshot { due: List<Scope>, valid: List<Pass>, blocked: List<Pass> }
+
+// A build normally runs on another thread, with a copy of its snapshot. One that runs in place
+// takes half the memory, and may use the last quarter, which the runtime keeps from other tasks.
+// But requests wait for it.
+type Method = on_a_copy | in_place
+
+data NotEnoughMemory {}
+
+// ## Memory
+
+// The journal gets a sixteenth of the memory. A change takes up to this much of that, if it's alone
+// in its batch.
+const bytes_per_change = 64
+
+// A snapshot, with one section's passes and the cascades.
+const snapshot_bytes_per_pass = 9
+
+// This is kept free for snapshots, the journal, and the gaps that changes leave between rows.
+const reserve_per_pass = 32
+
+// What the program's code and tasks take, which `has_memory_for_growth` doesn't count.
+const runtime_bytes = 4 << 20
+
+// The memory that new passes and suspensions have to leave free.
+pub fn reserve(state: State) -> Int { state.pass_count() * reserve_per_pass + cache.max_bytes() }
+
+fn snapshot_bytes(state: State) -> Size { state.pass_count() * snapshot_bytes_per_pass }
+
+fn is_overgrown(state: State) -> Bool {
+  memory = runtime.read(:memory_limit) else return false
+  state.journal_length() > memory / 16 / bytes_per_change
+}
+
+// Whether changes have to wait for the journal to be cut back. They'd add to it, and the store
+// would keep a second copy of their rows for as long as the build held the first.
+pub fn needs_quiet(state: State) -> Bool {
+  is_overgrown(state) and not config.has_memory_for_growth(reserve(state) + runtime_bytes)
+}
+
+// ## Publishing
 
 // Runs until it's canceled.
 pub fn run() {
-  while tasks.sleep(check_interval) is :woke {
-    tasks.isolated(publish_if_due) catch e { Log.line("can't publish an edition: {e}") }
+  var has_failed = false
+  loop {
+    // An overgrown journal doesn't wait for the next check, unless the last one failed.
+    _ = store.on_sync.wait_until(
+      check_interval,
+      () => not has_failed and is_overgrown(database.state()),
+    )
+    if tasks.is_canceled() { return }
+
+    has_failed = false
+    take_turn() catch e {
+      Log.line("can't publish an edition: {e}")
+      has_failed = true
+    }
+  }
+}
+
+fn take_turn() {
+  if not config.has_memory_for_growth(2 * snapshot_bytes(database.state()) + runtime_bytes) {
+    return catch_up(:in_place)
+  }
+
+  tasks.isolated(() => catch_up(:on_a_copy)) catch tasks.StopReport { reason: :memory, .. } {
+    catch_up(:in_place)
+  }
+}
+
+// If the journal is still overgrown without the older editions, every scope is due. The next turn
+// then gives up the rest.
+fn catch_up(method: Method) {
+  if is_overgrown(database.state()) {
+    give_up_older_editions()
+    trim_journal()
+  }
+
+  publish_if_due(method)
+  trim_journal()
+}
+
+fn give_up_older_editions() {
+  for scope in all_scopes() {
+    database.change(rules.no_caller(), (state, _) => state.give_up_older_editions(scope))
+  }
+}
+
+fn trim_journal() {
+  while not database.state().spent_batches(1).is_empty() {
+    database.change(rules.no_caller(), (state, _) => state.trim_journal(trim_size))
   }
 }
 
 // An empty list gets no edition, so that a server that's started on the wrong folder doesn't wipe
 // the docks' lists, even if its revision is raised.
-fn is_due(state: State, scope: Scope) -> Bool {
+fn is_due(state: State, scope: Scope, must_cut: Bool = false) -> Bool {
   version = state.newest_version(scope) else return state.pass_count() > 0
+  if must_cut { return version.edition < version.revision }
 
   // Building at half of the limit leaves docks time to move on before the old edition is given up.
   if version.revision - version.edition > max_backlog / 2 { return true }
@@ -34,51 +128,69 @@ fn is_due(state: State, scope: Scope) -> Bool {
   not edition.is_short(scope, if scope is :whole { wrong.size } else { 2 * wrong.size })
 }
 
-fn snapshot_if_due(state: State) -> Frozen<Snapshot>? {
-  due = all_scopes().filter(scope => is_due(state, scope))
-  if due.is_empty() { return none }
-  (valid, blocked) = state.passes_by_status()
-  Frozen.of(Snapshot { revision: state.revision, due, valid, blocked })
-}
-
-fn Snapshot.build(self, scope: Scope, seed: u32) -> Built {
-  claim if succeeds {
-    result.scope == scope and every pass: Pass {
-      if scope.has(pass) and @valid.has(pass) != @blocked.has(pass) {
-        (result.edition.cascade.status_of(pass) is :valid) == @valid.has(pass)
-      }
+fn snapshot_if_due(state: State, must_cut: Bool) -> Snapshot? {
+  claim if result is some(snapshot) {
+    every built: Built {
+      if snapshot.is_listed_by(built) { state.is_listed_by(built.scope, built.edition) }
     }
   }
 
-  // The whole list is too long to copy again.
-  built = if scope is :whole {
-    cascade.build(@valid, @blocked, seed)
-  } else {
-    valid = @valid.filter(pass => scope.has(pass))
-    cascade.build(valid, @blocked.filter(pass => scope.has(pass)), seed)
-  }
+  due = all_scopes().filter(scope => is_due(state, scope, must_cut))
+  if due.is_empty() { return none }
+  (valid, blocked) = state.passes_by_status()
+  Snapshot { due, valid, blocked }
+}
 
+spec fn Snapshot.is_listed_by(self, built: Built) -> Bool {
+  every pass: Pass {
+    if built.scope.has(pass) and @valid.has(pass) != @blocked.has(pass) {
+      (built.edition.cascade.status_of(pass) is :valid) == @valid.has(pass)
+    }
+  }
+}
+
+fn Snapshot.build_section(self, scope: Scope, seed: u32) -> Built {
+  claim if succeeds { @is_listed_by(result) }
+
+  valid = @valid.filter(pass => scope.has(pass))
+  built = cascade.build(valid, @blocked.filter(pass => scope.has(pass)), seed)
   Built { scope, edition: Frozen.of(Edition(built)) }
 }
 
-fn build_if_due(state: State, seed: u32) -> (Revision, List<Built>)? {
-  claim if succeeds and result is some((built_at, editions)) {
-    built_at == state.revision
-      and every built in editions { state.is_listed_by(built.scope, built.edition) }
+fn Snapshot.build(take self, seed: u32) -> List<Built> {
+  claim if succeeds {
+    every built in result { (old self).is_listed_by(built) }
   }
 
-  snapshot = try try cores.compute(() => snapshot_if_due(state))
+  sections = @due.filter(scope => scope is not :whole).map(scope => @build_section(scope, seed))
+  if not @due.has(:whole) { return sections }
 
-  // The revision and the passes are from the same state, however long the build then takes.
-  prove snapshot.revision == state.revision
-  prove (snapshot.valid, snapshot.blocked) == state.passes_by_status()
-
-  editions = try cores.compute(() => snapshot.due.map(scope => snapshot.build(scope, seed)))
-  (snapshot.revision, editions)
+  // The whole list is built last, since that uses up the passes.
+  whole = cascade.build(take @valid, take @blocked, seed)
+  [Built { scope: :whole, edition: Frozen.of(Edition(whole)) }] + sections
 }
 
-// Requests are answered meanwhile. Whatever they change becomes the new editions' first exceptions.
-fn publish_if_due() {
+fn build_if_due(state: State, seed: u32, method: Method) -> List<Built>? {
+  claim if succeeds and result is some(editions) {
+    every built in editions { state.is_listed_by(built.scope, built.edition) }
+  }
+
+  must_cut = is_overgrown(state)
+  if method is :in_place {
+    // Running out of memory here would end the server.
+    _room = runtime.reserve(snapshot_bytes(state), is_lasting: false) else fail NotEnoughMemory {}
+    return (try snapshot_if_due(state, must_cut)).build(seed)
+  }
+
+  snapshot =
+    try try cores.compute(() => Frozen.of(snapshot_if_due(state, must_cut) else return none))
+  editions = try cores.compute(() => (copy snapshot.value).build(seed))
+  prove every built in editions { snapshot.is_listed_by(built) }
+  editions
+}
+
+// Whatever requests change meanwhile becomes the new editions' first exceptions.
+fn publish_if_due(method: Method) {
   // **Editions.** One is saved only under the revision of a list that it's wholly right for.
   claim before State.publish(_, scope, built_at, edition) {
     any saved_state.Database<State>.state(_) returned earlier {
@@ -86,7 +198,10 @@ fn publish_if_due() {
     }
   }
 
-  (built_at, editions) = build_if_due(database.state(), u32(Random.below(1 << 32))) else return
+  // The revision and the passes are from the same state, however long the build takes.
+  source = database.state()
+  built_at = source.revision
+  editions = build_if_due(source, u32(Random.below(1 << 32)), method) else return
   database.change(rules.no_caller(), (state, _) => state.publish_all(built_at, editions))
 
   for built in editions {

@@ -16,8 +16,9 @@ test "a list that has only a whole edition gets its sections at the same revisio
   expect state.apply(0, [Order { pass: 0, status: :valid }])
   state.publish(:whole, 1, Frozen.of(Edition(cascade.build([0], [], 0))))
 
-  (built_at, editions) = build_if_due(state, 0) else panic("the sections are due")
-  expect built_at == 1 and editions.map(built => built.scope) == all_scopes()[1..]
-  state.publish_all(built_at, editions)
-  expect build_if_due(state, 0) is none
+  method = each(Method.all)
+  editions = build_if_due(state, 0, method) else panic("the sections are due")
+  expect editions.map(built => built.scope) == all_scopes()[1..]
+  state.publish_all(1, editions)
+  expect build_if_due(state, 0, method) is none
 }

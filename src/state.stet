@@ -34,7 +34,8 @@ pub type State {
   editions: store.Table<Revision, Frozen<Edition>> = store.Table(),
   section_editions: store.Table<(Section, Revision), Frozen<Edition>> = store.Table(),
 
-  // Every batch since the oldest edition of any scope, under the revision that it led to.
+  // Every batch since the oldest edition of any scope, under the revision that it led to. Earlier
+  // ones stay until they're trimmed.
   journal: store.Table<Revision, Batch> = store.Table(),
 }
 
@@ -91,6 +92,36 @@ proof fn skip_gap(state: State, since: Revision, from: Revision, to: Revision, p
   decreases to
 
   if from < to { skip_gap(state, since, from, to - 1, pass) }
+}
+
+// How many revisions the journal covers. It has no more changes than that, beside its first batch.
+pub fn State.journal_length(self) -> u64 {
+  first = @journal.all().limit(1).keys().first() else return 0
+  last = @journal.all().reversed().limit(1).keys().first() else panic("it has a first")
+  last - first
+}
+
+// The first batches that no edition needs any more.
+pub fn State.spent_batches(self, limit: Size) -> List<Revision> {
+  claim every revision in result { revision == 0 or not @remembers(revision - 1) }
+
+  oldest = @all_editions().min() else return []
+  @journal.all().through(oldest).limit(limit).keys()
+}
+
+pub fn State.trim_journal(edit self, limit: Size) {
+  claim identical(self, State { ..old self, journal: @journal })
+  claim if (old self).is_valid() { @is_valid() and @follows(old self) }
+
+  spent = @spent_batches(limit)
+  for revision in spent {
+    invariant every other: Revision {
+      @journal.row(other) == (old @journal).row(other)
+        or (spent.has(other) and @journal.row(other) is none)
+    }
+
+    @journal.remove(revision)
+  }
 }
 
 // ## Passes
@@ -204,7 +235,14 @@ pub fn State.passes_by_status(self) -> (List<Pass>, List<Pass>) {
   claim every pass: Pass { result.0.has(pass) == (@passes.get(pass) == Status.valid) }
   claim every pass: Pass { result.1.has(pass) == (@passes.get(pass) == Status.blocked) }
 
-  var valid = List<Pass>(), blocked = List<Pass>()
+  // Lists that grew as they went could take three times the memory.
+  var valid = List<Pass>(), blocked = List<Pass>(), valid_count = 0
+  for row in @passes.all() {
+    if row.value() is :valid { valid_count += 1 }
+  }
+
+  valid.reserve_exact(valid_count)
+  blocked.reserve_exact(@pass_count() - valid_count)
   for row in @passes.all() {
     match row.value() {
       :valid => valid.push(row.key())
@@ -369,17 +407,26 @@ pub fn State.publish(edit self, scope: Scope, built_at: Revision, take edition: 
     }
   }
 
-  oldest = @all_editions().min() else panic("an edition was just added")
-  for revision in @journal.all().through(oldest).keys() {
-    invariant every other: Revision {
-      @journal.row(other) == (old @journal).row(other)
-        or (other <= oldest and @journal.row(other) is none)
+  // The passes are as they were, so it's the editions and the journal that have to follow.
+  prove @keeps_editions_of(old self)
+  prove @keeps_journal_of(old self)
+}
+
+// Keeps just the scope's newest edition, so that the journal can be trimmed as far as that.
+pub fn State.give_up_older_editions(edit self, scope: Scope) {
+  claim identical(@passes, old @passes) and identical(@suspensions, old @suspensions)
+  claim if (old self).is_valid() { @is_valid() and @follows(old self) }
+
+  newest = @newest_version(scope) else return
+  for older in @editions_in(scope) {
+    invariant every other_scope: Scope, other: Revision {
+      (other_scope == scope and other < newest.edition and not @has_edition(scope, other))
+        or @edition_at(other_scope, other) == (old self).edition_at(other_scope, other)
     }
 
-    @journal.remove(revision)
+    if older < newest.edition { @put_edition(scope, older, none) }
   }
 
-  // The passes are as they were, so it's the editions and the journal that have to follow.
   prove @keeps_editions_of(old self)
   prove @keeps_journal_of(old self)
 }

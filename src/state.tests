@@ -28,8 +28,18 @@ fn section_of(pass: Pass) -> Scope {
 expect [1001, 1002, 1003, 3].map(pass => section_of(u64(pass)))
   == [Scope.section(3), :section(3), :section(14), :section(0)]
 
-// A build is of the section that has the pass, or else of the whole list.
-type Step = set(List<(FewPasses, Status)>) | raise(u8) | begin_build(FewPasses?) | finish_build
+// The section that has the pass, or else the whole list.
+fn scope_of(pass: FewPasses?) -> Scope {
+  if pass is some(member) { section_of(member) } else { :whole }
+}
+
+type Step =
+  | set(List<(FewPasses, Status)>)
+  | raise(u8)
+  | begin_build(FewPasses?)
+  | finish_build
+  | give_up(FewPasses?)
+  | trim(u8)
 
 test "every version that's served is right for every pass at its revision" (steps: List<Step>) {
   var state = State {}, list = Map<Pass, Status>(), history = Map<Revision, Map<Pass, Status>>()
@@ -48,9 +58,11 @@ test "every version that's served is right for every pass at its revision" (step
         history[state.revision] = list
       }
       :begin_build(pass) => {
-        scope: Scope = if pass is some(member) { section_of(member) } else { :whole }
+        scope = scope_of(pass)
         building = (scope, state.revision, state.build(scope))
       }
+      :give_up(pass) => state.give_up_older_editions(scope_of(pass))
+      :trim(limit) => state.trim_journal(limit)
       :finish_build => {
         (scope, built_at, edition) = building.take() else continue
         if not state.editions_in(scope).has(built_at) { state.publish(scope, built_at, edition) }
@@ -82,6 +94,7 @@ test "only the newest editions are kept, with the changes since the oldest" {
     state.publish_now()
   }
 
+  state.trim_journal(99)
   expect state.newest_version(:whole) == Version { edition: 20, revision: 20 }
   expect state.editions.all().keys() == List.filled_by(16, i => u64(5 + i))
   expect state.journal.all().keys() == List.filled_by(15, i => u64(6 + i))
@@ -97,9 +110,29 @@ test "a section keeps its edition and the changes since, however many the others
     state.publish_now(:section(4))
   }
 
+  state.trim_journal(99)
   expect state.editions_in(:section(3)) == [1] and state.editions_in(:section(5)).is_empty()
   expect state.editions_in(:section(4)) == List.filled_by(16, i => u64(6 + i))
   expect state.journal.all().keys() == List.filled_by(20, i => u64(2 + i))
+}
+
+test "without the older editions, the journal can be trimmed a part at a time to the newest" {
+  var state = State {}
+  for _ in 0..5 {
+    state.issue(10)
+    state.publish_now(:section(3))
+    state.issue(10)
+    state.publish_now()
+  }
+
+  expect state.journal_length() == 90
+  for scope in all_scopes() { state.give_up_older_editions(scope) }
+
+  expect state.editions_in(:section(3)) == [90] and state.editions_in(:whole) == [100]
+  state.trim_journal(4)
+  expect state.journal_length() == 50
+  state.trim_journal(99)
+  expect state.journal.all().keys() == [100] and state.spent_batches(1).is_empty()
 }
 
 test "an edition is given up once it's too far behind" {

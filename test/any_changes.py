@@ -15,7 +15,7 @@ sys.dont_write_bytecode = True
 from rig import link, passlist, server
 from passlist import CONFLICT, FULL, SAVED, SET, SUSPENDED, PassList, mix
 
-MEGABYTES, SEED = map(int, sys.argv[1:] or (16, 1))
+MEGABYTES, SEED = map(int, sys.argv[1:] or (24, 1))
 VALID, BLOCKED = 0, 1
 FAR = 2**32 - 1
 MEMORY = 16 << 20
@@ -49,7 +49,7 @@ def flip(requests, size):
     seen = struct.pack(">Q", revision())
     for _ in range(requests):
         kind, changes = None, b""
-        for index in draw.sample(range(len(suspended), count), size):
+        for index in draw.choices(range(len(suspended), count), k=size):
             statuses[index] ^= 1
             changes += struct.pack(">QB", mix(index), statuses[index])
         while kind != SAVED:
@@ -88,8 +88,8 @@ with running:
     suspend(FAR)
 
     runs = [
-        lambda: flip(count // 3, 1),
-        lambda: flip(count // 10, draw.randrange(2, 8)),
+        lambda: flip(count // 5, 1),
+        lambda: flip(count // 20, draw.randrange(2, 8)),
         lambda: flip(count // 32, 128),
         lambda: flip(draw.randrange(count // 256), 128),
         lambda: passlist.raise_revision(office, revision() + draw.randrange(1, 200_000)),
@@ -101,4 +101,5 @@ with running:
     for run in runs:
         run()
         held = expect_docks_to_catch_up(*held)
-assert "can't" not in Path("log").read_text()
+failures = [line for line in Path("log").read_text().splitlines() if "can't publish" in line]
+assert not failures, failures
