@@ -1,9 +1,12 @@
 """What the scripts need to run the built server and the sample client's commands."""
 import contextlib
 import os
+import select
+import socket
 import struct
 import subprocess
 import sys
+import threading
 
 CLIENT_FOLDER = os.path.join(os.path.dirname(os.path.abspath(__file__)), "..", "client")
 sys.path.insert(0, CLIENT_FOLDER)
@@ -27,6 +30,31 @@ def server():
     finally:
         process.kill()
         process.wait()
+
+
+@contextlib.contextmanager
+def relay(delay):
+    """Yields another address for the server. Each datagram is held for `delay()` seconds, either way."""
+    front, backs, has_ended = socket.socket(socket.AF_INET, socket.SOCK_DGRAM), {}, threading.Event()
+    front.bind(("127.0.0.1", 0))
+
+    def carry():
+        while not has_ended.is_set():
+            for ready in select.select([front, *backs.values()], [], [], 0.1)[0]:
+                data, source = ready.recvfrom(2048)
+                if ready is front:
+                    if source not in backs:
+                        backs[source] = socket.socket(socket.AF_INET, socket.SOCK_DGRAM)
+                    way_out, place = backs[source], ("127.0.0.1", PORT)
+                else:
+                    way_out, place = front, next(client for client in backs if backs[client] is ready)
+                threading.Timer(delay(), way_out.sendto, (data, place)).start()
+
+    threading.Thread(target=carry).start()
+    try:
+        yield f"127.0.0.1:{front.getsockname()[1]}"
+    finally:
+        has_ended.set()
 
 
 def link(sender):
