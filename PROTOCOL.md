@@ -26,6 +26,7 @@ The server acts on a request at most once, so recording one gains nothing. A cli
 - The *challenge* changes when the server starts, and when the client's IP address or port changes. So keep one socket.
 - The *count* has to be higher than any that the sender has used since the server started, and may skip up to 65,535. A FETCH may also have an unused count that's up to 63 below the highest, so 64 can be on their way at once, in any order.
 - If no reply comes, ask again with a new serial and the next count. After eight such tries, stop adding to the count. A request that was lost can still be acted on once, until a higher count is, so this leaves little for someone who has kept them.
+- A reply to any try of a request will do, however late, and the other tries' replies should then be ignored. The first CHALLENGE shows how long to wait before asking again.
 - An exact copy of the sender's latest request to be acted on gets no reply. A copy of any other gets CHALLENGE.
 
 ## The office

@@ -1,7 +1,7 @@
 # A pass list in layers
 A UDP server that delivers a list of valid and blocked passes to bike docks, which have to answer offline. It builds a cascade of Bloom filters, in which each layer lists the last one's mistakes. Ten million passes, with one in 20 blocked, come to 650 KB. Between full downloads, a dock gets a correction of 8 bytes for each pass whose answer has changed.
 
-PROTOCOL.md describes the datagrams, and NOTES.md the open questions and smaller rules. client/passlist.py is a sample office and dock, for Python 3.10 or later.
+PROTOCOL.md describes the datagrams, and NOTES.md the open questions and smaller rules. client/passlist.py is a sample office and dock, for Python 3.10 or later. It works over any link whose round trip is up to five seconds, with no setting, and gives up on a server that's silent for about a minute.
 
 ## Running it
 Build it with `stet build`. Every key is derived from PASS_SECRET, so keep that for later runs. In those, set DATA_THERE=1 too, so that the server won't start on the wrong folder.

@@ -12,6 +12,7 @@
 `set`, `raise` and `update` need the sender's key in PASS_KEY. The office is sender 0.
 """
 import array
+import contextlib
 import hashlib
 import hmac
 import itertools
@@ -31,6 +32,7 @@ AHEAD, BEHIND, OFFERS = range(0x8B, 0x8E)
 TRY_LATER, BAD_REQUEST, FORBIDDEN, CHALLENGE = range(0xF0, 0xF4)
 CASCADE, PATCH = 0, 1
 SECTIONS = range(16)
+MAX_ROUND_TRIP = 5  # in seconds
 
 
 class Refused(Exception):
@@ -70,6 +72,7 @@ class Link:
         self.socket.settimeout(timeout)
         self.sender, self.key, self.timeout = sender, key, timeout
         self.challenge, self.count = 0, 0
+        self.round_trips = []  # the last two
 
     def tag(self, data):
         return hmac.digest(self.key, data, "sha256")[:16]
@@ -78,20 +81,39 @@ class Link:
         header = struct.pack(">BBI8sQQ", 2, kind, self.sender, os.urandom(8), self.challenge, self.count)
         return header + body + self.tag(header + body)
 
-    def ask_once(self, kind, body):
-        """Returns the reply's kind and body, which are None if there's no reply."""
-        request = self.seal(kind, body)
-        try:
-            self.socket.send(request)
+    def patience(self):
+        """How many timeouts a try waits for. One slow reply doesn't make it longer."""
+        round_trip = min(min(self.round_trips, default=0), MAX_ROUND_TRIP)
+        return 1 + int(1.25 * round_trip / self.timeout)
+
+    def receive(self, unanswered):
+        """Returns a reply to any of those tries, or None if there's none before the timeout."""
+        with contextlib.suppress(socket.timeout):
             while True:
                 reply = self.socket.recv(2048)
-                if hmac.compare_digest(reply[-16:], self.tag(reply[:-16] + request[-16:])):
+                for request, sent_at in unanswered:
+                    if hmac.compare_digest(reply[-16:], self.tag(reply[:-16] + request[-16:])):
+                        self.round_trips = [*self.round_trips[-1:], time.monotonic() - sent_at]
+                        return reply
+
+    def ask_once(self, kind, body, unanswered=None):
+        """Returns the reply's kind and body, which are None if there's no reply.
+
+        `unanswered` keeps this request's tries until there's one, since a late reply will do."""
+        unanswered = [] if unanswered is None else unanswered
+        request = self.seal(kind, body)
+        unanswered.append((request, time.monotonic()))
+        try:
+            self.socket.send(request)
+            for _ in range(self.patience()):
+                if reply := self.receive(unanswered):
                     break
-        except socket.timeout:
-            return None, None
+            else:
+                return None, None
         except ConnectionRefusedError:
-            time.sleep(self.timeout)
+            time.sleep(self.patience() * self.timeout)
             return None, None
+        unanswered.clear()
         if reply[1] == CHALLENGE:
             self.challenge, self.count = struct.unpack(">QQ", reply[14:-16])
         else:
@@ -100,10 +122,10 @@ class Link:
 
     def call(self, kind, body, *expected):
         """Asks until it gets an answer, and returns that answer's kind and body."""
-        tries = 0
+        tries, unanswered = 0, []
         while tries < 60:
             challenge = self.challenge
-            answer, content = self.ask_once(kind, body)
+            answer, content = self.ask_once(kind, body, unanswered)
             if answer in expected:
                 return answer, content
             if answer == TRY_LATER:
@@ -117,7 +139,7 @@ class Link:
 
             # A count that was used, as by another of the office's clerks, isn't a failure.
             if answer != CHALLENGE or self.challenge != challenge:
-                tries += 1
+                tries += self.patience() if answer is None else 1  # So silence lasts about a minute.
         raise Refused("the server didn't answer")
 
 
@@ -360,7 +382,7 @@ def update(link, held, memory):
 def survey(link, lists):
     """Returns the update's goal, and the sections that are behind it."""
     if not link.challenge:
-        link.ask_once(SURVEY, b"")  # This gets the challenge in fewer bytes.
+        link.call(SURVEY, b"", CHALLENGE)  # This gets the challenge in fewer bytes.
     request = b"".join(held.numbers() + held.digest() for held in lists)
     body = ask(link, SURVEY, request, max(held.revision for held in lists), BEHIND)
     return int.from_bytes(body[:8], "big"), [section for section in SECTIONS if body[8 + section]]
