@@ -1,0 +1,58 @@
+#!/usr/bin/env python3
+"""Docks in sections that are all at different revisions update at once, and the office still gets in.
+
+It needs PROGRAM and PORT, as the scripts in test/ do."""
+import os
+import sys
+import tempfile
+import threading
+import time
+from concurrent.futures import ThreadPoolExecutor
+
+sys.dont_write_bytecode = True
+sys.path.insert(0, os.path.join(os.path.dirname(os.path.abspath(__file__)), "..", "test"))
+from rig import ADDRESS, link, passlist, run, send_single_changes, server
+from passlist import PassList, mix
+
+COUNT, DOCKS = 1_000_000, 2000
+MEMORY = 1_000_000
+BLOCKED = 1
+
+
+def update(dock, held):
+    return passlist.update_sections(dock, held, MEMORY, lambda _: None)[0]
+
+
+def update_on_the_hour(number):
+    dock = link(1 + number)
+    the_hour.wait()
+    return update(dock, lists[number])
+
+
+folder = tempfile.TemporaryDirectory()
+os.chdir(folder.name)
+with folder, server():
+    office, lists = link(0), [PassList()]
+    passlist.send_changes(office, ((mix(index), index % 20 == 0) for index in range(COUNT)))
+
+    # The next edition is of the whole list, so that none is due while the changes are made.
+    passlist.raise_revision(office, 2 * COUNT)
+    for number in range(DOCKS):
+        send_single_changes(office, range(60 * number, 60 * number + 60))
+        lists.append(update(link(1 + number), lists[-1]))
+    del lists[0]
+    passlist.send_changes(office, [(mix(2), BLOCKED)])
+
+    the_hour = threading.Barrier(DOCKS + 1)
+    with ThreadPoolExecutor(DOCKS) as pool:
+        updated = pool.map(update_on_the_hour, range(DOCKS))
+        the_hour.wait()
+        began = time.monotonic()
+        time.sleep(2)
+        code, said = run(0, "set", ADDRESS, stdin=b"%d blocked" % mix(4))
+        office_seconds = time.monotonic() - began - 2
+        assert code == 0 and office_seconds < 10, (said, office_seconds)
+        assert all(held.status_of(mix(2)) == BLOCKED for held in updated)
+    seconds = time.monotonic() - began
+    print(f"the docks took {seconds:.1f} s, and the office {office_seconds:.1f} s")
+    assert seconds < 60
