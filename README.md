@@ -60,7 +60,7 @@ These were measured with the sample dock, and one pass in 20 blocked. Sizes are 
 
 The million had 120 days, each of which blocked 125 passes, unblocked 50 and issued 250. The ten million had 40, each of which blocked 1,250 and unblocked 500.
 
-Choose a whole list if the dock has the memory, or if the list is short, since sections save nothing until its cascade is over about 4 KB. They also cost the server more: 48 ms against 6 ms for an update that found nothing in its cache, 60,000 single changes after an edition.
+Choose a whole list if the dock has the memory, or if the list is short, since sections save nothing until its cascade is over about 4 KB. They also cost the server more: 48 ms against 6 ms for an update that found nothing in its cache, 60,000 single changes after an edition. Other docks then reuse most of that work, so 2,000 in sections, all at different revisions, updated together in about two seconds.
 
 Changing sorts takes room for both lists at once. A dock that lacks it keeps what it has, and can only change by deleting its list and starting empty.
 

@@ -35,6 +35,11 @@ const misses = rate.Rate { name: "versions worked out", n: 60 * whole_cost, per:
 // An update needs one patch, which is far less work than a version.
 const patch_misses = rate.Rate { name: "patches worked out", n: 600 * whole_cost, per: 1m }
 
+// A version is worked out from the last *milestone* before it, which is cached for the docks that
+// are near it. They're this many revisions apart, and are worked out from sparser ones in turn.
+const near_stride = 1024
+const far_stride = 16 * near_stride
+
 pub port Cache {
   get(version: Version) -> Frozen<Contents>?
     claim if result is some(found) { found.version == version }
@@ -90,11 +95,11 @@ pub data TooMuchWork {}
 // holds as long as nothing waits between getting a state from the store and using it.
 pub spec fn is_no_newer_than(state: State) -> Bool {
   (every Cache.get(_) returned cached {
-    if cached is some(found) { state.follows(found.source) }
+    if cached is some(found) { found.are_no_newer_than(state) }
   })
     and every Cache.get_patch(_, _) returned cached {
       if cached is some(found) {
-        state.follows(found.before.source) and state.follows(found.after.source)
+        found.before.are_no_newer_than(state) and found.after.are_no_newer_than(state)
       }
     }
 }
@@ -110,16 +115,29 @@ pub fn find(state: State, version: Version, dock: Sender) -> Frozen<Contents>? f
 
   // This comes first because the cache may outlast an edition.
   if state.edition_of(version) is none { return none }
-  if Cache.get(version) is some(found) {
-    prove if state.follows(found.source) { found.are_in(state) } by {
-      contents.contents_never_change(found, state)
-    }
-
-    return found
-  }
+  if Cache.get(version) is some(found) { return found }
 
   if not rate.spend(misses, "{dock}", cost_of(version)) { fail TooMuchWork {} }
-  found = Frozen.of(try contents.work_out(state, version))
+  far = find_milestone(state, version, far_stride, none)
+  near = find_milestone(state, version, near_stride, far)
+  work_out(state, version, near)
+}
+
+// The last milestone before a version, or none if that's the edition itself.
+fn find_milestone(
+  state: State,
+  version: Version,
+  stride: u64,
+  base: Frozen<Contents>?,
+) -> Frozen<Contents>? {
+  gap = version.revision - version.edition
+  if gap <= stride { return none }
+  milestone = Version { ..version, revision: version.edition + (gap - 1) / stride * stride }
+  Cache.get(milestone) else work_out(state, milestone, base)
+}
+
+fn work_out(state: State, version: Version, base: Frozen<Contents>?) -> Frozen<Contents>? {
+  found = Frozen.of(try contents.work_out(state, version, base))
   Cache.add(found)
   found
 }
@@ -140,17 +158,7 @@ pub fn find_patch(state: State, held: Version, wanted: Version, dock: Sender) ->
   claim fails == (rate.spend returned false)
 
   if state.edition_of(held) is none or state.edition_of(wanted) is none { return none }
-  if Cache.get_patch(held, wanted) is some(found) {
-    // A patch is still right because neither of its ends has changed.
-    prove if is_no_newer_than(state) {
-      found.before.are_in(state) and found.after.are_in(state)
-    } by {
-      contents.contents_never_change(found.before, state)
-      contents.contents_never_change(found.after, state)
-    }
-
-    return found
-  }
+  if Cache.get_patch(held, wanted) is some(found) { return found }
 
   if not rate.spend(patch_misses, "{dock}", cost_of(wanted)) { fail TooMuchWork {} }
   found = Frozen.of(Patch(try find(state, held, dock), try find(state, wanted, dock)))

@@ -1,6 +1,6 @@
 import ./cascade
 import ./editions { Edition }
-import ./passes { Order }
+import ./passes { Order, Scope, Status }
 
 with Cache = new()
 
@@ -50,4 +50,29 @@ test "a section counts as a 32nd of a whole list" {
   }
 
   expect find(state, section, 7) fails TooMuchWork {}
+}
+
+test "a version is the same whichever milestones it's worked out from, or has left in the cache" (
+  asked: List<(u8, u8, Bool)>,
+) {
+  var state = State()
+  expect state.apply(0, [Order { pass: 1, status: :valid }])
+  for scope in [Scope.whole, Scope.section(5)] {
+    state.publish(scope, 1, Frozen.of(Edition(cascade.build([1], [], 0))))
+  }
+
+  // The changes and the versions are just before, at and after each milestone.
+  for turn in 1..40 {
+    expect state.raise(state.revision, u64(turn * near_stride - 1))
+    for step in 0..3 {
+      order = Order { pass: u64((7 * turn + step) % 50), status: Status.all[turn / 3 % 2] }
+      expect state.apply(state.revision, [order])
+    }
+  }
+
+  for dock, (turn, step, is_whole) in asked {
+    revision = u64((1 + Int(turn) % 39) * near_stride - 1 + step % 4)
+    version = Version { scope: if is_whole { :whole } else { :section(5) }, edition: 1, revision }
+    expect find(state, version, u32(dock))?.exceptions == state.exceptions_of(version)
+  }
 }

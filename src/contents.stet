@@ -12,10 +12,23 @@ pub type Contents {
 
   // This covers every byte of the version. It's never sent, so a dock can't just repeat it.
   digest: Digest,
-  pub readonly source: ProofOnly<State>,  // what it was worked out from
+  sources: ProofOnly<List<State>>,  // what it was worked out from, and those before it
 }
   claim exceptions.is_rising(@exceptions)
-  claim describes(@source, @version, @cascade_size, @exceptions, @digest)
+
+  // So a cache of them never goes stale.
+  claim every later: State {
+    if follows_all(later, @sources) and later.edition_of(@version) is not none {
+      describes(later, @version, @cascade_size, @exceptions, @digest)
+    }
+  }
+
+spec fn follows_all(later: State, sources: [State]) -> Bool {
+  every source in sources { later.follows(source) }
+}
+
+// Whether these were worked out from nothing but this state and earlier ones.
+pub spec fn Contents.are_no_newer_than(self, state: State) -> Bool { follows_all(state, @sources) }
 
 // Whether this is PROTOCOL.md's digest of the version, from every byte of its cascade and
 // exceptions.
@@ -48,32 +61,58 @@ pub spec fn Contents.are_in(self, state: State) -> Bool {
   describes(state, @version, @cascade_size, @exceptions, @digest)
 }
 
-// So a cache of them never goes stale.
-pub proof fn contents_never_change(contents: Contents, later: State) {
-  require later.follows(contents.source), later.edition_of(contents.version) is not none
-  claim contents.are_in(later)
+// Returns none if the server can't serve that version. `base` is an earlier one of the same
+// edition, which saves reading the changes that led to it.
+pub fn work_out(state: State, version: Version, base: Frozen<Contents>? = none) -> Contents? {
+  require base is not some(earlier)
+    or (earlier.version == Version { ..version, revision: earlier.version.revision }
+      and version.edition <= earlier.version.revision <= version.revision)
 
-  versions_never_change(contents.source, later, contents.version)
-}
-
-// Returns none if the server can't serve that version.
-pub fn work_out(state: State, version: Version) -> Contents? {
   claim if result is some(contents) {
-    contents.version == version and contents.are_in(state) and identical(contents.source, state)
+    contents.version == version
+      and if base is not some(earlier) or earlier.are_no_newer_than(state) {
+        contents.are_no_newer_than(state)
+      }
   }
 
   claim (result is none) == (state.edition_of(version) is none)
 
   edition = try state.edition_of(version)
-  wrong = try state.exceptions_of(version)
+  wrong = try match base {
+    some(earlier) => state.exceptions_after(earlier.version.revision, earlier.exceptions, version)
+    none => state.exceptions_of(version)
+  }
+
   numbers = concat([version.edition.be_bytes(), version.revision.be_bytes()])
   prove numbers == big_endian_bytes(version.edition, 8) + big_endian_bytes(version.revision, 8)
+  digest = sha256.sha256(concat([numbers, edition.digest, exceptions.encode(wrong)]))
+  prove digest == sha256.sha256_of(
+    numbers + sha256.sha256_of(edition.cascade.bytes) + exceptions.encoded(wrong)
+  )
+
+  // A later state agrees with this one about both versions.
+  spec sources = [state] + if base is some(earlier) { earlier.sources } else { [] }
+  prove every later: State {
+    if follows_all(later, sources) and later.edition_of(version) is not none {
+      later.edition_of(version) == edition and later.exceptions_in(version) == wrong
+    }
+  } by {
+    if follows_all(later, sources) and later.edition_of(version) is not none {
+      prove sources.has(state)
+      versions_never_change(state, later, version)
+      if base is some(earlier) {
+        prove follows_all(later, earlier.sources)
+        versions_never_change(state, later, earlier.version)
+      }
+    }
+  }
+
   Contents {
     version,
     cascade_size: u32(edition.cascade.bytes.size),
-    digest: sha256.sha256(concat([numbers, edition.digest, exceptions.encode(wrong)])),
+    digest,
     exceptions: wrong,
-    source: proof_only(state),
+    sources: proof_only(sources),
   }
 }
 

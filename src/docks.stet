@@ -12,7 +12,7 @@ import ./envelope { Sender }
 import ./passes { Revision, Scope }
 import ./plan
 import ./protocol { CheckIn, Offer, Part, Reply }
-import ./state { State }
+import ./state { State, editions_begin_without_exceptions }
 import ./tickets { Download, Stamper, Ticket }
 import ./exceptions
 
@@ -269,7 +269,7 @@ pub fn find_fresh(
   // Otherwise a list that changes quickly could make every edition's exceptions long in turn.
   if version.edition >= goal { version.revision = version.edition }
 
-  proof downloads.editions_begin_without_exceptions(state, version)
+  proof editions_begin_without_exceptions(state, version)
   newest = try cache.find(state, version, dock.number)
   edition = state.edition_of(version) else panic("that version was just found")
   fresh = plan.Fresh {

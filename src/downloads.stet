@@ -39,14 +39,6 @@ pub spec fn size_of(state: State, version: Version) -> Int {
   memory_of(state, Download { version, held: none })
 }
 
-pub proof fn editions_begin_without_exceptions(state: State, version: Version) {
-  claim if version.revision == version.edition { state.exceptions_in(version).size == 0 }
-
-  if state.exceptions_in(version).first() is some(pass) {
-    prove state.exceptions_in(version).has(pass)
-  }
-}
-
 // So the blocks of a download all belong together, and come to the sizes that were offered.
 pub proof fn downloads_never_change(earlier: State, later: State, download: Download, part: Part) {
   spec held = Version { ..download.version, revision: download.held else download.version.revision }

@@ -10,22 +10,6 @@ pub spec fn latest_status(changes: [Change], pass: Pass) -> Status? {
   if last.pass == pass { last.status } else { latest_status(changes[..changes.size - 1], pass) }
 }
 
-// Adds those of the later changes that are to the scope's passes.
-pub fn add_changes(edit changes: List<Change>, later: [Change], scope: Scope) {
-  claim every pass: Pass {
-    latest_status(changes, pass)
-      == if scope.has(pass) {
-        latest_status(later, pass) else latest_status(old changes, pass)
-      } else {
-        latest_status(old changes, pass)
-      }
-  }
-
-  for change in later {
-    if scope.has(change.pass) { changes.push(change) }
-  }
-}
-
 pub spec fn is_rising(passes: [Pass]) -> Bool {
   every j in 0..passes.size {
     every i in 0..j { passes[i] < passes[j] }
@@ -55,32 +39,35 @@ pub spec fn corrected_status(cascade: Cascade, exceptions: [Pass], pass: Pass) -
   if is_blocked { :blocked } else { :valid }
 }
 
-// `changes` are all those since the cascade was built, oldest first.
-pub fn after(cascade: Cascade, changes: [Change]) -> List<Pass> {
-  // A pass that has changed gets its latest status, and any other keeps the cascade's answer.
+// Brings a scope's exceptions up to date with some more changes, oldest first.
+pub fn update(edit wrong: Set<Pass>, cascade: Cascade, scope: Scope, changes: [Change]) {
+  // A pass that has changed is an exception if its latest status isn't the cascade's answer.
   claim every pass: Pass {
-    corrected_status(cascade, result, pass)
-      == (latest_status(changes, pass) else cascade.status_of(pass))
+    wrong.has(pass)
+      == if scope.has(pass) and latest_status(changes, pass) is some(status) {
+        status != cascade.status_of(pass)
+      } else {
+        (old wrong).has(pass)
+      }
   }
 
-  claim is_rising(result)
-
-  var wrong = Set<Pass>()
   for done, change in changes {
     invariant every pass: Pass {
       wrong.has(pass)
-        == (latest_status(changes[..done], pass) is some(status)
-          and status != cascade.status_of(pass))
+        == if scope.has(pass) and latest_status(changes[..done], pass) is some(status) {
+          status != cascade.status_of(pass)
+        } else {
+          (old wrong).has(pass)
+        }
     }
 
+    if not scope.has(change.pass) { continue }
     if cascade.status_of(change.pass) == change.status {
       wrong.swap_remove(change.pass)
     } else {
       wrong.add(change.pass)
     }
   }
-
-  wrong.keys().sorted()
 }
 
 pub spec fn differences(held: [Pass], wanted: [Pass]) -> [Pass] {

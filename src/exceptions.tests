@@ -5,6 +5,13 @@ fn to_changes(steps: [(FewPasses, Status)]) -> List<Change> {
   steps.map(((pass, status)) => Change { pass, status })
 }
 
+fn after(built: Cascade, changes: [Change]) -> List<Pass> {
+  var wrong = Set<Pass>()
+  for batch in changes.chunks(3) { update(edit wrong, built, :whole, batch) }
+
+  wrong.keys().sorted()
+}
+
 test "the exceptions are the passes that the cascade now gets wrong" (
   steps: List<(FewPasses, Status)>,
   seed: u32,

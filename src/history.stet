@@ -119,6 +119,14 @@ proof fn following_carries_on(first: State, second: State, third: State) {
   }
 }
 
+pub proof fn editions_begin_without_exceptions(state: State, version: Version) {
+  claim if version.revision == version.edition { state.exceptions_in(version).size == 0 }
+
+  if state.exceptions_in(version).first() is some(pass) {
+    prove state.exceptions_in(version).has(pass)
+  }
+}
+
 // A version stays the same for as long as it's served.
 pub proof fn versions_never_change(earlier: State, later: State, version: Version) {
   require later.follows(earlier)

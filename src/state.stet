@@ -508,19 +508,43 @@ pub fn State.exceptions_of(self, version: Version) -> List<Pass>? {
     }
   }
 
+  proof editions_begin_without_exceptions(self, Version { ..version, revision: version.edition })
+  @exceptions_after(version.edition, [], version)
+}
+
+// Works the exceptions out from `known`, which are those of the same edition at `since`. So it
+// reads only the changes after that.
+pub fn State.exceptions_after(
+  self,
+  since: Revision,
+  known: [Pass],
+  version: Version,
+) -> List<Pass>? {
+  claim if result is some(passes) { exceptions.is_rising(passes) }
+  claim (result is none) == (@edition_of(version) is none)
+  claim if result is some(wrong)
+      and version.edition <= since <= version.revision
+      and known == @exceptions_in(Version { ..version, revision: since }) {
+    wrong == @exceptions_in(version)
+  }
+
   edition = try @edition_of(version)
-  var changes = List<Change>()
-  spec var reached = version.edition
-  for row in @journal.all().after(version.edition).through(version.revision) {
-    invariant version.edition <= reached <= version.revision
+  var wrong = Set.of(known)
+  spec var reached = since
+  for row in @journal.all().after(since).through(version.revision) {
+    invariant since <= reached and (reached == since or reached <= version.revision)
     invariant every revision: Revision {
       _rest.rows_left().get(revision)
         == if reached < revision <= version.revision { @journal.row(revision) } else { none }
     }
 
     invariant every pass: Pass {
-      latest_status(changes, pass)
-        == if version.scope.has(pass) { @journaled(version.edition, reached, pass) } else { none }
+      wrong.has(pass)
+        == if version.scope.has(pass) and @journaled(since, reached, pass) is some(status) {
+          status != edition.cascade.status_of(pass)
+        } else {
+          known.has(pass)
+        }
     }
 
     prove every revision: Revision {
@@ -528,25 +552,28 @@ pub fn State.exceptions_of(self, version: Version) -> List<Pass>? {
     }
 
     prove every pass: Pass {
-      (latest_status(@changes_at(row.key()), pass) else @journaled(version.edition, reached, pass))
-        == @journaled(version.edition, row.key(), pass)
+      (latest_status(@changes_at(row.key()), pass) else @journaled(since, reached, pass))
+        == @journaled(since, row.key(), pass)
     } by {
-      skip_gap(self, version.edition, reached, row.key() - 1, pass)
+      skip_gap(self, since, reached, row.key() - 1, pass)
     }
 
-    exceptions.add_changes(edit changes, row.value().changes, version.scope)
+    exceptions.update(edit wrong, edition.cascade, version.scope, row.value().changes)
     spec reached = row.key()
   }
 
-  prove every pass: Pass {
-    @journaled(version.edition, reached, pass)
-      == @journaled(version.edition, version.revision, pass)
+  sorted = wrong.keys().sorted()
+  prove if version.edition <= since <= version.revision
+      and known == @exceptions_in(Version { ..version, revision: since }) {
+    sorted == @exceptions_in(version)
   } by {
-    skip_gap(self, version.edition, reached, version.revision, pass)
+    prove every pass: Pass { sorted.has(pass) == @exceptions_in(version).has(pass) } by {
+      skip_gap(self, since, reached, version.revision, pass)
+      journal_splits(self, version.edition, since, version.revision, pass)
+    }
+
+    exceptions.same_members(sorted, @exceptions_in(version))
   }
 
-  wrong = exceptions.after(edition.cascade, changes)
-
-  proof exceptions.same_members(wrong, @exceptions_in(version))
-  wrong
+  sorted
 }

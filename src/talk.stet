@@ -137,7 +137,7 @@ fn respond(received: Envelope, stamper: Stamper) -> Reply {
   }
 
   // **Work.** What takes longer as the exceptions grow is done only out of a dock's allowance.
-  claim before state.State.exceptions_of(_, _) { rate.spend returned true }
+  claim before state.State.exceptions_after(_, _, _, _) { rate.spend returned true }
   claim before exceptions.patch(_, _) { rate.spend returned true }
   claim before exceptions.encode(_) { rate.spend returned true }
 

@@ -1,16 +1,12 @@
 #!/usr/bin/env python3
-"""Docks in sections that are all at different revisions update at once, and the office still gets in.
-
-It needs PROGRAM and PORT, as the scripts in test/ do."""
-import os
+"""Docks in sections that are all at different revisions update at once, and the office still gets in."""
+import resource
 import sys
-import tempfile
 import threading
 import time
 from concurrent.futures import ThreadPoolExecutor
 
 sys.dont_write_bytecode = True
-sys.path.insert(0, os.path.join(os.path.dirname(os.path.abspath(__file__)), "..", "test"))
 from rig import ADDRESS, link, passlist, run, send_single_changes, server
 from passlist import PassList, mix
 
@@ -29,13 +25,15 @@ def update_on_the_hour(number):
     return update(dock, lists[number])
 
 
-folder = tempfile.TemporaryDirectory()
-os.chdir(folder.name)
-with folder, server():
+# Each dock has a socket.
+_, most_files = resource.getrlimit(resource.RLIMIT_NOFILE)
+resource.setrlimit(resource.RLIMIT_NOFILE, (most_files, most_files))
+
+with server():
     office, lists = link(0), [PassList()]
     passlist.send_changes(office, ((mix(index), index % 20 == 0) for index in range(COUNT)))
 
-    # The next edition is of the whole list, so that none is due while the changes are made.
+    # This calls for editions of all the passes, so that none is due while the changes are made.
     passlist.raise_revision(office, 2 * COUNT)
     for number in range(DOCKS):
         send_single_changes(office, range(60 * number, 60 * number + 60))
