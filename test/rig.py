@@ -61,13 +61,21 @@ def link(sender):
     return passlist.Link(ADDRESS, sender, passlist.derive_key(SECRET, sender))
 
 
-def run(sender, *args, stdin=b""):
-    """Runs the sample client with that sender's key. Returns its exit code and all that it said."""
+def start(sender, *args, **settings):
+    """Starts the sample client with that sender's key. A setting that's None is left out."""
     command = [os.path.join(CLIENT_FOLDER, "passlist.py"), *map(str, args)]
     key = passlist.derive_key(SECRET, sender).hex()
-    settings = {**os.environ, "PASS_SECRET": SECRET, "PASS_KEY": key}
-    ended = subprocess.run(command, env=settings, input=stdin, capture_output=True)
-    return ended.returncode, (ended.stdout + ended.stderr).decode().strip()
+    settings = {**os.environ, "PASS_SECRET": SECRET, "PASS_KEY": key, **settings}
+    settings = {name: value for name, value in settings.items() if value is not None}
+    pipe = subprocess.PIPE
+    return subprocess.Popen(command, env=settings, stdin=pipe, stdout=pipe, stderr=pipe)
+
+
+def run(sender, *args, stdin=b"", **settings):
+    """Returns the sample client's exit code, and all that it said."""
+    process = start(sender, *args, **settings)
+    said = b"".join(process.communicate(stdin))
+    return process.returncode, said.decode().strip()
 
 
 def send_single_changes(office, turns):
