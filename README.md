@@ -32,6 +32,8 @@ With `--sections`, the dock keeps its list in 16 sections, and renews one at a t
 
     PASS_KEY=$dock_key client/passlist.py update 127.0.0.1:7000 7 4096 tmp/dock.list --sections
 
+Only one `update` of a file runs at a time, and a second says so and exits with 1. `lookup` works meanwhile.
+
 With ten million passes, the server took about 300 MB, and 8 seconds to start. Allow it 100 bytes more for each dock, and for each suspension. It ended about 250,000 suspensions a second, so if well over a million fall due together, the last may take more than ten seconds. The office's requests wait meanwhile.
 
 A server with little memory remembers fewer changes, so its docks fetch fresh cascades more often. With 48 MB, it takes about 590,000 passes, and they do so at least once in 49,000 changes.

@@ -13,6 +13,7 @@
 """
 import array
 import contextlib
+import fcntl
 import hashlib
 import hmac
 import itertools
@@ -225,6 +226,21 @@ def save_file(path, data, mark=b""):
         file.flush()
         os.fsync(file.fileno())
     os.replace(path + ".new", path)
+
+
+def lock_file(path):
+    """Keeps other updates from the file until this process ends, however it does.
+
+    The file itself is replaced as it's saved, so the lock is on one beside it, which is left there.
+    If it's a symbolic link, there's another beside its target, unless nothing can be saved there."""
+    names, target = {os.path.realpath(path + ".lock")}, os.path.realpath(path)
+    if os.access(os.path.dirname(target), os.W_OK):
+        names.add(os.path.realpath(target + ".lock"))
+    try:
+        for name in sorted(names):
+            fcntl.flock(os.open(name, os.O_RDONLY | os.O_CREAT, 0o666), fcntl.LOCK_EX | fcntl.LOCK_NB)
+    except BlockingIOError:
+        raise Refused(f"{path} is already being updated") from None
 
 
 def load_file(path, mark=b""):
@@ -459,7 +475,8 @@ def main(args):
     def link_as(address, sender):
         return Link(address, sender, bytes.fromhex(os.environ["PASS_KEY"]))
 
-    def load_or_empty(path):
+    def load_for_update(path):
+        lock_file(path)
         try:
             return load(path)
         except (FileNotFoundError, Damaged):
@@ -475,12 +492,12 @@ def main(args):
         case ["raise", address, revision]:
             print("revision", raise_revision(link_as(address, 0), read_number(revision, 64)))
         case ["update", address, dock, memory, path]:
-            held = load_or_empty(path)
+            held = load_for_update(path)
             new, fetched = update(link_as(address, read_number(dock, 32)), held, read_number(memory, 32))
             new.save(path)
             print(f"edition {new.edition}, revision {new.revision}, fetched {fetched} bytes")
         case ["update", address, dock, memory, path, "--sections"]:
-            held = load_or_empty(path)
+            held = load_for_update(path)
             link, memory = link_as(address, read_number(dock, 32)), read_number(memory, 32)
             new, fetched, lacking = update_sections(link, held, memory, lambda new: new.save(path))
             new.save(path)

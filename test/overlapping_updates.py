@@ -52,6 +52,8 @@ with server(), relay(hold) as far:
 
     first = start_slow_update("--sections")
     assert run(7, "lookup", "list", 9) == (0, "9 blocked") and run(*update(ADDRESS)) == (1, BUSY)
+    os.symlink("list", "alias")
+    assert run(7, "update", ADDRESS, 7, 1_000_000, "alias") == (1, "alias is already being updated")
     first.kill()
     first.wait()
     revision = set_nine(VALID)
