@@ -46,6 +46,7 @@ There are none.
 - PASS_SECRET has to be at least 32 bytes long.
 - When its ticket ends, the sample dock checks in again by itself, and keeps its blocks if the edition is the same. It starts afresh after one download that doesn't match, and gives up after a second.
 - The sample office reads all of its input first. If a line isn't blank, `PASS valid`, `PASS blocked` or `PASS blocked until TIME`, with its numbers in plain digits, it names the first such line, sends nothing and exits with 1.
+- If a file, a folder, a setting or an address won't do, the sample client says so in one line and exits with 1.
 - An update of a file that's already being updated changes nothing, says so and exits with 1. It finds that out by a lock on FILE.lock, an empty file that stays beside the list. A client from before there were locks doesn't take it.
 - The sample dock doesn't answer from a file that's damaged, and its next update fetches the whole list.
 

@@ -64,12 +64,22 @@ def derive_key(secret, sender):
     return hmac.digest(secret.encode(), b"sender" + struct.pack(">I", sender), "sha256")
 
 
+def connect(address):
+    parts = re.fullmatch("(.*):0*([0-9]{1,5})", address)
+    if not parts or int(parts[2]) > 65535:
+        raise Refused(f"{address!r} has no port: an address is HOST:PORT, with a port of up to 65535")
+    try:
+        family, *_, place = socket.getaddrinfo(parts[1].strip("[]"), parts[2], type=socket.SOCK_DGRAM)[0]
+        connected = socket.socket(family, socket.SOCK_DGRAM)
+        connected.connect(place)
+        return connected
+    except (OSError, UnicodeError) as error:
+        raise Refused(f"can't reach {address!r}: {error}") from None
+
+
 class Link:
     def __init__(self, address, sender, key, timeout=1.0):
-        host, _, port = address.rpartition(":")
-        family, *_, place = socket.getaddrinfo(host.strip("[]"), port, type=socket.SOCK_DGRAM)[0]
-        self.socket = socket.socket(family, socket.SOCK_DGRAM)
-        self.socket.connect(place)
+        self.socket = connect(address)
         self.socket.settimeout(timeout)
         self.sender, self.key, self.timeout = sender, key, timeout
         self.challenge, self.count = 0, 0
@@ -471,11 +481,26 @@ def update_sections(link, held, memory, save):
     return held, fetched, lacking
 
 
+def read_setting(name):
+    if name not in os.environ:
+        raise Refused(f"{name} isn't set")
+    return os.environ[name]
+
+
+def read_key():
+    with contextlib.suppress(ValueError):
+        if len(key := bytes.fromhex(read_setting("PASS_KEY"))) == 32:
+            return key
+    raise Refused("PASS_KEY isn't a key, which has 64 hexadecimal digits")
+
+
 def main(args):
     def link_as(address, sender):
-        return Link(address, sender, bytes.fromhex(os.environ["PASS_KEY"]))
+        return Link(address, sender, read_key())
 
     def load_for_update(path):
+        if not os.path.isdir(folder := os.path.dirname(path) or "."):
+            raise Refused(f"can't update {path}: there's no folder {folder}")
         lock_file(path)
         try:
             return load(path)
@@ -484,21 +509,21 @@ def main(args):
 
     match args:
         case ["key", sender]:
-            print(derive_key(os.environ["PASS_SECRET"], read_number(sender, 32)).hex())
+            print(derive_key(read_setting("PASS_SECRET"), read_number(sender, 32)).hex())
         case ["set", address]:
+            link = link_as(address, 0)
             sys.stdin.reconfigure(errors="replace")
-            changes = read_changes(sys.stdin)
-            print("revision", send_changes(link_as(address, 0), changes))
+            print("revision", send_changes(link, read_changes(sys.stdin)))
         case ["raise", address, revision]:
             print("revision", raise_revision(link_as(address, 0), read_number(revision, 64)))
         case ["update", address, dock, memory, path]:
-            held = load_for_update(path)
-            new, fetched = update(link_as(address, read_number(dock, 32)), held, read_number(memory, 32))
+            link, memory = link_as(address, read_number(dock, 32)), read_number(memory, 32)
+            new, fetched = update(link, load_for_update(path), memory)
             new.save(path)
             print(f"edition {new.edition}, revision {new.revision}, fetched {fetched} bytes")
         case ["update", address, dock, memory, path, "--sections"]:
-            held = load_for_update(path)
             link, memory = link_as(address, read_number(dock, 32)), read_number(memory, 32)
+            held = load_for_update(path)
             new, fetched, lacking = update_sections(link, held, memory, lambda new: new.save(path))
             new.save(path)
             print(f"revision {min(new.revisions())}, fetched {fetched} bytes")
@@ -519,3 +544,5 @@ if __name__ == "__main__":
         main(sys.argv[1:])
     except Refused as refusal:
         sys.exit(str(refusal))
+    except OSError as error:
+        sys.exit(f"{error.filename}: {error.strerror}" if error.filename else str(error))
