@@ -1091,6 +1091,24 @@ test "clerks and docks carry on while suspensions end every second" {
   })
 }
 
+test "an office on a slow link gets a block in while suspensions end every second" {
+  round_trip = each(500ms, 2s, 3s, 4s, 5s)
+  with_server(() => {
+    expect office().suspend(0, List.filled_by(90, i => (u64(i), in_seconds(i)))) == saved(90)
+    wait(each(1s, 4s))
+
+    var seen: u64 = 0, tries = 0
+    loop {
+      answer = office().set(seen, [(500, blocked)]) else panic("no reply")
+      seen = answer.body.be64(0) else panic("no revision")
+      if answer == saved(seen) { break }
+      tries += 1
+      expect tries < 10
+      wait(round_trip)
+    }
+  })
+}
+
 type OfficeStep = set(pass: u8, is_blocked: Bool) | suspend(pass: u8, turns: u8) | restart | pause
 
 // Each step takes a turn of 20 seconds, and suspensions end in the middle of one.
