@@ -3,8 +3,11 @@ import tasks
 import server/rules
 import ./state { State, database }
 
-// Each ending moves the revision on, so this leaves the office time to get its own requests in.
 const check_interval = 2s
+
+// Each ending moves the revision on. This leaves the office time to learn of that and get its own
+// request in, with a round trip of up to five seconds.
+const pause_after_ending = 6s
 
 // An ending edits three rows, and the store wants a change to keep under 10,000.
 const batch_size = 3000
@@ -12,13 +15,24 @@ const batch_size = 3000
 // Runs until it's canceled. It begins with those that fell due while the server was stopped.
 pub fn run() {
   loop {
-    tasks.isolated(end_all_due) catch e { Log.line("can't end suspensions: {e}") }
-    if tasks.sleep(check_interval) is not :woke { return }
+    has_ended_any = tasks.isolated(end_all_due) catch e {
+      Log.line("can't end suspensions: {e}")
+      false
+    }
+
+    pause = if has_ended_any { pause_after_ending } else { check_interval }
+    if tasks.sleep(pause) is not :woke { return }
   }
 }
 
-fn end_all_due() {
-  while end_batch() == batch_size {}
+// Returns whether there were any.
+fn end_all_due() -> Bool {
+  first_count = end_batch()
+  if first_count == batch_size {
+    while end_batch() == batch_size {}
+  }
+
+  first_count > 0
 }
 
 // Returns how many it ended.
