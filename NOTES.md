@@ -1,7 +1,7 @@
 # Notes
 
 ## Open questions
-There are none.
+- **Will two clerks ever send changes at the same time, over different links?** A request has to name the list's present revision, so a clerk whose round trip is longer than the gaps between another's changes waits, silently, until the other stops. Ending that would take a change to the protocol.
 
 ## What must always hold
 1. A complete edition gives the right answer for every pass that had been issued when it was built.
@@ -57,6 +57,7 @@ There are none.
 - Any later line for a suspended pass replaces the suspension. After `valid` or a plain `blocked`, nothing happens at its time.
 - Each pass that becomes valid raises the revision by one. A line that only sets, moves or removes a blocked pass's time adds nothing to it, though a request still adds at least one.
 - A server that has no memory for new passes still takes suspensions until a tenth of its passes are suspended. It refuses more, since they'd leave it unable to build an edition. Those that it has can still be moved or ended.
+- After the server has ended any, it ends no more for six seconds, so that an office on a slow link can get a request in.
 - A suspension that has ended stays so, even if the clock is then set back.
 
 ### Sections

@@ -34,7 +34,7 @@ With `--sections`, the dock keeps its list in 16 sections, and renews one at a t
 
 Only one `update` of a file runs at a time, and a second says so and exits with 1. `lookup` works meanwhile.
 
-With ten million passes, the server took about 300 MB, and 8 seconds to start. Allow it 100 bytes more for each dock, and for each suspension. It ended about 250,000 suspensions a second, so if well over a million fall due together, the last may take more than ten seconds. The office's requests wait meanwhile.
+With ten million passes, the server took about 300 MB, and 8 seconds to start. Allow it 100 bytes more for each dock, and for each suspension. It ended about 250,000 suspensions a second. The ten seconds are promised for up to half a million that fall due together. The office's requests wait meanwhile.
 
 A server with little memory remembers fewer changes, so its docks fetch fresh cascades more often. With 48 MB, it takes about 590,000 passes, and they do so at least once in 49,000 changes.
 
@@ -114,6 +114,6 @@ The proofs are about what the server decides, if it answers at all. **The code o
 ## What's checked or tested
 Every change is also checked before it's saved, so that the revision never goes back and an edition is never altered. A new edition is checked to be newer than the rest, and one that's read from the disk is checked against its hash.
 
-The rest is tested. src/main.tests runs the real server on a simulated network and disk, with crashes, power failures, restores, a clock that's reset, recorded requests and several clients at once. It also looks for the secret in the replies, the log and the disk. The scripts in test/ run the built server against the Python client, with a million passes, a lossy link, too little memory, a damaged list, mistyped input, a second address, a restore, interrupted downloads, both sorts of list, older data folders, 50,000 suspensions that end at once and 210,000 recorded requests. Those in slow/ do so with ten million passes, and with many more changes.
+The rest is tested, including that no run of changes leaves the server without the memory to serve its list (16). src/main.tests runs the real server on a simulated network and disk, with crashes, power failures, restores, a clock that's reset, recorded requests and several clients at once. It also looks for the secret in the replies, the log and the disk. The scripts in test/ run the built server against the Python client, with a million passes, lossy and slow links, too little memory, drawn runs of changes on a full server, 2,000 docks at once, overlapping updates, a damaged list, mistyped input and settings, a second address, a restore, interrupted downloads, both sorts of list, older data folders, 50,000 suspensions that end at once and 210,000 recorded requests. Those in slow/ do so with ten million passes, with other sizes of memory, and with many more changes.
 
 Stet marks its SHA-256 as experimental, since no cryptographer has reviewed it. The Python client checks it against another implementation.
