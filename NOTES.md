@@ -37,7 +37,7 @@
 - A dock that's up to date is left alone, even if there's a newer edition.
 - The newest 16 editions are kept. One that's over 250,000 changes behind gets no more exceptions, and is given up when the next is built. If that's so of the newest, docks are told to try later.
 - The server remembers at most one change for each 1,024 bytes of its memory limit, which is about 49,000 with 48 MB. Beyond that, it gives up all but the newest editions at once, and builds new ones if that's not enough. Docks with older ones then fetch a fresh cascade.
-- If memory is nearly full, the office's changes wait for that, and get TRY_LATER after half a second. If there's no room to build on another thread, every request waits for the build.
+- Unless the server has plenty of memory to spare, the office's changes wait for that, and get TRY_LATER after half a second. If there's no room to build on another thread, every request waits for the build.
 - The revisions that a raise skips count as changes in those limits. So after a large one, docks wait for the next edition and fetch its cascade.
 - The cache takes at most a sixteenth of the server's memory limit, and at most 128 MB.
 - The server works out at most 60 lists of exceptions and 600 patches a minute for one dock, not counting those that it has cached. One for a section counts as a 32nd. Beyond that, the dock is told to try later.

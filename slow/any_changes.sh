@@ -6,7 +6,7 @@ script="$(cd "$(dirname "$0")/../test" && pwd)/any_changes.py"
 folder=$(mktemp -d)
 trap 'rm -r "$folder"' EXIT
 cd "$folder"
-for megabytes in 16 32 48 64; do
+for megabytes in 16 32 48 128; do
   "$script" $megabytes $megabytes
   rm -r data log
 done

@@ -36,14 +36,17 @@ const bytes_per_change = 64
 // A snapshot, with one section's passes and the cascades.
 const snapshot_bytes_per_pass = 9
 
-// This is kept free for snapshots, the journal, and the gaps that changes leave between rows.
-const reserve_per_pass = 32
+// These are kept free for snapshots, the journal, and the gaps that changes leave between rows.
+const reserve_per_pass = 26
+const min_reserve = 1 << 20
 
 // What the program's code and tasks take, which `has_memory_for_growth` doesn't count.
 const runtime_bytes = 4 << 20
 
 // The memory that new passes and suspensions have to leave free.
-pub fn reserve(state: State) -> Int { state.pass_count() * reserve_per_pass + cache.max_bytes() }
+pub fn reserve(state: State) -> Int {
+  min_reserve + state.pass_count() * reserve_per_pass + cache.max_bytes()
+}
 
 fn snapshot_bytes(state: State) -> Size { state.pass_count() * snapshot_bytes_per_pass }
 
@@ -53,9 +56,10 @@ fn is_overgrown(state: State) -> Bool {
 }
 
 // Whether changes have to wait for the journal to be cut back. They'd add to it, and the store
-// would keep a second copy of their rows for as long as the build held the first.
+// would keep a second copy of their rows for as long as the build held the first. Those copies
+// leave gaps that count as used, so only a server with plenty to spare can afford them.
 pub fn needs_quiet(state: State) -> Bool {
-  is_overgrown(state) and not config.has_memory_for_growth(reserve(state) + runtime_bytes)
+  is_overgrown(state) and not config.has_memory_for_growth(4 * reserve(state))
 }
 
 // ## Publishing
