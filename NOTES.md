@@ -35,8 +35,8 @@
 - A dock that has room for either gets more exceptions, unless there's a newer edition and its exceptions would be long, or would leave no room for that edition. Otherwise it gets whichever fits.
 - A dock that's ahead of the server is told so even if there's no edition, or its digest is wrong. The server logs the dock and both revisions, at most once a minute in all.
 - A dock that's up to date is left alone, even if there's a newer edition.
-- The newest 16 editions are kept. One that's over 250,000 changes behind gets no more exceptions, and is given up when the next is built. If that's so of the newest, docks are told to try later.
-- The server remembers at most one change for each 1,024 bytes of its memory limit, which is about 49,000 with 48 MB. Beyond that, it gives up all but the newest editions at once, and builds new ones if that's not enough. Docks with older ones then fetch a fresh cascade.
+- The newest 16 editions are kept, if memory allows. One that's over 250,000 changes behind gets no more exceptions, and is given up when the next is built. If that's so of the newest, docks are told to try later.
+- The server keeps the changes since its oldest edition. Once there's more than one for each 1,024 bytes of its memory limit, which is about 49,000 with 48 MB, it gives up all but the newest editions at once, and builds new ones if that's not enough. Docks with older ones then fetch a fresh cascade.
 - Unless the server has plenty of memory to spare, the office's changes wait for that, and get TRY_LATER after half a second. If there's no room to build on another thread, every request waits for the build.
 - The revisions that a raise skips count as changes in those limits. So after a large one, docks wait for the next edition and fetch its cascade.
 - The cache takes at most a sixteenth of the server's memory limit, and at most 128 MB.

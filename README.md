@@ -36,7 +36,7 @@ Only one `update` of a file runs at a time, and a second says so and exits with 
 
 With ten million passes, the server took about 300 MB, and 8 seconds to start. Allow it 100 bytes more for each dock, and for each suspension. It ended about 250,000 suspensions a second. The ten seconds are promised for up to half a million that fall due together. The office's requests wait meanwhile.
 
-A server with little memory remembers fewer changes, so its docks fetch fresh cascades more often. With 48 MB, it takes about 620,000 passes, and they do so at least once in 49,000 changes.
+A server with little memory remembers fewer changes, so its docks fetch fresh cascades more often. With 48 MB, it takes about 620,000 passes, and gives up an edition after about 49,000 changes.
 
 A data folder from before there were sections gets them within seconds of the start. The older program won't open it after that, so make a backup first. Likewise, a program from before there were suspensions won't open a folder that has any.
 
