@@ -194,8 +194,8 @@ pub proof fn editions_are_right(states: [State], now: Int, scope: Scope, built_a
   }
 }
 
-// **Rules 2 and 10.** An edition and its exceptions give every pass in their scope the status that
-// it had at their revision, however the list has moved on since.
+// **Rule 2.** An edition and its exceptions give every pass in their scope the status that it
+// had at their revision, however the list has moved on since.
 pub proof fn versions_are_right(
   states: [State],
   then: Int,

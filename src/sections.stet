@@ -205,7 +205,7 @@ pub fn start(state: State, dock: Dock, free_memory: u32, goal: Revision) -> Repl
   if needed <= free_memory { :offers(offers) } else { :no_room(u32(needed)) }
 }
 
-// **Rule 12.** `start` and `check_in` keep each section within a 17th of the memory that's advised.
+// **Rule 10.** `start` and `check_in` keep each section within a 17th of the memory that's advised.
 // So a 17th is always free, which is what `check_in` needs in order never to say NO_ROOM.
 pub proof fn a_share_stays_free(sizes: [Int], memory: Int) {
   require sizes.size == 16, every size in sizes { 17 * size <= memory }
