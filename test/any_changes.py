@@ -4,7 +4,6 @@ brings docks of both sorts up to date.
 
 The arguments are its megabytes, and the seed that the runs of changes are drawn from."""
 import contextlib
-import os
 import random
 import struct
 import sys
@@ -25,7 +24,7 @@ running = contextlib.ExitStack()
 
 def restart():
     running.close()
-    running.enter_context(server())
+    running.enter_context(server(MEGABYTES))
 
 
 def fill():
@@ -75,7 +74,6 @@ def expect_docks_to_catch_up(whole, sections):
     return whole, sections
 
 
-os.environ["STET_MEMORY"] = str(MEGABYTES << 20)
 with running:
     restart()
     office = link(0)

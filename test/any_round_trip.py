@@ -2,15 +2,13 @@
 """Whatever a link's delays, up to five seconds there and back, a call gets the answer to its own
 request, and wastes little time or traffic. The link, the clock and the server are simulated."""
 import heapq
-import os
 import random
 import socket
 import struct
 import sys
 
 sys.dont_write_bytecode = True
-sys.path.insert(0, os.path.join(os.path.dirname(__file__), "..", "client"))
-import passlist
+from rig import passlist
 from passlist import CHALLENGE, SAVED, SET, Refused
 
 CALLS = 20

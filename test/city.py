@@ -1,39 +1,24 @@
 #!/usr/bin/env python3
 """Runs a city's list through the built server: a million passes, or the number given."""
-import os
 import random
-import subprocess
 import sys
 import time
 from concurrent.futures import ThreadPoolExecutor
 
 sys.dont_write_bytecode = True
-sys.path.insert(0, os.path.join(os.path.dirname(__file__), "..", "client"))
-import passlist
+from rig import link, passlist, server
 from passlist import PassList, Refused
 
 COUNT = int(sys.argv[1]) if len(sys.argv) > 1 else 1_000_000
 MAX_PASSES = 10_000_000
-ADDRESS = f"127.0.0.1:{os.environ['PORT']}"
-SECRET = "0123456789abcdef0123456789abcdef"
 MEMORY = 16 << 20
+TIMEOUT = 2.0
 VALID, BLOCKED = 0, 1
 began = time.monotonic()
 
 
 def report(text):
     print(f"{time.monotonic() - began:6.1f} s  {text}", flush=True)
-
-
-def start():
-    command = [os.environ["PROGRAM"], "--listen", ADDRESS]
-    server = subprocess.Popen(command, env={**os.environ, "PASS_SECRET": SECRET}, stdout=subprocess.PIPE)
-    assert server.stdout.readline().startswith(b"listening")
-    return server
-
-
-def link(sender, timeout=2.0):
-    return passlist.Link(ADDRESS, sender, passlist.derive_key(SECRET, sender), timeout)
 
 
 class LossySocket:
@@ -66,7 +51,7 @@ def status_at(index):
 
 def flip(indexes):
     changed.update({index: 1 - status_at(index) for index in indexes})
-    return passlist.send_changes(link(0), ((pass_at(i), status_at(i)) for i in indexes))
+    return passlist.send_changes(link(0, TIMEOUT), ((pass_at(i), status_at(i)) for i in indexes))
 
 
 def check(held, step):
@@ -77,7 +62,7 @@ def check(held, step):
 def wait_for_short_list():
     """Returns a new dock's list, once the server has no more cause to build."""
     for _ in range(120):
-        held, _ = passlist.update(link(1), PassList(), MEMORY)
+        held, _ = passlist.update(link(1, TIMEOUT), PassList(), MEMORY)
         is_short = 8 * len(held.exceptions) <= len(held.cascade) // 4
         if is_short and held.revision - held.edition <= 125_000:
             return held
@@ -85,14 +70,13 @@ def wait_for_short_list():
     raise AssertionError("no edition was built")
 
 
-server = start()
-try:
-    revision = passlist.send_changes(link(0), ((pass_at(i), status_at(i)) for i in range(COUNT)))
+with server():
+    revision = passlist.send_changes(link(0, TIMEOUT), ((pass_at(i), status_at(i)) for i in range(COUNT)))
     assert revision == COUNT
     report(f"issued {COUNT} passes, with one in 20 blocked")
     if COUNT == MAX_PASSES:
         try:
-            passlist.send_changes(link(0), [(pass_at(COUNT), VALID)])
+            passlist.send_changes(link(0, TIMEOUT), [(pass_at(COUNT), VALID)])
             raise AssertionError("the list went over its limit")
         except Refused as refusal:
             assert str(refusal).endswith("0x83")
@@ -110,13 +94,12 @@ try:
     report("it's right for every pass")
 
     flip(range(7, COUNT, COUNT // 100))
-    server.kill()
-    server.wait()
-    server = start()
+
+with server() as process:
     report("restarted after a kill")
 
     def correct(dock):
-        return passlist.update(link(dock), held, MEMORY)
+        return passlist.update(link(dock, TIMEOUT), held, MEMORY)
 
     with ThreadPoolExecutor(50) as pool:
         results = set(pool.map(correct, range(2, 2002)))
@@ -130,7 +113,5 @@ try:
     assert passlist.update(lossy, PassList(), MEMORY)[0] == corrected
     report("a dock on a bad link got the same list")
 
-    server.terminate()
-    assert server.wait() == 0
-finally:
-    server.kill()
+    process.terminate()
+    assert process.wait() == 0

@@ -1,7 +1,6 @@
 #!/usr/bin/env python3
 """A server that has no memory for more passes still takes suspensions, but not so many that it can't
 block a pass, build an edition or end them."""
-import os
 import sys
 import time
 
@@ -35,8 +34,7 @@ def statuses(*indexes):
     return [held.status_of(mix(index)) for index in indexes]
 
 
-os.environ["STET_MEMORY"] = str(64 << 20)
-with server():
+with server(megabytes=64):
     count = send_until_full(range(10_000_000), VALID)
     suspended = send_until_full(range(count), SUSPENDED, FAR)
     assert suspended >= count // 10

@@ -1,16 +1,15 @@
 #!/usr/bin/env python3
 """The sample dock takes a saved list for a good one only if it's just as it was saved."""
-import os
 import sys
 
 sys.dont_write_bytecode = True
-sys.path.insert(0, os.path.join(os.path.dirname(__file__), "..", "client"))
-from passlist import PassList, Refused, Sections, load
+from rig import passlist
+from passlist import PassList, Refused, Sections
 
 
 def check(saved):
     saved.save("list")
-    assert load("list") == saved
+    assert passlist.load("list") == saved
     with open("list", "rb") as file:
         whole = file.read()
 
@@ -25,7 +24,7 @@ def check(saved):
         with open("list", "wb") as file:
             file.write(damaged)
         try:
-            raise AssertionError(f"it took {load('list')}")
+            raise AssertionError(f"it took {passlist.load('list')}")
         except Refused:
             pass
 

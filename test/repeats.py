@@ -1,19 +1,14 @@
 #!/usr/bin/env python3
 """A request that's made again and again costs the server little, however long the exceptions are."""
 import itertools
-import os
 import struct
-import subprocess
 import sys
 import time
 
 sys.dont_write_bytecode = True
-sys.path.insert(0, os.path.join(os.path.dirname(__file__), "..", "client"))
-import passlist
+from rig import link, passlist, server
 from passlist import BAD_REQUEST, BLOCK, CHECK_IN, FETCH, OFFER, PATCH, PassList
 
-ADDRESS = f"127.0.0.1:{os.environ['PORT']}"
-SECRET = "0123456789abcdef0123456789abcdef"
 MEMORY = 16 << 20
 COUNT = 120_000
 
@@ -29,10 +24,8 @@ def seconds_for(kind, body, expected):
     return time.perf_counter() - began
 
 
-settings = {**os.environ, "PASS_SECRET": SECRET}
-server = subprocess.Popen([os.environ["PROGRAM"], "--listen", ADDRESS], env=settings)
-try:
-    office, dock = (passlist.Link(ADDRESS, n, passlist.derive_key(SECRET, n)) for n in (0, 1))
+with server():
+    office, dock = link(0), link(1)
     passlist.send_changes(office, ((number, 0) for number in range(COUNT)))
 
     # Flip every pass, and again if a new edition took in most of that before the dock asked.
@@ -58,5 +51,3 @@ try:
     ratios = {name: round(seconds / best["a bad request"], 1) for name, seconds in best.items()}
     print(ratios)
     assert max(ratios.values()) < 5
-finally:
-    server.kill()

@@ -18,10 +18,12 @@ SECRET = "0123456789abcdef0123456789abcdef"
 
 
 @contextlib.contextmanager
-def server():
+def server(megabytes=None):
     """Runs the server on the folder `data`, with its log in `log`, and kills it afterwards."""
     command = [os.environ["PROGRAM"], "--listen", ADDRESS]
     settings = {**os.environ, "PASS_SECRET": SECRET}
+    if megabytes:
+        settings["STET_MEMORY"] = str(megabytes << 20)
     with open("log", "ab") as log:
         process = subprocess.Popen(command, env=settings, stdout=subprocess.PIPE, stderr=log)
     try:
@@ -57,8 +59,17 @@ def relay(delay):
         has_ended.set()
 
 
-def link(sender):
-    return passlist.Link(ADDRESS, sender, passlist.derive_key(SECRET, sender))
+def link(sender, timeout=1.0):
+    return passlist.Link(ADDRESS, sender, passlist.derive_key(SECRET, sender), timeout)
+
+
+def socket_at(source, timeout):
+    """A socket that reaches the server from that IP address."""
+    sender = socket.socket(socket.AF_INET, socket.SOCK_DGRAM)
+    sender.bind((source, 0))
+    sender.connect(("127.0.0.1", PORT))
+    sender.settimeout(timeout)
+    return sender
 
 
 def start(sender, *args, **settings):

@@ -1,27 +1,18 @@
 #!/usr/bin/env python3
 """A server that has no memory for more passes can still block one, build an edition and serve docks,
 whatever the docks have made it remember. An argument sets how many changes a day has."""
-import os
 import random
 import struct
-import subprocess
 import sys
 import time
 
 sys.dont_write_bytecode = True
-sys.path.insert(0, os.path.join(os.path.dirname(__file__), "..", "client"))
-import passlist
+from rig import SECRET, link, passlist, server
 from passlist import BLOCK, CASCADE, CHECK_IN, FETCH, OFFER
 
 TURNS = int(sys.argv[1]) if len(sys.argv) > 1 else 800
-ADDRESS = f"127.0.0.1:{os.environ['PORT']}"
-SECRET = "0123456789abcdef0123456789abcdef"
 VALID, BLOCKED = 0, 1
 NEW_DOCK = struct.pack(">I48x", 16 << 20)
-
-
-def link(sender):
-    return passlist.Link(ADDRESS, sender, passlist.derive_key(SECRET, sender))
 
 
 def wait_for_edition():
@@ -41,9 +32,7 @@ def change_at_once(number, status):
     assert kind == passlist.SAVED, f"the server replied {kind}"
 
 
-settings = {**os.environ, "PASS_SECRET": SECRET, "STET_MEMORY": str(64 << 20)}
-server = subprocess.Popen([os.environ["PROGRAM"], "--listen", ADDRESS], env=settings)
-try:
+with server(megabytes=64):
     office, dock = link(0), link(1)
     try:
         passlist.send_changes(office, ((number, VALID) for number in range(10_000_000)))
@@ -92,5 +81,3 @@ try:
                 asker.call(CHECK_IN, NEW_DOCK, OFFER)
 
     block_many(250_001)
-finally:
-    server.kill()

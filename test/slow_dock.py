@@ -7,7 +7,7 @@ import sys
 import time
 
 sys.dont_write_bytecode = True
-from rig import PORT, Tap, link, passlist, server
+from rig import Tap, link, passlist, server, socket_at
 from passlist import BLOCK, CASCADE, FETCH, PassList, Refused
 
 COUNT = 200_000
@@ -63,10 +63,7 @@ def download(event):
 
 
 def move(tap):
-    tap.inner = socket.socket(socket.AF_INET, socket.SOCK_DGRAM)
-    tap.inner.bind(("127.0.0.2", 0))
-    tap.inner.connect(("127.0.0.1", PORT))
-    tap.inner.settimeout(1)
+    tap.inner = socket_at("127.0.0.2", 1)
 
 
 def lose_everything(_):

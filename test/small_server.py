@@ -2,7 +2,6 @@
 """A server with little memory goes on serving its list, through many requests of one change each.
 
 The arguments are its megabytes, the passes, the changes, and the seconds of a pause after each 25,000."""
-import os
 import sys
 import time
 from pathlib import Path
@@ -27,8 +26,7 @@ def expect_right_list(dock, sort):
     assert all(held.status_of(mix(index)) == (index % 20 == 0 or index == 1) for index in range(COUNT))
 
 
-os.environ["STET_MEMORY"] = str(MEGABYTES << 20)
-with server():
+with server(MEGABYTES):
     office = link(0)
     passlist.send_changes(office, ((mix(index), index % 20 == 0) for index in range(COUNT)))
     for dock, sort in DOCKS.items():
@@ -45,7 +43,7 @@ with server():
     for dock, sort in DOCKS.items():
         expect_right_list(dock, sort)
 
-with server():
+with server(MEGABYTES):
     for dock, sort in DOCKS.items():
         expect_right_list(dock + 10, sort)
 assert "can't" not in Path("log").read_text()
