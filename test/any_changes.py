@@ -3,7 +3,6 @@
 brings docks of both sorts up to date.
 
 The arguments are its megabytes, and the seed that the runs of changes are drawn from."""
-import contextlib
 import random
 import struct
 import sys
@@ -11,30 +10,18 @@ import time
 from pathlib import Path
 
 sys.dont_write_bytecode = True
-from rig import link, passlist, server
-from passlist import CONFLICT, FULL, SAVED, SET, SUSPENDED, PassList, mix
+from rig import BLOCKED, LAST_TIME, VALID, Restartable, link, passlist, send_until_full
+from passlist import CONFLICT, SAVED, SET, SUSPENDED, PassList, mix
 
 MEGABYTES, SEED = map(int, sys.argv[1:] or (24, 1))
-VALID, BLOCKED = 0, 1
-FAR = 2**32 - 1
 MEMORY = 16 << 20
 draw = random.Random(SEED)
-running = contextlib.ExitStack()
-
-
-def restart():
-    running.close()
-    running.enter_context(server(MEGABYTES))
 
 
 def fill():
     """Returns how many passes the server takes, if it's given time to put its memory in order."""
     for pause in (6, 0):
-        try:
-            passlist.send_changes(office, ((mix(index), VALID) for index in range(revision(), 10_000_000)))
-            raise AssertionError("the memory never filled")
-        except passlist.Unexpected as reply:
-            assert reply.kind == FULL
+        send_until_full(office, ((mix(index), VALID) for index in range(revision(), 10_000_000)))
         time.sleep(pause)
     return revision()
 
@@ -62,7 +49,7 @@ def suspend(until):
 def end_and_suspend_again():
     suspend(0)
     time.sleep(3)
-    suspend(FAR)
+    suspend(LAST_TIME)
 
 
 def expect_docks_to_catch_up(whole, sections):
@@ -74,8 +61,8 @@ def expect_docks_to_catch_up(whole, sections):
     return whole, sections
 
 
-with running:
-    restart()
+with Restartable(MEGABYTES) as running:
+    running.restart()
     office = link(0)
     count = fill()
 
@@ -83,7 +70,7 @@ with running:
     assert count >= 12_160 * MEGABYTES - 13_000, count
     suspended = range(count // 10 - 128)
     statuses = bytearray([BLOCKED]) * len(suspended) + bytes(count - len(suspended))
-    suspend(FAR)
+    suspend(LAST_TIME)
 
     runs = [
         lambda: flip(count // 5, 1),
@@ -92,7 +79,7 @@ with running:
         lambda: flip(draw.randrange(count // 256), 128),
         lambda: passlist.raise_revision(office, revision() + draw.randrange(1, 200_000)),
         end_and_suspend_again,
-        restart,
+        running.restart,
     ]
     draw.shuffle(runs)
     held = PassList(), PassList()

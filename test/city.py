@@ -6,14 +6,13 @@ import time
 from concurrent.futures import ThreadPoolExecutor
 
 sys.dont_write_bytecode = True
-from rig import link, passlist, server
-from passlist import PassList, Refused
+from rig import BLOCKED, VALID, link, passlist, send_until_full, server, wait_for_settled_edition
+from passlist import PassList
 
 COUNT = int(sys.argv[1]) if len(sys.argv) > 1 else 1_000_000
 MAX_PASSES = 10_000_000
 MEMORY = 16 << 20
 TIMEOUT = 2.0
-VALID, BLOCKED = 0, 1
 began = time.monotonic()
 
 
@@ -59,34 +58,19 @@ def check(held, step):
         assert held.status_of(pass_at(index)) == status_at(index), index
 
 
-def wait_for_short_list():
-    """Returns a new dock's list, once the server has no more cause to build."""
-    for _ in range(120):
-        held, _ = passlist.update(link(1, TIMEOUT), PassList(), MEMORY)
-        is_short = 8 * len(held.exceptions) <= len(held.cascade) // 4
-        if is_short and held.revision - held.edition <= 125_000:
-            return held
-        time.sleep(1)
-    raise AssertionError("no edition was built")
-
-
 with server():
     revision = passlist.send_changes(link(0, TIMEOUT), ((pass_at(i), status_at(i)) for i in range(COUNT)))
     assert revision == COUNT
     report(f"issued {COUNT} passes, with one in 20 blocked")
     if COUNT == MAX_PASSES:
-        try:
-            passlist.send_changes(link(0, TIMEOUT), [(pass_at(COUNT), VALID)])
-            raise AssertionError("the list went over its limit")
-        except Refused as refusal:
-            assert str(refusal).endswith("0x83")
+        send_until_full(link(0, TIMEOUT), [(pass_at(COUNT), VALID)])
 
     # Outrun the newest edition, so that the next one is built from the whole list.
     held = None
     while held is None or held.exceptions:
         flip(range(130_000))
         flip(range(130_000))
-        held = wait_for_short_list()
+        held = wait_for_settled_edition(link(1, TIMEOUT), MEMORY, seconds=120)
     changed.clear()
     assert 8 * len(held.cascade) < 0.65 * COUNT
     report(f"a dock has a cascade of {len(held.cascade)} bytes")

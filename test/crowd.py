@@ -7,12 +7,11 @@ import time
 from concurrent.futures import ThreadPoolExecutor
 
 sys.dont_write_bytecode = True
-from rig import ADDRESS, link, passlist, run, send_single_changes, server
+from rig import BLOCKED, link, passlist, send_lines, send_single_changes, server
 from passlist import PassList, mix
 
 COUNT, DOCKS = 1_000_000, 2000
 MEMORY = 1_000_000
-BLOCKED = 1
 
 
 def update(dock, held):
@@ -47,7 +46,7 @@ with server():
         the_hour.wait()
         began = time.monotonic()
         time.sleep(2)
-        code, said = run(0, "set", ADDRESS, stdin=b"%d blocked" % mix(4))
+        code, said = send_lines(f"{mix(4)} blocked")
         office_seconds = time.monotonic() - began - 2
         assert code == 0 and office_seconds < 10, (said, office_seconds)
         assert all(held.status_of(mix(2)) == BLOCKED for held in updated)

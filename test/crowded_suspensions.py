@@ -5,27 +5,17 @@ import sys
 import time
 
 sys.dont_write_bytecode = True
-from rig import link, passlist, server
-from passlist import FULL, SUSPENDED, PassList, mix
+from rig import BLOCKED, LAST_TIME, VALID, link, passlist, send_until_full, server
+from passlist import SUSPENDED, PassList, mix
 
-VALID, BLOCKED = 0, 1
-FAR = 2**32 - 1
+
+def scattered(indexes, *change):
+    """Scattered passes take more memory than those in a row."""
+    return ((mix(index), *change) for index in indexes)
 
 
 def send(indexes, *change):
-    """Scattered passes take more memory than those in a row."""
-    return passlist.send_changes(link(0), ((mix(index), *change) for index in indexes))
-
-
-def send_until_full(indexes, *change):
-    """Returns how many were taken."""
-    before = send([])
-    try:
-        send(indexes, *change)
-        raise AssertionError("the memory never filled")
-    except passlist.Unexpected as reply:
-        assert reply.kind == FULL
-    return send([]) - before
+    return passlist.send_changes(link(0), scattered(indexes, *change))
 
 
 def statuses(*indexes):
@@ -35,8 +25,10 @@ def statuses(*indexes):
 
 
 with server(megabytes=64):
-    count = send_until_full(range(10_000_000), VALID)
-    suspended = send_until_full(range(count), SUSPENDED, FAR)
+    send_until_full(link(0), scattered(range(10_000_000), VALID))
+    count = send([])
+    send_until_full(link(0), scattered(range(count), SUSPENDED, LAST_TIME))
+    suspended = send([]) - count
     assert suspended >= count // 10
 
     # These are too many for the last edition's exceptions, so a dock needs a new one.

@@ -8,11 +8,10 @@ from dataclasses import replace
 from pathlib import Path
 
 sys.dont_write_bytecode = True
-from rig import link, passlist, server
+from rig import BLOCKED, VALID, link, passlist, server
 from passlist import SAVED, SET, PassList, Sections
 
 COUNT, DOCKS, MEMORY = 10_000, 500, 1 << 20
-VALID, BLOCKED = 0, 1
 draw = random.Random(1)
 
 

@@ -6,10 +6,9 @@ import threading
 import time
 
 sys.dont_write_bytecode = True
-from rig import ADDRESS, link, passlist, relay, run, server, start
+from rig import ADDRESS, BLOCKED, VALID, link, passlist, relay, run, server, start
 from passlist import mix
 
-VALID, BLOCKED = 0, 1
 BUSY = "list is already being updated"
 has_begun = threading.Event()
 

@@ -7,9 +7,8 @@ import sys
 import time
 
 sys.dont_write_bytecode = True
-from rig import ADDRESS, link, passlist, relay, run, server, start
+from rig import ADDRESS, BLOCKED, VALID, link, passlist, relay, run, server, start
 
-VALID, BLOCKED = 0, 1
 draw = random.Random(1)
 known = 0
 

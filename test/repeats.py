@@ -6,7 +6,7 @@ import sys
 import time
 
 sys.dont_write_bytecode = True
-from rig import link, passlist, server
+from rig import BLOCKED, VALID, link, passlist, server
 from passlist import BAD_REQUEST, BLOCK, CHECK_IN, FETCH, OFFER, PATCH, PassList
 
 MEMORY = 16 << 20
@@ -26,10 +26,10 @@ def seconds_for(kind, body, expected):
 
 with server():
     office, dock = link(0), link(1)
-    passlist.send_changes(office, ((number, 0) for number in range(COUNT)))
+    passlist.send_changes(office, ((number, VALID) for number in range(COUNT)))
 
     # Flip every pass, and again if a new edition took in most of that before the dock asked.
-    for status in itertools.islice(itertools.cycle([1, 0]), 20):
+    for status in itertools.islice(itertools.cycle([BLOCKED, VALID]), 20):
         held, _ = passlist.update(dock, PassList(), MEMORY)
         passlist.send_changes(office, ((number, status) for number in range(COUNT)))
         _, offer = dock.call(CHECK_IN, check_in_with(held), OFFER)

@@ -1,16 +1,15 @@
 #!/usr/bin/env python3
 """README.md's restore, with the built server and the sample client."""
-import shutil
 import sys
 import time
 from pathlib import Path
 
 sys.dont_write_bytecode = True
-from rig import ADDRESS, link, passlist, run, server
+from rig import ADDRESS, back_up, passlist, restore, run, send_lines, server, tapped
 
 
 def set_status(numbers, status):
-    return run(0, "set", ADDRESS, stdin="".join(f"{n} {status}\n" for n in numbers).encode())
+    return send_lines(*(f"{number} {status}" for number in numbers))
 
 
 def update(dock):
@@ -46,14 +45,13 @@ AHEAD = "the dock is ahead of the server: it has revision 1012, and the server h
 with server():
     assert set_status(range(1, 1001), "valid") == (0, "revision 1000")
     assert revision_after_update(7) == 1000
-shutil.copytree("data", "backup")
+back_up()
 
 with server():
     set_status(range(1, 12), "blocked")
     assert set_status([11], "valid") == (0, "revision 1012")
     assert revision_after_update(7) == 1012
-shutil.rmtree("data")
-shutil.copytree("backup", "data")
+restore()
 
 with server():
     before = Path("7.list").read_bytes()
@@ -78,6 +76,5 @@ with server():
     assert set_status([12], "blocked") == (0, "revision 1000001")
     assert revision_after_update(7) == 1_000_001 and blocked_at(7) == TEN + [12]
 
-    office = link(0)
-    office.socket = LosesFirstSaved(office.socket)
+    office = tapped(0, LosesFirstSaved)
     assert passlist.raise_revision(office, 2_000_000) == 2_000_000 and office.socket.has_lost

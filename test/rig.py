@@ -2,11 +2,14 @@
 import contextlib
 import os
 import select
+import shutil
 import socket
 import struct
 import subprocess
 import sys
 import threading
+import time
+from pathlib import Path
 
 CLIENT_FOLDER = os.path.join(os.path.dirname(os.path.abspath(__file__)), "..", "client")
 sys.path.insert(0, CLIENT_FOLDER)
@@ -15,6 +18,8 @@ import passlist
 PORT = int(os.environ["PORT"])
 ADDRESS = f"127.0.0.1:{PORT}"
 SECRET = "0123456789abcdef0123456789abcdef"
+VALID, BLOCKED = 0, 1
+LAST_TIME = 2**32 - 1  # A suspension that lasts until then doesn't end during a test.
 
 
 @contextlib.contextmanager
@@ -32,6 +37,35 @@ def server(megabytes=None):
     finally:
         process.kill()
         process.wait()
+
+
+class Restartable(contextlib.ExitStack):
+    """Runs the server from the first `restart` until it's closed."""
+
+    def __init__(self, megabytes=None):
+        super().__init__()
+        self.megabytes = megabytes
+
+    def restart(self):
+        self.close()
+        self.enter_context(server(self.megabytes))
+
+
+def back_up():
+    shutil.copytree("data", "backup")
+
+
+def restore():
+    shutil.rmtree("data")
+    shutil.copytree("backup", "data")
+
+
+def peak_kilobytes(process):
+    return int(Path(f"/proc/{process.pid}/status").read_text().split("VmHWM:")[1].split()[0])
+
+
+def wait_until(moment):
+    time.sleep(max(moment - time.time(), 0))
 
 
 @contextlib.contextmanager
@@ -89,6 +123,30 @@ def run(sender, *args, stdin=b"", **settings):
     return process.returncode, said.decode().strip()
 
 
+def send_lines(*lines):
+    """Gives the lines to the sample office's `set`."""
+    return run(0, "set", ADDRESS, stdin="\n".join(lines).encode())
+
+
+def send_until_full(office, changes):
+    """Expects the server to reply FULL before it has taken them all."""
+    try:
+        passlist.send_changes(office, changes)
+        raise AssertionError("the server never replied FULL")
+    except passlist.Unexpected as reply:
+        assert reply.kind == passlist.FULL
+
+
+def wait_for_settled_edition(dock, memory, seconds=60):
+    """Returns a new dock's list, once the server has no more cause to build."""
+    for _ in range(seconds):
+        held, _ = passlist.update(dock, passlist.PassList(), memory)
+        if held.revision - held.edition <= 125_000 and 32 * len(held.exceptions) <= len(held.cascade):
+            return held
+        time.sleep(1)
+    raise AssertionError("no edition was built")
+
+
 def send_single_changes(office, turns):
     """Each is a request of its own. They block mix(1), unblock it, and do the same for mix(3) and so on."""
     revision = struct.pack(">Q", passlist.send_changes(office, []))
@@ -111,3 +169,10 @@ class Tap:
     def recv(self, size):
         self.received.append(self.inner.recv(size))
         return self.received[-1]
+
+
+def tapped(sender, tap=Tap):
+    """A link whose socket is behind that sort of tap."""
+    tapped_link = link(sender)
+    tapped_link.socket = tap(tapped_link.socket)
+    return tapped_link

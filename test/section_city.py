@@ -5,14 +5,12 @@ The arguments are the passes, the dock's memory, the rounds, and how many passes
 unblocks and issues."""
 import random
 import sys
-from pathlib import Path
 
 sys.dont_write_bytecode = True
-from rig import link, passlist, server
+from rig import BLOCKED, VALID, link, passlist, peak_kilobytes, server
 from passlist import NO_ROOM, OFFER, PassList
 
 COUNT, MEMORY, ROUNDS, *CHANGES = map(int, sys.argv[1:] or (200_000, 27_000, 16, 125, 50, 250))
-VALID, BLOCKED = 0, 1
 statuses = bytearray(BLOCKED if number % 20 == 0 else VALID for number in range(COUNT + 1))
 draw = random.Random(1)
 
@@ -74,6 +72,6 @@ with server() as process:
 
     daily.update(revision, range(1, len(statuses)))
     away.update(revision, range(1, len(statuses)))
-    peak = int(Path(f"/proc/{process.pid}/status").read_text().split("VmHWM:")[1].split()[0])
+    peak = peak_kilobytes(process)
     print(f"the server took at most {peak} kB")
     assert peak * 1024 <= 400_000_000

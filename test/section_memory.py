@@ -6,10 +6,9 @@ import time
 from pathlib import Path
 
 sys.dont_write_bytecode = True
-from rig import ADDRESS, Tap, link, passlist, run, server
+from rig import ADDRESS, BLOCKED, VALID, back_up, link, passlist, restore, run, server, tapped
 from passlist import BLOCK, FETCH, NO_ROOM, PassList, Refused
 
-VALID, BLOCKED = 0, 1
 FIRST = {number: BLOCKED if number % 20 == 0 else VALID for number in range(1, 200_001)}
 
 
@@ -23,12 +22,6 @@ def update(memory, *sort):
 
 def is_right(held, statuses):
     return all(held.status_of(number) == status for number, status in statuses.items())
-
-
-def tapped(number):
-    dock = link(number)
-    dock.socket = Tap(dock.socket)
-    return dock
 
 
 def expect_no_room(held, memory):
@@ -70,7 +63,7 @@ with server():
 
     Path("list").unlink()
     assert update(26_000, "--sections")[0] == 0 and is_right(passlist.load("list"), FIRST)
-shutil.copytree("data", "first data")
+back_up()
 shutil.copy("list", "first list")
 
 # All the changes fall in one section, and would take nearly all of the memory as exceptions.
@@ -80,8 +73,7 @@ with server():
     began = time.monotonic()
     assert update(26_000, "--sections")[1].startswith("revision 203000,")
     assert time.monotonic() - began < 15 and is_right(passlist.load("list"), FIRST | changes)
-shutil.rmtree("data")
-shutil.copytree("first data", "data")
+restore()
 shutil.copy("first list", "list")
 
 # An update that's cut off keeps what it finished.

@@ -5,9 +5,8 @@ import sys
 from pathlib import Path
 
 sys.dont_write_bytecode = True
-from rig import ADDRESS, Tap, link, passlist, run, server
+from rig import ADDRESS, BLOCKED, VALID, back_up, link, passlist, restore, run, server, tapped
 
-VALID, BLOCKED = 0, 1
 AHEAD = "the dock is ahead of the server: it has revision 1002, and the server has 1001"
 
 
@@ -29,8 +28,7 @@ def first_in(section):
 
 def count_exchanges():
     """How many the next update will take."""
-    dock = link(7)
-    dock.socket = Tap(dock.socket)
+    dock = tapped(7)
     passlist.update_sections(dock, passlist.load("list"), 8192, lambda _: None)
     return len(dock.socket.received)
 
@@ -68,13 +66,12 @@ Path("list").unlink()
 with server():
     set_status(range(1, 1001), VALID)
     assert update("--sections") == (0, "revision 1000, fetched 16 bytes")
-shutil.copytree("data", "backup")
+back_up()
 
 with server():
     set_status([1, 3], BLOCKED)
     assert update("--sections") == (0, "revision 1002, fetched 16 bytes")
-shutil.rmtree("data")
-shutil.copytree("backup", "data")
+restore()
 
 with server():
     assert set_status([2], BLOCKED) == 1001

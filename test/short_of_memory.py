@@ -4,25 +4,14 @@ whatever the docks have made it remember. An argument sets how many changes a da
 import random
 import struct
 import sys
-import time
 
 sys.dont_write_bytecode = True
-from rig import SECRET, link, passlist, server
+from rig import BLOCKED, SECRET, VALID, link, passlist, send_until_full, server, wait_for_settled_edition
 from passlist import BLOCK, CASCADE, CHECK_IN, FETCH, OFFER
 
 TURNS = int(sys.argv[1]) if len(sys.argv) > 1 else 800
-VALID, BLOCKED = 0, 1
-NEW_DOCK = struct.pack(">I48x", 16 << 20)
-
-
-def wait_for_edition():
-    """Returns a new dock's list, once the server has no more cause to build."""
-    for _ in range(60):
-        held, _ = passlist.update(dock, passlist.PassList(), 16 << 20)
-        if held.revision - held.edition <= 125_000 and 32 * len(held.exceptions) <= len(held.cascade):
-            return held
-        time.sleep(1)
-    raise AssertionError("no edition was built")
+MEMORY = 16 << 20
+NEW_DOCK = struct.pack(">I48x", MEMORY)
 
 
 def change_at_once(number, status):
@@ -34,17 +23,13 @@ def change_at_once(number, status):
 
 with server(megabytes=64):
     office, dock = link(0), link(1)
-    try:
-        passlist.send_changes(office, ((number, VALID) for number in range(10_000_000)))
-        raise AssertionError("the memory never filled")
-    except passlist.Refused as refusal:
-        assert str(refusal).endswith("0x83")
+    send_until_full(office, ((number, VALID) for number in range(10_000_000)))
 
     def block_many(first):
         """These are too many for the last edition's exceptions, so a dock needs a new one."""
         numbers = range(first, first + 250_001)
         revision = passlist.send_changes(office, ((number, BLOCKED) for number in numbers))
-        held, _ = passlist.update(dock, passlist.PassList(), 16 << 20)
+        held, _ = passlist.update(dock, passlist.PassList(), MEMORY)
         assert held.revision == revision
         assert held.status_of(numbers[-1]) == BLOCKED and held.status_of(numbers[-1] + 1) == VALID
         print("reached revision", revision)
@@ -52,7 +37,7 @@ with server(megabytes=64):
     block_many(0)
 
     # However many blocks are fetched, they mustn't take up memory.
-    held = wait_for_edition()
+    held = wait_for_settled_edition(dock, MEMORY)
     _, offer = dock.call(CHECK_IN, NEW_DOCK, OFFER)
     for _ in range(200_000):
         dock.call(FETCH, offer[:40] + struct.pack(">BI", CASCADE, 0), BLOCK)
@@ -74,7 +59,7 @@ with server(megabytes=64):
             change_at_once(0, turn % 2)
             asker, had = docks[turn % len(docks)], draw.choice(lists)
             if turn % 100 == 0:
-                lists.append(passlist.update(asker, had, 16 << 20)[0])
+                lists.append(passlist.update(asker, had, MEMORY)[0])
             elif turn % 10 == 0:
                 asker.call(CHECK_IN, NEW_DOCK[:4] + had.numbers() + had.digest(), OFFER)
             else:

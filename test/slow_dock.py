@@ -4,31 +4,19 @@ import contextlib
 import shutil
 import socket
 import sys
-import time
 
 sys.dont_write_bytecode = True
-from rig import Tap, link, passlist, server, socket_at
+from rig import VALID, Restartable, Tap, link, passlist, socket_at, tapped, wait_for_settled_edition
 from passlist import BLOCK, CASCADE, FETCH, PassList, Refused
 
 COUNT = 200_000
 MEMORY = 1 << 20
-running = contextlib.ExitStack()
-
-
-def restart():
-    running.close()
-    running.enter_context(server())
 
 
 def issue(count):
-    """Returns a new dock's list, once the server has no more cause to build."""
+    """Returns the list that a new dock then gets."""
     passlist.send_changes(link(0), ((number, number % 2) for number in range(count)))
-    for _ in range(60):
-        held, _ = passlist.update(link(1), PassList(), MEMORY)
-        if held.revision - held.edition <= 125_000 and 32 * len(held.exceptions) <= len(held.cascade):
-            return held
-        time.sleep(1)
-    raise AssertionError("no edition was built")
+    return wait_for_settled_edition(link(1), MEMORY)
 
 
 class Interrupted(Tap):
@@ -55,8 +43,7 @@ class Interrupted(Tap):
 
 def download(event):
     """Returns the list, and whether the dock asked for a block of a cascade that it had had."""
-    dock = link(7)
-    dock.socket = Interrupted(dock.socket, event)
+    dock = tapped(7, lambda inner: Interrupted(inner, event))
     held, _ = passlist.update(dock, PassList(), MEMORY)
     assert dock.socket.event is None
     return held, bool(dock.socket.asked_again)
@@ -71,7 +58,7 @@ def lose_everything(_):
     global rebuilt
     running.close()
     shutil.rmtree("data")
-    restart()
+    running.restart()
     rebuilt = issue(COUNT)
 
 
@@ -107,35 +94,33 @@ class KeepsRequests(Tap):
         return super().recv(size)
 
 
-with running:
-    restart()
+with Restartable() as running:
+    running.restart()
     wanted = issue(COUNT)
     assert all(wanted.status_of(number) == number % 2 for number in range(0, COUNT, 7))
 
-    assert download(lambda _: restart()) == (wanted, False)
+    assert download(lambda _: running.restart()) == (wanted, False)
     assert download(move) == (wanted, False)
     assert download(lose_everything)[0] == rebuilt
 
-    dock = link(7)
-    dock.socket = LosesEveryOtherReply(dock.socket)
+    dock = tapped(7, LosesEveryOtherReply)
     dock.socket.inner.settimeout(0.02)
     assert passlist.update(dock, PassList(), MEMORY)[0] == rebuilt
 
     # A dock that's starting on sections needs no more memory for having lost its tickets.
     sections, _ = passlist.start_sections(link(7), PassList(), 2 * len(rebuilt.cascade))
-    dock = link(7)
-    dock.socket = MovesAfterFive(dock.socket)
+    dock = tapped(7, MovesAfterFive)
     assert passlist.start_sections(dock, PassList(), sections.size()) == (sections, sections.size())
     assert dock.socket.has_moved
 
     # Check-ins that never arrived are played later, each after a change, to use up its limit of work.
-    dock = link(8)
-    kept = dock.socket = KeepsRequests(dock.socket)
+    dock = tapped(8, KeepsRequests)
+    kept = dock.socket
     with contextlib.suppress(Refused):
         passlist.update(dock, PassList(), MEMORY)
     replies = []
     for request in kept.sent:
-        passlist.send_changes(link(0), [(0, 0)])
+        passlist.send_changes(link(0), [(0, VALID)])
         kept.inner.send(request)
         with contextlib.suppress(socket.timeout):
             replies.append(kept.inner.recv(2048)[1])

@@ -5,7 +5,7 @@ import time
 from concurrent.futures import ThreadPoolExecutor
 
 sys.dont_write_bytecode = True
-from rig import ADDRESS, link, passlist, relay, run, server
+from rig import ADDRESS, BLOCKED, VALID, link, passlist, relay, run, server
 
 DELAY = float(sys.argv[1]) if len(sys.argv) > 1 else 1.5
 DOCKS = {7: [], 8: ["--sections"]}
@@ -23,9 +23,9 @@ def expect_docks_to_reach(revision, blocked, address):
 
 
 with server(), relay(lambda: DELAY) as far:
-    passlist.send_changes(link(0), [(1001, 0), (1002, 0), (1003, 1)])
+    passlist.send_changes(link(0), [(1001, VALID), (1002, VALID), (1003, BLOCKED)])
     expect_docks_to_reach(3, [1003], ADDRESS)
-    passlist.send_changes(link(0), [(1002, 1)])
+    passlist.send_changes(link(0), [(1002, BLOCKED)])
 
     began = time.monotonic()
     expect_docks_to_reach(4, [1002, 1003], far)

@@ -7,7 +7,7 @@ import time
 from pathlib import Path
 
 sys.dont_write_bytecode = True
-from rig import ADDRESS, link, passlist, run, send_single_changes, server
+from rig import ADDRESS, BLOCKED, link, passlist, run, send_single_changes, server
 from passlist import mix
 
 MEGABYTES, COUNT, CHANGES, PAUSE = map(int, sys.argv[1:] or (16, 150_000, 150_000, 0))
@@ -38,7 +38,7 @@ with server(MEGABYTES):
             time.sleep(PAUSE)
             update(7, [])
 
-    revision = passlist.send_changes(office, [(mix(1), 1)])
+    revision = passlist.send_changes(office, [(mix(1), BLOCKED)])
     assert revision == COUNT + CHANGES + 1
     for dock, sort in DOCKS.items():
         expect_right_list(dock, sort)

@@ -4,11 +4,7 @@ import sys
 import time
 
 sys.dont_write_bytecode = True
-from rig import ADDRESS, passlist, run, server
-
-
-def send(*lines):
-    return run(0, "set", ADDRESS, stdin="\n".join(lines).encode())
+from rig import ADDRESS, passlist, run, send_lines, server, wait_until
 
 
 def expect_list(revision, blocked):
@@ -20,10 +16,11 @@ def expect_list(revision, blocked):
 with server():
     end = int(time.time()) + 3
     until = f"blocked until {end}"
-    assert send("5 blocked", f"5 {until}", f"6 {until}", "8 blocked", "8 valid", f"8 {until}") == (0, "revision 5")
-    time.sleep(max(end + 10 - time.time(), 0))
+    lines = ["5 blocked", f"5 {until}", f"6 {until}", "8 blocked", "8 valid", f"8 {until}"]
+    assert send_lines(*lines) == (0, "revision 5")
+    wait_until(end + 10)
     expect_list(7, [5])
 
-    assert send("5 blocked until 0") == (0, "revision 8")
+    assert send_lines("5 blocked until 0") == (0, "revision 8")
     time.sleep(10)
     expect_list(8, [5])

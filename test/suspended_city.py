@@ -5,14 +5,12 @@ The arguments are the passes, the step between those that are suspended, how man
 time is, and the memory of a dock with a whole list, which is twice that of one in sections."""
 import sys
 import time
-from pathlib import Path
 
 sys.dont_write_bytecode = True
-from rig import link, passlist, server
+from rig import BLOCKED, VALID, link, passlist, peak_kilobytes, server, wait_until
 from passlist import SUSPENDED, PassList
 
 COUNT, STEP, LEAD, MEMORY = map(int, sys.argv[1:] or (1_000_000, 20, 20, 400_000))
-VALID, BLOCKED = 0, 1
 numbers = range(1, COUNT + 1)
 suspended = range(1, COUNT + 1, STEP)
 
@@ -40,10 +38,9 @@ with server() as process:
     held = update(PassList(), PassList(), revision)
     check(held, suspended)
 
-    time.sleep(max(end + 10 - time.time(), 0))
+    wait_until(end + 10)
     revision += len(suspended)
     assert passlist.send_changes(office, []) == revision
     check(update(*held, revision), [])
 
-    peak = int(Path(f"/proc/{process.pid}/status").read_text().split("VmHWM:")[1].split()[0])
-    print(f"the server took at most {peak} kB")
+    print(f"the server took at most {peak_kilobytes(process)} kB")

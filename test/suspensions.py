@@ -9,11 +9,7 @@ import time
 from pathlib import Path
 
 sys.dont_write_bytecode = True
-from rig import ADDRESS, link, passlist, run, server
-
-
-def send(*lines):
-    return run(0, "set", ADDRESS, stdin="\n".join(lines).encode())
+from rig import ADDRESS, LAST_TIME, link, passlist, run, send_lines, server, wait_until
 
 
 def update_both():
@@ -30,15 +26,11 @@ def blocked_among(*numbers):
     return whole
 
 
-def wait_until(moment):
-    time.sleep(max(moment - time.time(), 0))
-
-
 subprocess.run(["tar", "-xf", Path(__file__).with_name("before_suspensions.tar.gz")], check=True)
 
 with server():
     end = int(time.time()) + 10
-    assert send(f"1002 blocked until {end}") == (0, "revision 4")
+    assert send_lines(f"1002 blocked until {end}") == (0, "revision 4")
     assert update_both() == ["revision 4, fetched 8 bytes"] * 2
     assert blocked_among(1001, 1002, 1003) == [1002, 1003]
     wait_until(end - 2)
@@ -48,14 +40,14 @@ with server():
     assert blocked_among(1001, 1002, 1003) == [1003]
 
     end = int(time.time()) + 12
-    assert send(f"5 blocked until {end}", "6 valid", "7 blocked") == (0, "revision 8")
+    assert send_lines(f"5 blocked until {end}", "6 valid", "7 blocked") == (0, "revision 8")
     update_both()
     assert blocked_among(5, 6, 7) == [5, 7]
 
     # However the two sorts of line are mixed, each request fits, and they're carried out in order.
     numbers = range(2000, 2600)
-    lines = [f"{n} blocked until {2**32 - 1}" if n % 100 < (n - 2000) // 5 else f"{n} valid" for n in numbers]
-    assert send(*lines, "2599 valid", "2000 blocked until 4294967295") == (0, "revision 610")
+    lines = [f"{n} blocked until {LAST_TIME}" if n % 100 < (n - 2000) // 5 else f"{n} valid" for n in numbers]
+    assert send_lines(*lines, "2599 valid", "2000 blocked until 4294967295") == (0, "revision 610")
 
     try:
         passlist.send_changes(link(7), [(6, passlist.SUSPENDED, end)])
@@ -66,7 +58,7 @@ with server():
 # The server has been killed, and 5 falls due before it's started.
 wait_until(end + 1)
 with server():
-    assert send("9 valid", "9 blocked until 0")[0] == 0
+    assert send_lines("9 valid", "9 blocked until 0")[0] == 0
     time.sleep(10)
     assert all("revision 614," in said for said in update_both())
     assert blocked_among(5, 6, 7, 9) == [7]
