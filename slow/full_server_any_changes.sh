@@ -2,7 +2,7 @@
 # Drawn runs of changes, on full servers of several sizes, from the least that's allowed. It needs
 # PROGRAM and PORT, as the scripts in test/ do.
 set -e
-script="$(cd "$(dirname "$0")/../test" && pwd)/any_changes.py"
+script="$(cd "$(dirname "$0")/../test" && pwd)/full_server_any_changes.py"
 folder=$(mktemp -d)
 trap 'rm -r "$folder"' EXIT
 cd "$folder"
