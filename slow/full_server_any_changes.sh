@@ -1,12 +1,6 @@
 #!/bin/sh
-# Drawn runs of changes, on full servers of several sizes, from the least that's allowed. It needs
-# PROGRAM and PORT, as the scripts in test/ do.
-set -e
-script="$(cd "$(dirname "$0")/../test" && pwd)/full_server_any_changes.py"
-folder=$(mktemp -d)
-trap 'rm -r "$folder"' EXIT
-cd "$folder"
+# Drawn runs of changes, on full servers of several sizes, from the least that's allowed.
+. "$(dirname "$0")/rig.sh"
 for megabytes in 16 32 48 128; do
-  "$script" $megabytes $megabytes
-  rm -r data log
+  run full_server_any_changes.py $megabytes $megabytes
 done

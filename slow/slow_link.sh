@@ -1,10 +1,5 @@
 #!/bin/sh
-# Round trips of 1.5 and 5 seconds. It needs PROGRAM and PORT, as the scripts in test/ do.
-set -e
-script="$(cd "$(dirname "$0")/../test" && pwd)/slow_link.py"
-folder=$(mktemp -d)
-trap 'rm -r "$folder"' EXIT
-cd "$folder"
-"$script" 0.75
-rm -r data ./*.list
-"$script" 2.5
+# Round trips of 1.5 and 5 seconds.
+. "$(dirname "$0")/rig.sh"
+run slow_link.py 0.75
+run slow_link.py 2.5
