@@ -765,6 +765,24 @@ test "a dock is ahead if any one of its sections is" {
   })
 }
 
+test "a dock whose goal is ahead is told so, and is logged with that goal" {
+  with_server(() => {
+    change([(1, valid), (2, valid), (3, blocked)])
+    since = checkpoint()
+    expect section_dock(7, memory: 8192).ask_to_start(9) == ahead(3)
+
+    // The log would otherwise wait a minute before it named another.
+    scenarios.kill()
+    start([])
+    no_list = [u8(0); 48]
+    check_in = concat([u32(8192).be_bytes(), no_list, [0], u64(12).be_bytes()])
+    expect dock(8).client.call(0x02, check_in) == ahead(3)
+    expect since.log_lines().filter(line => line.contains("ahead")) is [first, second]
+      and first.contains("dock 7 is ahead: it has revision 9, and the server has 3")
+      and second.contains("dock 8 is ahead: it has revision 12, and the server has 3")
+  })
+}
+
 test "a dock in sections can update every second, though every section keeps changing" {
   with_sections(passes(0, 1000, valid), 100_000, holder => {
     one_of_each = List.filled_by(16, section => passes_in(u8(section), 1, valid)[0].0)
