@@ -4,7 +4,7 @@ import server/config
 import server/rules
 import server/saved_state
 import server/store
-import ./passes { Order, Pass, Revision }
+import ./passes { Order, Revision }
 import ./protocol { Reply }
 import ./publisher
 import ./state { State, database }
@@ -18,18 +18,12 @@ const passes_per_spare_suspension = 10
 // A raise stays below this, which leaves room for all the changes that could ever follow it.
 const raise_limit: Revision = 1 << 62
 
-// Whether a suspension of the pass would be ignored, once the earlier orders had been carried out.
-fn is_blocked_for_good(state: State, earlier: [Order], pass: Pass) -> Bool {
-  plain = earlier.last_where(order => order.pass == pass and order.until is none)
-  if plain is some(order) { order.status is :blocked } else { state.is_blocked_for_good(pass) }
-}
-
 fn needs_room(state: State, earlier: [Order], order: Order) -> Bool {
   if not state.is_issued(order.pass) { return true }
   order.until is not none
     and not state.is_suspended(order.pass)
     and state.suspension_count() >= state.pass_count() / passes_per_spare_suspension
-    and not is_blocked_for_good(state, earlier, order.pass)
+    and not state.ignores(order, earlier)
 }
 
 // New passes and suspensions are refused while an edition can still be built, and a pass can still

@@ -128,10 +128,26 @@ spec fn State.standing_of(self, pass: Pass) -> (Status?, Time?) {
 }
 
 // Whether the pass has a block with no end, as a stolen one does.
-pub fn State.is_blocked_for_good(self, pass: Pass) -> Bool {
+fn State.is_blocked_for_good(self, pass: Pass) -> Bool {
   claim result == (@standing_of(pass) is (some(:blocked), none))
 
   @passes.get(pass) == Status.blocked and not @suspensions.has(pass)
+}
+
+// Whether the order is a suspension of such a pass, once the earlier orders have been carried out.
+pub fn State.ignores(self, order: Order, earlier: [Order] = []) -> Bool {
+  claim result
+    == (order.until is not none
+      and standing_after(earlier, order.pass, @standing_of(order.pass)) is (some(:blocked), none))
+
+  if order.until is none { return false }
+
+  // A suspension never makes or lifts a block that has no end, so the last plain order decides.
+  for other in reverse earlier {
+    if other.pass == order.pass and other.until is none { return other.status is :blocked }
+  }
+
+  @is_blocked_for_good(order.pass)
 }
 
 spec fn State.carries_out(self, orders: [Order], earlier: State) -> Bool {
@@ -184,8 +200,8 @@ pub fn State.apply(edit self, seen: Revision, orders: [Order]) -> Bool {
       @passes.row(pass) == (latest_status(made, pass) else (old @passes).row(pass))
     }
 
+    if @ignores(order) { continue }
     match order.until {
-      some(_) if @is_blocked_for_good(order.pass) => continue
       some(time) => @suspensions.put(order.pass, time)
       none => @suspensions.remove(order.pass)
     }
