@@ -2,8 +2,8 @@
 // patches between them, since each is asked for a block at a time. A version's contents never
 // change, so nothing here goes stale.
 import lru
-import runtime
 import server/rate
+import ./budget
 import ./contents { Contents, Patch }
 import ./editions { Version }
 import ./envelope { Sender }
@@ -14,12 +14,6 @@ const max_entries = 10_000
 
 // About what an entry takes beside its passes.
 const entry_overhead = 256
-
-// The store refuses changes when memory is short, so the cache keeps to a small share of it.
-pub fn max_bytes() -> Int {
-  most = 128 << 20
-  if runtime.read(:memory_limit) is some(limit) { min(limit / 16, most) } else { most }
-}
 
 // Work is counted in sections. An update of 16 may look at each twice, if the list changes
 // meanwhile, so with this a dock in sections can update as often as any other.
@@ -65,7 +59,7 @@ pub shared type Recent {
   }
 
 pub fn new() -> Recent {
-  half = max_bytes() / 2
+  half = budget.cache_bytes() / 2
   Recent { versions: lru.Lru.new(max_entries, half), patches: lru.Lru.new(max_entries, half) }
 }
 

@@ -1,41 +1,22 @@
 // Answers the pass office, which issues, blocks, suspends and unblocks passes.
 import error
-import server/config
 import server/rules
 import server/saved_state
 import server/store
+import ./budget
 import ./passes { Order, Revision }
 import ./protocol { Reply }
-import ./publisher
 import ./state { State, database }
 
 // The sample office asks again after a second.
 const max_wait = 500ms
 
-// A suspension takes about 60 bytes. One for this many passes fits in what a build has to spare.
-const passes_per_spare_suspension = 10
-
 // A raise stays below this, which leaves room for all the changes that could ever follow it.
 const raise_limit: Revision = 1 << 62
 
-fn needs_room(state: State, earlier: [Order], order: Order) -> Bool {
-  if not state.is_issued(order.pass) { return true }
-  order.until is not none
-    and not state.is_suspended(order.pass)
-    and state.suspension_count() >= state.pass_count() / passes_per_spare_suspension
-    and not state.ignores(order, earlier)
-}
-
-// New passes and suspensions are refused while an edition can still be built, and a pass can still
-// be blocked, even once the cache has filled.
-fn has_room_for(state: State, orders: [Order]) -> Bool {
-  (every at in 0..orders.size { not needs_room(state, orders[..at], orders[at]) })
-    or config.has_memory_for_growth(publisher.reserve(state))
-}
-
 // Waits while the publisher frees memory, and returns false if that takes too long.
 fn wait_for_publisher() -> Bool {
-  store.on_sync.wait_until(max_wait, () => not publisher.needs_quiet(database.state()))
+  store.on_sync.wait_until(max_wait, () => not budget.needs_quiet(database.state()))
 }
 
 // Replies `saved` only once the changes are on disk.
@@ -50,7 +31,7 @@ pub fn set(seen: Revision, orders: [Order]) -> Reply {
   }
 
   if not orders.is_empty() and not wait_for_publisher() { return :try_later }
-  if not has_room_for(database.state(), orders) { return :full }
+  if not budget.has_room_for(database.state(), orders) { return :full }
   database.change(rules.no_caller(), (state, _) => {
     was_applied = state.apply(seen, orders)
     if was_applied { Reply.saved(state.revision) } else { Reply.conflict(state.revision) }

@@ -1,13 +1,11 @@
 // Builds a new edition of the list or a section in the background, whenever its newest one has
 // fallen too far behind, and keeps the journal within its share of the memory.
 import cores
-import runtime
 import tasks
-import server/config
 import server/rules
 import server/saved_state
 import server/store
-import ./cache
+import ./budget
 import ./cascade
 import ./editions { Built, Edition }
 import ./passes { Pass, Revision, Scope, all_scopes }
@@ -21,48 +19,10 @@ const trim_size = 2000
 data Snapshot { due: List<Scope>, valid: List<Pass>, blocked: List<Pass> }
 
 // A build normally runs on another thread, with a copy of its snapshot. One that runs in place
-// takes half the memory, and may use the last quarter, which the runtime keeps from other tasks.
-// But requests wait for it.
+// takes half the memory, but requests wait for it.
 type Method = on_a_copy | in_place
 
 data NotEnoughMemory {}
-
-// ## Memory
-
-// The journal gets a sixteenth of the memory. A change takes up to this much of that, if it's alone
-// in its batch.
-const bytes_per_change = 64
-
-// A snapshot, with one section's passes and the cascades.
-const snapshot_bytes_per_pass = 9
-
-// These are kept free for snapshots, the journal, and the gaps that changes leave between rows.
-const reserve_per_pass = 26
-const min_reserve = 1 << 20
-
-// What the program's code and tasks take, which `has_memory_for_growth` doesn't count.
-const runtime_bytes = 4 << 20
-
-// The memory that new passes and suspensions have to leave free.
-pub fn reserve(state: State) -> Int {
-  min_reserve + state.pass_count() * reserve_per_pass + cache.max_bytes()
-}
-
-fn snapshot_bytes(state: State) -> Size { state.pass_count() * snapshot_bytes_per_pass }
-
-fn is_overgrown(state: State) -> Bool {
-  memory = runtime.read(:memory_limit) else return false
-  state.journal_length() > memory / 16 / bytes_per_change
-}
-
-// Whether changes have to wait for the journal to be cut back. They'd add to it, and the store
-// would keep a second copy of their rows for as long as the build held the first. Those copies
-// leave gaps that count as used, so only a server with plenty to spare can afford them.
-pub fn needs_quiet(state: State) -> Bool {
-  is_overgrown(state) and not config.has_memory_for_growth(4 * reserve(state))
-}
-
-// ## Publishing
 
 // Runs until it's canceled.
 pub fn run() {
@@ -71,7 +31,7 @@ pub fn run() {
     // An overgrown journal doesn't wait for the next check, unless the last one failed.
     _ = store.on_sync.wait_until(
       check_interval,
-      () => not has_failed and is_overgrown(database.state()),
+      () => not has_failed and budget.is_journal_overgrown(database.state()),
     )
     if tasks.is_canceled() { return }
 
@@ -84,9 +44,7 @@ pub fn run() {
 }
 
 fn take_turn() {
-  if not config.has_memory_for_growth(2 * snapshot_bytes(database.state()) + runtime_bytes) {
-    return catch_up(:in_place)
-  }
+  if not budget.has_room_for_a_copy(database.state()) { return catch_up(:in_place) }
 
   tasks.isolated(() => catch_up(:on_a_copy)) catch tasks.StopReport { reason: :memory, .. } {
     catch_up(:in_place)
@@ -96,7 +54,7 @@ fn take_turn() {
 // If the journal is still overgrown without the older editions, every scope is due. The next turn
 // then gives up the rest.
 fn catch_up(method: Method) {
-  if is_overgrown(database.state()) {
+  if budget.is_journal_overgrown(database.state()) {
     give_up_older_editions()
     trim_journal()
   }
@@ -179,10 +137,10 @@ fn build_if_due(state: State, seed: u32, method: Method) -> List<Built>? {
     every built in editions { state.is_listed_by(built.scope, built.edition) }
   }
 
-  must_cut = is_overgrown(state)
+  must_cut = budget.is_journal_overgrown(state)
   if method is :in_place {
     // Running out of memory here would end the server.
-    _room = runtime.reserve(snapshot_bytes(state), is_lasting: false) else fail NotEnoughMemory {}
+    _room = budget.set_aside_snapshot(state) else fail NotEnoughMemory {}
     return (try snapshot_if_due(state, must_cut)).build(seed)
   }
 
