@@ -11,12 +11,13 @@ import server/config
 import server/saved_state
 import ./cache { Cache }
 import ./envelope { Keyring }
+import ./office
 import ./publisher
 import ./replays { Turns }
 import ./state { database }
 import ./suspensions
 import ./talk
-import ./office
+import ./trimming
 
 // There's no other way to send a datagram or to change the list, so the claims on `handle_datagram`
 // and `end_by_clock` cover the whole server.
@@ -32,8 +33,8 @@ claim never uses saved_state.Database.change except [
   office.set,
   office.raise,
   publisher.publish_if_due,
-  publisher.give_up_older_editions,
-  publisher.trim_journal,
+  trimming.give_up_older_editions,
+  trimming.trim_journal,
   suspensions.end_batch,
 ]
 

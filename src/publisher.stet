@@ -1,5 +1,5 @@
 // Builds a new edition of the list or a section in the background, whenever its newest one has
-// fallen too far behind, and keeps the journal within its share of the memory.
+// fallen too far behind.
 import cores
 import tasks
 import server/rules
@@ -10,11 +10,9 @@ import ./cascade
 import ./editions { Built, Edition }
 import ./passes { Pass, Revision, Scope, all_scopes }
 import ./state { State, database, max_backlog }
+import ./trimming
 
 const check_interval = 5s
-
-// Until it's saved, removing a batch takes several times the memory that it frees.
-const trim_size = 2000
 
 data Snapshot { due: List<Scope>, valid: List<Pass>, blocked: List<Pass> }
 
@@ -51,38 +49,26 @@ fn take_turn() {
   }
 }
 
-// If the journal is still overgrown without the older editions, every scope is due. The next turn
-// then gives up the rest.
+// If the cut leaves the journal overgrown, this builds new editions, and the next turn's cut gives
+// up the ones that they replace.
 fn catch_up(method: Method) {
-  if budget.is_journal_overgrown(database.state()) {
-    give_up_older_editions()
-    trim_journal()
-  }
-
+  trimming.cut_if_overgrown()
   publish_if_due(method)
-  trim_journal()
+  trimming.trim_journal()
 }
 
-fn give_up_older_editions() {
-  for scope in all_scopes() {
-    database.change(rules.no_caller(), (state, _) => state.give_up_older_editions(scope))
-  }
-}
-
-fn trim_journal() {
-  while not database.state().spent_batches(1).is_empty() {
-    database.change(rules.no_caller(), (state, _) => state.trim_journal(trim_size))
-  }
+// How many changes a scope's newest edition may be behind. Half of the limit leaves docks time to
+// move on before that edition is given up. But an overgrown journal can't be cut until all of the
+// editions have caught up.
+fn allowed_backlog(state: State) -> u64 {
+  if budget.is_journal_overgrown(state) { 0 } else { max_backlog / 2 }
 }
 
 // An empty list gets no edition, so that a server that's started on the wrong folder doesn't wipe
 // the docks' lists, even if its revision is raised.
-fn is_due(state: State, scope: Scope, must_cut: Bool = false) -> Bool {
+fn is_due(state: State, scope: Scope, backlog: u64) -> Bool {
   version = state.newest_version(scope) else return state.pass_count() > 0
-  if must_cut { return version.edition < version.revision }
-
-  // Building at half of the limit leaves docks time to move on before the old edition is given up.
-  if version.revision - version.edition > max_backlog / 2 { return true }
+  if version.revision - version.edition > backlog { return true }
   edition = state.edition_of(version) else panic("the backlog is within the limit")
   wrong = state.exceptions_of(version) else panic("the edition is there")
 
@@ -90,14 +76,14 @@ fn is_due(state: State, scope: Scope, must_cut: Bool = false) -> Bool {
   not edition.is_short(scope, if scope is :whole { wrong.size } else { 2 * wrong.size })
 }
 
-fn snapshot_if_due(state: State, must_cut: Bool) -> Snapshot? {
+fn snapshot_if_due(state: State, backlog: u64) -> Snapshot? {
   claim if result is some(snapshot) {
     every built: Built {
       if snapshot.is_listed_by(built) { state.is_listed_by(built.scope, built.edition) }
     }
   }
 
-  due = all_scopes().filter(scope => is_due(state, scope, must_cut))
+  due = all_scopes().filter(scope => is_due(state, scope, backlog))
   if due.is_empty() { return none }
   (valid, blocked) = state.passes_by_status()
   Snapshot { due, valid, blocked }
@@ -137,15 +123,15 @@ fn build_if_due(state: State, seed: u32, method: Method) -> List<Built>? {
     every built in editions { state.is_listed_by(built.scope, built.edition) }
   }
 
-  must_cut = budget.is_journal_overgrown(state)
+  backlog = allowed_backlog(state)
   if method is :in_place {
     // Running out of memory here would end the server.
     _room = budget.set_aside_snapshot(state) else fail NotEnoughMemory {}
-    return (try snapshot_if_due(state, must_cut)).build(seed)
+    return (try snapshot_if_due(state, backlog)).build(seed)
   }
 
   snapshot =
-    try try cores.compute(() => Frozen.of(snapshot_if_due(state, must_cut) else return none))
+    try try cores.compute(() => Frozen.of(snapshot_if_due(state, backlog) else return none))
   editions = try cores.compute(() => (copy snapshot.value).build(seed))
   prove every built in editions { snapshot.is_listed_by(built) }
   editions
