@@ -109,7 +109,7 @@ The proofs are about what the server decides, if it answers at all. **The code o
 - **A request works out exceptions or a patch only if a limit on work allows it.** That each dock has its own limits, their sizes, and that a repeated request is quick, are only tested.
 
 ### Where those proofs stop
-- They take the store's word for its tables, that each change starts from the last, and that a restart brings back what was saved. So rules 1, 2, 5, 11 and 12 aren't covered across a restore from a backup. src/history.stet works out rules 1 and 2 for any run of states in which each follows the last. Every change is proved to do that, but joining those steps into a run is left to the reader.
+- They take the store's word for its tables, that each change starts from the last, and that a restart brings back what was saved. So rules 1, 2, 5, 11 and 12 aren't covered across a restore from a backup. src/state/history.stet works out rules 1 and 2 for any run of states in which each follows the last. Every change is proved to do that, but joining those steps into a run is left to the reader.
 - What's said above of a reply is for a request that's taken as new. Any other gets CHALLENGE, or nothing.
 - A dock that's over its limit of work may get TRY_LATER in place of any answer above but AHEAD.
 - What's said of digests, downloads and NO_ROOM supposes that the cache has nothing from a later state than the one that a request is using. That's so because the docks' handlers can't wait, which the compiler checks.
