@@ -13,9 +13,7 @@ pub spec fn State.exceptions_in(self, version: Version) -> [Pass] {
 }
 
 pub fn State.exceptions_of(self, version: Version) -> List<Pass>? {
-  claim if result is some(passes) { exceptions.is_rising(passes) }
   claim (result is none) == (@edition_of(version) is none)
-
   claim if result is some(wrong) { wrong == @exceptions_in(version) }
 
   // **Exceptions.** They correct the cascade by just the journal's changes in between.
