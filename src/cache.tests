@@ -17,8 +17,8 @@ fn sample() -> State {
 }
 
 fn patch_for(dock: Sender, state: State, held: Int, wanted: Int) -> List<u8> {
-  from = Version { edition: 1, revision: u64(held) }
-  to = Version { edition: 1, revision: u64(wanted) }
+  from = Version { scope: :whole, edition: 1, revision: u64(held) }
+  to = Version { scope: :whole, edition: 1, revision: u64(wanted) }
   find_patch(state, from, to, dock)?.bytes else panic("the sample has those versions")
 }
 
@@ -41,7 +41,7 @@ test "a section counts as a 32nd of a whole list" {
   state.publish(:section(0), 31, Frozen.of(Edition(cascade.build([], [], 0))))
   expect state.raise(31, 5000)
   for revision in 1..=30 {
-    _ = find(state, Version { edition: 1, revision: u64(revision) }, 7)
+    _ = find(state, Version { scope: :whole, edition: 1, revision: u64(revision) }, 7)
   }
 
   section = Version { scope: :section(0), edition: 31, revision: 31 }

@@ -13,7 +13,8 @@ fn sample() -> State {
 }
 
 fn at(revision: u64) -> Contents {
-  work_out(sample(), Version { edition: 3, revision }) else panic("the sample has that version")
+  work_out(sample(), Version { scope: :whole, edition: 3, revision })
+    else panic("the sample has that version")
 }
 
 test "a version stays the same while the list moves on" {

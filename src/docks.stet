@@ -34,12 +34,15 @@ pub spec fn memory_for(offer: Offer) -> Int {
 fn goal_of(state: State, request: CheckIn) -> Revision {
   claim result == least_revision(state, request)
 
-  max(request.held.revision, request.goal else state.revision)
+  match request.subject {
+    :whole => max(request.holding.revision, state.revision)
+    :section(_, goal) => max(request.holding.revision, goal)
+  }
 }
 
 spec fn least_revision(state: State, request: CheckIn) -> Revision {
-  goal = request.goal else state.revision
-  if goal < request.held.revision { request.held.revision } else { goal }
+  goal = if request.subject is :section(_, stated) { stated } else { state.revision }
+  if goal < request.holding.revision { request.holding.revision } else { goal }
 }
 
 // Whether this is the scope's newest edition, either up to date or just as it was built, and has
@@ -54,11 +57,11 @@ pub spec fn is_fresh(state: State, scope: Scope, goal: Revision, version: Versio
 // Whether the dock could use this download: the newest edition, or a patch to the list that it has.
 spec fn suits(state: State, request: CheckIn, download: Download) -> Bool {
   match download.held {
-    none => is_fresh(state, request.held.scope, least_revision(state, request), download.version)
+    none => is_fresh(state, request.scope(), least_revision(state, request), download.version)
     some(revision) => download.version.revision == state.revision
       and is_served(state, download.version)
-      and request.held == Version { ..download.version, revision }
-      and is_digest_of(state, request.held, request.digest)
+      and request.held() == Version { ..download.version, revision }
+      and is_digest_of(state, request.held(), request.holding.digest)
   }
 }
 
@@ -87,8 +90,8 @@ pub spec fn is_advised(state: State, scope: Scope, memory: Int) -> Bool {
 
 // Whether a dock with this much memory in all has what's advised, and one share of it is free.
 spec fn is_well_off(state: State, request: CheckIn, memory: Int) -> Bool {
-  request.free_memory <= memory <= shares(request.held.scope) * request.free_memory
-    and is_advised(state, request.held.scope, memory)
+  request.free_memory <= memory <= shares(request.scope()) * request.free_memory
+    and is_advised(state, request.scope(), memory)
 }
 
 // NOTES.md's rule for when exceptions are long.
@@ -130,13 +133,14 @@ pub fn check_in(state: State, dock: Dock, request: CheckIn) -> Reply
   // its goal.
   claim if succeeds and cache.is_no_newer_than(state) {
     (result is :current)
-      == (request.held.revision >= least and is_digest_of(state, request.held, request.digest))
+      == (request.holding.revision >= least
+        and is_digest_of(state, request.held(), request.holding.digest))
   }
 
   // **Going back.** Whatever the server has lost, it offers no lower revision than the dock's own.
   // `confirm` activates only what was offered.
   claim if succeeds and result is :offer(offer) {
-    offer.ticket.download.version.revision >= request.held.revision
+    offer.ticket.download.version.revision >= request.holding.revision
   }
 
   claim (succeeds and result is :ahead(_)) == (least > state.revision)
@@ -144,7 +148,7 @@ pub fn check_in(state: State, dock: Dock, request: CheckIn) -> Reply
 
   // An offer is of what was asked about, and reaches the goal. So a whole list is as it is now.
   claim if succeeds and result is :offer(offer) {
-    offer.ticket.download.version.scope == request.held.scope
+    offer.ticket.download.version.scope == request.scope()
       and least <= offer.ticket.download.version.revision <= state.revision
   }
 
@@ -162,7 +166,7 @@ pub fn check_in(state: State, dock: Dock, request: CheckIn) -> Reply
       if is_well_off(state, request, memory) {
         result is not :no_room(_)
           and if result is :offer(offer) {
-            shares(request.held.scope) * size_of(state, offer.ticket.download.version) <= memory
+            shares(request.scope()) * size_of(state, offer.ticket.download.version) <= memory
           }
       }
     }
@@ -181,27 +185,27 @@ pub fn check_in(state: State, dock: Dock, request: CheckIn) -> Reply
   }
 
   claim if succeeds and cache.is_no_newer_than(state) and result is :try_later {
-    awaits_edition(state, request.held.scope, least, request.free_memory)
+    awaits_edition(state, request.scope(), least, request.free_memory)
   }
 
   claim fails == (rate.spend returned false)
 
   goal = goal_of(state, request)
   if goal > state.revision { return :ahead(state.revision) }
-  held = recognize(state, dock, request.held, request.digest)
+  held = recognize(state, dock, request.held(), request.holding.digest)
   if held is some(old_list) and old_list.version.revision == goal { return :current }
 
   (newest, fresh) =
-    find_fresh(state, dock, request.held.scope, goal, request.free_memory) else return :try_later
+    find_fresh(state, dock, request.scope(), goal, request.free_memory) else return :try_later
   correction = if held is some(old_list) { correct(state, dock, old_list, newest) } else { none }
   match plan.choose(request.free_memory, fresh, correction) {
     :no_room(needed) => :no_room(u32(needed))
     :fresh => :offer(offer_fresh(dock, newest, fresh))
     :correction => {
       chosen = correction else panic("only a correction that exists is chosen")
-      version = Version { ..request.held, revision: state.revision }
+      version = Version { ..request.held(), revision: state.revision }
       :offer(Offer {
-        ticket: dock.stamper.issue(Download { version, held: request.held.revision }),
+        ticket: dock.stamper.issue(Download { version, held: request.holding.revision }),
         cascade_size: 0,
         patch_size: chosen.patch_size,
         exceptions_size: chosen.new_exceptions_size,

@@ -37,4 +37,4 @@ pub fn Edition.is_short(self, scope: Scope, exception_count: Size) -> Bool {
 pub data Built { scope: Scope, edition: Frozen<Edition> }
 
 // What a dock can hold: an edition, and the exceptions that bring it up to a revision.
-pub data Version { scope: Scope = :whole, edition: Revision, revision: Revision }
+pub data Version { scope: Scope, edition: Revision, revision: Revision }

@@ -11,14 +11,31 @@ const max_orders = 128
 // In a SET, this takes the place of a status, and a time follows it.
 const suspension_code = 2
 
+const ticket_size = 40
+
 // This makes a START as long as its reply, which is 16 offers.
 const start_padding = 820
 
-// `goal` is the revision that a section has to reach. A whole list has none.
-pub data CheckIn { free_memory: u32, held: Version, digest: Digest, goal: Revision? }
-
-// What a dock says that it has of one section.
+// What a dock says that it has, of its whole list or of one section.
 pub data Holding { edition: Revision, revision: Revision, digest: Digest }
+
+pub fn Holding.version(self, scope: Scope) -> Version {
+  Version { scope, edition: @edition, revision: @revision }
+}
+
+// What a check-in is for. A section has to reach its update's goal, and a whole list the present.
+pub type Subject = whole | section(number: Section, goal: Revision)
+
+pub data CheckIn { free_memory: u32, holding: Holding, subject: Subject }
+
+pub fn CheckIn.scope(self) -> Scope {
+  match @subject {
+    :whole => :whole
+    :section(number, _) => :section(number)
+  }
+}
+
+pub fn CheckIn.held(self) -> Version { @holding.version(@scope()) }
 
 // `exceptions_size` is that of the whole list, once it's patched.
 pub data Offer { ticket: Ticket, cascade_size: u32, patch_size: u32, exceptions_size: u32 }
@@ -74,15 +91,15 @@ fn read_request(kind: u8, edit fields: cursor.Cursor) -> Request {
     0x01 => :set(fields.be64(), read_orders(edit fields))
     0x02 => :check_in(read_check_in(edit fields))
     0x03 => {
-      ticket = read_ticket(edit fields)
+      ticket = fields.bytes(ticket_size)
       part = read_part(edit fields)
       index = fields.be32()
-      :fetch(ticket.with_scope(read_scope(edit fields)), part, index)
+      :fetch(decode_ticket(ticket, read_scope(edit fields)), part, index)
     }
     0x04 => {
-      ticket = read_ticket(edit fields)
+      ticket = fields.bytes(ticket_size)
       digest: Digest = read_array(edit fields)
-      :confirm(ticket.with_scope(read_scope(edit fields)), digest)
+      :confirm(decode_ticket(ticket, read_scope(edit fields)), digest)
     }
     0x05 => :raise(fields.be64(), fields.be64())
     0x06 => :survey(read_holdings(edit fields))
@@ -114,11 +131,19 @@ fn read_order(edit fields: cursor.Cursor) -> Order {
 
 fn read_check_in(edit fields: cursor.Cursor) -> CheckIn {
   free_memory = fields.be32()
-  version = read_version(edit fields)
-  digest: Digest = read_array(edit fields)
-  scope = read_scope(edit fields)
-  goal = if scope is :whole { none } else { some(fields.be64()) }
-  CheckIn { free_memory, held: Version { ..version, scope }, digest, goal }
+  holding = read_holding(edit fields)
+  subject: Subject = match read_scope(edit fields) {
+    :whole => :whole
+    :section(number) => :section(number, fields.be64())
+  }
+
+  CheckIn { free_memory, holding, subject }
+}
+
+fn read_holding(edit fields: cursor.Cursor) -> Holding {
+  claim if succeeds { fields.rest.size == (old fields.rest).size - 48 }
+
+  Holding { edition: fields.be64(), revision: fields.be64(), digest: read_array(edit fields) }
 }
 
 fn read_holdings(edit fields: cursor.Cursor) -> [Holding; section_count] {
@@ -128,11 +153,7 @@ fn read_holdings(edit fields: cursor.Cursor) -> [Holding; section_count] {
   for at in 0..section_count {
     invariant fields.rest.size == (old fields.rest).size - at * 48
 
-    holdings[at] = Holding {
-      edition: fields.be64(),
-      revision: fields.be64(),
-      digest: read_array(edit fields),
-    }
+    holdings[at] = read_holding(edit fields)
   }
 
   holdings
@@ -143,12 +164,10 @@ fn read_scope(edit fields: cursor.Cursor) -> Scope {
   if fields.is_at_end() { :whole } else { :section(Section.of(fields.u8()) else fail Malformed {}) }
 }
 
-fn read_version(edit fields: cursor.Cursor) -> Version {
-  Version { edition: fields.be64(), revision: fields.be64() }
-}
-
-fn read_ticket(edit fields: cursor.Cursor) -> Ticket {
-  version = read_version(edit fields)
+// A ticket's bytes leave out its scope, which comes at the end of the request.
+fn decode_ticket(bytes: [u8], scope: Scope) -> Ticket {
+  var fields = cursor.new(bytes)
+  version = Version { scope, edition: fields.be64(), revision: fields.be64() }
   held = fields.be64()
   download = Download { version, held: if held == 0 { none } else { held } }
   Ticket { download, stamp: read_array(edit fields) }

@@ -22,7 +22,7 @@ pub fn highest_revision(holdings: [Holding; section_count]) -> Revision {
 
 // Whether the section is intact, and its edition needs just the same exceptions now.
 spec fn is_up_to_date(state: State, section: Section, holding: Holding) -> Bool {
-  held = Version { scope: :section(section), edition: holding.edition, revision: holding.revision }
+  held = holding.version(:section(section))
   now = Version { ..held, revision: state.revision }
   is_digest_of(state, held, holding.digest)
     and is_served(state, now)
@@ -36,7 +36,7 @@ fn is_behind(state: State, dock: Dock, section: Section, holding: Holding) -> Bo
 
   claim fails == (rate.spend returned false)
 
-  held = Version { scope: :section(section), edition: holding.edition, revision: holding.revision }
+  held = holding.version(:section(section))
   if docks.recognize(state, dock, held, holding.digest) is none { return true }
   now = Version { ..held, revision: state.revision }
   patch = cache.find_patch(state, held, now, dock.number) else return true

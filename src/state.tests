@@ -95,7 +95,7 @@ test "only the newest editions are kept, with the changes since the oldest" {
   }
 
   state.trim_journal(99)
-  expect state.newest_version(:whole) == Version { edition: 20, revision: 20 }
+  expect state.newest_version(:whole) == Version { scope: :whole, edition: 20, revision: 20 }
   expect state.editions.all().keys() == List.filled_by(16, i => u64(5 + i))
   expect state.journal.all().keys() == List.filled_by(15, i => u64(6 + i))
 }
@@ -142,8 +142,9 @@ test "an edition is given up once it's too far behind" {
   state.issue(max_backlog)
   state.publish_now()
   state.issue(1)
-  expect state.edition_of(Version { edition: 1, revision: 1 + max_backlog }) is not none
-  expect state.edition_of(Version { edition: 1, revision: 2 + max_backlog }) is none
+  expect state.edition_of(Version { scope: :whole, edition: 1, revision: 1 + max_backlog })
+    is not none
+  expect state.edition_of(Version { scope: :whole, edition: 1, revision: 2 + max_backlog }) is none
 
   state.publish_now()
   expect state.editions.all().keys() == [1 + max_backlog, 2 + max_backlog]
@@ -155,7 +156,11 @@ test "a version that never existed isn't served" {
   state.publish_now()
   state.issue(1)
   (edition, revision) = each((0, 0), (1, 3), (2, 1), (2, 4), (3, 3))
-  expect state.exceptions_of(Version { edition: u64(edition), revision: u64(revision) }) is none
+  expect state.exceptions_of(Version {
+    scope: :whole,
+    edition: u64(edition),
+    revision: u64(revision),
+  }) is none
 }
 
 fn suspension(pass: Pass, until: Time) -> Order { Order { pass, status: :blocked, until } }

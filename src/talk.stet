@@ -155,7 +155,8 @@ fn respond(received: Envelope, stamper: Stamper) -> Reply {
     :check_in(check_in) => {
       reply = docks.check_in(database.state(), dock, check_in)
       if reply is :ahead(revision) {
-        warn_of_lost_changes(dock, max(check_in.held.revision, check_in.goal else 0), revision)
+        goal = if check_in.subject is :section(_, stated) { stated } else { 0 }
+        warn_of_lost_changes(dock, max(check_in.holding.revision, goal), revision)
       }
 
       reply

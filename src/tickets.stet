@@ -7,17 +7,12 @@ import addr
 import sha256
 import ./editions { Version }
 import ./envelope { Keyring, Sender }
-import ./passes { Revision, Scope }
+import ./passes { Revision }
 
 // `held` is the revision of the exceptions to patch, or none for a fresh cascade.
 pub data Download { version: Version, held: Revision? }
 
 pub data Ticket { download: Download, stamp: [u8; 16] }
-
-pub fn Ticket.with_scope(take self, scope: Scope) -> Ticket {
-  @download.version.scope = scope
-  self
-}
 
 // Issues and checks the tickets of one dock at one address.
 pub type Stamper { key: [u8; 32] }
