@@ -143,8 +143,10 @@ pub fn check_in(state: State, dock: Dock, request: CheckIn) -> Reply
     offer.ticket.download.version.revision >= request.holding.revision
   }
 
-  claim (succeeds and result is :ahead(_)) == (least > state.revision)
-  claim if succeeds and result is :ahead(revision) { revision == state.revision }
+  claim (succeeds and result is :ahead(_, _)) == (least > state.revision)
+  claim if succeeds and result is :ahead(stated, present) {
+    stated == least and present == state.revision
+  }
 
   // An offer is of what was asked about, and reaches the goal. So a whole list is as it is now.
   claim if succeeds and result is :offer(offer) {
@@ -181,7 +183,7 @@ pub fn check_in(state: State, dock: Dock, request: CheckIn) -> Reply
   }
 
   claim if succeeds {
-    result is :current | :ahead(_) | :offer(_) | :no_room(_) | :try_later
+    result is :current | :ahead(_, _) | :offer(_) | :no_room(_) | :try_later
   }
 
   claim if succeeds and cache.is_no_newer_than(state) and result is :try_later {
@@ -191,7 +193,7 @@ pub fn check_in(state: State, dock: Dock, request: CheckIn) -> Reply
   claim fails == (rate.spend returned false)
 
   goal = goal_of(state, request)
-  if goal > state.revision { return :ahead(state.revision) }
+  if goal > state.revision { return :ahead(goal, state.revision) }
   held = recognize(state, dock, request.held(), request.holding.digest)
   if held is some(old_list) and old_list.version.revision == goal { return :current }
 

@@ -56,7 +56,7 @@ pub type Reply =
   | conflict(Revision)
   | full
   | current
-  | ahead(Revision)
+  | ahead(stated: Revision, present: Revision)  // What the dock stated is just for the log.
   | offer(Offer)
   | offers(List<Offer>)
   | no_room(needed: u32)
@@ -202,7 +202,7 @@ pub fn Reply.kind(self) -> u8 {
     :activate(_) => 0x88
     :mismatch => 0x89
     :gone => 0x8a
-    :ahead(_) => 0x8b
+    :ahead(_, _) => 0x8b
     :behind(_, _) => 0x8c
     :offers(_) => 0x8d
     :try_later => 0xf0
@@ -229,13 +229,13 @@ pub fn Reply.body(self) -> List<u8> {
     :offers(offers) => 52 * offers.size
     :behind(_, _) => 24
     :activate(_) | :challenge(_) => 16
-    :saved(_) | :conflict(_) | :ahead(_) | :no_room(_) => 8
+    :saved(_) | :conflict(_) | :ahead(_, _) | :no_room(_) => 8
     :full | :current | :mismatch | :gone | :try_later | :bad_request | :forbidden => 0
   }
 
   var body = List<u8>()
   match self {
-    :saved(revision) | :conflict(revision) | :ahead(revision) => body.put_be64(revision)
+    :saved(revision) | :conflict(revision) | :ahead(_, revision) => body.put_be64(revision)
     :offer(offer) => offer.write(edit body)
     :offers(offers) => {
       for offer in offers { offer.write(edit body) }

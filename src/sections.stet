@@ -13,7 +13,7 @@ import ./state { State }
 
 // ## Beginning an update
 
-pub fn highest_revision(holdings: [Holding; section_count]) -> Revision {
+fn highest_revision(holdings: [Holding; section_count]) -> Revision {
   claim every holding in holdings { holding.revision <= result }
   claim any holding in holdings { holding.revision == result }
 
@@ -47,11 +47,11 @@ fn is_behind(state: State, dock: Dock, section: Section, holding: Holding) -> Bo
 pub fn survey(state: State, dock: Dock, holdings: [Holding; section_count]) -> Reply
     uses cache.Cache, rate.Rates, Log {
   // **Ahead.** One section is enough. Otherwise the goal is at least as high as them all.
-  claim (succeeds and result is :ahead(_))
+  claim (succeeds and result is :ahead(_, _))
     == any holding in holdings { holding.revision > state.revision }
 
   claim if succeeds {
-    result is :ahead(revision) | :behind(revision, _) and revision == state.revision
+    result is :ahead(_, revision) | :behind(revision, _) and revision == state.revision
   }
 
   // **Left alone.** A section is told to take the goal as its revision exactly when that's true.
@@ -63,7 +63,8 @@ pub fn survey(state: State, dock: Dock, holdings: [Holding; section_count]) -> R
 
   claim fails == (rate.spend returned false)
 
-  if highest_revision(holdings) > state.revision { return :ahead(state.revision) }
+  highest = highest_revision(holdings)
+  if highest > state.revision { return :ahead(highest, state.revision) }
   var sections = [true; section_count]
   for section, holding in holdings {
     sections[section] = is_behind(state, dock, u8(section), holding)
@@ -141,8 +142,11 @@ fn first_offer(
 // Offers all 16 at once, so that changes to the list can't make them outgrow the memory partway.
 pub fn start(state: State, dock: Dock, free_memory: u32, goal: Revision) -> Reply
     uses cache.Cache, rate.Rates, Log {
-  claim if succeeds { result is :ahead(_) | :offers(_) | :no_room(_) | :try_later }
-  claim (succeeds and result is :ahead(_)) == (goal > state.revision)
+  claim if succeeds {
+    result is :ahead(_, _) | :offers(_) | :no_room(_) | :try_later
+  }
+
+  claim (succeeds and result is :ahead(_, _)) == (goal > state.revision)
 
   // **Memory.** They fit together.
   claim if succeeds and result is :offers(offers) {
@@ -182,7 +186,7 @@ pub fn start(state: State, dock: Dock, free_memory: u32, goal: Revision) -> Repl
 
   claim fails == (rate.spend returned false)
 
-  if goal > state.revision { return :ahead(state.revision) }
+  if goal > state.revision { return :ahead(goal, state.revision) }
   var offers = List<Offer>(), needed = 0
   for section in 0..section_count {
     invariant if cache.is_no_newer_than(state) and is_advised_for_all(state, free_memory) {

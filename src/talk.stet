@@ -151,37 +151,21 @@ fn respond(received: Envelope, stamper: Stamper) -> Reply {
   }
 
   dock = Dock { number: received.sender, stamper }
-  match request {
-    :check_in(check_in) => {
-      reply = docks.check_in(database.state(), dock, check_in)
-      if reply is :ahead(revision) {
-        goal = if check_in.subject is :section(_, stated) { stated } else { 0 }
-        warn_of_lost_changes(dock, max(check_in.holding.revision, goal), revision)
-      }
-
-      reply
-    }
+  reply = match request {
+    :check_in(check_in) => docks.check_in(database.state(), dock, check_in)
     :fetch(ticket, part, index) => docks.fetch(database.state(), dock, ticket, part, index)
     :confirm(ticket, digest) => docks.confirm(database.state(), dock, ticket, digest)
-    :survey(holdings) => {
-      reply = sections.survey(database.state(), dock, holdings)
-      if reply is :ahead(revision) {
-        warn_of_lost_changes(dock, sections.highest_revision(holdings), revision)
-      }
-
-      reply
-    }
-    :start(free_memory, goal) => {
-      reply = sections.start(database.state(), dock, free_memory, goal)
-      if reply is :ahead(revision) { warn_of_lost_changes(dock, goal, revision) }
-      reply
-    }
-    :set(_, _) | :raise(_, _) => :forbidden
+    :survey(holdings) => sections.survey(database.state(), dock, holdings)
+    :start(free_memory, goal) => sections.start(database.state(), dock, free_memory, goal)
+    :set(_, _) | :raise(_, _) => Reply.forbidden
   }
+
+  if reply is :ahead(stated, present) { warn_of_lost_changes(dock, stated, present) }
+  reply
 }
 
-fn warn_of_lost_changes(dock: Dock, held: Revision, revision: Revision) {
+fn warn_of_lost_changes(dock: Dock, stated: Revision, present: Revision) {
   if rate.spend(warnings, "all docks", 1) {
-    Log.line("dock {dock.number} is ahead: it has revision {held}, and the server has {revision}")
+    Log.line("dock {dock.number} is ahead: it has revision {stated}, and the server has {present}")
   }
 }
