@@ -33,7 +33,13 @@ AHEAD, BEHIND, OFFERS = range(0x8B, 0x8E)
 TRY_LATER, BAD_REQUEST, FORBIDDEN, CHALLENGE = range(0xF0, 0xF4)
 CASCADE, PATCH = 0, 1
 SECTIONS = range(16)
+
 MAX_ROUND_TRIP = 5  # in seconds
+ROUND_TRIP_MARGIN = 1.25  # A try waits for longer than this many round trips.
+
+# A call's time is reckoned in its link's timeouts, which are normally a second each.
+MAX_TIMEOUTS = 60  # It gives up after this many.
+COUNTING_TIMEOUTS = 8  # After this many, a try that gets no reply leaves the count as it is.
 
 
 class Refused(Exception):
@@ -78,12 +84,17 @@ def connect(address):
 
 
 class Link:
+    """Makes one sender's calls. A call is one request, which may take several tries."""
+
     def __init__(self, address, sender, key, timeout=1.0):
         self.socket = connect(address)
         self.socket.settimeout(timeout)
-        self.sender, self.key, self.timeout = sender, key, timeout
+        self.sender, self.key = sender, key
         self.challenge, self.count = 0, 0
         self.round_trips = []  # the last two
+
+    def timeout(self):
+        return self.socket.gettimeout()
 
     def tag(self, data):
         return hmac.digest(self.key, data, "sha256")[:16]
@@ -95,7 +106,7 @@ class Link:
     def patience(self):
         """How many timeouts a try waits for. One slow reply doesn't make it longer."""
         round_trip = min(min(self.round_trips, default=0), MAX_ROUND_TRIP)
-        return 1 + int(1.25 * round_trip / self.timeout)
+        return 1 + int(ROUND_TRIP_MARGIN * round_trip / self.timeout())
 
     def receive(self, unanswered):
         """Returns a reply to any of those tries, or None if there's none before the timeout."""
@@ -107,50 +118,53 @@ class Link:
                         self.round_trips = [*self.round_trips[-1:], time.monotonic() - sent_at]
                         return reply
 
-    def ask_once(self, kind, body, unanswered=None):
+    def try_once(self, kind, body, unanswered):
         """Returns the reply's kind and body, which are None if there's no reply.
 
-        `unanswered` keeps this request's tries until there's one, since a late reply will do."""
-        unanswered = [] if unanswered is None else unanswered
+        `unanswered` keeps the call's tries until there's one, since a late reply will do."""
         request = self.seal(kind, body)
         unanswered.append((request, time.monotonic()))
         try:
             self.socket.send(request)
             for _ in range(self.patience()):
                 if reply := self.receive(unanswered):
-                    break
-            else:
-                return None, None
+                    unanswered.clear()
+                    return reply[1], reply[14:-16]
         except ConnectionRefusedError:
-            time.sleep(self.patience() * self.timeout)
-            return None, None
-        unanswered.clear()
-        if reply[1] == CHALLENGE:
-            self.challenge, self.count = struct.unpack(">QQ", reply[14:-16])
-        else:
+            time.sleep(self.patience() * self.timeout())
+        return None, None
+
+    def move_count(self, answer, content, timeouts):
+        """Sets the challenge and the count for the next try, from how the last one ended.
+
+        A try that got no reply may have been acted on, and so have used its count. But if it was kept
+        from the server, it can be played later, so only a call's first few get counts of their own."""
+        if answer == CHALLENGE:
+            self.challenge, self.count = struct.unpack(">QQ", content)
+        elif answer is not None or timeouts < COUNTING_TIMEOUTS:
             self.count += 1
-        return reply[1], reply[14:-16]
 
     def call(self, kind, body, *expected):
-        """Asks until it gets an answer, and returns that answer's kind and body."""
-        tries, unanswered = 0, []
-        while tries < 60:
-            challenge = self.challenge
-            answer, content = self.ask_once(kind, body, unanswered)
+        """Asks until it gets an answer that's expected, and returns that answer's kind and body."""
+        timeouts, unanswered = 0, []
+        while timeouts < MAX_TIMEOUTS:
+            old_challenge = self.challenge
+            answer, content = self.try_once(kind, body, unanswered)
+            self.move_count(answer, content, timeouts)
             if answer in expected:
                 return answer, content
-            if answer == TRY_LATER:
-                time.sleep(self.timeout)
-            elif answer is None:
-                # The last may have been acted on. But few tries should work if they're played later.
-                if tries < 8:
-                    self.count += 1
+
+            if answer is None:
+                timeouts += self.patience()
+            elif answer == TRY_LATER:
+                time.sleep(self.timeout())
+                timeouts += 1
             elif answer != CHALLENGE:
                 raise Unexpected(answer)
-
-            # A count that was used, as by another of the office's clerks, isn't a failure.
-            if answer != CHALLENGE or self.challenge != challenge:
-                tries += self.patience() if answer is None else 1  # So silence lasts about a minute.
+            elif self.challenge != old_challenge:
+                # This is charged as one, in case the challenge never settles. A count that was used,
+                # as by another of the office's clerks, costs nothing.
+                timeouts += 1
         raise Refused("the server didn't answer")
 
 
@@ -470,9 +484,9 @@ def update_sections(link, held, memory, save):
 
         if waiting:
             waits += 1
-            if waits == 60:
+            if waits == MAX_TIMEOUTS:
                 raise Refused("the server didn't answer")
-            time.sleep(link.timeout)
+            time.sleep(link.timeout())
 
         # A section that has shrunk may have made room for another.
         fitting = [section for section, needed in lacking.items() if needed <= memory - held.size()]

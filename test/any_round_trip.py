@@ -22,8 +22,12 @@ class World:
     def __init__(self, delay):
         self.delay, self.now, self.on_the_way, self.sent, self.next_count = delay, 0, [], 0, 0
         self.link = passlist.Link("127.0.0.1:9", 0, bytes(32))
+        self.timeout = self.link.timeout()
         self.link.socket.close()
         self.link.socket = passlist.time = self
+
+    def gettimeout(self):
+        return self.timeout
 
     def monotonic(self):
         return self.now
@@ -49,7 +53,7 @@ class World:
         self.carry(reply + self.link.tag(reply + request[-16:]), True)
 
     def recv(self, _):
-        end = self.now + self.link.timeout
+        end = self.now + self.timeout
         while self.on_the_way and self.on_the_way[0][0] < end:
             arrival, is_reply, data = heapq.heappop(self.on_the_way)
             self.now = max(self.now, arrival)

@@ -24,7 +24,7 @@ class LossySocket:
     """Loses, repeats and damages datagrams."""
 
     def __init__(self, inner):
-        self.inner, self.random = inner, random.Random(1)
+        self.inner, self.gettimeout, self.random = inner, inner.gettimeout, random.Random(1)
 
     def send(self, data):
         for _ in range(self.random.choices([0, 1, 2], [1, 8, 1])[0]):

@@ -36,13 +36,14 @@ with server():
     dock.socket.settimeout(30)
     [block] = replies_to_copies(recorded, 10_000, dock.socket)
     assert block[1] == BLOCK and len(block) == 542
+    dock.socket.settimeout(1)
 
     held, _ = passlist.update(dock, passlist.PassList(), MEMORY)
     assert all(held.status_of(number) == number % 2 for number in range(5000))
 
     # Even with the dock's key, its ticket is no good at another address, which needs its own.
     elsewhere = link(1)
-    elsewhere.socket = socket_at("127.0.0.2", 30)
+    elsewhere.socket = socket_at("127.0.0.2", 1)
     elsewhere.call(FETCH, offer[:40] + struct.pack(">BI", CASCADE, 0), GONE)
     elsewhere.call(CONFIRM, offer[:40] + held.digest(), GONE)
     assert passlist.update(elsewhere, passlist.PassList(), MEMORY)[0].revision == held.revision

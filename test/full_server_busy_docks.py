@@ -7,7 +7,7 @@ import sys
 
 sys.dont_write_bytecode = True
 from rig import BLOCKED, SECRET, VALID, link, passlist, send_until_full, server, wait_for_settled_edition
-from passlist import BLOCK, CASCADE, CHECK_IN, FETCH, OFFER
+from passlist import BLOCK, CASCADE, CHALLENGE, CHECK_IN, CONFLICT, FETCH, OFFER, SAVED, SET, TRY_LATER
 
 TURNS = int(sys.argv[1]) if len(sys.argv) > 1 else 800
 MEMORY = 16 << 20
@@ -15,10 +15,11 @@ NEW_DOCK = struct.pack(">I48x", MEMORY)
 
 
 def change_at_once(number, status):
-    """Fails on TRY_LATER, where the sample office would ask again."""
-    _, revision = office.call(passlist.SET, bytes(8), passlist.CONFLICT)
-    kind, _ = office.ask_once(passlist.SET, revision + struct.pack(">QB", number, status))
-    assert kind == passlist.SAVED, f"the server replied {kind}"
+    """Takes whatever comes of the first try, where the sample office would ask again."""
+    _, revision = clerk.call(SET, bytes(8), CONFLICT)
+    change = struct.pack(">QB", number, status)
+    kind, _ = clerk.call(SET, revision + change, SAVED, TRY_LATER, CHALLENGE, None)
+    assert kind == SAVED, f"the server replied {kind}"
 
 
 with server(megabytes=64):
@@ -51,7 +52,7 @@ with server(megabytes=64):
     # Long days, with few exceptions and then with many. After each change a dock checks in, which
     # is new, or has one of the lists that came before.
     docks, lists, draw = [link(number) for number in range(2, 502)], [held], random.Random(1)
-    office.socket.settimeout(30)
+    clerk = link(0, timeout=30)
     most = len(held.cascade) // 32 - len(held.exceptions) - 1
     for count in (0, most):
         passlist.send_changes(office, ((number, VALID) for number in range(1, count)))

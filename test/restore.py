@@ -5,7 +5,7 @@ import time
 from pathlib import Path
 
 sys.dont_write_bytecode = True
-from rig import ADDRESS, back_up, passlist, restore, run, send_lines, server, tapped
+from rig import ADDRESS, Tap, back_up, passlist, restore, run, send_lines, server, tapped
 
 
 def set_status(numbers, status):
@@ -27,12 +27,11 @@ def blocked_at(dock):
     return [int(line.split()[0]) for line in text.splitlines() if line.endswith("blocked")]
 
 
-class LosesFirstSaved:
-    def __init__(self, inner):
-        self.inner, self.send, self.has_lost = inner, inner.send, False
+class LosesFirstSaved(Tap):
+    has_lost = False
 
     def recv(self, size):
-        reply = self.inner.recv(size)
+        reply = super().recv(size)
         if reply[1] == passlist.SAVED and not self.has_lost:
             self.has_lost = True
             return b""

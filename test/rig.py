@@ -162,6 +162,9 @@ class Tap:
     def __init__(self, inner):
         self.inner, self.sent, self.received = inner, [], []
 
+    def gettimeout(self):
+        return self.inner.gettimeout()
+
     def send(self, data):
         self.sent.append(data)
         self.inner.send(data)

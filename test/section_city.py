@@ -21,7 +21,7 @@ class Dock:
     def __init__(self, number):
         self.link, self.held = link(number), PassList()
         self.inner, self.link.socket = self.link.socket, self
-        self.send = self.inner.send
+        self.send, self.gettimeout = self.inner.send, self.inner.gettimeout
 
     def recv(self, size):
         reply = self.inner.recv(size)
