@@ -358,6 +358,22 @@ def load(path):
         return PassList.load(path)
 
 
+@dataclass(frozen=True)
+class Offer:
+    ticket: bytes
+    edition: int
+    revision: int
+    cascade_size: int  # This is 0 if the dock is to keep its cascade.
+    patch_size: int
+    exceptions_size: int
+    SIZE = 52
+
+    @staticmethod
+    def decode(data):
+        """The edition and the revision are at the start of the ticket."""
+        return Offer(data[:40], *struct.unpack(">QQ24xIII", data))
+
+
 def ask(link, kind, request, revision, *expected):
     """Calls the server, and raises any refusal. `revision` is the highest that the request names."""
     answer, body = link.call(kind, request, NO_ROOM, AHEAD, *expected)
@@ -372,12 +388,13 @@ def ask(link, kind, request, revision, *expected):
 
 
 def check_in(link, held, memory, section=None, goal=0, waits=True):
-    """Returns the offer, which is empty if the list is up to date."""
+    """Returns the offer, or None if the list is up to date."""
     request = struct.pack(">I", max(memory - held.size(), 0)) + held.numbers() + held.digest()
     if section is not None:
         request += struct.pack(">BQ", section, goal)
     expected = (CURRENT, OFFER) if waits else (CURRENT, OFFER, TRY_LATER)
-    return ask(link, CHECK_IN, request, max(held.revision, goal), *expected)
+    body = ask(link, CHECK_IN, request, max(held.revision, goal), *expected)
+    return Offer.decode(body) if body else None
 
 
 def fetch(link, ticket, part, size, blocks, suffix):
@@ -392,17 +409,15 @@ def download(link, held, next_offer, section=None):
     suffix = b"" if section is None else bytes([section])
     blocks_of, blocks, has_discarded = None, [], False
     while offer := next_offer():
-        ticket = offer[:40]
-        edition, revision, cascade_size, patch_size, _ = struct.unpack(">QQ24xIII", offer)
-        if blocks_of != (edition, cascade_size):
-            blocks_of, blocks = (edition, cascade_size), []
+        if blocks_of != (offer.edition, offer.cascade_size):
+            blocks_of, blocks = (offer.edition, offer.cascade_size), []
         try:
-            cascade = fetch(link, ticket, CASCADE, cascade_size, blocks, suffix)
-            base = PassList(cascade=cascade) if cascade_size else held
-            exceptions = base.exceptions ^ read_passes(fetch(link, ticket, PATCH, patch_size, [], suffix))
-            staged = PassList(edition, revision, base.cascade, exceptions)
-            link.call(CONFIRM, ticket + staged.digest() + suffix, ACTIVATE)
-            return staged, cascade_size + patch_size
+            cascade = fetch(link, offer.ticket, CASCADE, offer.cascade_size, blocks, suffix)
+            patch = fetch(link, offer.ticket, PATCH, offer.patch_size, [], suffix)
+            base = PassList(cascade=cascade) if offer.cascade_size else held
+            staged = PassList(offer.edition, offer.revision, base.cascade, base.exceptions ^ read_passes(patch))
+            link.call(CONFIRM, offer.ticket + staged.digest() + suffix, ACTIVATE)
+            return staged, offer.cascade_size + offer.patch_size
         except Unexpected as reply:
             # After a restore, the same ticket may be for other bytes, or fewer.
             if reply.kind in (MISMATCH, BAD_REQUEST) and not has_discarded:
@@ -437,8 +452,8 @@ def start_sections(link, held, memory):
     except NoRoom as refusal:
         raise Refused(f"no room: sections 0 to 15 take {refusal.needed} free bytes") from None
 
-    offers = [body[52 * section :][:52] for section in SECTIONS]
-    sizes = [sum(struct.unpack(">40xI4xI", offer)) for offer in offers]
+    offers = [Offer.decode(body[Offer.SIZE * section :][: Offer.SIZE]) for section in SECTIONS]
+    sizes = [offer.cascade_size + offer.exceptions_size for offer in offers]
     lists, fetched = [], 0
     for section in SECTIONS:
         # If its ticket ends, a section mustn't take the room that's kept for the others.
@@ -508,19 +523,36 @@ def read_key():
     raise Refused("PASS_KEY isn't a key, which has 64 hexadecimal digits")
 
 
+def link_as(address, sender):
+    return Link(address, sender, read_key())
+
+
+def load_for_update(path):
+    if not os.path.isdir(folder := os.path.dirname(path) or "."):
+        raise Refused(f"can't update {path}: there's no folder {folder}")
+    lock_file(path)
+    try:
+        return load(path)
+    except (FileNotFoundError, Damaged):
+        return PassList()
+
+
+def update_file(link, memory, path, in_sections):
+    held, lacking = load_for_update(path), {}
+    if in_sections:
+        new, fetched, lacking = update_sections(link, held, memory, lambda new: new.save(path))
+        reached = f"revision {min(new.revisions())}"
+    else:
+        new, fetched = update(link, held, memory)
+        reached = f"edition {new.edition}, revision {new.revision}"
+    new.save(path)
+    print(f"{reached}, fetched {fetched} bytes")
+    if lacking:
+        needs = (f"section {section} takes {lacking[section]} free bytes" for section in sorted(lacking))
+        raise Refused("no room: " + ", ".join(needs))
+
+
 def main(args):
-    def link_as(address, sender):
-        return Link(address, sender, read_key())
-
-    def load_for_update(path):
-        if not os.path.isdir(folder := os.path.dirname(path) or "."):
-            raise Refused(f"can't update {path}: there's no folder {folder}")
-        lock_file(path)
-        try:
-            return load(path)
-        except (FileNotFoundError, Damaged):
-            return PassList()
-
     match args:
         case ["key", sender]:
             print(derive_key(read_setting("PASS_SECRET"), read_number(sender, 32)).hex())
@@ -530,20 +562,9 @@ def main(args):
             print("revision", send_changes(link, read_changes(sys.stdin)))
         case ["raise", address, revision]:
             print("revision", raise_revision(link_as(address, 0), read_number(revision, 64)))
-        case ["update", address, dock, memory, path]:
-            link, memory = link_as(address, read_number(dock, 32)), read_number(memory, 32)
-            new, fetched = update(link, load_for_update(path), memory)
-            new.save(path)
-            print(f"edition {new.edition}, revision {new.revision}, fetched {fetched} bytes")
-        case ["update", address, dock, memory, path, "--sections"]:
-            link, memory = link_as(address, read_number(dock, 32)), read_number(memory, 32)
-            held = load_for_update(path)
-            new, fetched, lacking = update_sections(link, held, memory, lambda new: new.save(path))
-            new.save(path)
-            print(f"revision {min(new.revisions())}, fetched {fetched} bytes")
-            if lacking:
-                needs = (f"section {section} takes {lacking[section]} free bytes" for section in sorted(lacking))
-                raise Refused("no room: " + ", ".join(needs))
+        case ["update", address, dock, memory, path, *flags] if flags in ([], ["--sections"]):
+            link = link_as(address, read_number(dock, 32))
+            update_file(link, read_number(memory, 32), path, in_sections=bool(flags))
         case ["lookup", path, *numbers]:
             held = load(path)
             statuses = [held.status_of(read_number(number, 64)) for number in numbers]
