@@ -4,6 +4,7 @@ import cursor
 import sha256
 import splitmix
 import server/scenarios { udp_connect_to, write_bytes }
+import ./kinds
 
 pub const secret = "a secret that only the tests use"
 
@@ -12,14 +13,15 @@ pub const blocked: u8 = 1
 
 pub data Answer { kind: u8, body: List<u8> = [] }
 
-pub fn saved(revision: u64) -> Answer { Answer { kind: 0x81, body: concat([revision.be_bytes()]) } }
+pub fn saved(revision: u64) -> Answer {
+  Answer { kind: kinds.saved, body: concat([revision.be_bytes()]) }
+}
 
-pub fn conflict(revision: u64) -> Answer { Answer { ..saved(revision), kind: 0x82 } }
+pub fn conflict(revision: u64) -> Answer { Answer { ..saved(revision), kind: kinds.conflict } }
 
-pub const try_later = Answer { kind: 0xf0 }
-pub const bad_request = Answer { kind: 0xf1 }
-pub const forbidden = Answer { kind: 0xf2 }
-pub const challenge_kind: u8 = 0xf3
+pub const try_later = Answer { kind: kinds.try_later }
+pub const bad_request = Answer { kind: kinds.bad_request }
+pub const forbidden = Answer { kind: kinds.forbidden }
 
 // A request as it was sent, and the name of the client that sent it.
 pub data Recorded { source: Text, bytes: List<u8> }
@@ -96,7 +98,7 @@ pub fn Client.ask(self, request: [u8]) -> Answer? {
 pub fn Client.call(self, kind: u8, body: [u8]) -> Answer? {
   loop {
     answer = try @ask(@seal(kind, body))
-    if answer.kind != challenge_kind { return answer }
+    if answer.kind != kinds.challenge { return answer }
     expect answer.body.size == 16
     Counts.set(@name, (try answer.body.be64(0), try answer.body.be64(8)))
   }
@@ -109,31 +111,33 @@ pub fn Client.set(self, seen: u64, changes: [(u64, u8)]) -> Answer? {
     body.push(status)
   }
 
-  @call(0x01, body)
+  @call(kinds.set, body)
 }
 
 // Each pass comes with the time when its suspension ends.
 pub fn Client.suspend(self, seen: u64, suspensions: [(u64, u32)]) -> Answer? {
   entries = suspensions.flat_map(((pass, time)) => concat([pass.be_bytes(), [2], time.be_bytes()]))
-  @call(0x01, concat([seen.be_bytes(), entries]))
+  @call(kinds.set, concat([seen.be_bytes(), entries]))
 }
 
 pub fn Client.raise(self, seen: u64, wanted: u64) -> Answer? {
-  @call(0x05, concat([seen.be_bytes(), wanted.be_bytes()]))
+  @call(kinds.raise, concat([seen.be_bytes(), wanted.be_bytes()]))
 }
 
 // ## Docks
 
-pub const current = Answer { kind: 0x84 }
-pub const mismatch = Answer { kind: 0x89 }
-pub const gone = Answer { kind: 0x8a }
+pub const current = Answer { kind: kinds.current }
+pub const mismatch = Answer { kind: kinds.mismatch }
+pub const gone = Answer { kind: kinds.gone }
 
 pub const cascade_part: u8 = 0
 pub const patch_part: u8 = 1
 
-pub fn ahead(revision: u64) -> Answer { Answer { ..saved(revision), kind: 0x8b } }
+pub fn ahead(revision: u64) -> Answer { Answer { ..saved(revision), kind: kinds.ahead } }
 
-pub fn no_room(needed: u32) -> Answer { Answer { kind: 0x86, body: concat([needed.be_bytes()]) } }
+pub fn no_room(needed: u32) -> Answer {
+  Answer { kind: kinds.no_room, body: concat([needed.be_bytes()]) }
+}
 
 pub fn section_of(pass: u64) -> u8 { u8(splitmix.mix(pass) % 16) }
 
@@ -196,14 +200,18 @@ pub fn dock(number: u32 = 1, memory: Int = 100_000) -> Dock {
 
 pub fn Dock.check_in(self) -> Answer? {
   free_memory = u32(@memory - @active.size())
-  @client.call(0x02, concat([free_memory.be_bytes(), @active.numbers(), @active.digest()]))
+  @client.call(kinds.check_in, concat([
+    free_memory.be_bytes(),
+    @active.numbers(),
+    @active.digest(),
+  ]))
 }
 
 // Checks in, and expects an offer.
 pub fn Dock.get_offer(self) -> Offer { read_offer(@check_in() else panic("no reply")) }
 
 pub fn read_offer(answer: Answer) -> Offer {
-  expect answer.kind == 0x85 and answer.body.size == 52
+  expect answer.kind == kinds.offer and answer.body.size == 52
   var fields = cursor.new(concat([answer.body[..16], answer.body[40..]]))
   Offer {
     ticket: answer.body[..40],
@@ -216,14 +224,14 @@ pub fn read_offer(answer: Answer) -> Offer {
 }
 
 pub fn Dock.fetch(self, offer: Offer, part: u8, index: u32) -> Answer? {
-  @client.call(0x03, concat([offer.ticket, [part], index.be_bytes(), offer.section]))
+  @client.call(kinds.fetch, concat([offer.ticket, [part], index.be_bytes(), offer.section]))
 }
 
 fn Dock.fetch_part(self, offer: Offer, part: u8, size: Int) -> List<u8> {
   var bytes = List<u8>()
   for index in 0..size.ceil_div(512) {
     answer = @fetch(offer, part, u32(index)) else panic("no reply")
-    expect answer.kind == 0x87 and answer.body.size == min(size - bytes.size, 512)
+    expect answer.kind == kinds.block and answer.body.size == min(size - bytes.size, 512)
     bytes.extend(answer.body)
   }
 
@@ -258,12 +266,12 @@ pub fn Dock.download(self, offer: Offer) -> PassList {
 }
 
 pub fn Dock.confirm(self, offer: Offer, staged: PassList) -> Answer? {
-  @client.call(0x04, concat([offer.ticket, staged.digest(), offer.section]))
+  @client.call(kinds.confirm, concat([offer.ticket, staged.digest(), offer.section]))
 }
 
 pub fn Dock.finish(edit self, offer: Offer) {
   staged = @download(offer)
-  expect @confirm(offer, staged) == Answer { kind: 0x88, body: staged.numbers() }
+  expect @confirm(offer, staged) == Answer { kind: kinds.activate, body: staged.numbers() }
   @active = staged
 }
 
@@ -301,7 +309,7 @@ pub fn SectionDock.part(self, section: u8) -> Dock {
 pub fn SectionDock.check_in(self, section: u8, goal: u64) -> Answer? {
   held = @sections[section]
   free_memory = u32(@memory - @size())
-  @client.call(0x02, concat([
+  @client.call(kinds.check_in, concat([
     free_memory.be_bytes(),
     held.numbers(),
     held.digest(),
@@ -329,13 +337,13 @@ pub fn SectionDock.renew(edit self, section: u8, goal: u64) -> ignorable Offer {
 }
 
 pub fn SectionDock.survey(self) -> Answer? {
-  @client.call(0x06, @sections.flat_map(list => concat([list.numbers(), list.digest()])))
+  @client.call(kinds.survey, @sections.flat_map(list => concat([list.numbers(), list.digest()])))
 }
 
 // Returns the goal and the sections that are behind it. The others take it as their revision.
 pub fn SectionDock.begin(edit self) -> (u64, List<u8>) {
   answer = @survey() else panic("no reply")
-  expect answer.kind == 0x8c and answer.body.size == 24
+  expect answer.kind == kinds.behind and answer.body.size == 24
   goal = answer.body.be64(0) else panic("it has 24 bytes")
   var behind = List<u8>()
   for section, is_behind in answer.body[8..] {
@@ -346,15 +354,15 @@ pub fn SectionDock.begin(edit self) -> (u64, List<u8>) {
 }
 
 pub fn SectionDock.ask_to_start(self, goal: u64) -> Answer? {
-  @client.call(0x07, concat([u32(@memory).be_bytes(), goal.be_bytes(), [u8(0); 820]]))
+  @client.call(kinds.start, concat([u32(@memory).be_bytes(), goal.be_bytes(), [u8(0); 820]]))
 }
 
 // Expects an offer for each section.
 pub fn SectionDock.get_offers(self, goal: u64) -> List<Offer> {
   answer = @ask_to_start(goal) else panic("no reply")
-  expect answer.kind == 0x8d and answer.body.size == 16 * 52
+  expect answer.kind == kinds.offers and answer.body.size == 16 * 52
   List.filled_by(16, section => {
-    offer = read_offer(Answer { kind: 0x85, body: answer.body[52 * section..][..52] })
+    offer = read_offer(Answer { kind: kinds.offer, body: answer.body[52 * section..][..52] })
     Offer { ..offer, section: [u8(section)] }
   })
 }

@@ -2,10 +2,11 @@
 import tasks
 import server/scenarios { checkpoint, power_loss, send_sigterm, set_disk_fault, start, wait }
 import ./clients {
-  Client, PassList, Recorded, Tap, Counts, ahead, challenge_kind, bad_request, blocked,
-  cascade_part, client, conflict, current, dock, forbidden, gone, mismatch, no_room, office,
-  patch_part, saved, section_dock, section_of, try_later, valid,
+  Client, PassList, Recorded, Tap, Counts, ahead, bad_request, blocked, cascade_part, client,
+  conflict, current, dock, forbidden, gone, mismatch, no_room, office, patch_part, saved,
+  section_dock, section_of, try_later, valid,
 }
+import ./kinds
 
 with scenarios, Tap = clients.Recording {}, Counts = clients.CountsByName {}
 
@@ -47,11 +48,11 @@ test "a request that was held up doesn't undo a later one, even if that made no 
 test "a recorded request doesn't undo a later one after a power failure" {
   with_server(() => {
     expect office().set(0, [(7, valid)]) == saved(1)
-    unblock = recorded(0x01).last() else panic("it was just sent")
+    unblock = recorded(kinds.set).last() else panic("it was just sent")
     expect office().set(1, [(7, blocked)]) == saved(2)
     power_loss()
     start([])
-    expect unblock.play()[1] == challenge_kind
+    expect unblock.play()[1] == kinds.challenge
 
     _ = publish()
     var holder = dock()
@@ -71,9 +72,9 @@ test "a malformed request changes nothing" {
   with_server(() => {
     expect office().set(0, [(7, valid), (8, 2)]) == bad_request
     expect office().set(0, List.filled_by(129, i => (u64(i), valid))) == bad_request
-    expect office().call(0x01, [0; 12]) == bad_request
-    expect office().call(0x7f, []) == bad_request
-    expect office().call(0x81, [0; 8]) is none
+    expect office().call(kinds.set, [0; 12]) == bad_request
+    expect office().call(kinds.unknown, []) == bad_request
+    expect office().call(kinds.saved, [0; 8]) is none
     expect office().set(0, List.filled_by(128, i => (u64(i), valid))) == saved(128)
   })
 }
@@ -161,7 +162,9 @@ fn revision_now() -> u64 { office().set(0, [])?.body.be64(0) else panic("no revi
 
 // Makes changes that are sure to be saved, whatever the revision is.
 fn change(changes: [(u64, u8)]) {
-  for batch in changes.chunks(128) { expect office().set(revision_now(), batch)?.kind == 0x81 }
+  for batch in changes.chunks(128) {
+    expect office().set(revision_now(), batch)?.kind == kinds.saved
+  }
 }
 
 // Passes 0 to 99 are valid in edition 100, whose cascade is the single byte 1.
@@ -276,7 +279,7 @@ test "a dock isn't told to activate what's incomplete, damaged or mixed" {
       expect dock().confirm(offer, broken) == mismatch
     }
 
-    expect dock().confirm(offer, whole)?.kind == 0x88
+    expect dock().confirm(offer, whole)?.kind == kinds.activate
   })
 }
 
@@ -299,13 +302,14 @@ test "a dock that makes the server work too hard has to wait, and others don't" 
   with_simple_edition(() => {
     change(passes(1000, 100, valid))
     var greedy = dock()
-    kinds = List.filled_by(70, i => {
+    replies = List.filled_by(70, i => {
       greedy.active = PassList { ..simple_edition, revision: u64(100 + i), cascade: [] }
       greedy.check_in()?.kind
     })
 
     // Its first check-in also works out the newest version.
-    expect kinds == List.filled_by(70, i => some(u8(if i < 59 { 0x85 } else { 0xf0 })))
+    expect replies
+      == List.filled_by(70, i => some(if i < 59 { kinds.offer } else { kinds.try_later }))
     expect dock(2).get_offer().revision == 200
     wait(1m)
     expect greedy.get_offer().revision == 200
@@ -371,7 +375,7 @@ test "a dock with no room for a second cascade takes exceptions until it's full"
     holder.memory = holder.active.size() + 64
     change(passes(0, 100, blocked))
     expect publish().size == 1
-    expect holder.check_in()?.kind == 0x86
+    expect holder.check_in()?.kind == kinds.no_room
 
     change(passes(4, 96, valid))
     expect holder.update().cascade_size == 0 and holder.knows(passes(0, 4, blocked))
@@ -483,7 +487,7 @@ test "whatever happens in between, a dock activates the list as it was offered" 
             expect list.all((pass, status) => holder.knows([(pass, status)]))
           }
 
-          has_nothing_to_fetch = answer == current or answer.kind == 0x86
+          has_nothing_to_fetch = answer == current or answer.kind == kinds.no_room
           pending = if has_nothing_to_fetch { none } else { (clients.read_offer(answer), list) }
         }
         :finish => {
@@ -697,7 +701,7 @@ test "a section's ticket is good only for that section, and for its whole downlo
     expect dock(8).fetch(offer, cascade_part, 0) == gone
     expect dock(7).fetch(clients.Offer { ..offer, section: [16] }, cascade_part, 0) == bad_request
     expect dock(7).confirm(offer, holder.sections[6]) == mismatch
-    expect dock(7).confirm(offer, holder.sections[5])?.kind == 0x88
+    expect dock(7).confirm(offer, holder.sections[5])?.kind == kinds.activate
   })
 }
 
@@ -776,7 +780,7 @@ test "a dock whose goal is ahead is told so, and is logged with that goal" {
     start([])
     no_list = [u8(0); 48]
     check_in = concat([u32(8192).be_bytes(), no_list, [0], u64(12).be_bytes()])
-    expect dock(8).client.call(0x02, check_in) == ahead(3)
+    expect dock(8).client.call(kinds.check_in, check_in) == ahead(3)
     expect since.log_lines().filter(line => line.contains("ahead")) is [first, second]
       and first.contains("dock 7 is ahead: it has revision 9, and the server has 3")
       and second.contains("dock 8 is ahead: it has revision 12, and the server has 3")
@@ -851,7 +855,8 @@ test "whatever happens, a dock's sections are right at their revisions, and neve
         }
         :raise(is_large) => {
           seen = revision_now()
-          expect office().raise(seen, seen + if is_large { 300_000 } else { 5 })?.kind == 0x81
+          expect office().raise(seen, seen + if is_large { 300_000 } else { 5 })?.kind
+            == kinds.saved
         }
         :pause => wait(6s)
         :restart => restore(back_up())
@@ -923,7 +928,7 @@ test "a suspension has to be whole, and to come from the office" {
   with_server(() => {
     for size in 0..4 {
       body = concat([[u8(0); 8], u64(9).be_bytes(), [2], List.filled(size, u8(0))])
-      expect office().call(0x01, body) == bad_request
+      expect office().call(kinds.set, body) == bad_request
     }
 
     expect office().set(0, [(9, 3)]) == bad_request
@@ -1225,7 +1230,7 @@ test "any signed request gets a reply that's no longer than itself" (
 test "a datagram that's damaged or cut short gets no reply" {
   with_server(() => {
     expect office().set(0, []) == saved(0)
-    request = office().seal(0x01, [0; 8])
+    request = office().seal(kinds.set, [0; 8])
     for at in 0..request.size {
       var damaged = copy request
       damaged[at] ^= 1
@@ -1234,7 +1239,7 @@ test "a datagram that's damaged or cut short gets no reply" {
     }
 
     reply = office().send(request)
-    expect reply[1] == 0x81
+    expect reply[1] == kinds.saved
     expect office().send(reply).is_empty()
   })
 }
@@ -1242,7 +1247,7 @@ test "a datagram that's damaged or cut short gets no reply" {
 // ## Floods
 
 fn fetch_request(holder: clients.Dock, offer: clients.Offer) -> List<u8> {
-  holder.client.seal(0x03, concat([offer.ticket, [cascade_part], u32(0).be_bytes()]))
+  holder.client.seal(kinds.fetch, concat([offer.ticket, [cascade_part], u32(0).be_bytes()]))
 }
 
 // Sends a datagram many times at once, each from another port, and counts the longer replies.
@@ -1264,7 +1269,7 @@ test "copies of a request draw no blocks, and don't hold up the dock even if the
     expect holder.knows(city)
     wait(2m)
     expect blocks_for_copies(request, 100) == 0
-    expect holder.client.ask(request)?.kind == challenge_kind
+    expect holder.client.ask(request)?.kind == kinds.challenge
   })
 }
 
@@ -1272,8 +1277,8 @@ test "a dock can have 64 FETCHes on their way, and each draws one block in any o
   with_city(() => {
     offer = dock().get_offer()
     requests = List.filled_by(64, _ => fetch_request(dock(), offer)).reversed()
-    expect requests.all(request => dock().client.ask(request)?.kind == 0x87)
-    expect requests.all(request => dock().client.ask(request)?.kind != 0x87)
+    expect requests.all(request => dock().client.ask(request)?.kind == kinds.block)
+    expect requests.all(request => dock().client.ask(request)?.kind != kinds.block)
   })
 }
 
@@ -1294,11 +1299,13 @@ fn recorded(kind: u8) -> List<Recorded> { Tap.all().filter(request => request.by
 test "recorded FETCHes draw no blocks after a restart" {
   with_city(() => {
     offer = dock().get_offer()
-    for _ in 0..100 { expect dock().fetch(offer, cascade_part, 0)?.kind == 0x87 }
+    for _ in 0..100 {
+      expect dock().fetch(offer, cascade_part, 0)?.kind == kinds.block
+    }
 
     power_loss()
     start([])
-    expect recorded(0x03).count(request => request.play().size > request.bytes.size) == 0
+    expect recorded(kinds.fetch).count(request => request.play().size > request.bytes.size) == 0
   })
 }
 
@@ -1327,7 +1334,7 @@ test "copies of a check-in don't hold up the dock while the list changes" {
   with_simple_edition(() => {
     var holder = dock(7)
     holder.update()
-    update_among_copies(edit holder, recorded(0x02).last_items(1))
+    update_among_copies(edit holder, recorded(kinds.check_in).last_items(1))
   })
 }
 
@@ -1338,13 +1345,13 @@ test "nor do 1,000 different check-ins that are played after a restart" {
 
     power_loss()
     start([])
-    update_among_copies(edit holder, recorded(0x02))
+    update_among_copies(edit holder, recorded(kinds.check_in))
   })
 }
 
 test "the office's recorded requests don't undo a restore" {
   with_lost_changes(_ => {
-    for request in recorded(0x01) { _ = request.play() }
+    for request in recorded(kinds.set) { _ = request.play() }
 
     expect office().set(1000, []) == saved(1000)
   })
@@ -1353,7 +1360,7 @@ test "the office's recorded requests don't undo a restore" {
 test "a request that was refused isn't applied when the list reaches the revision that it named" {
   with_lost_changes(_ => {
     expect office().set(1012, [(1, valid)]) == conflict(1000)
-    refused = recorded(0x01).last() else panic("it was just sent")
+    refused = recorded(kinds.set).last() else panic("it was just sent")
     expect office().set(1000, passes(1, 12, blocked)) == saved(1012)
     _ = refused.play()
     expect office().set(1012, []) == saved(1012)
@@ -1362,9 +1369,9 @@ test "a request that was refused isn't applied when the list reaches the revisio
 
 test "nor is one that was held up until a later one had been answered" {
   with_simple_edition(() => {
-    held_up = office().seal(0x01, concat([u64(101).be_bytes(), u64(7).be_bytes(), [valid]]))
+    held_up = office().seal(kinds.set, concat([u64(101).be_bytes(), u64(7).be_bytes(), [valid]]))
     expect office().set(100, [(7, blocked)]) == saved(101)
-    expect office().ask(held_up)?.kind == challenge_kind
+    expect office().ask(held_up)?.kind == kinds.challenge
     expect office().set(101, []) == saved(101)
   })
 }
@@ -1372,7 +1379,7 @@ test "nor is one that was held up until a later one had been answered" {
 test "a copy that arrives while a change is being saved doesn't get the office another answer" {
   with_simple_edition(() => {
     set_disk_fault(:slow(3s))
-    request = office().seal(0x01, concat([u64(100).be_bytes(), u64(7).be_bytes(), [blocked]]))
+    request = office().seal(kinds.set, concat([u64(100).be_bytes(), u64(7).be_bytes(), [blocked]]))
     expect office().send(request).is_empty()
     expect office().ask(request) == saved(101)
   })
@@ -1385,7 +1392,7 @@ fn play_everything() {
   before = office().set(0, [])
   for request in Tap.all() {
     for reply in [request.play(), request.play("copier")] {
-      expect reply.is_empty() or (reply[1] == challenge_kind and reply.size <= request.bytes.size)
+      expect reply.is_empty() or (reply[1] == kinds.challenge and reply.size <= request.bytes.size)
     }
   }
 
