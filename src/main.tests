@@ -18,6 +18,12 @@ fn with_server(scene: fn()) {
   )
 }
 
+// The server is killed, and so has no chance to save anything more. Its disk stays as it is.
+fn restart() {
+  scenarios.kill()
+  start([])
+}
+
 // ## The office
 
 test "the revision counts the changes that made a difference" {
@@ -776,8 +782,7 @@ test "a dock whose goal is ahead is told so, and is logged with that goal" {
     expect section_dock(7, memory: 8192).ask_to_start(9) == ahead(3)
 
     // The log would otherwise wait a minute before it named another.
-    scenarios.kill()
-    start([])
+    restart()
     no_list = [u8(0); 48]
     check_in = concat([u32(8192).be_bytes(), no_list, [0], u64(12).be_bytes()])
     expect dock(8).client.call(kinds.check_in, check_in) == ahead(3)
@@ -859,7 +864,7 @@ test "whatever happens, a dock's sections are right at their revisions, and neve
             == kinds.saved
         }
         :pause => wait(6s)
-        :restart => restore(back_up())
+        :restart => restart()
         :begin => {
           (began, named) = holder.begin()
           goal = began
@@ -988,9 +993,9 @@ test "a suspension doesn't lift a block that has no end" {
   restart_at = each("never", "before", "after")
   with_sections([(1, valid), (7, blocked)], 8192, sectioned => {
     end = in_seconds(30)
-    if restart_at == "before" { restore(back_up()) }
+    if restart_at == "before" { restart() }
     expect office().suspend(2, [(7, end)]) == saved(3)
-    if restart_at == "after" { restore(back_up()) }
+    if restart_at == "after" { restart() }
 
     wait_until(end + 10)
     sectioned.update()
@@ -1158,7 +1163,7 @@ test "whatever the office does, the list is what it would be if the office kept 
           if list[number % 4].1 == valid or diary.has(pass) { diary[pass] = end }
           list[number % 4].1 = blocked
         }
-        :restart => restore(back_up())
+        :restart => restart()
         :pause => {}
       }
 
@@ -1338,7 +1343,7 @@ test "copies of a check-in don't hold up the dock while the list changes" {
   })
 }
 
-test "nor do 1,000 different check-ins that are played after a restart" {
+test "1,000 different check-ins that are played after a restart don't hold up the dock" {
   with_simple_edition(() => {
     var holder = dock(7)
     for _ in 0..1000 { _ = holder.get_offer() }
@@ -1367,7 +1372,7 @@ test "a request that was refused isn't applied when the list reaches the revisio
   })
 }
 
-test "nor is one that was held up until a later one had been answered" {
+test "a request that was held up until a later one had been answered isn't applied" {
   with_simple_edition(() => {
     held_up = office().seal(kinds.set, concat([u64(101).be_bytes(), u64(7).be_bytes(), [valid]]))
     expect office().set(100, [(7, blocked)]) == saved(101)
@@ -1407,7 +1412,7 @@ test "whatever happens in between, no request is acted on twice" (events: List<E
         :change(seen) => _ = office().set(100 + u64(seen % 4), [(7, seen % 2)])
         :raise => _ = office().raise(100, 102)
         :update(is_first_dock) => dock(if is_first_dock { 1 } else { 2 }).update()
-        :restart => restore(back_up())
+        :restart => restart()
         :restore => restore(backup)
         :play => play_everything()
       }
@@ -1446,7 +1451,7 @@ test "docks in sections update while the list changes, and their requests can't 
         if request.source == "dock-7" { expect request.play().size <= 46 }
       }
 
-      restore(back_up())
+      restart()
     }
   })
 }
