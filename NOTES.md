@@ -39,7 +39,7 @@ What's said of a list holds for a whole one, and for each section and the passes
 - Every five seconds, a list gets a new edition if its newest one is over 125,000 changes behind, or has long exceptions. A section gets one when they're halfway to long, so docks seldom have to wait.
 - Each section has its own editions, so changes in one don't make docks fetch the others again. The whole list's are built no sooner for them, and all that are due are built together.
 - Each list's newest 16 editions are kept, if memory allows. One that's over 250,000 changes behind gets no more exceptions, and is given up when the next is built. If that's so of the newest, docks are told to try later.
-- The revisions that a raise skips count as changes, both here and in the server's memory.
+- The revisions that a raise skips count as changes in these limits, and in the one below on the changes that the server keeps.
 
 ### What a dock is offered
 - A dock's *stated memory* is what it has free beside the list that it's using. A dock that can hold one cascade but not two is told how much it lacks. Whether to drop its list and start empty is left to the dock.
