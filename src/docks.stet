@@ -30,6 +30,12 @@ pub spec fn memory_for(offer: Offer) -> Int {
   offer.exceptions_size + if has_cascade { offer.cascade_size } else { offer.patch_size }
 }
 
+// The version that the dock says it has.
+spec fn version_named(request: CheckIn) -> Version {
+  scope: Scope = if request.subject is :section(number, _) { :section(number) } else { :whole }
+  Version { scope, edition: request.holding.edition, revision: request.holding.revision }
+}
+
 // The lowest revision that will do. A whole list has to reach the present one.
 fn goal_of(state: State, request: CheckIn) -> Revision {
   claim result == least_revision(state, request)
@@ -56,12 +62,13 @@ pub spec fn is_fresh(state: State, scope: Scope, goal: Revision, version: Versio
 
 // Whether the dock could use this download: the newest edition, or a patch to the list that it has.
 spec fn suits(state: State, request: CheckIn, download: Download) -> Bool {
+  named = version_named(request)
   match download.held {
-    none => is_fresh(state, request.scope(), least_revision(state, request), download.version)
+    none => is_fresh(state, named.scope, least_revision(state, request), download.version)
     some(revision) => download.version.revision == state.revision
       and is_served(state, download.version)
-      and request.held() == Version { ..download.version, revision }
-      and is_digest_of(state, request.held(), request.holding.digest)
+      and named == Version { ..download.version, revision }
+      and is_digest_of(state, named, request.holding.digest)
   }
 }
 
@@ -90,8 +97,9 @@ pub spec fn is_advised(state: State, scope: Scope, memory: Int) -> Bool {
 
 // Whether a dock with this much memory in all has what's advised, and one share of it is free.
 spec fn is_well_off(state: State, request: CheckIn, memory: Int) -> Bool {
-  request.free_memory <= memory <= shares(request.scope()) * request.free_memory
-    and is_advised(state, request.scope(), memory)
+  scope = version_named(request).scope
+  request.free_memory <= memory <= shares(scope) * request.free_memory
+    and is_advised(state, scope, memory)
 }
 
 // NOTES.md's rule for when exceptions are long.
@@ -124,6 +132,7 @@ pub spec fn awaits_edition(state: State, scope: Scope, goal: Revision, free_memo
 
 pub fn check_in(state: State, dock: Dock, request: CheckIn) -> Reply
     uses cache.Cache, rate.Rates, Log {
+  spec named = version_named(request)
   spec least = least_revision(state, request)
 
   // **Memory.** No download is offered that won't fit in the memory that the dock stated.
@@ -133,14 +142,13 @@ pub fn check_in(state: State, dock: Dock, request: CheckIn) -> Reply
   // its goal.
   claim if succeeds and cache.is_no_newer_than(state) {
     (result is :current)
-      == (request.holding.revision >= least
-        and is_digest_of(state, request.held(), request.holding.digest))
+      == (named.revision >= least and is_digest_of(state, named, request.holding.digest))
   }
 
   // **Going back.** Whatever the server has lost, it offers no lower revision than the dock's own.
   // `confirm` activates only what was offered.
   claim if succeeds and result is :offer(offer) {
-    offer.ticket.download.version.revision >= request.holding.revision
+    offer.ticket.download.version.revision >= named.revision
   }
 
   claim (succeeds and result is :ahead(_, _)) == (least > state.revision)
@@ -150,7 +158,7 @@ pub fn check_in(state: State, dock: Dock, request: CheckIn) -> Reply
 
   // An offer is of what was asked about, and reaches the goal. So a whole list is as it is now.
   claim if succeeds and result is :offer(offer) {
-    offer.ticket.download.version.scope == request.scope()
+    offer.ticket.download.version.scope == named.scope
       and least <= offer.ticket.download.version.revision <= state.revision
   }
 
@@ -168,7 +176,7 @@ pub fn check_in(state: State, dock: Dock, request: CheckIn) -> Reply
       if is_well_off(state, request, memory) {
         result is not :no_room(_)
           and if result is :offer(offer) {
-            shares(request.scope()) * size_of(state, offer.ticket.download.version) <= memory
+            shares(named.scope) * size_of(state, offer.ticket.download.version) <= memory
           }
       }
     }
@@ -187,7 +195,7 @@ pub fn check_in(state: State, dock: Dock, request: CheckIn) -> Reply
   }
 
   claim if succeeds and cache.is_no_newer_than(state) and result is :try_later {
-    awaits_edition(state, request.scope(), least, request.free_memory)
+    awaits_edition(state, named.scope, least, request.free_memory)
   }
 
   claim fails == (rate.spend returned false)

@@ -22,7 +22,7 @@ fn highest_revision(holdings: [Holding; section_count]) -> Revision {
 
 // Whether the section is intact, and its edition needs just the same exceptions now.
 spec fn is_up_to_date(state: State, section: Section, holding: Holding) -> Bool {
-  held = holding.version(:section(section))
+  held = Version { scope: :section(section), edition: holding.edition, revision: holding.revision }
   now = Version { ..held, revision: state.revision }
   is_digest_of(state, held, holding.digest)
     and is_served(state, now)
